@@ -1,0 +1,42 @@
+# Notes
+
+## Open questions about the spec
+- **Which answers count toward "fewest answers"?** Today, all that the curator hasn't declined, even those still waiting. Otherwise every stop would get the same three questions whenever the curator is a few days behind.
+- **"Longest wait" since when?** Today, since the guide typed the question in. A new answer doesn't restart the wait.
+- **Has a village "already answered" if the curator declined its answer?** Today, yes. It isn't asked again.
+- **Do teachers sign in?** Today, no. Their page shows only what's public, so a link is enough. Only guides and curators have accounts.
+
+## Rules that must always hold
+Who may do what:
+- Anyone, such as a teacher, may read what the curator has approved, and nothing else.
+- A guide may also see every village, stop and entry, add a village, open a stop, and type in questions and answers.
+- A curator may do all that a guide may. Only a curator approves or declines an entry, corrects a village, or manages accounts.
+- Nobody gets an account unless a curator invites them, apart from the first curator, who comes from the server's settings.
+
+The questions that a stop gets:
+- A village is never offered its own question, even on a return visit.
+- A village is never offered a question that it has already answered, even on a return visit.
+- A village is only offered questions that the curator has approved.
+- Of the questions that it may be offered, a stop gets the three with the fewest answers. Among equals, those that have waited longest go first.
+- A stop's questions stay fixed once the guide has opened it, and so does their wording.
+- An answer is to one of its stop's questions.
+
+The entries, which are the questions and the answers:
+- Nothing is public until the curator approves it. That includes a village's name, and every count and distance.
+- The curator only ever approves the words that they saw.
+- Once the curator has decided on an entry, no guide can change it, and nobody can delete it.
+- An entry always stays with the stop and the village where it was typed in.
+
+## Other rules that a user would notice
+- If fewer than three questions can be offered, the stop gets those that can, and no more later. The guide is told how many before opening it.
+- A village has at most one stop a day, by India's clock. Opening it again that day leads to the same stop.
+- A stop takes new entries until the bus next stops at that village, so a guide can type up notes later.
+- Several visitors at one stop may answer the same question, and each answer counts.
+- Any guide may correct or delete an entry that's still waiting. A deleted answer counts as never given.
+- The curator may correct an entry, take down one that's approved, and approve one that was declined. Guides see the curator's reason for declining.
+- Who asked a question can be corrected or cleared even after its wording is fixed.
+- A question that's taken down hides its answers from the public. It keeps its place at the stops that had it, but takes no more answers.
+- A village and a stop become public with their first public entry.
+- No two villages have the same name in the same district, whatever their capitals. A village has to lie on the map of Rajasthan, and is never deleted.
+- A question's journey runs from its own village through each village with a public answer to it, in the order of the bus's stops. Each leg is a straight line, rounded to a whole kilometer.
+- A question or an answer has up to 600 characters, in any language, and is shown as it was typed.
