@@ -1,0 +1,24 @@
+// The crew's list of villages, including those that the public hasn't heard from yet.
+import calls
+import server/backend { User }
+import ../share/geography { Place, Village }
+import ./access
+import ./rows { VillageRow }
+import ./state { State }
+
+export query list(user: User, db: State) -> List<Village> { access.villages(db, user) }
+
+export mutation add(_user: User, edit db: State, place: Place) -> Int {
+  id = db.villages.size() + 1
+  check_name_is_free(db, id, place)
+  db.villages.insert(id, VillageRow(place))
+  id
+}
+
+// A village that was listed twice could be offered its own questions.
+fn check_name_is_free(db: State, id: Int, place: Place) {
+  if db.villages.find(it => it.name, VillageRow(place).name_key()) is some((other, _))
+      and other != id {
+    fail calls.invalid("That district already has a village with this name.", field: "name")
+  }
+}
