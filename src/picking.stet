@@ -1,0 +1,29 @@
+// The order in which questions get their turn: fewest answers first, and then the longest wait.
+
+pub const questions_per_stop = 3
+
+pub data Candidate { id: Int, answer_count: Int, asked_at: Moment }
+
+// This is the brief's rule, for claims to compare the code with.
+pub spec fn has_better_right(a: Candidate, b: Candidate) -> Bool {
+  a.answer_count < b.answer_count or (a.answer_count == b.answer_count and a.asked_at < b.asked_at)
+}
+
+// Of two that were typed in at the same instant, the one that was saved first has the lower id.
+pub fn in_turn(candidates: [Candidate]) -> List<Candidate> {
+  candidates.sorted_by(it => (it.answer_count, it.asked_at, it.id))
+}
+
+pub fn pick(candidates: [Candidate]) -> List<Candidate> {
+  claim result.size == min(candidates.size, 3)
+  claim every picked in result { candidates.has(picked) }
+
+  // No question is passed over for one that has less right to a turn.
+  claim every other in candidates {
+    result.has(other) or every picked in result { not has_better_right(other, picked) }
+  }
+
+  var line = in_turn(candidates)
+  line.truncate(questions_per_stop)
+  line
+}
