@@ -1,10 +1,12 @@
 // What the server saves, and the rules that it follows. Rows are held in memory, and each change is
 // synced to a log on disk before the reply is sent.
 import server/members
+import server/private_rows { Private }
 import server/saved_state
 import server/store
 import ./roles { Role }
-import ./rows { VillageIndexes, VillageRow }
+import ./rows { EntryIndexes, EntryRow, StopIndexes, StopRow, VillageIndexes, VillageRow, WordsRow }
+import ./rules
 
 // A form shows the message that follows each `where`.
 pub type UserName = Text
@@ -13,9 +15,27 @@ pub type UserName = Text
 pub type State {
   pub names: store.Table<Text, UserName> = store.Table(),  // by user id
   pub villages: store.Table<Int, VillageRow, store.InMemory, VillageIndexes> = store.Table(),
+
+  // Stops are numbered in the order that they were opened.
+  pub stops: store.Table<Int, StopRow, store.InMemory, StopIndexes> = store.Table(),
+  pub entries: store.Table<Int, EntryRow, store.InMemory, EntryIndexes> = store.Table(),
+
+  // What was said is kept apart, by its entry's id, so that a query can't show it by mistake.
+  pub words: store.Table<Int, Private<WordsRow>> = store.Table(),
+
+  // A deleted entry's id isn't used again, since a screen may still show it.
+  pub last_entry_id: Int = 0,
 }
 
 pub State is store.Tables
+
+pub fn State.latest_stop_at(self, village: Int) -> Int? {
+  @stops.all_with_key(it => it.village, village).keys().max()
+}
+
+pub fn State.was_offered(self, question: Int) -> Bool {
+  @stops.count_by(it => it.question, question) > 0
+}
 
 pub const database = saved_state.Database<State>.new()
 
@@ -37,18 +57,50 @@ pub State is saved_state.Stored {
   // This runs after every change. If a rule is broken, nothing is saved. Each `proved require` has
   // `stet prove` show that no mutation can break the rule above it.
   fn rules(before: State, after: State, edit tx: saved_state.Tx) {
-    State { names, villages } = after
+    State { names, villages: _, stops: _, entries: _, words: _, last_entry_id: _ } = after
     is_curator = roles.is_curator(tx.role)
 
     only_own_name = names.all_changes(before.names, (member_id, _, _) => member_id == tx.user_id)
     tx.guard_rule("only a curator can set someone else's name", only_own_name or is_curator)
 
-    villages_stay = villages.all_changes(before.villages, (_, old_place, new_place) => {
-      old_place is none or (is_curator and new_place is not none)
-    })
-
-    kept_villages =
-      tx.keeps_rule("only a curator corrects a village, and none is deleted", villages_stay)
+    kept_villages = tx.keeps_rule(
+      "only a curator corrects a village, and none is deleted",
+      rules.villages_stay(before, after, is_curator),
+    )
     proved require kept_villages
+
+    kept_stops =
+      tx.keeps_rule("a stop's questions stay fixed", rules.stops_are_fixed(before, after))
+    proved require kept_stops
+
+    kept_offers = tx.keeps_rule(
+      "a village is only offered others' approved questions that it hasn't answered",
+      rules.offers_are_fair(before, after),
+    )
+    proved require kept_offers
+
+    kept_origins = tx.keeps_rule(
+      "an entry fits its stop, and stays with it",
+      rules.entries_fit_their_stops(before, after),
+    )
+    proved require kept_origins
+
+    kept_decisions = tx.keeps_rule(
+      "only a curator decides on an entry, and then it's kept",
+      rules.only_curators_decide(before, after, is_curator),
+    )
+    proved require kept_decisions
+
+    kept_words = tx.keeps_rule(
+      "only a curator corrects an entry that's been decided on",
+      rules.decided_words_stay(before, after, is_curator),
+    )
+    proved require kept_words
+
+    kept_wording = tx.keeps_rule(
+      "a question that a stop was offered keeps its wording",
+      rules.offered_wording_is_fixed(before, after),
+    )
+    proved require kept_wording
   }
 }

@@ -1,11 +1,41 @@
 // These tests break each rule in `State.rules` on purpose. The mutations never do, so nothing else
 // would notice if a rule were weakened or removed.
+import time
+import ../share/entry { EntryText, Speaker, Status, Words }
+import ./offers
+import ./rows { Kind }
 import ./villages { khuri, place }
 
+// Village 1 asked entries 1 to 3, of which 3 is still waiting. At stop 2, village 2 was offered 1
+// and 2, and its answer to 1 was declined. Stop 3 is a return to village 1.
 fn sample_state() -> State {
-  var sample = State {}
-  sample.villages.insert(1, VillageRow(khuri))
-  sample
+  var db = State {}
+  db.villages.insert(1, VillageRow(khuri))
+  db.stops.insert(1, stop_at(1, []))
+  db.stops.insert(2, stop_at(2, [1, 2]))
+  db.stops.insert(3, stop_at(1, []))
+  db.entries.insert(1, entry_at(1, 1, :question, :approved))
+  db.entries.insert(2, entry_at(1, 1, :question, :approved))
+  db.entries.insert(3, entry_at(1, 1, :question, :waiting))
+  db.entries.insert(4, entry_at(2, 2, :answer(1), :declined("")))
+  for id in 1..=4 { db.words.insert(id, saying("Something")) }
+  db
+}
+
+fn stop_at(village: Int, questions: [Int]) -> StopRow {
+  StopRow { village, day: time.date(Moment.epoch()), questions }
+}
+
+fn entry_at(stop: Int, village: Int, kind: Kind, status: Status) -> EntryRow {
+  EntryRow { kind, stop, village, recorded_at: Moment.epoch(), status }
+}
+
+fn saying(text: EntryText, speaker: Speaker = "") -> Private<WordsRow> {
+  rows.sealed(Words { text, speaker })
+}
+
+fn set_status(edit db: State, id: Int, status: Status) {
+  expect db.entries.update(id, saved => { saved.status = status })
 }
 
 // Returns the name of the rule that stops Ann from making this edit, or none if she may.
@@ -31,4 +61,59 @@ test "only a curator corrects a village, and none is deleted" {
   expect broken_rule(:curator, db => db.villages.put(1, osian)) is none
   expect broken_rule(:guide, db => db.villages.put(1, osian)) == rule
   expect broken_rule(:curator, db => db.villages.remove(1)) == rule
+}
+
+test "a stop's questions stay fixed" {
+  rule = "a stop's questions stay fixed"
+  expect broken_rule(:curator, db => db.stops.put(2, stop_at(2, [2]))) == rule
+  expect broken_rule(:curator, db => db.stops.remove(2)) == rule
+}
+
+test "a village is only offered others' approved questions that it hasn't answered" {
+  expect broken_rule(:guide, db => db.stops.put(4, stop_at(2, [2]))) is none
+
+  // These are its own, one that it answered, one that's waiting, an answer, and no entry at all.
+  (village, question) = each((1, 2), (2, 1), (2, 3), (3, 4), (3, 9))
+  expect broken_rule(:curator, db => db.stops.put(4, stop_at(village, [question])))
+    == "a village is only offered others' approved questions that it hasn't answered"
+  expect not offers.questions_for(sample_state(), village).has(question)
+}
+
+test "an entry fits its stop, and stays with it" {
+  rule = "an entry fits its stop, and stays with it"
+  fitting = entry_at(2, 2, :answer(2), :waiting)
+  expect broken_rule(:guide, db => db.entries.put(5, fitting)) is none
+  expect broken_rule(:curator, db => db.entries.put(3, fitting)) == rule
+
+  misfit = each(
+    entry_at(2, 2, :answer(3), :waiting),  // It wasn't offered that question.
+    entry_at(2, 1, :question, :waiting),   // That stop was at another village.
+    entry_at(1, 1, :question, :waiting),   // The bus has been back since.
+    entry_at(9, 1, :question, :waiting),   // There's no such stop.
+  )
+  expect broken_rule(:curator, db => db.entries.put(5, misfit)) == rule
+}
+
+test "only a curator decides on an entry, and then it's kept" {
+  rule = "only a curator decides on an entry, and then it's kept"
+  expect broken_rule(:curator, db => set_status(edit db, 3, :approved)) is none
+  expect broken_rule(:guide, db => db.entries.remove(3)) is none
+  expect broken_rule(:guide, db => set_status(edit db, each(3, 4), :approved)) == rule
+  expect broken_rule(:guide, db => db.entries.put(5, entry_at(2, 2, :question, :approved))) == rule
+  expect broken_rule(:curator, db => set_status(edit db, 4, :waiting)) == rule
+  expect broken_rule(:curator, db => db.entries.remove(each(1, 4))) == rule
+}
+
+test "only a curator corrects an entry that's been decided on" {
+  rule = "only a curator corrects an entry that's been decided on"
+  expect broken_rule(:guide, db => db.words.put(3, saying("Else"))) is none
+  expect broken_rule(:curator, db => db.words.put(4, saying("Else"))) is none
+  expect broken_rule(:guide, db => db.words.put(each(1, 4), saying("Something", "Ann"))) == rule
+  expect broken_rule(:curator, db => db.words.remove(4)) == rule
+}
+
+test "a question that a stop was offered keeps its wording" {
+  expect broken_rule(:curator, db => db.words.put(1, saying("Something", "A potter"))) is none
+  expect broken_rule(:curator, db => db.words.put(each(1, 2), saying("Else")))
+    == "a question that a stop was offered keeps its wording"
 }

@@ -1,0 +1,28 @@
+// Which questions a village may be offered, and which three it gets.
+import ./picking { Candidate }
+import ./state { State }
+
+pub fn may_offer(db: State, question: Int, village: Int) -> Bool {
+  entry = db.entries.get(question) else return false
+  entry.is_approved_question()
+    and entry.village != village
+    and not has_answered(db, village, question)
+}
+
+fn has_answered(db: State, village: Int, question: Int) -> Bool {
+  db.entries.count_by(it => it.answered, (village, question)) > 0
+}
+
+fn candidate(db: State, id: Int) -> Candidate {
+  entry = db.entries.get(id) else panic("only saved questions are candidates")
+  answer_count = db.entries.count_by(it => it.counts_for, id)
+  Candidate { id, answer_count, asked_at: entry.recorded_at }
+}
+
+pub fn questions_for(db: State, village: Int) -> List<Int> {
+  claim result.size <= 3
+  claim every id in result { may_offer(db, id, village) }
+
+  allowed = db.entries.all().keys().filter(id => may_offer(db, id, village))
+  picking.pick(allowed.map(id => candidate(db, id))).map(picked => picked.id)
+}

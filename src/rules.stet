@@ -1,0 +1,68 @@
+// Each of these says whether a change keeps one of the rules that `State.rules` lists.
+import ./access
+import ./rows { EntryRow }
+import ./state { State }
+
+// ## Villages and stops
+
+pub fn villages_stay(before: State, after: State, is_curator: Bool) -> Bool {
+  after.villages.all_changes(before.villages, (_, old_village, new_village) => {
+    old_village is none or (is_curator and new_village is not none)
+  })
+}
+
+pub fn stops_are_fixed(before: State, after: State) -> Bool {
+  after.stops.all_old_rows(before.stops, _ => false)
+}
+
+// This doesn't call offers.stet, so that a slip there can't change the rule as well.
+pub fn offers_are_fair(before: State, after: State) -> Bool {
+  after.stops.all_changes(before.stops, (_, _, new_stop) => {
+    stop = new_stop else return true
+    stop.questions.all(id => {
+      before.entries.get(id) is some(entry)
+        and entry.kind is :question
+        and entry.status is :approved
+        and entry.village != stop.village
+        and before.entries.count_by(it => it.answered, (stop.village, id)) == 0
+    })
+  })
+}
+
+// ## Entries
+
+pub fn entries_fit_their_stops(before: State, after: State) -> Bool {
+  after.entries.all_changes(before.entries, (_, old_entry, new_entry) => {
+    entry = new_entry else return true
+    earlier = old_entry else return fits_its_stop(before, entry)
+    entry == EntryRow { ..earlier, status: entry.status }
+  })
+}
+
+// A late answer at an older stop could be to a question that the village has been offered since.
+fn fits_its_stop(db: State, entry: EntryRow) -> Bool {
+  stop = db.stops.get(entry.stop) else return false
+  if entry.kind is :answer(question) and not stop.questions.has(question) { return false }
+  entry.village == stop.village and db.latest_stop_at(stop.village) == entry.stop
+}
+
+pub fn only_curators_decide(before: State, after: State, is_curator: Bool) -> Bool {
+  after.entries.all_changes(before.entries, (_, old_entry, new_entry) => {
+    if is_decided(new_entry) { is_curator } else { not is_decided(old_entry) }
+  })
+}
+
+pub fn decided_words_stay(before: State, after: State, is_curator: Bool) -> Bool {
+  after.words.all_changes(before.words, (id, _, new_words) => {
+    not is_decided(after.entries.get(id)) or (is_curator and new_words is not none)
+  })
+}
+
+fn is_decided(entry: EntryRow?) -> Bool { entry is some(saved) and saved.status is not :waiting }
+
+pub fn offered_wording_is_fixed(before: State, after: State) -> Bool {
+  after.words.all_changes(before.words, (id, old_words, new_words) => {
+    earlier = old_words else return true
+    not before.was_offered(id) or (new_words is some(later) and access.is_same_text(earlier, later))
+  })
+}
