@@ -1,17 +1,54 @@
 // Who may see and do what. Queries and mutations get their rows from these functions, and don't
 // test the user themselves. One that takes a User is for the crew, since only they have accounts.
+import calls
 import server/backend { User }
 import server/private_rows { Private }
 import ../share/entry { Words }
 import ../share/geography { Village }
-import ./rows { WordsRow }
+import ./roles
+import ./rows { EntryRow, StopRow, WordsRow }
 import ./state { State }
 
 pub fn villages(db: State, _user: User) -> List<Village> {
   db.villages.all().map(row => Village { id: row.key(), place: row.value().place() })
 }
 
+pub fn village(db: State, _user: User, id: Int) -> Village {
+  saved = db.villages.get(id) else fail calls.not_found("There's no such village.")
+  Village { id, place: saved.place() }
+}
+
+pub fn stop(db: State, _user: User, id: Int) -> StopRow {
+  db.stops.get(id) else fail calls.not_found("There's no such stop.")
+}
+
+pub type EntryAction = read | correct | delete
+
+// Returns why `user` may not do `action` to this entry, or none if they may. The lists ask this
+// too, so the page offers only what the server would allow.
+pub fn entry_refusal(user: User, saved: EntryRow, action: EntryAction) -> Str? {
+  entry_rules(action, is_waiting: saved.status is :waiting, is_curator: roles.is_curator(user.role))
+}
+
+table entry_rules(action: EntryAction, is_waiting: Bool, is_curator: Bool) -> Str? {
+  :read    | _     | _     => none
+  _        | true  | _     => none
+  :correct | false | true  => none
+  :correct | false | false => "The curator has decided on this, so only a curator can correct it."
+  :delete  | false | _     => "The curator has decided on this, so it can't be deleted."
+}
+
+pub fn entry(db: State, user: User, id: Int, action: EntryAction) -> EntryRow {
+  saved = db.entries.get(id) else fail calls.not_found("That entry has been deleted.")
+  if entry_refusal(user, saved, action) is some(reason) { fail calls.forbidden(reason) }
+  saved
+}
+
 // ## Looking inside an entry's words
+
+pub fn crew_words(db: State, _user: User, id: Int) -> Words {
+  unsealed(db.words.get(id) else fail calls.not_found("That entry has been deleted."))
+}
 
 // This lets a rule compare two wordings without being given either.
 pub fn is_same_text(a: Private<WordsRow>, b: Private<WordsRow>) -> Bool {

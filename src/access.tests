@@ -18,7 +18,7 @@ const not_for_visitors = """
 
 const not_for_guides = """
   /_calls/* except /_calls/account/* /_calls/reset/* /_calls/session /_calls/sign_out
-  /_calls/villages/list /_calls/villages/add
+  /_calls/villages/list /_calls/villages/add /_calls/stops/* /_calls/entries/*
   """
 
 fn set_up_crew(name: Str) -> Customer {

@@ -9,14 +9,15 @@ import ./roles { Role }
 // Returns someone whom the curator has invited, and their account's id.
 pub fn invited(name: Str, role: Role = :guide) -> (TestClient, Text) {
   (curator, since) = (signed_in("curator"), checkpoint())
-  curator.send(Server.people.invite(name, "{name}@example.com", role))
+  curator.send(Server.people.invite(name, "{name.lower_ascii()}@example.com", role))
   anonymous().send(Server.reset.set_password(mailed_code(name, since), "a-password"))
   (signed_in(name), id_of(curator, name))
 }
 
 fn id_of(curator: TestClient, name: Str) -> Text {
   everyone = curator.send(Server.people.list())
-  copy (everyone.first_where(it => it.email == "{name}@example.com") else panic("not listed")).id
+  copy (everyone.first_where(it => it.email == "{name.lower_ascii()}@example.com")
+    else panic("not listed")).id
 }
 
 test "a curator invites someone as a curator, demotes them, and disables them"

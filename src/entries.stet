@@ -1,0 +1,62 @@
+// Typing in, correcting and deleting questions and answers.
+import calls { Edit, Seen }
+import server/backend { Now, User }
+import ../share/entry { Status, Words }
+import ./access
+import ./rows { EntryRow, Kind }
+import ./state { State }
+
+// An entry as someone saw it. The page passes this back, so that nobody acts on words that have
+// changed since.
+pub data Entry { key id: Int, words: Words, status: Status }
+
+pub data ListedEntry { entry: Entry, may_correct: Bool, may_delete: Bool }
+
+pub fn listed(db: State, user: User, id: Int) -> ListedEntry {
+  saved = access.entry(db, user, id, :read)
+  ListedEntry {
+    entry: Entry { id, words: access.crew_words(db, user, id), status: saved.status },
+    may_correct: access.entry_refusal(user, saved, :correct) is none,
+    may_delete: access.entry_refusal(user, saved, :delete) is none,
+  }
+}
+
+export mutation ask(user: User, edit db: State, now: Now, stop: Int, words: Words) -> Int {
+  add(edit db, user, now, stop, :question, words)
+}
+
+fn add(edit db: State, user: User, now: Moment, stop: Int, kind: Kind, words: Words) -> Int {
+  village = access.stop(db, user, stop).village
+  if db.latest_stop_at(village) != stop {
+    fail calls.invalid("The bus has been back to this village since. Add this to its latest stop.")
+  }
+
+  id = db.last_entry_id + 1
+  db.last_entry_id = id
+  db.entries.insert(id, EntryRow { kind, stop, village, recorded_at: now, status: :waiting })
+  db.words.insert(id, rows.sealed(words))
+  id
+}
+
+export mutation correct(user: User, edit db: State, id: Int, change: Edit<Words>) -> Words {
+  _ = access.entry(db, user, id, :correct)
+  saved = access.crew_words(db, user, id)
+  words = change.over(saved)
+  if words.text != saved.text and db.was_offered(id) {
+    fail calls.invalid(
+      "A stop has been offered this question, so its wording is fixed. You can still change who asked it."
+    )
+  }
+
+  db.words.put(id, rows.sealed(words))
+  words
+}
+
+export mutation delete(user: User, edit db: State, seen: Seen<Entry>) {
+  id = seen.value.id
+  _ = access.entry(db, user, id, :delete)
+  seen.check_unchanged(listed(db, user, id).entry)
+  if db.was_offered(id) { panic("a question is only offered once it's approved") }
+  db.entries.remove(id)
+  db.words.remove(id)
+}

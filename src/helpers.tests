@@ -1,0 +1,38 @@
+// What the scenes share: a guide and a curator, who call the server as their pages would.
+import server/scenarios { TestClient }
+import ../share/entry { EntryText, Speaker, Words }
+import ./account { signed_in }
+import ./entries
+import ./people { invited }
+import ./stops
+import ./villages { place }
+
+// These are the ids of the villages that a Crew starts with.
+pub const khuri = 1
+pub const osian = 2
+pub const bagru = 3
+pub const molela = 4
+
+pub data Crew { guide: TestClient, curator: TestClient }
+
+pub fn Crew.new() -> Crew {
+  (guide, _) = invited("Gita")
+  places = [
+    place("Khuri", "Jaisalmer", 26.61, 70.71),
+    place("Osian", "Jodhpur", 26.72, 72.91),
+    place("Bagru", "Jaipur", 26.81, 75.55),
+    place("Molela", "Rajsamand", 24.94, 73.72),
+  ]
+  for it in places { _ = guide.send(Server.villages.add(it)) }
+  Crew { guide, curator: signed_in("curator") }
+}
+
+pub fn said(text: Str, speaker: Speaker = "") -> Words {
+  Words { text: EntryText.of(text) else panic("a test's words are valid"), speaker }
+}
+
+pub fn Crew.open(self, village: Int) -> Int { @guide.send(Server.stops.open(village)) }
+
+pub fn Crew.ask(self, stop: Int, text: Str, speaker: Speaker = "") -> Int {
+  @guide.send(Server.entries.ask(stop, said(text, speaker)))
+}

@@ -1,0 +1,68 @@
+// Opening a stop, and what a guide sees there.
+import calls
+import time
+import server/backend { Now, User }
+import ../share/geography { Village }
+import ./access
+import ./entries { ListedEntry }
+import ./offers
+import ./rows { Kind, StopRow }
+import ./state { State }
+
+pub data Stop { key id: Int, village: Village, day: time.Date }
+
+// `answers` are those that were given at this stop.
+pub data Offer { question: ListedEntry, asked_at: Stop, answers: List<ListedEntry> }
+
+pub data StopDetail {
+  stop: Stop,
+  offers: List<Offer>,
+  own_questions: List<ListedEntry>,
+  return_visit: Int?,  // the stop that takes this village's entries now, if it isn't this one
+  is_newest: Bool,
+}
+
+// India has one time zone, and no summer time.
+fn day_in_india(now: Moment) -> time.Date { time.date(now + 5h + 30m) }
+
+// Returns the stop's id. If two guides open the same village, they both get the same stop.
+export mutation open(user: User, edit db: State, now: Now, village: Int) -> Int {
+  _ = access.village(db, user, village)
+  day = day_in_india(now)
+  if stop_on(db, village, day) is some(opened) { return opened }
+
+  id = db.stops.size() + 1
+  db.stops.insert(id, StopRow { village, day, questions: offers.questions_for(db, village) })
+  id
+}
+
+fn stop_on(db: State, village: Int, day: time.Date) -> Int? {
+  latest = try db.latest_stop_at(village)
+  if db.stops.get(latest)?.day == day { latest } else { none }
+}
+
+export query detail(user: User, db: State, id: Int) -> StopDetail {
+  saved = access.stop(db, user, id)
+  latest = db.latest_stop_at(saved.village)
+  StopDetail {
+    stop: described(db, user, id),
+    offers: saved.questions.map(question => Offer {
+      question: entries.listed(db, user, question),
+      asked_at: described(db, user, access.entry(db, user, question, :read).stop),
+      answers: entries_at(db, user, id, :answer(question)),
+    }),
+    own_questions: entries_at(db, user, id, :question),
+    return_visit: if latest == id { none } else { latest },
+    is_newest: id == db.stops.size(),
+  }
+}
+
+pub fn described(db: State, user: User, id: Int) -> Stop {
+  saved = access.stop(db, user, id)
+  Stop { id, village: access.village(db, user, saved.village), day: saved.day }
+}
+
+fn entries_at(db: State, user: User, stop: Int, kind: Kind) -> List<ListedEntry> {
+  ids = db.entries.all_with_key(it => it.stop, stop).keys()
+  ids.filter(id => db.entries.get(id)?.kind == kind).map(id => entries.listed(db, user, id))
+}
