@@ -9,6 +9,10 @@ import ./roles
 import ./rows { EntryRow, StopRow, WordsRow }
 import ./state { State }
 
+pub fn check_is_curator(user: User) {
+  if not roles.is_curator(user.role) { fail calls.forbidden("Only a curator can do that.") }
+}
+
 pub fn villages(db: State, _user: User) -> List<Village> {
   db.villages.all().map(row => Village { id: row.key(), place: row.value().place() })
 }

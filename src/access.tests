@@ -1,9 +1,12 @@
 import server/access_test { Customer }
 import server/scenarios { anonymous }
 import server/two_worlds
+import ../share/geography { PlaceName }
 import ./account { signed_in }
+import ./helpers { Crew }
 import ./main { play }
 import ./people { invited }
+import ./villages { place }
 
 // The crew all work on the same data, so this checks their roles. It finds each export by itself.
 test "each route is refused to those whom it isn't for" with scenarios {
@@ -19,11 +22,19 @@ const not_for_visitors = """
 const not_for_guides = """
   /_calls/* except /_calls/account/* /_calls/reset/* /_calls/session /_calls/sign_out
   /_calls/villages/list /_calls/villages/add /_calls/stops/* /_calls/entries/*
+  /_calls/review/waiting_count
   """
 
 fn set_up_crew(name: Str) -> Customer {
   ((guide, _), (signed_out, _)) = (invited(name), invited("old-{name}"))
   expect signed_out.post("/_calls/sign_out", "").status() == 204
+
+  crew = Crew { guide: copy guide, curator: signed_in("curator") }
+  village = place(PlaceName.of(name) else panic("it's short"), "Barmer", 26.0, 71.0)
+  stop = crew.open(guide.send(Server.villages.add(village)))
+  crew.approve(crew.ask(stop, "Approved for {name}?"))
+  crew.decline(crew.ask(stop, "Declined for {name}?"))
+  _ = crew.ask(stop, "Waiting for {name}?")
   Customer {
     people: [copy guide],
     staff: [signed_in("curator")],

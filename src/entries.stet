@@ -25,6 +25,25 @@ export mutation ask(user: User, edit db: State, now: Now, stop: Int, words: Word
   add(edit db, user, now, stop, :question, words)
 }
 
+export mutation answer(
+  user: User,
+  edit db: State,
+  now: Now,
+  stop: Int,
+  question: Int,
+  words: Words,
+) -> Int {
+  if not access.stop(db, user, stop).questions.has(question) {
+    fail calls.invalid("That isn't one of this stop's questions.")
+  }
+
+  if not access.entry(db, user, question, :read).is_approved_question() {
+    fail calls.invalid("The curator has taken this question down, so it takes no more answers.")
+  }
+
+  add(edit db, user, now, stop, :answer(question), words)
+}
+
 fn add(edit db: State, user: User, now: Moment, stop: Int, kind: Kind, words: Words) -> Int {
   village = access.stop(db, user, stop).village
   if db.latest_stop_at(village) != stop {

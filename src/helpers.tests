@@ -1,9 +1,11 @@
 // What the scenes share: a guide and a curator, who call the server as their pages would.
+import calls { Seen }
 import server/scenarios { TestClient }
 import ../share/entry { EntryText, Speaker, Words }
 import ./account { signed_in }
 import ./entries
 import ./people { invited }
+import ./review { Submission, Tray }
 import ./stops
 import ./villages { place }
 
@@ -35,4 +37,30 @@ pub fn Crew.open(self, village: Int) -> Int { @guide.send(Server.stops.open(vill
 
 pub fn Crew.ask(self, stop: Int, text: Str, speaker: Speaker = "") -> Int {
   @guide.send(Server.entries.ask(stop, said(text, speaker)))
+}
+
+pub fn Crew.answer(self, stop: Int, question: Int, text: Str, speaker: Speaker = "") -> Int {
+  @guide.send(Server.entries.answer(stop, question, said(text, speaker)))
+}
+
+pub fn Crew.offered(self, stop: Int) -> List<Int> {
+  @guide.send(Server.stops.detail(stop)).offers.map(offer => offer.question.entry.id)
+}
+
+// Returns an entry as the curator's desk shows it now.
+pub fn Crew.seen(self, id: Int) -> Seen<Submission> {
+  for tray in Tray.all {
+    for page in 1..=@curator.send(Server.review.list(tray, "", 1)).paging.page_count {
+      listed = @curator.send(Server.review.list(tray, "", page)).submissions
+      if listed.first_where(it => it.id == id) is some(found) { return Seen.of(found) }
+    }
+  }
+
+  panic("every entry is in a tray")
+}
+
+pub fn Crew.approve(self, id: Int) { @curator.send(Server.review.approve(@seen(id))) }
+
+pub fn Crew.decline(self, id: Int) {
+  @curator.send(Server.review.decline(@seen(id), "It names a child."))
 }

@@ -6,6 +6,7 @@ import ./account_mail
 import ./entries
 import ./people
 import ./reset
+import ./review
 import ./state { database }
 import ./stops
 import ./villages
@@ -22,6 +23,7 @@ pub fn add(edit router: backend.Router) {
   entries.add_routes(edit router)
   people.add_routes(edit router)
   reset.add_routes(edit router)
+  review.add_routes(edit router)
   stops.add_routes(edit router)
   villages.add_routes(edit router)
   backend.add_sign_out(edit router, database)

@@ -1,0 +1,80 @@
+// The curator's desk, where each entry is approved or declined.
+import calls { Seen }
+import text_search
+import server/backend { User }
+import ../share/entry { Reason, Status }
+import ./access
+import ./entries { Entry }
+import ./paging
+import ./state { State }
+import ./stops { Stop }
+
+pub type Tray = waiting | approved | declined
+
+// This is all that a decision depends on. It has the village, since that becomes public too.
+// `question` is the one that the entry answers, if it's an answer.
+pub data Submission { key id: Int, entry: Entry, stop: Stop, question: Entry? }
+
+pub data TrayPage { submissions: List<Submission>, paging: paging.Paging }
+
+export query list(user: User, db: State, tray: Tray, search: Text, page: Int) -> TrayPage {
+  access.check_is_curator(user)
+  var ids = ids_in(db, tray).filter(id => matches(submission(db, user, id), search))
+
+  // Work is done in the order that it came, and looked back on from the newest.
+  if tray is not :waiting { ids.reverse() }
+  shown = paging.Paging(ids.size, page)
+  TrayPage { submissions: shown.part_of(ids).map(id => submission(db, user, id)), paging: shown }
+}
+
+export query waiting_count(_user: User, db: State) -> Int { ids_in(db, :waiting).size }
+
+export mutation approve(user: User, edit db: State, seen: Seen<Submission>) {
+  decide(edit db, user, seen, :approved)
+}
+
+// This also takes down an entry that was approved.
+export mutation decline(user: User, edit db: State, seen: Seen<Submission>, reason: Reason) {
+  decide(edit db, user, seen, :declined(reason))
+}
+
+fn decide(edit db: State, user: User, seen: Seen<Submission>, status: Status) {
+  access.check_is_curator(user)
+  id = seen.value.id
+  var saved = access.entry(db, user, id, :read)
+  seen.check_unchanged(submission(db, user, id))
+  saved.status = status
+  db.entries.put(id, saved)
+}
+
+table tray_for(status: Status) -> Tray {
+  :waiting     => :waiting
+  :approved    => :approved
+  :declined(_) => :declined
+}
+
+fn ids_in(db: State, tray: Tray) -> List<Int> {
+  db.entries.all()
+    .filter_map(row => if tray_for(row.value().status) == tray { some(row.key()) } else { none })
+}
+
+fn submission(db: State, user: User, id: Int) -> Submission {
+  saved = access.entry(db, user, id, :read)
+  Submission {
+    id,
+    entry: entries.listed(db, user, id).entry,
+    stop: stops.described(db, user, saved.stop),
+    question: match saved.kind {
+      :question => none
+      :answer(question) => entries.listed(db, user, question).entry
+    },
+  }
+}
+
+fn matches(submitted: Submission, search: Str) -> Bool {
+  words = submitted.entry.words
+  text_search.contains(
+    "{words.text} {words.speaker} {submitted.stop.village.place.name}",
+    search.trim(),
+  )
+}
