@@ -22,7 +22,29 @@ fn candidate(db: State, id: Int) -> Candidate {
 pub fn questions_for(db: State, village: Int) -> List<Int> {
   claim result.size <= 3
   claim every id in result { may_offer(db, id, village) }
+  claim every i in 0..result.size {
+    every j in 0..i { result[i] != result[j] }
+  }
+
+  // A question is only left out if three others have at least as much right to a turn.
+  claim every other: Int {
+    if may_offer(db, other, village) and not result.has(other) {
+      result.size == 3 and every id in result {
+        not picking.has_better_right(candidate(db, other), candidate(db, id))
+      }
+    }
+  }
 
   allowed = db.entries.all().keys().filter(id => may_offer(db, id, village))
-  picking.pick(allowed.map(id => candidate(db, id))).map(picked => picked.id)
+  candidates = allowed.map(id => candidate(db, id))
+  prove every i in 0..allowed.size {
+    every j in 0..i { allowed[i] != allowed[j] }
+  }
+
+  prove every id: Int {
+    if may_offer(db, id, village) { allowed.has(id) }
+  }
+
+  prove every id in allowed { candidates.has(candidate(db, id)) }
+  picking.pick(candidates).map(picked => picked.id)
 }

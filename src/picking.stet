@@ -9,6 +9,12 @@ pub spec fn has_better_right(a: Candidate, b: Candidate) -> Bool {
   a.answer_count < b.answer_count or (a.answer_count == b.answer_count and a.asked_at < b.asked_at)
 }
 
+pub spec fn has_no_repeats(line: [Candidate]) -> Bool {
+  every i in 0..line.size {
+    every j in 0..i { line[i].id != line[j].id }
+  }
+}
+
 // Of two that were typed in at the same instant, the one that was saved first has the lower id.
 pub fn in_turn(candidates: [Candidate]) -> List<Candidate> {
   candidates.sorted_by(it => (it.answer_count, it.asked_at, it.id))
@@ -17,10 +23,12 @@ pub fn in_turn(candidates: [Candidate]) -> List<Candidate> {
 pub fn pick(candidates: [Candidate]) -> List<Candidate> {
   claim result.size == min(candidates.size, 3)
   claim every picked in result { candidates.has(picked) }
+  claim if has_no_repeats(candidates) { has_no_repeats(result) }
 
   // No question is passed over for one that has less right to a turn.
   claim every other in candidates {
-    result.has(other) or every picked in result { not has_better_right(other, picked) }
+    result.has(other)
+      or (result.size == 3 and every picked in result { not has_better_right(other, picked) })
   }
 
   var line = in_turn(candidates)
