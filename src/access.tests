@@ -1,3 +1,4 @@
+import calls { Edit }
 import server/access_test { Customer }
 import server/scenarios { anonymous }
 import server/two_worlds
@@ -31,7 +32,9 @@ fn set_up_crew(name: Str) -> Customer {
 
   crew = Crew { guide: copy guide, curator: signed_in("curator") }
   village = place(PlaceName.of(name) else panic("it's short"), "Barmer", 26.0, 71.0)
-  stop = crew.open(guide.send(Server.villages.add(village)))
+  id = guide.send(Server.villages.add(village))
+  _ = crew.curator.send(Server.villages.correct(id, Edit.of(village, village)))
+  stop = crew.open(id)
   crew.approve(crew.ask(stop, "Approved for {name}?"))
   crew.decline(crew.ask(stop, "Declined for {name}?"))
   _ = crew.ask(stop, "Waiting for {name}?")

@@ -1,5 +1,5 @@
 // The crew's list of villages, including those that the public hasn't heard from yet.
-import calls
+import calls { Edit }
 import server/backend { User }
 import ../share/geography { Place, Village }
 import ./access
@@ -13,6 +13,14 @@ export mutation add(_user: User, edit db: State, place: Place) -> Int {
   check_name_is_free(db, id, place)
   db.villages.insert(id, VillageRow(place))
   id
+}
+
+export mutation correct(user: User, edit db: State, id: Int, change: Edit<Place>) -> Place {
+  access.check_is_curator(user)
+  place = change.over(access.village(db, user, id).place)
+  check_name_is_free(db, id, place)
+  db.villages.put(id, VillageRow(place))
+  place
 }
 
 // A village that was listed twice could be offered its own questions.

@@ -1,5 +1,7 @@
+import test_tabs { css, role }
 import server/scenarios { anonymous }
 import ../share/geography { Latitude, Longitude, PlaceName, Position }
+import ./account { signed_in }
 import ./main { play }
 import ./people { invited }
 
@@ -31,5 +33,49 @@ test "a stranger can't list or add villages" with scenarios {
   play(() => {
     expect anonymous().send(Server.villages.list()) fails e and e.kind is :signed_out
     expect anonymous().send(Server.villages.add(khuri)) fails e and e.kind is :signed_out
+  })
+}
+
+test "a guide adds a village, and is told if it's outside Rajasthan" with scenarios, test_tabs {
+  play(() => {
+    tab = invited("gita").0.open_tab("/crew/villages")
+    tab.click("Add a village")
+    tab.type("Name", "Khuri")
+    tab.type(css("dialog [role=combobox]"), "jais")
+    tab.click(role(:option, "Jaisalmer"))
+    tab.type("Latitude", "70.71")
+    tab.type("Longitude", "70.71")
+    tab.click("Save village")
+    expect tab.is_visible("Enter a latitude in Rajasthan, from 23 to 30.3.")
+    tab.type("Latitude", "26.61")
+    tab.click("Save village")
+    expect tab.texts(css("tbody td")) == ["Khuri", "Jaisalmer", "26.61° N, 70.71° E", ""]
+  })
+}
+
+test "a tap on the map places the village" with scenarios, test_tabs {
+  play(() => {
+    tab = signed_in("curator").open_tab("/crew/villages")
+    tab.click("Add a village")
+    tab.click(css("svg.map"))  // That's in its middle.
+    expect (tab.value("Latitude").to_float() else 0.0).is_near(26.65, 0.03)
+    expect (tab.value("Longitude").to_float() else 0.0).is_near(73.85, 0.03)
+    expect tab.bounding_box(css(".marker")).overlaps(tab.bounding_box(css(".land")))
+  })
+}
+
+test "only a curator corrects a village" with scenarios, test_tabs {
+  play(() => {
+    (guide, _) = invited("gita")
+    id = guide.send(Server.villages.add(khuri))
+    expect not guide.open_tab("/crew/villages").is_visible("Correct Khuri")
+    expect guide.send(Server.villages.correct(id, Edit.of(khuri, khuri))) fails e
+      and e.kind is :forbidden
+
+    tab = signed_in("curator").open_tab("/crew/villages")
+    tab.click("Correct Khuri")
+    tab.type("Name", "Khuhri")
+    tab.click("Save village")
+    expect guide.send(Server.villages.list())[0].place == Place { ..khuri, name: "Khuhri" }
   })
 }

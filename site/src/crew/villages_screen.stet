@@ -1,13 +1,65 @@
 // The crew's list of villages.
-import ../../../src/villages
+import fields
+import icons { Icon }
+import extra/data_table { DataTable, column }
+import /src/account
+import /src/villages
 import ../layout { CrewLayout }
+import ./village_forms { NewVillage, VillageEditor }
+
+data Line { id: Int, name: Text, district: Text, position: Text }
+
+Line is fields.Fields
 
 view VillagesScreen() at "/crew/villages" in CrewLayout {
+  live me = await Server.account.me()
   live listed = await Server.villages.list()
+  live lines = @listed.map(it => Line {
+    id: it.id,
+    name: it.place.name,
+    district: it.place.district,
+    position: "{it.place.position.latitude.to_fixed(2)}° N, {it.place.position.longitude.to_fixed(2)}° E",
+  })
+
+  live columns = [
+    column("name", "Village"),
+    column("district", "District", filter: true),
+    column("position", "Position", sortable: false),
+    data_table.actions_column("Actions", width: 110),
+  ]
+  live table = data_table.table(@lines, line => "{line.id}", @columns, default_sort: "name")
+  var is_adding = false
+  var editing_id: Int? = none
 
   <title>"Villages"</title>
-  <h1>"Villages"</h1>
-  <ul class="list">
-    for village in @listed { <li>"{village.place.name}, {village.place.district}"</li> }
-  </ul>
+  <header>
+    <hgroup>
+      <h1>"Villages"</h1>
+      <p>"A village appears on the public board once one of its entries is approved."</p>
+    </hgroup>
+    <button class="primary" on.click={@is_adding = true}>
+      <Icon name={icons.plus}/>"Add a village"
+    </button>
+  </header>
+  <DataTable table={@table} label="Villages" empty="No villages have been added yet.">
+    view cell(line, field) {
+      if field != "actions" {
+        {@table.cell_text(line, field)}
+      } else if @me.is_curator {
+        <button
+          class="ghost small"
+          aria-label="Correct {line.name}"
+          on.click={@editing_id = line.id}
+        >
+          "Correct"
+        </button>
+      }
+    }
+  </DataTable>
+  if @is_adding {
+    <NewVillage on.close={@is_adding = false} on.add={@is_adding = false}/>
+  }
+  if @listed.first_where(it => it.id == @editing_id) is some(village) {
+    <VillageEditor village={village} on.close={@editing_id = none}/>
+  }
 }

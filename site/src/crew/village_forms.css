@@ -1,0 +1,2 @@
+.village-dialog { width: 56rem }
+.pin-map { cursor: crosshair }

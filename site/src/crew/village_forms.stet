@@ -1,0 +1,103 @@
+// The dialogs that add a village and correct one.
+import editing { Draft }
+import text_search
+import widgets/combobox
+import widgets/dialog
+import /share/geography { Place, Village }
+import /src/villages
+import ../layout { Field }
+import ../map/frame { Point }
+import ../map/rajasthan
+import ../map/sketch_map { Marker, SketchMap }
+
+pub view NewVillage(on.close, on.add: Int) {
+  var draft = Draft<Place>.blank()
+
+  <dialog.AlertDialog class="village-dialog" aria-label="New village" on.close={on.close()}>
+    <h2>"New village"</h2>
+    <form
+      edits={edit @draft}
+      key={1}
+      on.submit={
+        id = await Server.villages.add(form)
+        await on.add(id)
+      }
+    >
+      <PlaceFields place={edit @draft}/>
+      <footer>
+        <button type="button" on.click={on.close()}>"Cancel"</button>
+        <button class="primary">"Save village"</button>
+      </footer>
+    </form>
+  </dialog.AlertDialog>
+}
+
+pub view VillageEditor(village: Village, on.close) {
+  var draft = Draft.of(village.place)
+
+  <dialog.AlertDialog class="village-dialog" aria-label="Correct a village" on.close={on.close()}>
+    <h2>"Correct {village.place.name}"</h2>
+    <form
+      edits={edit @draft}
+      key={village.id}
+      on.submit={
+        await Server.villages.correct(village.id, form)
+        on.close()
+      }
+    >
+      <PlaceFields place={edit @draft}/>
+      <footer>
+        <button type="button" on.click={on.close()}>"Cancel"</button>
+        <button class="primary">"Save village"</button>
+      </footer>
+    </form>
+  </dialog.AlertDialog>
+}
+
+view PlaceFields(edit place: Draft<Place>) {
+  live typed = @place.district.text()
+  live districts =
+    rajasthan.districts.map(it => it.name).filter(it => text_search.contains(it, @typed)).sorted()
+
+  <div class="columns" style.--column-width="15rem">
+    <div class="stack">
+      <Field label="Name" value={edit @place.name} required autofocus/>
+      <div>
+        <label>
+          "District"
+          <combobox.Combobox
+            text={@typed}
+            options={@districts}
+            form-part={edit @place.district}
+            on.input={editing.enter(edit @place.district, value)}
+            on.pick={editing.enter(edit @place.district, value)}
+          >
+            view row(district) { {district} }
+          </combobox.Combobox>
+        </label>
+      </div>
+      <p class="muted">"Tap the map where the village is, or copy these from a phone's map."</p>
+      <Field label="Latitude" inputmode="decimal" value={edit @place.position.latitude} required/>
+      <Field label="Longitude" inputmode="decimal" value={edit @place.position.longitude} required/>
+    </div>
+    <div class="wide pin-map"><PinMap place={edit @place}/></div>
+  </div>
+}
+
+view PinMap(edit place: Draft<Place>) {
+  live pin: List<Marker> = match @place.position.value() {
+    some(position) => [Marker { name: @place.name.text(), position, is_home: true }]
+    none => []
+  }
+
+  <SketchMap
+    aria-label="Where the village is"
+    shown={frame.whole_state}
+    markers={@pin}
+    on.click={
+      zoom = frame.width / event.width
+      tapped = frame.whole_state.position(Point { x: event.x * zoom, y: event.y * zoom })
+      if tapped is some(position) { @place.position.set(position) }
+    }
+  />
+}
