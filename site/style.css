@@ -19,3 +19,22 @@
 .sign-in-again[open] { display: grid; gap: 1rem }
 .sign-in-again > .row { order: -1 }
 .sign-in-again::backdrop { background: var(--background) }
+
+/* These are shared by the crew's screens and the public board. */
+h1 { font-size: 2rem }
+h2 { font-size: 1.4rem }
+.columns { align-items: start }
+.grow { flex: 1 1 0; min-width: 0 }
+.bare { list-style: none; margin: 0; padding: 0 }
+.eyebrow { color: var(--primary-text); font-size: 0.875rem; font-weight: 600 }
+.said, .question { white-space: pre-line; overflow-wrap: anywhere }
+.question { font: 600 1.35rem / 1.3 var(--font-heading) }
+
+/* A question travels on a card with a printed border along its top. */
+.postcard {
+  padding-top: 1.6rem;
+  background:
+    conic-gradient(from -45deg at 50% 100%, var(--primary) 90deg, transparent 0) 0 0 / 16px 8px repeat-x,
+    var(--card);
+  break-inside: avoid;
+}

@@ -1,0 +1,11 @@
+.entry-form { gap: 0.5rem }
+.entry-form .grow { flex-basis: 14rem }
+.entry-form input { width: 100% }
+
+.recorded {
+  display: grid;
+  gap: 0.4rem;
+  padding: 0.75rem 1rem;
+  border-radius: var(--radius);
+  background: var(--sand);
+}
