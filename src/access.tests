@@ -23,7 +23,7 @@ const not_for_visitors = """
 const not_for_guides = """
   /_calls/* except /_calls/account/* /_calls/reset/* /_calls/session /_calls/sign_out
   /_calls/villages/list /_calls/villages/add /_calls/stops/* /_calls/entries/*
-  /_calls/review/waiting_count
+  /_calls/review/waiting_count /_calls/line/list
   """
 
 fn set_up_crew(name: Str) -> Customer {

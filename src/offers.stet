@@ -19,6 +19,12 @@ fn candidate(db: State, id: Int) -> Candidate {
   Candidate { id, answer_count, asked_at: entry.recorded_at }
 }
 
+pub fn whole_line(db: State) -> List<Candidate> {
+  approved =
+    db.entries.all().keys().filter(id => db.entries.get(id)?.is_approved_question() == true)
+  picking.in_turn(approved.map(id => candidate(db, id)))
+}
+
 pub fn questions_for(db: State, village: Int) -> List<Int> {
   claim result.size <= 3
   claim every id in result { may_offer(db, id, village) }

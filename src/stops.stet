@@ -1,5 +1,5 @@
 // Opening a stop, and what a guide sees there.
-import calls
+import fields
 import time
 import server/backend { Now, User }
 import ../share/geography { Village }
@@ -20,6 +20,47 @@ pub data StopDetail {
   own_questions: List<ListedEntry>,
   return_visit: Int?,  // the stop that takes this village's entries now, if it isn't this one
   is_newest: Bool,
+}
+
+pub data StopSummary {
+  id: Int,
+  village: Text,
+  district: Text,
+  day: time.Date,
+  answers: Int,
+  questions: Int,
+  waiting: Int,
+}
+
+pub StopSummary is fields.Fields
+
+// What would happen if a stop were opened at a village now.
+pub data Preview { village: Text, question_count: Int, is_open_today: Bool }
+
+export query list(user: User, db: State) -> List<StopSummary> {
+  db.stops.all().keys().map(id => summary(db, user, id))
+}
+
+fn summary(db: State, user: User, id: Int) -> StopSummary {
+  stop = described(db, user, id)
+  recorded = db.entries.all_with_key(it => it.stop, id).values()
+  StopSummary {
+    id,
+    village: stop.village.place.name,
+    district: stop.village.place.district,
+    day: stop.day,
+    answers: recorded.count(it => it.kind is :answer(_)),
+    questions: recorded.count(it => it.kind is :question),
+    waiting: recorded.count(it => it.status is :waiting),
+  }
+}
+
+export query preview(user: User, db: State, now: Now, village: Int) -> Preview {
+  Preview {
+    village: access.village(db, user, village).place.name,
+    question_count: offers.questions_for(db, village).size,
+    is_open_today: stop_on(db, village, day_in_india(now)) is not none,
+  }
 }
 
 // India has one time zone, and no summer time.

@@ -1,4 +1,5 @@
 import tasks
+import test_tabs { css, role }
 import server/scenarios { wait }
 import ./helpers { Crew, khuri, osian }
 import ./main { play }
@@ -37,5 +38,57 @@ test "several people who open a village at once get the same stop, and lose no e
 test "a stop can't be opened at a village that isn't listed" {
   play(() => {
     expect Crew().open(99) fails e and e.message == "There's no such village."
+  })
+}
+
+// ## Through the page
+
+test "a guide adds a village on arriving, and opens a stop there" with test_tabs {
+  play(() => {
+    tab = Crew().guide.open_tab("/crew")
+    tab.click("Add a village")
+    tab.type("Name", "Kaku")
+    tab.type(css("dialog [role=combobox]"), "Bikaner")
+    tab.type("Latitude", "27.4")
+    tab.type("Longitude", "73.2")
+    tab.click("Save village")
+    expect tab.value("Next village") == "Kaku, Bikaner"
+    tab.click("Open stop")
+    tab.click("Open it")
+    expect tab.texts(css("h1")) == ["Kaku"]
+      and tab.has_text(css(".empty"), "No questions were ready")
+  })
+}
+
+test "a guide hears how many questions are ready, and can back out" with test_tabs {
+  play(() => {
+    crew = Crew()
+    crew.approve(crew.ask(crew.open(khuri), "Water?"))
+    _ = crew.ask(1, "Waiting?")
+    tab = crew.guide.open_tab("/crew")
+    tab.type("Next village", "osi")
+    tab.click(role(:option, "Osian, Jodhpur"))
+    tab.click("Open stop")
+    expect tab.has_text(css("dialog"), "1 question is ready")
+    tab.click("Cancel")
+    expect crew.guide.send(Server.stops.list()).size == 1
+  })
+}
+
+test "the tour lists each stop's entries, newest stop first" with test_tabs {
+  play(() => {
+    crew = Crew()
+    crew.approve(crew.ask(crew.open(khuri), "Water?"))
+    wait(24h)
+    stop = crew.open(osian)
+    for text in ["Tanks", "Wells", "Pots"] { _ = crew.answer(stop, 1, text) }
+    _ = crew.ask(stop, "Songs?")
+
+    tab = crew.guide.open_tab("/crew")
+    expect tab.texts(css("tbody td")).join("|")
+      == "Osian|Jodhpur|Mar 2, 2027|2|3|1|4|Khuri|Jaisalmer|Mar 1, 2027|1|0|1|0"
+    expect tab.is_visible("3 answers and 1 new question so far")
+    tab.click("Continue at Osian")
+    expect tab.address() == "/crew/stops/2"
   })
 }

@@ -4,7 +4,9 @@ import calls { CallError }
 import site
 import ./layout { Layout }
 import ./account_screen
+import ./crew/line_screen
 import ./crew/stop_screen
+import ./crew/stops_screen
 import ./crew/villages_screen
 import ./people_screen
 import ./reset_screens

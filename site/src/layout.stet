@@ -32,6 +32,8 @@ pub view CrewLayout(children: view()) in Layout {
     <header>
       <a class="brand" href="/"><Icon name={icons.bus}/>"The Next Village"</a>
       <nav>
+        <NavLink to="/crew"><Icon name={icons.route}/>"Stops"</NavLink>
+        <NavLink to="/crew/line"><Icon name={icons.list_ordered}/>"Up next"</NavLink>
         <NavLink to="/crew/villages"><Icon name={icons.map_pin}/>"Villages"</NavLink>
         if @me.is_curator {
           <NavLink to="/crew/people"><Icon name={icons.users}/>"People"</NavLink>
@@ -50,7 +52,7 @@ view AccountMenu(me: Me) {
       <span class="wide-only">{me.name}</span>
     }
     <menus.MenuLink href="/crew/account">"Your password"</menus.MenuLink>
-    <menus.MenuItem on.click={Server.sign_out("/crew/villages")}>"Sign out"</menus.MenuItem>
+    <menus.MenuItem on.click={Server.sign_out("/crew")}>"Sign out"</menus.MenuItem>
   </menus.Menu>
 }
 

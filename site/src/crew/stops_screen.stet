@@ -1,0 +1,130 @@
+// The crew's first screen: where the bus is, the next stop to open, and the stops so far.
+import icons { Icon }
+import locale
+import router
+import text_search
+import extra/data_table { DataTable, column }
+import widgets/combobox
+import widgets/dialog
+import /share/geography { Village }
+import /src/stops { StopSummary }
+import /src/villages
+import ../layout { CrewLayout }
+import ./village_forms { NewVillage }
+
+view StopsScreen() at "/crew" in CrewLayout {
+  live tour = await Server.stops.list()
+  live listed = await Server.villages.list()
+
+  <title>"Stops"</title>
+  <h1>"On the road"</h1>
+  <div class="columns">
+    if @tour.last() is some(latest) { <LatestStop stop={latest}/> }
+    <NextStop choices={@listed}/>
+  </div>
+  if not @tour.is_empty() {
+    <h2>"The tour so far"</h2>
+    <StopTable tour={@tour}/>
+  }
+}
+
+view LatestStop(stop: StopSummary) {
+  <div class="card stack postcard">
+    <p class="eyebrow">"Latest stop · {locale.date(stop.day, :long)}"</p>
+    <h2>"{stop.village}, {stop.district}"</h2>
+    <p class="muted">
+      "{stop.answers.with_noun("answer", "answers")} and {stop.questions.with_noun("new question", "new questions")} so far"
+    </p>
+    <div class="row">
+      <a class="button" href="/crew/stops/{stop.id}">"Continue at {stop.village}"</a>
+    </div>
+  </div>
+}
+
+view NextStop(choices: List<Village>) {
+  var search = ""
+  var is_adding = false
+  var added: Int? = none
+  live options = choices.map(option_for)
+    .filter(it => text_search.contains(it.label, @search))
+    .sorted_by(it => it.label[..])
+
+  <div class="card stack">
+    <h2>"Where is the bus now?"</h2>
+    <form key={@added} on.submit={await open_stop(form)}>
+      <div>
+        <label>
+          "Next village"
+          <combobox.SearchableSelect
+            name="village"
+            required
+            placeholder="Start typing its name"
+            options={@options}
+            initial={choices.first_where(it => it.id == @added).map(it => option_for(it))}
+            no_options="It isn't listed yet."
+            not_an_option="Choose a village from the list, or add it as a new one."
+            on.search={@search = value}
+          />
+        </label>
+      </div>
+      <footer>
+        <button type="button" on.click={@is_adding = true}>
+          <Icon name={icons.plus}/>"Add a village"
+        </button>
+        <button class="primary">"Open stop"</button>
+      </footer>
+    </form>
+    if @is_adding {
+      <NewVillage
+        on.close={@is_adding = false}
+        on.add={(@added, @is_adding) = (some(value), false)}
+      />
+    }
+  </div>
+}
+
+fn option_for(village: Village) -> combobox.Option {
+  combobox.Option { value: "{village.id}", label: "{village.place.name}, {village.place.district}" }
+}
+
+// Opening a stop can't be undone, so the guide first hears how many questions it would get.
+fn open_stop(village: Int) {
+  preview = await Server.stops.preview(village)
+  if not preview.is_open_today {
+    ready = preview.question_count.with_noun("question is", "questions are")
+    detail = "{ready} ready for this village. Once the stop is open, its questions can't change."
+    if not await dialog.confirm(
+      "Open a stop at {preview.village}?",
+      detail: detail,
+      accept: "Open it",
+    ) {
+      return
+    }
+  }
+
+  id = await Server.stops.open(village)
+  router.push("/crew/stops/{id}")
+}
+
+view StopTable(tour: List<StopSummary>) {
+  live columns = [
+    column("village", "Village"),
+    column("district", "District", filter: true),
+    column("day", "Date"),
+    column("id", "Stop"),
+    column("answers", "Answers"),
+    column("questions", "New questions"),
+    column("waiting", "With the curator"),
+  ]
+  live table = data_table.table(tour, stop => "{stop.id}", @columns, default_sort: "-id")
+
+  <DataTable table={@table} label="Stops">
+    view cell(stop, field) {
+      match field {
+        "village" => <a class="row-link" href="/crew/stops/{stop.id}">{stop.village}</a>
+        "day" => "{locale.date(stop.day)}"
+        else => "{@table.cell_text(stop, field)}"
+      }
+    }
+  </DataTable>
+}
