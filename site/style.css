@@ -12,6 +12,8 @@
 }
 
 .short-form { max-width: 30rem }
+.search { width: min(100%, 20rem) }
+.count { margin-inline-start: 0.35em; padding-block: 0 }
 .way-out { text-align: center }
 .sign-in { width: 100%; max-width: 24rem; margin-inline: auto }
 .signed-out { visibility: hidden }

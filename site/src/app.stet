@@ -5,6 +5,7 @@ import site
 import ./layout { Layout }
 import ./account_screen
 import ./crew/line_screen
+import ./crew/review_screen
 import ./crew/stop_screen
 import ./crew/stops_screen
 import ./crew/villages_screen

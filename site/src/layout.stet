@@ -6,6 +6,7 @@ import widgets/dialog
 import widgets/menus
 import widgets/toasts
 import ../../src/account { Me }
+import ../../src/review
 import ./sign_in { SignInAgain }
 
 // Goes around every screen, and the error page.
@@ -14,7 +15,7 @@ pub view Layout(children: view()) {
   if Server.session_ended { <SignInAgain/> }
 
   // An invisible screen keeps its typing and its scroll position.
-  <div class.signed-out={Server.session_ended}>children()</div>
+  <div id="top" class.signed-out={Server.session_ended}>children()</div>
   <dialog.ConfirmDialog/>
   <toasts.ToastList/>
 
@@ -25,6 +26,7 @@ pub view Layout(children: view()) {
 // Goes around the screens that are for guides and curators.
 pub view CrewLayout(children: view()) in Layout {
   live me = await Server.account.me()
+  live waiting = await Server.review.waiting_count()
 
   task live { await Server.follow_changes() }
 
@@ -33,6 +35,15 @@ pub view CrewLayout(children: view()) in Layout {
       <a class="brand" href="/"><Icon name={icons.bus}/>"The Next Village"</a>
       <nav>
         <NavLink to="/crew"><Icon name={icons.route}/>"Stops"</NavLink>
+        if @me.is_curator {
+          <NavLink to="/crew/review">
+            <Icon name={icons.stamp}/>
+            <span>
+              "Review"
+              if @waiting > 0 { <span class="badge primary count">"{@waiting}"</span> }
+            </span>
+          </NavLink>
+        }
         <NavLink to="/crew/line"><Icon name={icons.list_ordered}/>"Up next"</NavLink>
         <NavLink to="/crew/villages"><Icon name={icons.map_pin}/>"Villages"</NavLink>
         if @me.is_curator {

@@ -1,0 +1,83 @@
+// The curator at their desk, through the page.
+import calls { Edit }
+import test_tabs { css, role }
+import server/scenarios
+import ./helpers { Crew, khuri, osian, said }
+import ./main { play }
+import ./entries
+
+with scenarios, test_tabs
+
+test "the curator corrects, approves, declines and takes down entries" {
+  play(() => {
+    crew = Crew()
+    for text in ["Wter?", "Bread?", "Songs?"] { _ = crew.ask(crew.open(khuri), text) }
+    tab = crew.curator.open_tab("/crew/review")
+    expect tab.texts(css(".said")) == ["Wter?", "Bread?", "Songs?"]
+
+    tab.click("Correct Wter?")
+    tab.type("Their words", "Water?")
+    tab.click("Save")
+    tab.click("Approve Water?")
+    expect tab.texts(css("nav .badge")) == ["2"]
+    tab.click("Approve Songs?")
+    tab.click("Decline Bread?")
+    tab.type("Tell the guide why (optional)", "Asked before.")
+    tab.click("Decline")
+    expect tab.is_visible("Nothing is waiting. You're up to date.")
+
+    tab.click(role(:tab, "Approved"))
+    expect tab.texts(css(".said")) == ["Songs?", "Water?"]
+    tab.click("Take down Water?")
+    tab.click("Take down")
+    tab.click(role(:tab, "Declined"))
+    expect tab.texts(css(".said")) == ["Bread?", "Water?"]
+    expect tab.is_visible("The curator says: Asked before.")
+  })
+}
+
+test "an answer is shown with its question, and is found by its village" {
+  play(() => {
+    crew = Crew()
+    crew.approve(crew.ask(crew.open(khuri), "Water?"))
+    _ = crew.ask(1, "Bread?")
+    _ = crew.answer(crew.open(osian), 1, "Tanks")
+    tab = crew.curator.open_tab("/crew/review?search=osian")
+    expect tab.texts(css("article p")) == ["Osian, Jodhpur answers", "Water?", "Tanks"]
+  })
+}
+
+test "Approve is refused once if the words have changed under the curator" {
+  play(() => {
+    crew = Crew()
+    id = crew.ask(crew.open(khuri), "Water?")
+    tab = crew.curator.open_tab("/crew/review")
+    tab.hide()
+    _ = crew.guide.send(Server.entries.correct(id, Edit.of(said("Water?"), said("Tea?"))))
+    tab.show()
+    tab.click("Approve Tea?")
+    expect tab.has_text(css("body"), "has changed since")
+    expect crew.seen(id).value.entry.status is :waiting
+  })
+}
+
+test "finishing the last page leads back to the one before" {
+  play(() => {
+    crew = Crew()
+    for number in 1..=21 { _ = crew.ask(crew.open(khuri), "{number}?") }
+    tab = crew.curator.open_tab("/crew/review")
+    tab.click("Next")
+    expect tab.texts(css(".said")) == ["21?"]
+    tab.click("Approve 21?")
+    expect tab.count(css(".said")) == 20
+  })
+}
+
+test "a guide has no link to the desk, and is told why if they go there" {
+  play(() => {
+    tab = Crew().guide.open_tab("/crew")
+    expect not tab.is_visible("Review") and not tab.is_visible("People")
+    tab.visit("/crew/review")
+    expect tab.is_visible("Only a curator can do that.")
+  })
+}
