@@ -13,3 +13,23 @@ pub type PlaceName = Text
 pub data Place { name: PlaceName, district: PlaceName, position: Position }
 
 pub data Village { key id: Int, place: Place }
+
+const earth_radius_km = 6371.0
+
+// The distance as the crow flies, by the haversine formula.
+pub fn km_between(a: Position, b: Position) -> Int {
+  north = ((b.latitude - a.latitude).to_radians() / 2.0).sin()
+  east = ((b.longitude - a.longitude).to_radians() / 2.0).sin()
+  haversine =
+    north * north + a.latitude.to_radians().cos() * b.latitude.to_radians().cos() * east * east
+  (2.0 * earth_radius_km * haversine.sqrt().asin()).round().to_int()
+    else panic("both are in Rajasthan")
+}
+
+test "distances match those worked out by the law of cosines" {
+  khuri = Position { latitude: 26.61, longitude: 70.71 }
+  expect km_between(khuri, khuri) == 0
+  expect km_between(khuri, Position { latitude: 27.61, longitude: 70.71 }) == 111
+  expect km_between(khuri, Position { latitude: 26.81, longitude: 75.55 }) == 481
+  expect km_between(Position { latitude: 24.94, longitude: 73.72 }, khuri) == 354
+}

@@ -1,13 +1,16 @@
 // Who may see and do what. Queries and mutations get their rows from these functions, and don't
 // test the user themselves. One that takes a User is for the crew, since only they have accounts.
 import calls
+import time
 import server/backend { User }
 import server/private_rows { Private }
 import ../share/entry { Words }
 import ../share/geography { Village }
 import ./roles
-import ./rows { EntryRow, StopRow, WordsRow }
+import ./rows { EntryRow, Kind, StopRow, WordsRow }
 import ./state { State }
+
+// ## The crew
 
 pub fn check_is_curator(user: User) {
   if not roles.is_curator(user.role) { fail calls.forbidden("Only a curator can do that.") }
@@ -46,6 +49,56 @@ pub fn entry(db: State, user: User, id: Int, action: EntryAction) -> EntryRow {
   saved = db.entries.get(id) else fail calls.not_found("That entry has been deleted.")
   if entry_refusal(user, saved, action) is some(reason) { fail calls.forbidden(reason) }
   saved
+}
+
+// ## The public
+
+pub data PublicEntry {
+  id: Int,
+  kind: Kind,
+  words: Words,
+  village: Village,
+  stop: Int,
+  day: time.Date,
+}
+
+// An answer is only public while its question is.
+spec fn is_public(db: State, id: Int) -> Bool {
+  saved = db.entries.row(id) else return false
+  match saved.kind {
+    :question => saved.status == :approved
+    :answer(question) => saved.status == :approved and db.entries.row(question)?.status == :approved
+  }
+}
+
+// Returns all that the public may see, in the order that it was typed in.
+pub fn published(db: State) -> List<PublicEntry> {
+  claim every shown in result { is_public(db, shown.id) }
+
+  db.entries.all().keys().filter_map(id => public_entry(db, id))
+}
+
+pub fn public_entry(db: State, id: Int) -> PublicEntry? {
+  claim (result is not none) == is_public(db, id)
+  claim if result is some(shown) {
+    shown.id == id and db.words.row(id) is some(stored) and shown.words == unsealed(stored)
+  }
+
+  saved = try db.entries.get(id)
+  if saved.status is not :approved { return none }
+  if saved.kind is :answer(question) and db.entries.get(question)?.status != :approved {
+    return none
+  }
+
+  home = db.villages.get(saved.village) else panic("a village is never deleted")
+  PublicEntry {
+    id,
+    kind: saved.kind,
+    words: unsealed(db.words.get(id) else panic("an approved entry keeps its words")),
+    village: Village { id: saved.village, place: home.place() },
+    stop: saved.stop,
+    day: db.stops.get(saved.stop)?.day else panic("a stop is never deleted"),
+  }
 }
 
 // ## Looking inside an entry's words

@@ -12,18 +12,21 @@ import ./villages { place }
 // The crew all work on the same data, so this checks their roles. It finds each export by itself.
 test "each route is refused to those whom it isn't for" with scenarios {
   set_time_limit(5m)
-  access_test.run(play, set_up_crew, [:shared("/*")])
+
+  // The board is meant for anyone. board.tests checks that it shows only what's approved.
+  access_test.run(play, set_up_crew, [:shared("/*"), :shared_reply("/_calls/board/*")])
 }
 
 // Each list names what its people may use, so that a route that's added later is refused too.
 const not_for_visitors = """
   /_calls/* except /_calls/account/sign_in /_calls/reset/* /_calls/session /_calls/sign_out
+  /_calls/board/*
   """
 
 const not_for_guides = """
   /_calls/* except /_calls/account/* /_calls/reset/* /_calls/session /_calls/sign_out
   /_calls/villages/list /_calls/villages/add /_calls/stops/* /_calls/entries/*
-  /_calls/review/waiting_count /_calls/line/list
+  /_calls/review/waiting_count /_calls/line/list /_calls/board/*
   """
 
 fn set_up_crew(name: Str) -> Customer {

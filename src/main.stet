@@ -18,7 +18,11 @@ import ./routes
 import ./state { database }
 
 // Only these functions can look at what a visitor said, once it has been saved.
-claim never uses private_rows.read_as except [access.crew_words, access.is_same_text]
+claim never uses private_rows.read_as except [
+  access.crew_words,
+  access.public_entry,
+  access.is_same_text,
+]
 
 fn main() {
   system.private_file_modes()  // so that this machine's other users can't read what it saves

@@ -51,6 +51,7 @@ view NextStop(choices: List<Village>) {
 
   <div class="card stack">
     <h2>"Where is the bus now?"</h2>
+    // allow(unchecked-edit): It only suggests the village that was just added.
     <form key={@added} on.submit={await open_stop(form)}>
       <div>
         <label>

@@ -6,6 +6,7 @@ import ./rajasthan
 
 pub data Marker { name: Text, position: Position, is_home: Bool = false }
 
+// allow(a11y): A click is only a shortcut for the latitude and longitude fields beside the map.
 pub view SketchMap(shown: Frame, markers: [Marker], routes: [List<Position>] = [], ...svg) {
   <svg class="map" role="img" viewBox="0 0 {frame.width} {frame.height}" ...>
     <polygon class="land" points={shown.points(rajasthan.outline)}/>

@@ -1,0 +1,117 @@
+// The public board. Anyone may call these queries, so each starts from `access.published`, and
+// reads nothing else.
+import calls
+import fields
+import text_search
+import time
+import server/backend { User }
+import ../share/geography { Village }
+import ./access
+import ./journeys { Journey }
+import ./paging { Paging }
+import ./state { State }
+
+pub data Totals { questions: Int, answers: Int, km: Int }
+
+fn Totals.new(asked: [Journey]) -> Totals {
+  Totals {
+    questions: asked.size,
+    answers: asked.sum(it => it.halts.sum(halt => halt.answers.size)),
+    km: asked.sum(it => it.km),
+  }
+}
+
+// ## The whole tour
+
+// `route` has each public stop's village, in order, and `villages` has each of those once.
+pub data Overview {
+  totals: Totals,
+  route: List<Village>,
+  villages: List<Village>,
+  farthest: List<Journey>,
+  unanswered: List<Journey>,
+}
+
+export query overview(_user: User?, db: State) -> Overview by anyone {
+  published = access.published(db)
+  asked = journeys.all(published)
+  route = Map.of(published.sorted_by(it => it.stop), it => (it.stop, it.village)).values()
+  Overview {
+    totals: Totals(asked),
+    route,
+    villages: each_once(route),
+    farthest: first_few(asked.filter(it => not it.halts.is_empty()).sorted_by(it => -it.km)),
+    unanswered: first_few(asked.filter(it => it.halts.is_empty()).reversed()),
+  }
+}
+
+fn first_few(asked: [Journey]) -> List<Journey> { asked[..min(3, asked.size)] }
+
+fn each_once(listed: [Village]) -> List<Village> { Map.of(listed, it => (it.id, it)).values() }
+
+// ## Questions
+
+pub data QuestionPage { journeys: List<Journey>, paging: Paging }
+
+export query questions(_user: User?, db: State, search: Text, page: Int) -> QuestionPage by anyone {
+  found = journeys.all(access.published(db)).filter(it => mentions(it, search.trim())).reversed()
+  shown = Paging(found.size, page)
+  QuestionPage { journeys: shown.part_of(found), paging: shown }
+}
+
+fn mentions(journey: Journey, search: Str) -> Bool {
+  text_search.contains("{journey.question.text} {journey.home.place.name}", search)
+    or journey.halts.any(halt => halt.answers.any(it => text_search.contains(it.text, search)))
+}
+
+export query question(_user: User?, db: State, id: Int) -> Journey by anyone {
+  journeys.all(access.published(db)).first_where(it => it.id == id)
+    else fail calls.not_found("That question isn't on the board.")
+}
+
+// ## Villages
+
+pub data VillageLine { id: Int, name: Text, district: Text, totals: Totals }
+
+pub Totals is fields.Fields
+pub VillageLine is fields.Fields
+
+export query villages(_user: User?, db: State) -> List<VillageLine> by anyone {
+  published = access.published(db)
+  asked = journeys.all(published)
+  each_once(published.map(it => it.village)).map(home => VillageLine {
+    id: home.id,
+    name: home.place.name,
+    district: home.place.district,
+    totals: Totals(asked.filter(it => it.home.id == home.id)),
+  })
+}
+
+// `reached` has the villages that answered its questions, and `answered` the questions that it
+// answered for others.
+pub data VillagePage {
+  village: Village,
+  visits: List<time.Date>,
+  totals: Totals,
+  asked: List<Journey>,
+  reached: List<Village>,
+  answered: List<Journey>,
+}
+
+export query village(_user: User?, db: State, id: Int) -> VillagePage by anyone {
+  published = access.published(db)
+  own = published.filter(it => it.village.id == id)
+  first = own.first() else fail calls.not_found(
+    "Nothing from that village is on the board yet. Please look again in a few days."
+  )
+  everyones = journeys.all(published)
+  asked = everyones.filter(it => it.home.id == id)
+  VillagePage {
+    village: first.village,
+    visits: Map.of(own, it => (it.stop, it.day)).values(),
+    totals: Totals(asked),
+    asked,
+    reached: each_once(asked.flat_map(it => it.halts.map(halt => halt.village))),
+    answered: everyones.filter(it => it.halts.any(halt => halt.village.id == id)),
+  }
+}

@@ -1,0 +1,96 @@
+import server/scenarios { anonymous, wait }
+import server/two_worlds
+import ./helpers { Crew, bagru, khuri, molela, osian, said }
+import ./main { play }
+import ./villages { place }
+import ./entries
+
+with scenarios
+
+// The bus goes to Khuri, Osian, Bagru, Molela and Khuri again, a day apart. "Water?" (entry 1)
+// travels 219 + 262 + 277 km, "Bread?" (2) 481, and Osian's "Songs?" 219. The rest go nowhere.
+pub fn small_tour() -> Crew {
+  crew = Crew()
+  first = crew.open(khuri)
+  (water, bread) = (crew.ask(first, "Water?", "Class 6"), crew.ask(first, "Bread?"))
+  for id in [water, bread] { crew.approve(id) }
+  _ = crew.ask(first, "Waiting?")
+
+  second = open_next_day(crew, osian)
+  for text in ["Tanks", "Pots"] { crew.approve(crew.answer(second, water, text)) }
+  crew.decline(crew.answer(second, bread, "Declined"))
+  songs = crew.ask(second, "Songs?")
+  crew.approve(songs)
+
+  (third, fourth) = (open_next_day(crew, bagru), open_next_day(crew, molela))
+  crew.approve(crew.answer(fourth, water, "A lake"))
+  _ = crew.answer(fourth, bread, "Waiting")
+  crew.approve(crew.ask(fourth, "Clay?"))
+
+  // Bagru's answers are typed up after Molela's.
+  crew.approve(crew.answer(third, water, "Wells"))
+  crew.approve(crew.answer(third, bread, "Wheat"))
+
+  crew.approve(crew.answer(open_next_day(crew, khuri), songs, "Maand"))
+  crew
+}
+
+fn open_next_day(crew: Crew, village: Int) -> Int {
+  wait(24h)
+  crew.open(village)
+}
+
+test "a journey follows the bus, and not the order of typing" {
+  play(() => {
+    _ = small_tour()
+    journey = anonymous().send(Server.board.question(1))
+    expect journey.halts.map(it => "{it.village.place.name} {it.leg_km} {it.answers.size}")
+      == ["Osian 219 2", "Bagru 262 1", "Molela 277 1"]
+    expect journey.km == 758
+  })
+}
+
+test "only what's approved is counted" {
+  play(() => {
+    _ = small_tour()
+    expect anonymous().send(Server.board.overview()).totals
+      == Totals { questions: 4, answers: 6, km: 1_458 }
+    expect anonymous().send(Server.board.question(3)) fails e and e.kind is :not_found
+  })
+}
+
+test "taking a question down hides its answers, until it's approved again" {
+  play(() => {
+    crew = small_tour()
+    for id in [1, 2] { crew.decline(id) }
+    expect anonymous().send(Server.board.overview()).totals
+      == Totals { questions: 2, answers: 1, km: 219 }
+    expect anonymous().send(Server.board.village(bagru)) fails e and e.kind is :not_found
+    crew.approve(1)
+    expect anonymous().send(Server.board.question(1)).km == 758
+  })
+}
+
+// This plays the scene with the secret part and without it, and compares every reply to a visitor.
+test "the public can't tell that a village, a stop or an entry exists until it's approved" {
+  set_time_limit(5m)
+  two_worlds.run(play, worlds => {
+    crew = Crew()
+    water = crew.ask(crew.open(khuri), "Water?")
+    crew.approve(water)
+    _ = worlds.secretly(owner: crew.guide, outsiders: [anonymous()], () => {
+      stop = crew.open(crew.guide.send(Server.villages.add(place("Kaku", "Bikaner", 27.4, 73.2))))
+      _ = crew.answer(stop, water, "Tanks")
+      crew.decline(crew.answer(stop, water, "Wells"))
+      taken_down = crew.ask(stop, "Bread?")
+      crew.approve(taken_down)
+      crew.decline(taken_down)
+      crew.guide.post_call(Server.entries.ask(stop, said("Songs?")))
+    })
+
+    for id in 1..=6 {
+      _ = anonymous().post_call(Server.board.village(id))
+      _ = anonymous().post_call(Server.board.question(id))
+    }
+  })
+}
