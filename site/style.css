@@ -40,3 +40,11 @@ h2 { font-size: 1.4rem }
     var(--card);
   break-inside: avoid;
 }
+
+.cards { display: grid; grid-template-columns: repeat(auto-fill, minmax(min(19rem, 100%), 1fr)); gap: 1rem }
+.map-frame { border: 1px solid var(--border); border-radius: var(--radius); overflow: hidden }
+.stats dd { font-family: var(--font-heading); color: var(--indigo) }
+
+@media print {
+  .screen-only, .map-frame button { display: none }
+}

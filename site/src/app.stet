@@ -4,6 +4,7 @@ import calls { CallError }
 import site
 import ./layout { Layout }
 import ./account_screen
+import ./board/village_screens
 import ./crew/line_screen
 import ./crew/review_screen
 import ./crew/stop_screen

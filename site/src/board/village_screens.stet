@@ -1,0 +1,91 @@
+// The list of villages, and the page where a teacher sees how far their village's questions went.
+import browser
+import icons { Icon }
+import locale
+import extra/data_table { DataTable, column }
+import widgets/toasts
+import /src/board { VillagePage }
+import ../say { say }
+import ./board_layout { BoardLayout, Stat }
+import ./journey_views { Answer, JourneyCard, JourneyMap }
+
+view VillageList() at "/villages" in BoardLayout {
+  live lines = await Server.board.villages()
+  live columns = [
+    column("name", say(:village)),
+    column("district", say(:district), filter: true),
+    column("totals.questions", say(:asked_count)),
+    column("totals.answers", say(:received)),
+    column("totals.km", say(:km_heading)),
+  ]
+  live table = data_table.table(@lines, line => "{line.id}", @columns, default_sort: "name")
+
+  <title>{say(:villages)}</title>
+  <h1>{say(:find_village)}</h1>
+  <DataTable table={@table} label={say(:villages)} empty={say(:no_villages)}>
+    view cell(line, field) {
+      match field {
+        "name" => <a class="row-link" href="/villages/{line.id}">{line.name}</a>
+        "totals.km" => "{say(:km(line.totals.km))}"
+        else => "{@table.cell_text(line, field)}"
+      }
+    }
+  </DataTable>
+}
+
+view VillageScreen(id: Int) at "/villages/{id}" in BoardLayout {
+  live shown = await Server.board.village(id)
+  live place = @shown.village.place
+  live visits = locale.list(@shown.visits.map(day => locale.date(day, :long)))
+
+  <title>{say(:sent_from(@place.name))}</title>
+  <header>
+    <hgroup>
+      <h1>{@place.name}</h1>
+      <p>"{say(:in_district(@place.district))} · {say(:visited(@visits))}"</p>
+    </hgroup>
+    <div class="row screen-only">
+      <button class="ghost" on.click={await copy_link()}>
+        <Icon name={icons.link}/>{say(:copy_link)}
+      </button>
+      <button on.click={Window.print()}><Icon name={icons.printer}/>{say(:print)}</button>
+    </div>
+  </header>
+  <dl class="stats">
+    <Stat label={say(:km_heading)} figure={say(:km(@shown.totals.km))}/>
+    <Stat label={say(:asked_count)} figure={locale.number(@shown.totals.questions)}/>
+    <Stat label={say(:reached)} figure={locale.number(@shown.reached.size)}/>
+    <Stat label={say(:received)} figure={locale.number(@shown.totals.answers)}/>
+  </dl>
+  <h2>{say(:sent_from(@place.name))}</h2>
+  <div id="asked" class="columns" style.--column-width="22rem">
+    <JourneyMap home={@shown.village} reached={@shown.reached} journeys={@shown.asked}/>
+    <div class="stack">
+      if @shown.asked.is_empty() { <p class="empty">{say(:none_sent)}</p> }
+      for journey in @shown.asked { <JourneyCard journey={journey}/> }
+    </div>
+  </div>
+  if not @shown.answered.is_empty() { <AnswersGiven shown={@shown}/> }
+}
+
+fn copy_link() {
+  is_copied = await Clipboard.write(window.location.href)
+  toasts.show(if is_copied { say(:copied) } else { say(:not_copied) })
+}
+
+view AnswersGiven(shown: VillagePage) {
+  <section id="answered">
+    <h2>{say(:told(shown.village.place.name))}</h2>
+    <div class="cards">
+      for journey in shown.answered {
+        <article class="card stack" style.--gap="0.4rem">
+          <p class="eyebrow">{say(:asks(journey.home.place.name))}</p>
+          <h3 class="question">{journey.question.text}</h3>
+          own = journey.halts.filter(it => it.village.id == shown.village.id)
+          for i, answer in own.flat_map(it => it.answers) key i { <Answer words={answer}/> }
+          <a class="screen-only" href="/questions/{journey.id}">{say(:follow)}</a>
+        </article>
+      }
+    </div>
+  </section>
+}
