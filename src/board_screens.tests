@@ -1,6 +1,6 @@
 // A teacher with no account reads the board. `small_tour` says how its figures come about.
 import test_tabs { css, open_tab }
-import server/scenarios
+import server/scenarios { wait }
 import ./board { small_tour }
 import ./main { play }
 
@@ -57,5 +57,46 @@ test "a village that only answered is shown just its own answers" {
     tab = open_tab("/villages/3")
     expect tab.is_visible("This village has no questions on the board yet.")
     expect tab.texts(css(".said")) == ["Wells", "Wheat"]
+  })
+}
+
+test "the front page has the tour's totals, its route and its farthest questions" {
+  play(() => {
+    _ = small_tour()
+    tab = open_tab("/")
+    expect tab.texts(css(".stats dd")) == ["4", "4", "6", "1,458 km"]
+    expect tab.attribute(css(".route"), "points") == "92,258 224,250 382,244 272,370 92,258"
+    expect tab.count(css(".marker")) == 4 and tab.attribute(css(".marker.home"), "cx") == "92"
+    expect tab.texts(css("#farthest h3")) == ["Water?", "Bread?", "Songs?"]
+    expect tab.texts(css("#farthest .said")) == ["Molela: A lake", "Bagru: Wheat", "Khuri: Maand"]
+    expect tab.texts(css("#unanswered h3")) == ["Clay?"]
+
+    tab.click("3 villages have answered")
+    expect tab.is_visible("Class 6 · Mar 1, 2027")
+    expect tab.texts(css(".leg"))
+      == ["+219 km · Mar 2, 2027", "+262 km · Mar 3, 2027", "+277 km · Mar 4, 2027"]
+  })
+}
+
+test "questions are listed newest first, and a search reads only what's approved" {
+  play(() => {
+    _ = small_tour()
+    tab = open_tab("/questions")
+    expect tab.texts(css("h3")) == ["Clay?", "Songs?", "Bread?", "Water?"]
+    tab.type("Search questions and answers", "wheat")
+    wait(1s)
+    expect tab.texts(css("h3")) == ["Bread?"]
+    tab.type("Search questions and answers", each("declined", "waiting"))
+    wait(1s)
+    expect tab.is_visible("No questions were found.")
+  })
+}
+
+test "before the tour begins, each screen says why it's empty" {
+  play(() => {
+    expect open_tab("/").has_text(css(".empty"), "The first questions will appear here")
+    expect open_tab("/villages").has_text(css("main"), "No villages are on the board yet.")
+    expect open_tab("/villages/1").has_text(css("h1"), "Nothing from that village")
+    expect open_tab("/questions/1").is_visible("That question isn't on the board.")
   })
 }

@@ -4,6 +4,8 @@ import calls { CallError }
 import site
 import ./layout { Layout }
 import ./account_screen
+import ./board/home_screen
+import ./board/question_screens
 import ./board/village_screens
 import ./crew/line_screen
 import ./crew/review_screen

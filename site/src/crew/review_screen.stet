@@ -34,6 +34,7 @@ view ReviewScreen(
       aria-label="Search"
       placeholder="Search words or villages"
       value={edit @search}
+      on.input={@page = 1}
     />
   </header>
   <tabs.Tabs

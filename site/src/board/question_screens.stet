@@ -1,0 +1,43 @@
+// Every public question, and one question's journey.
+import /src/board
+import ../pager { Pager }
+import ../say { say }
+import ./board_layout { BoardLayout }
+import ./journey_views { JourneyCard, JourneyMap, JourneyTeaser }
+
+view QuestionList(edit search: Text = "", edit page: Int = 1) at "/questions" in BoardLayout {
+  live found = await Server.board.questions(@search, @page)
+
+  <title>{say(:questions)}</title>
+  <header>
+    <h1>{say(:questions)}</h1>
+    <input
+      class="search"
+      type="search"
+      aria-label={say(:search)}
+      placeholder={say(:search)}
+      value={edit @search}
+      on.input={@page = 1}
+    />
+  </header>
+  if @found.journeys.is_empty() { <p class="empty">{say(:no_questions)}</p> }
+  <div class="cards">
+    for journey in @found.journeys { <JourneyTeaser journey={journey}/> }
+  </div>
+  <Pager paging={@found.paging} on.turn={@page = value}/>
+}
+
+view QuestionScreen(id: Int) at "/questions/{id}" in BoardLayout {
+  live journey = await Server.board.question(id)
+
+  <title>{@journey.question.text}</title>
+  <h1>{say(:question_from(@journey.home.place.name))}</h1>
+  <div class="columns" style.--column-width="22rem">
+    <JourneyCard journey={@journey}/>
+    <JourneyMap
+      home={@journey.home}
+      reached={@journey.halts.map(it => it.village)}
+      journeys={[@journey]}
+    />
+  </div>
+}
