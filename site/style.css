@@ -12,7 +12,7 @@
 }
 
 .short-form { max-width: 30rem }
-.search { width: min(100%, 20rem) }
+.search { flex: 0 1 20rem; width: 20rem; max-width: 100% }
 .count { margin-inline-start: 0.35em; padding-block: 0 }
 .way-out { text-align: center }
 .sign-in { width: 100%; max-width: 24rem; margin-inline: auto }
@@ -24,9 +24,11 @@
 
 /* These are shared by the crew's screens and the public board. */
 h1 { font-size: 2rem }
-h2 { font-size: 1.4rem }
+h2 { font-family: var(--font-heading); font-size: 1.5rem }
+.card .stack > *, .recorded > * { margin-block: 0 }
+label [role=combobox] { width: 100% }
 .columns { align-items: start }
-.grow { flex: 1 1 0; min-width: 0 }
+.grow { flex: 1 1 0; min-width: 0; max-width: none }
 .bare { list-style: none; margin: 0; padding: 0 }
 .eyebrow { color: var(--primary-text); font-size: 0.875rem; font-weight: 600 }
 .said, .question { white-space: pre-line; overflow-wrap: anywhere }

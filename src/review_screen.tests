@@ -15,7 +15,7 @@ test "the curator corrects, approves, declines and takes down entries" {
     tab = crew.curator.open_tab("/crew/review")
     expect tab.texts(css(".said")) == ["Wter?", "Bread?", "Songs?"]
 
-    tab.click("Correct Wter?")
+    tab.click("Edit Wter?")
     tab.type("Their words", "Water?")
     tab.click("Save")
     tab.click("Approve Water?")

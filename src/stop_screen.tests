@@ -31,7 +31,7 @@ test "a guide records an answer under its question, and sees what the curator de
 
     crew.decline(3)
     expect becomes_true(15s, () => tab.is_visible("The curator says: It names a child."))
-    expect not tab.is_visible("Correct Bajra roti") and not tab.is_visible("Delete Bajra roti")
+    expect not tab.is_visible("Edit Bajra roti") and not tab.is_visible("Delete Bajra roti")
   })
 }
 
@@ -40,7 +40,7 @@ test "a guide adds a question, corrects it, though not to a blank, and deletes i
     tab = crew_at_osian().guide.open_tab("/crew/stops/2")
     tab.type("Their question", "Sngs?")
     tab.click("Save question")
-    tab.click("Correct Sngs?")
+    tab.click("Edit Sngs?")
     tab.type("Their words", " ")
     tab.click("Save")
     expect tab.is_visible("Type what they said, in up to 600 characters.")
@@ -96,7 +96,7 @@ test "a screen that's left open says when the bus has moved on, and when it's be
     crew = crew_at_osian()
     wait(24h)
     tab = crew.guide.open_tab("/crew/stops/2")
-    expect tab.count(css(".alert")) == 0
+    expect tab.count(css(".alert")) == 1 and tab.attribute("Osian's page", "href") == "/villages/2"
     _ = crew.open(bagru)
     expect becomes_true(15s, () => tab.has_text(css("main"), "A later stop has been opened."))
     _ = crew.open(osian)

@@ -68,12 +68,12 @@ test "only a curator corrects a village" with scenarios, test_tabs {
   play(() => {
     (guide, _) = invited("gita")
     id = guide.send(Server.villages.add(khuri))
-    expect not guide.open_tab("/crew/villages").is_visible("Correct Khuri")
+    expect not guide.open_tab("/crew/villages").is_visible("Edit Khuri")
     expect guide.send(Server.villages.correct(id, Edit.of(khuri, khuri))) fails e
       and e.kind is :forbidden
 
     tab = signed_in("curator").open_tab("/crew/villages")
-    tab.click("Correct Khuri")
+    tab.click("Edit Khuri")
     tab.type("Name", "Khuhri")
     tab.click("Save village")
     expect guide.send(Server.villages.list())[0].place == Place { ..khuri, name: "Khuhri" }

@@ -2,6 +2,7 @@
 .heading a, .halt { text-decoration: none }
 .heading a:hover, .halt:hover { text-decoration: underline }
 .question a { color: inherit }
+.speaker { display: block }
 .last { margin-top: auto; font-size: 0.9rem }
 .excerpt { display: -webkit-box; -webkit-box-orient: vertical; -webkit-line-clamp: 4; overflow: hidden }
 

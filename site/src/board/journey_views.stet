@@ -66,7 +66,7 @@ view HaltItem(halt: Halt) {
 pub view Answer(words: Words) {
   <p class="said">
     {words.text}
-    if not words.speaker.is_blank() { <small class="muted">" — {words.speaker}"</small> }
+    if not words.speaker.is_blank() { <small class="muted speaker">{words.speaker}</small> }
   </p>
 }
 

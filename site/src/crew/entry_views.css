@@ -1,4 +1,4 @@
-.entry-form { gap: 0.5rem }
+.entry-form { gap: 0.5rem; max-width: none }
 .entry-form .grow { flex-basis: 14rem }
 .entry-form input { width: 100% }
 
@@ -9,3 +9,5 @@
   border-radius: var(--radius);
   background: var(--sand);
 }
+
+.recorded .badge { margin-inline-end: auto; background: var(--card) }

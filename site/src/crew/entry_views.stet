@@ -63,12 +63,12 @@ pub view RecordedEntry(listed: ListedEntry) {
       <EntryEditor entry={@entry} on.close={@is_editing = false}/>
     } else {
       <p class="said">{@text}</p>
+      if not @entry.words.speaker.is_blank() { <small class="muted">{@entry.words.speaker}</small> }
       <div class="row">
         <StatusBadge status={@entry.status}/>
-        <small class="muted grow">{@entry.words.speaker}</small>
         if listed.may_correct {
-          <button class="ghost small" aria-label="Correct {@text}" on.click={@is_editing = true}>
-            "Correct"
+          <button class="ghost small" aria-label="Edit {@text}" on.click={@is_editing = true}>
+            "Edit"
           </button>
         }
         if listed.may_delete {

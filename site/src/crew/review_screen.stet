@@ -87,8 +87,8 @@ view SubmissionCard(submitted: Submission) {
         </footer>
       </form>
       :reading => <div class="row">
-        <button class="ghost" aria-label="Correct {@text}" on.click={@step = :correcting}>
-          "Correct"
+        <button class="ghost" aria-label="Edit {@text}" on.click={@step = :correcting}>
+          "Edit"
         </button>
         if @entry.status is not :declined(_) {
           <button class="ghost" aria-label="{@decline} {@text}" on.click={@step = :declining}>

@@ -31,16 +31,23 @@ view StopScreen(id: Int) at "/crew/stops/{id}" in CrewLayout {
       "A later stop has been opened. What you type here is still saved as {@place.name}'s."
     </p>
   }
-  <div class="columns">
+  <div class="columns" style.--column-width="22rem">
     <Offers detail={@detail}/>
     <OwnQuestions detail={@detail}/>
   </div>
+  <p class="alert">
+    <span>
+      "Before you leave, give the teachers the link to "
+      <a href="/villages/{@detail.stop.village.id}">"{@place.name}'s page"</a>
+      ". It fills in as the curator approves entries."
+    </span>
+  </p>
 }
 
 view Offers(detail: StopDetail) {
   live answered = detail.offers.count(offer => not offer.answers.is_empty())
 
-  <div class="wide stack">
+  <div class="offers stack">
     <hgroup>
       <h2>"From the road behind"</h2>
       if not detail.offers.is_empty() { <p>"{@answered} of {detail.offers.size} answered"</p> }

@@ -35,8 +35,8 @@ pub view NewVillage(on.close, on.add: Int) {
 pub view VillageEditor(village: Village, on.close) {
   var draft = Draft.of(village.place)
 
-  <dialog.AlertDialog class="village-dialog" aria-label="Correct a village" on.close={on.close()}>
-    <h2>"Correct {village.place.name}"</h2>
+  <dialog.AlertDialog class="village-dialog" aria-label="Edit a village" on.close={on.close()}>
+    <h2>"Edit {village.place.name}"</h2>
     <form
       edits={edit @draft}
       key={village.id}

@@ -46,12 +46,8 @@ view VillagesScreen() at "/crew/villages" in CrewLayout {
       if field != "actions" {
         {@table.cell_text(line, field)}
       } else if @me.is_curator {
-        <button
-          class="ghost small"
-          aria-label="Correct {line.name}"
-          on.click={@editing_id = line.id}
-        >
-          "Correct"
+        <button class="ghost small" aria-label="Edit {line.name}" on.click={@editing_id = line.id}>
+          "Edit"
         </button>
       }
     }

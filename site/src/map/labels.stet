@@ -11,18 +11,24 @@ fn Label.half_width(self) -> F64 {
   F64(@text.char_count()) * (if @is_village { 4.6 } else { 3.4 })
 }
 
-// Moves each label above its point, or else below it. Earlier ones choose first, and one that has
-// no room is left out.
+// Earlier labels choose first, and one that has no room is left out.
 pub fn arrange(wanted: [Label], markers: [Point]) -> List<Label> {
   var placed = List<Label>()
   for label in wanted {
-    shifts: List<F64> = if label.is_village { [-18.0, 19.0] } else { [0.0] }
-    choices =
-      shifts.map(shift => Label { ..label, at: Point { x: label.at.x, y: label.at.y + shift } })
-    if choices.first_where(it => has_room(it, placed, markers)) is some(free) { placed.push(free) }
+    if choices(label).first_where(it => has_room(it, placed, markers)) is some(free) {
+      placed.push(free)
+    }
   }
 
   placed
+}
+
+// A village's name goes to the right of its marker, or else to the left, above or below.
+fn choices(label: Label) -> List<Label> {
+  if not label.is_village { return [label] }
+  aside = label.half_width() + 10.0
+  shifts = [(aside, 0.0), (-aside, 0.0), (0.0, -18.0), (0.0, 19.0)]
+  shifts.map(((x, y)) => Label { ..label, at: Point { x: label.at.x + x, y: label.at.y + y } })
 }
 
 fn has_room(label: Label, placed: [Label], markers: [Point]) -> Bool {
@@ -37,8 +43,10 @@ fn is_near(a: Point, b: Point, across: F64) -> Bool {
   (a.x - b.x).abs() < across and (a.y - b.y).abs() < line_height
 }
 
-test "of three villages in one spot, two are labeled" {
+test "of five villages in one spot, four are labeled around it" {
   at = Point { x: 100.0, y: 100.0 }
-  placed = arrange(["A", "B", "C"].map(text => Label { text, at, is_village: true }), [at])
-  expect placed.map(it => "{it.text} {it.at.y.to_fixed(0)}") == ["A 82", "B 119"]
+  placed =
+    arrange(["A", "B", "C", "D", "E"].map(text => Label { text, at, is_village: true }), [at])
+  expect placed.map(it => "{it.text} {it.at.x.to_fixed(0)} {it.at.y.to_fixed(0)}")
+    == ["A 115 100", "B 85 100", "C 100 82", "D 100 119"]
 }

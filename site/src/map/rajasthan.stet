@@ -15,6 +15,8 @@ pub const districts: List<Landmark> = [
   Landmark { name: "Kota", position: at(25.18, 75.83) },
   Landmark { name: "Jaisalmer", position: at(26.92, 70.91) },
   Landmark { name: "Ajmer", position: at(26.45, 74.64) },
+  Landmark { name: "Nagaur", position: at(27.20, 73.73) },
+  Landmark { name: "Sikar", position: at(27.61, 75.14) },
   Landmark { name: "Alwar", position: at(27.55, 76.63) },
   Landmark { name: "Balotra", position: at(25.83, 72.24) },
   Landmark { name: "Banswara", position: at(23.55, 74.44) },
@@ -38,14 +40,12 @@ pub const districts: List<Landmark> = [
   Landmark { name: "Karauli", position: at(26.50, 77.02) },
   Landmark { name: "Khairthal-Tijara", position: at(27.80, 76.64) },
   Landmark { name: "Kotputli-Behror", position: at(27.70, 76.20) },
-  Landmark { name: "Nagaur", position: at(27.20, 73.73) },
   Landmark { name: "Pali", position: at(25.77, 73.32) },
   Landmark { name: "Phalodi", position: at(27.13, 72.36) },
   Landmark { name: "Pratapgarh", position: at(24.03, 74.78) },
   Landmark { name: "Rajsamand", position: at(25.07, 73.88) },
   Landmark { name: "Salumbar", position: at(24.14, 74.04) },
   Landmark { name: "Sawai Madhopur", position: at(26.02, 76.35) },
-  Landmark { name: "Sikar", position: at(27.61, 75.14) },
   Landmark { name: "Sirohi", position: at(24.89, 72.86) },
   Landmark { name: "Sri Ganganagar", position: at(29.91, 73.88) },
   Landmark { name: "Tonk", position: at(26.17, 75.79) },
