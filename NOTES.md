@@ -36,7 +36,7 @@ The entries, which are the questions and the answers:
 - The curator may correct an entry, take down one that's approved, and approve one that was declined. Guides see the curator's reason for declining.
 - Who asked a question can be corrected or cleared even after its wording is fixed.
 - A question that's taken down hides its answers from the public. It keeps its place at the stops that had it, but takes no more answers.
-- A village and a stop become public with their first public entry.
-- No two villages have the same name in the same district, whatever their capitals. A village has to lie on the map of Rajasthan, and is never deleted.
+- A village and a stop become public with their first public entry. The numbers in public addresses can have gaps, where something isn't public.
+- No two villages have the same name in the same district, whatever their capitals. A village has to lie in a box around Rajasthan, and is never deleted.
 - A question's journey runs from its own village through each village with a public answer to it, in the order of the bus's stops. Each leg is a straight line, rounded to a whole kilometer.
 - A question or an answer has up to 600 characters, in any language, and is shown as it was typed.
