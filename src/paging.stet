@@ -2,7 +2,7 @@
 
 const page_size = 20
 
-pub data Paging { page: Int, page_count: Int } where 1 <= page <= page_count
+pub data Paging { page: Size, page_count: Size } where 1 <= page <= page_count
 
 // A page that doesn't exist becomes the nearest one that does, since a list can shrink while it's
 // being read.

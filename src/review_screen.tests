@@ -66,7 +66,7 @@ test "finishing the last page leads back to the one before" {
     crew = Crew()
     for number in 1..=21 { _ = crew.ask(crew.open(khuri), "{number}?") }
     tab = crew.curator.open_tab("/crew/review")
-    tab.click("Next")
+    tab.click("Next page")
     expect tab.texts(css(".said")) == ["21?"]
     tab.click("Approve 21?")
     expect tab.count(css(".said")) == 20

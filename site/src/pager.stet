@@ -1,22 +1,16 @@
 // The buttons under a list that has several pages.
+import extra/data_table/pagination { Pagination }
 import /src/paging { Paging }
-import ./say { say }
 
 pub view Pager(paging: Paging, on.turn: Int) {
-  fn turn_to(wanted: Int) {
-    on.turn(wanted)
-    Window.scroll_to("top")
-  }
-
   if paging.page_count > 1 {
-    <nav class="row">
-      <button disabled={paging.page == 1} on.click={turn_to(paging.page - 1)}>
-        {say(:previous)}
-      </button>
-      <span class="muted">"{paging.page} / {paging.page_count}"</span>
-      <button disabled={paging.page == paging.page_count} on.click={turn_to(paging.page + 1)}>
-        {say(:next)}
-      </button>
-    </nav>
+    <Pagination
+      page={paging.page}
+      page_count={paging.page_count}
+      on.change={
+        on.turn(value)
+        Window.scroll_to("top")
+      }
+    />
   }
 }

@@ -9,8 +9,6 @@ pub table Say               | text: Literal? {
   villages                  | `Villages`
   answers                   | `Answers`
   crew                      | `Bus crew`
-  previous                  | `Previous`
-  next                      | `Next`
   tagline                   | `A museum bus in Rajasthan`
   intro                     | `At each stop, a village answers three questions from the road behind.`
   intro_end                 | `Then it leaves its own for the road ahead.`
