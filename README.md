@@ -2,7 +2,7 @@
 
 A conversation board for a museum bus in Rajasthan. At each stop, a village answers three questions from earlier stops, and leaves its own for the road ahead.
 
-- **Teachers and visitors** need no account. They find their village, and see its questions' journeys on a map, with every answer. The page prints for a classroom wall.
+- **Teachers and visitors** need no account. They find their village, and see its questions' journeys on a map, with every answer. The page prints for a classroom wall. These screens are in English and Hindi, though no native speaker has checked the Hindi.
 - **Guides** sign in at /crew, open a stop, and type in what visitors say.
 - **Curators** also approve, edit or decline each entry, and invite the crew. Any curator can demote or disable another.
 

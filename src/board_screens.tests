@@ -100,3 +100,15 @@ test "before the tour begins, each screen says why it's empty" {
     expect open_tab("/questions/1").is_visible("That question isn't on the board.")
   })
 }
+
+test "a teacher reads their village's page in Hindi, and can switch back" {
+  play(() => {
+    _ = small_tour()
+    tab = open_tab("/villages/1")
+    tab.click("हिन्दी")
+    expect tab.is_visible("Khuri के सवाल कहाँ-कहाँ गए")
+    expect tab.texts(css(".milestone")) == ["758 किमी", "481 किमी"]
+    tab.click("English")
+    expect tab.is_visible("Where Khuri's questions went")
+  })
+}

@@ -14,6 +14,7 @@ import ./crew/stops_screen
 import ./crew/villages_screen
 import ./people_screen
 import ./reset_screens
+import ./say { say }
 import ./sign_in { SignInForm }
 
 // The page's settings, which an ordinary app leaves as they are.
@@ -29,6 +30,6 @@ view ErrorPage(error: CallError) at else in Layout {
     } else {
       <h1>{error.message}</h1>
     }
-    <a class="way-out" href="/">"Go to the public board"</a>
+    <a class="way-out" href="/">{say(:to_board)}</a>
   </main>
 }

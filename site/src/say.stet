@@ -9,6 +9,7 @@ pub table Say               | text: Literal? {
   villages                  | `Villages`
   answers                   | `Answers`
   crew                      | `Bus crew`
+  to_board                  | `Go to the public board`
   tagline                   | `A museum bus in Rajasthan`
   intro                     | `At each stop, a village answers three questions from the road behind.`
   intro_end                 | `Then it leaves its own for the road ahead.`

@@ -1,5 +1,6 @@
 // The frame of the public board.
 import icons { Icon }
+import locale
 import ../layout { Layout, NavLink }
 import ../say { say }
 
@@ -13,7 +14,14 @@ pub view BoardLayout(children: view()) in Layout {
         <NavLink to="/questions"><Icon name={icons.messages_square}/>{say(:questions)}</NavLink>
         <NavLink to="/villages"><Icon name={icons.map_pin}/>{say(:villages)}</NavLink>
       </nav>
-      <div class="row screen-only"><a class="button ghost small" href="/crew">{say(:crew)}</a></div>
+      <div class="row screen-only" style.--gap="0">
+        if locale.language().starts_with("hi") {
+          <a class="button ghost small" href="?lang=en" lang="en">"English"</a>
+        } else {
+          <a class="button ghost small" href="?lang=hi" lang="hi">"हिन्दी"</a>
+        }
+        <a class="button ghost small" href="/crew">{say(:crew)}</a>
+      </div>
     </header>
     <main class="flow">children()</main>
   </div>
