@@ -25,7 +25,7 @@
 /* These are shared by the crew's screens and the public board. */
 h1 { font-size: 2rem }
 h2 { font-family: var(--font-heading); font-size: 1.5rem }
-.card .stack > *, .recorded > * { margin-block: 0 }
+.card.stack > :where(p, h3), .card .stack > *, .recorded > * { margin-block: 0 }
 label [role=combobox] { width: 100% }
 .columns { align-items: start }
 .grow { flex: 1 1 0; min-width: 0; max-width: none }
