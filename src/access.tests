@@ -7,7 +7,8 @@ import ./account { signed_in }
 import ./helpers { Crew }
 import ./main { play }
 import ./people { invited }
-import ./villages { place }
+import ./villages { khuri, place }
+import ./review
 
 // The crew all work on the same data, so this checks their roles. It finds each export by itself.
 test "each route is refused to those whom it isn't for" with scenarios {
@@ -61,5 +62,13 @@ test "only a curator can tell what a guide's email address is" with scenarios {
       () => curator.post_call(Server.people.invite("Ann", "ann@example.com", :guide)),
       () => curator.post_call(Server.people.invite("Ann", "amy@example.com", :guide)),
     )
+
+    // The test can't make up arguments for these calls.
+    crew = Crew { guide: copy bo, curator: copy curator }
+    village = bo.send(Server.villages.add(khuri))
+    seen = crew.seen(crew.ask(crew.open(village), "Water?"))
+    _ = bo.post_call(Server.villages.correct(village, Edit.of(khuri, khuri)))
+    _ = bo.post_call(Server.review.approve(seen))
+    _ = bo.post_call(Server.review.decline(seen, ""))
   })
 }
