@@ -14,6 +14,7 @@ Who may do what:
 - Nobody gets an account unless a curator invites them, apart from the first curator, who comes from the server's settings.
 
 The questions that a stop gets:
+- A village can't be added or renamed to a name that its district already has, whatever its capitals, spaces or invisible characters.
 - A village is never offered its own question, even on a return visit.
 - A village is never offered a question that it has already answered, even on a return visit.
 - A village is only offered questions that the curator has approved.
@@ -37,6 +38,6 @@ The entries, which are the questions and the answers:
 - Who asked a question can be corrected or cleared even after its wording is fixed.
 - A question that's taken down hides its answers from the public. It keeps its place at the stops that had it, but takes no more answers.
 - A village and a stop become public with their first public entry. The numbers in public addresses can have gaps, where something isn't public.
-- No two villages have the same name in the same district, whatever their capitals. A village has to lie in a box around Rajasthan, and is never deleted.
+- A village has to lie in a box around Rajasthan, and is never deleted.
 - A question's journey runs from its own village through each village with a public answer to it, in the order of the bus's stops. Each leg is a straight line, rounded to a whole kilometer.
 - A question or an answer has up to 600 characters, in any language, and is shown as it was typed.

@@ -18,14 +18,34 @@ pub fn VillageRow.place(self) -> Place {
   Place { name: @name, district: @district, position: @position }
 }
 
-pub fn VillageRow.name_key(self) -> (Text, Text) {
-  (unicode.name_key(@name), unicode.name_key(@district))
+// Two rows with the same key are taken to be the same village.
+pub fn VillageRow.name_key(self) -> (Text, Text) { (spelling(@name), spelling(@district)) }
+
+// Returns a name without its capitals, its spaces, or anything else that a reader wouldn't notice.
+fn spelling(name: Str) -> Text {
+  var visible = ""
+  for char in unicode.nfkd(name).chars {
+    if leaves_a_mark(char) { visible.push_char(char) }
+  }
+
+  unicode.name_key(visible)
+}
+
+const blank_braille = '\u{2800}'
+
+fn leaves_a_mark(char: Char) -> Bool {
+  unicode.is_printable(char)
+    and not unicode.is_default_ignorable(char)
+    and char != ' '
+    and char != blank_braille
 }
 
 pub data VillageIndexes { name: store.Index<(Text, Text)> }
 
 pub VillageIndexes is store.Indexes<Int, VillageRow> {
-  fn add_keys(edit self, _id: Int, village: VillageRow) { @name.add_unique(village.name_key()) }
+  // A rule keeps names apart. With `add_unique`, the server wouldn't start on copies that were
+  // saved while spaces still counted.
+  fn add_keys(edit self, _id: Int, village: VillageRow) { @name.add(village.name_key()) }
 }
 
 // ## Stops

@@ -11,6 +11,15 @@ pub fn villages_stay(before: State, after: State, is_curator: Bool) -> Bool {
   })
 }
 
+// This reads the rows, and not the index that villages.stet asks.
+pub fn villages_are_listed_once(before: State, after: State) -> Bool {
+  after.villages.all_changes(before.villages, (id, old_village, new_village) => {
+    name = new_village?.name_key() else return true
+    old_village?.name_key() == name
+      or after.villages.all().to_list().all(((other, it)) => other == id or it.name_key() != name)
+  })
+}
+
 pub fn stops_are_fixed(before: State, after: State) -> Bool {
   after.stops.all_old_rows(before.stops, _ => false)
 }

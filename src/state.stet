@@ -69,6 +69,10 @@ pub State is saved_state.Stored {
     )
     proved require kept_villages
 
+    kept_names =
+      tx.keeps_rule("a village is listed once", rules.villages_are_listed_once(before, after))
+    proved require kept_names
+
     kept_stops =
       tx.keeps_rule("a stop's questions stay fixed", rules.stops_are_fixed(before, after))
     proved require kept_stops

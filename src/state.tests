@@ -2,6 +2,7 @@
 // would notice if a rule were weakened or removed.
 import time
 import ../share/entry { EntryText, Speaker, Status, Words }
+import ../share/geography { Place }
 import ./offers
 import ./rows { Kind }
 import ./villages { khuri, place }
@@ -61,6 +62,18 @@ test "only a curator corrects a village, and none is deleted" {
   expect broken_rule(:curator, db => db.villages.put(1, osian)) is none
   expect broken_rule(:guide, db => db.villages.put(1, osian)) == rule
   expect broken_rule(:curator, db => db.villages.remove(1)) == rule
+}
+
+test "a village is listed once" {
+  rule = "a village is listed once"
+  again = VillageRow(Place { ..khuri, name: each("Khuri", "khu  ri", "Khuri\u{200b}") })
+  expect broken_rule(:guide, db => db.villages.put(9, again)) == rule
+  expect broken_rule(:curator, db => db.villages.put(1, again)) is none
+
+  osian = VillageRow(place("Osian", "Jodhpur", 26.72, 72.91))
+  expect broken_rule(:guide, db => {
+    for id in [8, 9] { db.villages.put(id, osian) }
+  }) == rule
 }
 
 test "a stop's questions stay fixed" {

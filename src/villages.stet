@@ -25,8 +25,8 @@ export mutation correct(user: User, edit db: State, id: Int, change: Edit<Place>
 
 // A village that was listed twice could be offered its own questions.
 fn check_name_is_free(db: State, id: Int, place: Place) {
-  if db.villages.find(it => it.name, VillageRow(place).name_key()) is some((other, _))
-      and other != id {
+  name = VillageRow(place).name_key()
+  if db.villages.get(id)?.name_key() != name and db.villages.count_by(it => it.name, name) > 0 {
     fail calls.invalid("That district already has a village with this name.", field: "name")
   }
 }

@@ -29,6 +29,62 @@ test "a village is listed once, though another district may have its name" with 
   })
 }
 
+test "a village can't be added or renamed to a name that only looks different to a computer"
+    with scenarios {
+  play(() => {
+    curator = signed_in("curator")
+    for name in ["Guda Bishnoiyan", "गुड़ा", "Osian"] {
+      _ = curator.send(Server.villages.add(place(name, "Jodhpur", 26.1, 73.1)))
+    }
+
+    copies = [
+      place("Guda  Bishnoiyan", "Jodhpur", 26.0, 73.0),
+      place("Guda Bishnoiyan\u{200b}", "Jodhpur", 26.0, 73.0),
+      place("Guda\u{a0}Bishnoiyan", "Jodhpur", 26.0, 73.0),
+      place("GudaBishnoiyan", "Jodhpur", 26.0, 73.0),
+      place("Ｇuda Bishnoiyan", "Jodhpur", 26.0, 73.0),
+      place("Guda Bishnoiyan", "Jodh\u{ad}pur", 26.0, 73.0),
+      place("गु\u{95c}ा", "Jodhpur", 26.0, 73.0),  // The letter and its dot are one character.
+      place("गुड\u{200d}\u{93c}ा", "Jodhpur", 26.0, 73.0),
+    ]
+    osian = place("Osian", "Jodhpur", 26.1, 73.1)
+    refusal = "That district already has a village with this name."
+    for again in copies {
+      expect curator.send(Server.villages.add(again)) fails e and e.message == refusal
+      expect curator.send(Server.villages.correct(3, Edit.of(osian, again))) fails e
+        and e.message == refusal
+    }
+  })
+}
+
+test "names that differ in a vowel sign, a dot or a number are different villages" {
+  names: [PlaceName] = ["गुड़ा", "गुडा", "गुड़ी", "गड़ा", "Chak 12", "Chak 21", "Chak 1-2"]
+  keys = names.map(name => VillageRow(Place { ..khuri, name }).name_key())
+  expect Set.of(keys).size == names.size
+}
+
+const unseen = [
+  " ",
+  "\t",
+  "\n",
+  "\0",
+  "\u{a0}",
+  "\u{200b}",
+  "\u{200e}",
+  "\u{2800}",
+  "\u{3164}",
+  "\u{fe0f}",
+]
+
+test "nothing unseen, put anywhere in any name, makes it another" (name: PlaceName, at: u8) {
+  start = name.first_bytes(Int(at) % (name.size + 1))
+  for extra in unseen {
+    padded = PlaceName.of("{start}{extra}{name[start.size..]}") else continue
+    expect VillageRow(Place { ..khuri, name: padded }).name_key()
+      == VillageRow(Place { ..khuri, name }).name_key()
+  }
+}
+
 test "a stranger can't list or add villages" with scenarios {
   play(() => {
     expect anonymous().send(Server.villages.list()) fails e and e.kind is :signed_out
