@@ -1,8 +1,11 @@
 // Which questions a village may be offered, and which three it gets.
+import ./brief
 import ./picking { Candidate }
 import ./state { State }
 
 pub fn may_offer(db: State, question: Int, village: Int) -> Bool {
+  claim result == brief.may_be_offered(db, question, village)
+
   entry = db.entries.get(question) else return false
   entry.is_approved_question()
     and entry.village != village
@@ -10,10 +13,15 @@ pub fn may_offer(db: State, question: Int, village: Int) -> Bool {
 }
 
 fn has_answered(db: State, village: Int, question: Int) -> Bool {
+  claim result == brief.has_answered(db, village, question)
+
   db.entries.count_by(it => it.answered, (village, question)) > 0
 }
 
 fn candidate(db: State, id: Int) -> Candidate {
+  claim result.id == id and db.entries.row(id)?.recorded_at == result.asked_at
+  claim result.answer_count == brief.answer_count(db, id)
+
   entry = db.entries.get(id) else panic("only saved questions are candidates")
   answer_count = db.entries.count_by(it => it.counts_for, id)
   Candidate { id, answer_count, asked_at: entry.recorded_at }
@@ -26,20 +34,7 @@ pub fn whole_line(db: State) -> List<Candidate> {
 }
 
 pub fn questions_for(db: State, village: Int) -> List<Int> {
-  claim result.size <= 3
-  claim every id in result { may_offer(db, id, village) }
-  claim every i in 0..result.size {
-    every j in 0..i { result[i] != result[j] }
-  }
-
-  // A question is only left out if three others have at least as much right to a turn.
-  claim every other: Int {
-    if may_offer(db, other, village) and not result.has(other) {
-      result.size == 3 and every id in result {
-        not picking.has_better_right(candidate(db, other), candidate(db, id))
-      }
-    }
-  }
+  claim brief.is_right_offer(db, village, result)
 
   allowed = db.entries.all().keys().filter(id => may_offer(db, id, village))
   candidates = allowed.map(id => candidate(db, id))
@@ -52,5 +47,11 @@ pub fn questions_for(db: State, village: Int) -> List<Int> {
   }
 
   prove every id in allowed { candidates.has(candidate(db, id)) }
-  picking.pick(candidates).map(picked => picked.id)
+  picked = picking.pick(candidates)
+  prove every it in picked { it == candidate(db, it.id) }
+  prove every other in allowed {
+    picked.has(candidate(db, other)) or every it in picked { brief.goes_before(db, it.id, other) }
+  }
+
+  picked.map(it => it.id)
 }

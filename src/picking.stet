@@ -9,6 +9,10 @@ pub spec fn has_better_right(a: Candidate, b: Candidate) -> Bool {
   a.answer_count < b.answer_count or (a.answer_count == b.answer_count and a.asked_at < b.asked_at)
 }
 
+pub spec fn is_ahead(a: Candidate, b: Candidate) -> Bool {
+  has_better_right(a, b) or (not has_better_right(b, a) and a.id < b.id)
+}
+
 pub spec fn has_no_repeats(line: [Candidate]) -> Bool {
   every i in 0..line.size {
     every j in 0..i { line[i].id != line[j].id }
@@ -29,6 +33,15 @@ pub fn pick(candidates: [Candidate]) -> List<Candidate> {
   claim every other in candidates {
     result.has(other)
       or (result.size == 3 and every picked in result { not has_better_right(other, picked) })
+  }
+
+  // The same, with ties settled, and of the order of those that are picked.
+  claim every i in 0..result.size {
+    every j in 0..i { not is_ahead(result[i], result[j]) }
+  }
+
+  claim every other in candidates {
+    result.has(other) or every picked in result { not is_ahead(other, picked) }
   }
 
   var line = in_turn(candidates)

@@ -57,8 +57,24 @@ pub data StopIndexes { village: store.Index<Int>, question: store.Index<Int> }
 
 pub StopIndexes is store.Indexes<Int, StopRow> {
   fn add_keys(edit self, _id: Int, stop: StopRow) {
+    claim every id: Int {
+      @village.has(id) == ((old @village).has(id) or id == stop.village)
+    }
+
+    claim every id: Int {
+      @question.has(id) == ((old @question).has(id) or stop.questions.has(id))
+    }
+
+    for done, question in stop.questions {
+      invariant identical(@village, old @village)
+      invariant every id: Int {
+        @question.has(id) == ((old @question).has(id) or stop.questions[..done].has(id))
+      }
+
+      @question.add(question)
+    }
+
     @village.add(stop.village)
-    for id in stop.questions { @question.add(id) }
   }
 }
 

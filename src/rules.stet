@@ -1,5 +1,6 @@
 // Each of these says whether a change keeps one of the rules that `State.rules` lists.
 import ./access
+import ./brief
 import ./rows { EntryRow }
 import ./state { State }
 
@@ -24,7 +25,8 @@ pub fn stops_are_fixed(before: State, after: State) -> Bool {
   after.stops.all_old_rows(before.stops, _ => false)
 }
 
-// This doesn't call offers.stet, so that a slip there can't change the rule as well.
+// This uses neither offers.stet nor an index, so that a slip in those can't change the rule as
+// well.
 pub fn offers_are_fair(before: State, after: State) -> Bool {
   after.stops.all_changes(before.stops, (_, _, new_stop) => {
     stop = new_stop else return true
@@ -33,9 +35,17 @@ pub fn offers_are_fair(before: State, after: State) -> Bool {
         and entry.kind is :question
         and entry.status is :approved
         and entry.village != stop.village
-        and before.entries.count_by(it => it.answered, (stop.village, id)) == 0
+        and not has_answered(before, stop.village, id)
     })
   })
+}
+
+fn has_answered(db: State, village: Int, question: Int) -> Bool {
+  claim result == brief.has_answered(db, village, question)
+
+  db.entries.all()
+    .to_list()
+    .any(((_, it)) => it.village == village and it.kind == :answer(question))
 }
 
 // ## Entries

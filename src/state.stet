@@ -4,6 +4,7 @@ import server/members
 import server/private_rows { Private }
 import server/saved_state
 import server/store
+import ./brief
 import ./roles { Role }
 import ./rows { EntryIndexes, EntryRow, StopIndexes, StopRow, VillageIndexes, VillageRow, WordsRow }
 import ./rules
@@ -30,10 +31,17 @@ pub type State {
 pub State is store.Tables
 
 pub fn State.latest_stop_at(self, village: Int) -> Int? {
+  claim if result is some(latest) { @stops.row(latest)?.village == village }
+  claim every id: Int {
+    if @stops.row(id)?.village == village { result is some(latest) and id <= latest }
+  }
+
   @stops.all_with_key(it => it.village, village).keys().max()
 }
 
 pub fn State.was_offered(self, question: Int) -> Bool {
+  claim result == brief.was_offered(self, question)
+
   @stops.count_by(it => it.question, question) > 0
 }
 

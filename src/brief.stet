@@ -1,0 +1,56 @@
+// The brief's rules about which questions a stop gets, for claims to compare the code with. These
+// read only the saved rows. They use no index and call none of the code that they judge, so one
+// slip can't change both.
+import ./state { State }
+
+// An answer that the curator declined was still given.
+pub spec fn has_answered(db: State, village: Int, question: Int) -> Bool {
+  any id: Int {
+    db.entries.row(id) is some(entry)
+      and entry.kind == :answer(question)
+      and entry.village == village
+  }
+}
+
+pub spec fn may_be_offered(db: State, question: Int, village: Int) -> Bool {
+  entry = db.entries.row(question) else return false
+  entry.kind is :question
+    and entry.status is :approved
+    and entry.village != village
+    and not has_answered(db, village, question)
+}
+
+// The store counts no higher than 2^50.
+pub spec fn answer_count(db: State, question: Int) -> Int {
+  answers = db.entries.contents()
+    .filter((_, entry) => entry.kind == :answer(question) and entry.status is not :declined(_))
+  min(answers.size(), 1 << 50)
+}
+
+// Fewest answers come first, and then the longest wait.
+pub spec fn goes_before(db: State, a: Int, b: Int) -> Bool {
+  (some(first), some(second)) = (db.entries.row(a), db.entries.row(b)) else return false
+  if answer_count(db, a) != answer_count(db, b) { return answer_count(db, a) < answer_count(db, b) }
+  if first.recorded_at != second.recorded_at { return first.recorded_at < second.recorded_at }
+  a < b
+}
+
+// Only one list passes this, for a given village and state.
+pub spec fn is_right_offer(db: State, village: Int, questions: [Int]) -> Bool {
+  questions.size <= 3
+    and every id in questions { may_be_offered(db, id, village) }
+    and every i in 0..questions.size {
+      every j in 0..i { goes_before(db, questions[j], questions[i]) }
+    }
+    and every other: Int {
+      if may_be_offered(db, other, village) and not questions.has(other) {
+        questions.size == 3 and every id in questions { goes_before(db, id, other) }
+      }
+    }
+}
+
+pub spec fn was_offered(db: State, question: Int) -> Bool {
+  any id: Int {
+    db.stops.row(id) is some(stop) and stop.questions.has(question)
+  }
+}
