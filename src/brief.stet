@@ -49,6 +49,14 @@ pub spec fn is_right_offer(db: State, village: Int, questions: [Int]) -> Bool {
     }
 }
 
+pub spec fn new_stops_get_right_offers(before: State, after: State) -> Bool {
+  every id: Int {
+    if before.stops.row(id) is none and after.stops.row(id) is some(stop) {
+      is_right_offer(before, stop.village, stop.questions)
+    }
+  }
+}
+
 pub spec fn was_offered(db: State, question: Int) -> Bool {
   any id: Int {
     db.stops.row(id) is some(stop) and stop.questions.has(question)

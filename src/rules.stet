@@ -1,6 +1,7 @@
 // Each of these says whether a change keeps one of the rules that `State.rules` lists.
 import ./access
 import ./brief
+import ./offers
 import ./rows { EntryRow }
 import ./state { State }
 
@@ -46,6 +47,14 @@ fn has_answered(db: State, village: Int, question: Int) -> Bool {
   db.entries.all()
     .to_list()
     .any(((_, it)) => it.village == village and it.kind == :answer(question))
+}
+
+// This does ask offers.stet, whose answer is proved against brief.stet.
+pub fn offers_take_turns(before: State, after: State) -> Bool {
+  after.stops.all_changes(before.stops, (_, _, new_stop) => {
+    stop = new_stop else return true
+    stop.questions == offers.questions_for(before, stop.village)
+  })
 }
 
 // ## Entries

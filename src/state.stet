@@ -91,6 +91,15 @@ pub State is saved_state.Stored {
     )
     proved require kept_offers
 
+    kept_turns = tx.keeps_rule(
+      "a stop gets the three questions whose turn it is",
+      rules.offers_take_turns(before, after),
+    )
+    proved require kept_turns
+    if not tx.skips_proof {
+      proved require brief.new_stops_get_right_offers(before, after)
+    }
+
     kept_origins = tx.keeps_rule(
       "an entry fits its stop, and stays with it",
       rules.entries_fit_their_stops(before, after),

@@ -41,7 +41,10 @@ fn set_status(edit db: State, id: Int, status: Status) {
 
 // Returns the name of the rule that stops Ann from making this edit, or none if she may.
 fn broken_rule(role: Role, make_edit: fn(edit State)) -> Text? {
-  before = sample_state()
+  broken_from(sample_state(), role, make_edit)
+}
+
+fn broken_from(before: State, role: Role, make_edit: fn(edit State)) -> Text? {
   var after = copy before, tx = saved_state.fake_tx("ann", Moment.epoch(), role.rank())
   make_edit(edit after)
   saved_state.run_rules(before, after, edit tx)
@@ -90,6 +93,24 @@ test "a village is only offered others' approved questions that it hasn't answer
   expect broken_rule(:curator, db => db.stops.put(4, stop_at(village, [question])))
     == "a village is only offered others' approved questions that it hasn't answered"
   expect not offers.questions_for(sample_state(), village).has(question)
+}
+
+test "a stop gets the three questions whose turn it is" {
+  // Question 2 has an answer. Of the rest, 6 has waited longest, and then 1, 5 and 7 are tied.
+  var before = sample_state()
+  for id in 5..=7 {
+    before.entries.insert(id, entry_at(3, 1, :question, :approved))
+  }
+
+  expect before.entries.update(6, saved => { saved.recorded_at = saved.recorded_at - 1h })
+  before.entries.insert(8, entry_at(2, 2, :answer(2), :waiting))
+  expect broken_from(before, :guide, db => db.stops.put(4, stop_at(3, [6, 1, 5]))) is none
+
+  wrong: [List<Int>] = [[], [6, 1], [6, 1, 2], [1, 5, 7], [6, 1, 7], [6, 6, 1], [1, 6, 5]]
+  for questions in wrong {
+    expect broken_from(before, :curator, db => db.stops.put(4, stop_at(3, questions)))
+      == "a stop gets the three questions whose turn it is"
+  }
 }
 
 test "an entry fits its stop, and stays with it" {

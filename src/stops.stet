@@ -68,6 +68,9 @@ fn day_in_india(now: Moment) -> time.Date { time.date(now + 5h + 30m) }
 
 // Returns the stop's id. If two guides open the same village, they both get the same stop.
 export mutation open(user: User, edit db: State, now: Now, village: Int) -> Int {
+  claim succeeds == (old db).villages.has(village)
+  claim if succeeds { db.stops.row(result)?.village == village }
+
   _ = access.village(db, user, village)
   day = day_in_india(now)
   if stop_on(db, village, day) is some(opened) { return opened }
