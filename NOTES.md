@@ -27,6 +27,7 @@ The entries, which are the questions and the answers:
 - The curator only ever approves the words that they saw.
 - Once the curator has decided on an entry, no guide can change it, and nobody can delete it.
 - An entry always stays with the stop and the village where it was typed in.
+- No saved stop or entry refers to one that's missing, or to a question from a later stop. A new build won't start on data that does.
 
 ## Other rules that a user would notice
 - If fewer than three questions can be offered, the stop gets those that can, and no more later. The guide is told how many before opening it.

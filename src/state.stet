@@ -5,6 +5,7 @@ import server/private_rows { Private }
 import server/saved_state
 import server/store
 import ./brief
+import ./links
 import ./roles { Role }
 import ./rows { EntryIndexes, EntryRow, StopIndexes, StopRow, VillageIndexes, VillageRow, WordsRow }
 import ./rules
@@ -123,5 +124,15 @@ pub State is saved_state.Stored {
       rules.offered_wording_is_fixed(before, after),
     )
     proved require kept_wording
+  }
+
+  // A new build also runs this as it starts, with an empty `before`. So it covers rows from a
+  // backup or from another release, which the rules never see.
+  fn invariants(before: State, after: State, edit checks: saved_state.Checks) {
+    is_linked = before.stops.size() > 0 or links.test_all(after)
+    checks.guard_rule("every stop and entry refers to rows that fit it", is_linked)
+    proved require if links.are_whole(before) and is_linked and checks.have_passed() {
+      links.are_whole(after)
+    }
   }
 }

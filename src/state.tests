@@ -12,6 +12,7 @@ import ./villages { khuri, place }
 fn sample_state() -> State {
   var db = State {}
   db.villages.insert(1, VillageRow(khuri))
+  db.villages.insert(2, VillageRow(place("Bagru", "Jaipur", 26.81, 75.55)))
   db.stops.insert(1, stop_at(1, []))
   db.stops.insert(2, stop_at(2, [1, 2]))
   db.stops.insert(3, stop_at(1, []))
@@ -150,4 +151,29 @@ test "a question that a stop was offered keeps its wording" {
   expect broken_rule(:curator, db => db.words.put(1, saying("Something", "A potter"))) is none
   expect broken_rule(:curator, db => db.words.put(each(1, 2), saying("Else")))
     == "a question that a stop was offered keeps its wording"
+}
+
+fn lets_a_build_start(make_edit: fn(edit State)) -> Bool {
+  var db = sample_state()
+  make_edit(edit db)
+  links.test_all(db)
+}
+
+test "a new build doesn't start on rows that would stop the public board" {
+  expect lets_a_build_start(_ => {})
+  expect lets_a_build_start(db => set_status(edit db, 1, :declined("")))
+
+  expect not lets_a_build_start(db => db.villages.remove(2))
+  expect not lets_a_build_start(db => db.words.remove(4))
+  expect not lets_a_build_start(db => db.entries.remove(1))
+  expect not lets_a_build_start(db => set_status(edit db, 1, :waiting))
+  expect not lets_a_build_start(db => db.stops.put(9, stop_at(1, [])))   // Numbers are skipped.
+  expect not lets_a_build_start(db => db.stops.put(4, stop_at(1, [1])))  // It's its own question.
+  expect not lets_a_build_start(db => db.stops.put(4, stop_at(1, [4])))  // That's an answer.
+
+  // These are a question from after the stop that got it, and three misfits.
+  expect not lets_a_build_start(db => db.entries.put(1, entry_at(3, 1, :question, :approved)))
+  expect not lets_a_build_start(db => db.entries.put(4, entry_at(2, 2, :answer(3), :waiting)))
+  expect not lets_a_build_start(db => db.entries.put(4, entry_at(2, 1, :answer(1), :waiting)))
+  expect not lets_a_build_start(db => db.entries.put(4, entry_at(9, 2, :answer(1), :waiting)))
 }

@@ -1,0 +1,38 @@
+// How the saved rows refer to each other. The public board follows these links, and panics at one
+// that's broken. `State.invariants` proves that every change keeps them whole.
+import ./rows { EntryRow, StopRow }
+import ./state { State }
+
+pub spec fn are_whole(db: State) -> Bool {
+  every id: Int {
+    (if db.stops.row(id) is some(stop) { stop_is_linked(db, id, stop) })
+      and (if db.entries.row(id) is some(entry) { entry_is_linked(db, id, entry) })
+  }
+}
+
+pub proof fn new_state_is_whole() { claim are_whole(State {}) }
+
+// This reads every row, so it's only for a start.
+pub fn test_all(db: State) -> Bool {
+  claim result == are_whole(db)
+
+  db.stops.all().to_list().all(((id, stop)) => stop_is_linked(db, id, stop))
+    and db.entries.all().to_list().all(((id, entry)) => entry_is_linked(db, id, entry))
+}
+
+// Its questions were asked by other villages at earlier stops, and may have been taken down since.
+fn stop_is_linked(db: State, id: Int, stop: StopRow) -> Bool {
+  id <= db.stops.size() and db.villages.has(stop.village) and stop.questions.all(question => {
+    db.entries.get(question) is some(asked)
+      and asked.kind is :question
+      and asked.status is not :waiting
+      and asked.village != stop.village
+      and asked.stop < id
+  })
+}
+
+fn entry_is_linked(db: State, id: Int, entry: EntryRow) -> Bool {
+  stop = db.stops.get(entry.stop) else return false
+  if entry.kind is :answer(question) and not stop.questions.has(question) { return false }
+  entry.village == stop.village and db.words.has(id)
+}
