@@ -5,7 +5,8 @@ import time
 import server/backend { User }
 import server/private_rows { Private }
 import ../share/entry { Words }
-import ../share/geography { Village }
+import ../share/geography { Place, Village }
+import ./brief
 import ./roles
 import ./rows { EntryRow, Kind, StopRow, WordsRow }
 import ./state { State }
@@ -62,27 +63,43 @@ pub data PublicEntry {
   day: time.Date,
 }
 
-// An answer is only public while its question is.
-spec fn is_public(db: State, id: Int) -> Bool {
-  saved = db.entries.row(id) else return false
-  match saved.kind {
-    :question => saved.status == :approved
-    :answer(question) => saved.status == :approved and db.entries.row(question)?.status == :approved
-  }
-}
-
 // Returns all that the public may see, in the order that it was typed in.
 pub fn published(db: State) -> List<PublicEntry> {
-  claim every shown in result { is_public(db, shown.id) }
+  claim every shown in result { brief.is_public(db, shown.id) and is_as_saved(db, shown) }
+  claim every id: Int {
+    if brief.is_public(db, id) {
+      any shown in result { shown.id == id }
+    }
+  }
+
+  claim every i in 0..result.size {
+    every j in 0..i { result[j].id < result[i].id }
+  }
 
   db.entries.all().keys().filter_map(id => public_entry(db, id))
 }
 
+pub spec fn is_as_saved(db: State, shown: PublicEntry) -> Bool {
+  db.entries.row(shown.id) is some(saved)
+    and db.words.row(shown.id) is some(stored)
+    and db.villages.row(saved.village) is some(home)
+    and db.stops.row(saved.stop) is some(stop)
+    and identical(shown, PublicEntry {
+      id: shown.id,
+      kind: saved.kind,
+      words: unsealed(stored),
+      village: Village {
+        id: saved.village,
+        place: Place { name: home.name, district: home.district, position: home.position },
+      },
+      stop: saved.stop,
+      day: stop.day,
+    })
+}
+
 pub fn public_entry(db: State, id: Int) -> PublicEntry? {
-  claim (result is not none) == is_public(db, id)
-  claim if result is some(shown) {
-    shown.id == id and db.words.row(id) is some(stored) and shown.words == unsealed(stored)
-  }
+  claim (result is not none) == brief.is_public(db, id)
+  claim if result is some(shown) { shown.id == id and is_as_saved(db, shown) }
 
   saved = try db.entries.get(id)
   if saved.status is not :approved { return none }

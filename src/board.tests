@@ -4,6 +4,7 @@ import ./helpers { Crew, bagru, khuri, molela, osian, said }
 import ./main { play }
 import ./villages { place }
 import ./entries
+import ./review { Tray }
 
 with scenarios
 
@@ -88,9 +89,63 @@ test "the public can't tell that a village, a stop or an entry exists until it's
       crew.guide.post_call(Server.entries.ask(stop, said("Songs?")))
     })
 
-    for id in 1..=6 {
-      _ = anonymous().post_call(Server.board.village(id))
-      _ = anonymous().post_call(Server.board.question(id))
+    look_around()
+  })
+}
+
+// A visitor tries every id, and searches for the words that the scenes keep from them.
+fn look_around() {
+  for id in 1..=8 {
+    _ = anonymous().post_call(Server.board.village(id))
+    _ = anonymous().post_call(Server.board.question(id))
+  }
+
+  for search in ["", "Tanks", "Wells", "Bread", "Songs", "Kaku"] {
+    _ = anonymous().post_call(Server.board.questions(search, 1))
+    for tray in Tray.all {
+      _ = anonymous().post_call(Server.review.list(tray, search, 1))
     }
+  }
+}
+
+test "the public can't tell that the bus has been back to a village until an entry is approved" {
+  set_time_limit(5m)
+  two_worlds.run(play, worlds => {
+    crew = Crew()
+    crew.approve(crew.ask(crew.open(khuri), "Water?"))
+    clay = crew.ask(open_next_day(crew, osian), "Clay?")
+    crew.approve(clay)
+
+    // If the secret were the first write after a wait, the worlds' random session ids would differ.
+    _ = open_next_day(crew, bagru)
+    _ = worlds.secretly(owner: crew.guide, outsiders: [anonymous()], () => {
+      stop = crew.open(khuri)
+      _ = crew.answer(stop, clay, "Tanks")
+      crew.guide.post_call(Server.entries.ask(stop, said("Songs?")))
+    })
+
+    look_around()
+  })
+}
+
+test "the public can't tell that a question which was taken down has approved answers" {
+  set_time_limit(5m)
+  two_worlds.run(play, worlds => {
+    crew = Crew()
+    first = crew.open(khuri)
+    (water, bread) = (crew.ask(first, "Water?"), crew.ask(first, "Bread?"))
+    for id in [water, bread] { crew.approve(id) }
+
+    // Osian is public for its answer to the other question, and Bagru has no other entry.
+    (second, third) = (open_next_day(crew, osian), open_next_day(crew, bagru))
+    crew.approve(crew.answer(second, water, "Pots"))
+    _ = worlds.secretly(owner: crew.curator, outsiders: [anonymous()], () => {
+      crew.approve(crew.answer(second, bread, "Tanks"))
+      seen = crew.seen(crew.answer(third, bread, "Wells"))
+      crew.curator.post_call(Server.review.approve(seen))
+    })
+
+    crew.decline(bread)
+    look_around()
   })
 }

@@ -1,7 +1,8 @@
-// The brief's rules about which questions a stop gets, for claims to compare the code with. These
-// read only the saved rows. They use no index and call none of the code that they judge, so one
-// slip can't change both.
+// The brief's rules, for claims to compare the code with. These read only the saved rows. They use
+// no index and call none of the code that they judge, so one slip can't change both.
 import ./state { State }
+
+// ## The questions that a stop gets
 
 // An answer that the curator declined was still given.
 pub spec fn has_answered(db: State, village: Int, question: Int) -> Bool {
@@ -60,5 +61,16 @@ pub spec fn new_stops_get_right_offers(before: State, after: State) -> Bool {
 pub spec fn was_offered(db: State, question: Int) -> Bool {
   any id: Int {
     db.stops.row(id) is some(stop) and stop.questions.has(question)
+  }
+}
+
+// ## What's public
+
+// An answer is only public while its question is.
+pub spec fn is_public(db: State, id: Int) -> Bool {
+  saved = db.entries.row(id) else return false
+  match saved.kind {
+    :question => saved.status == :approved
+    :answer(question) => saved.status == :approved and db.entries.row(question)?.status == :approved
   }
 }

@@ -1,0 +1,77 @@
+// Proves that no reply of the public board depends on anything that isn't approved. Nothing calls
+// this code.
+import server/backend { User }
+import ./access
+import ./board { Overview, QuestionPage, VillageLine, VillagePage }
+import ./brief
+import ./journeys { Journey }
+import ./state { State }
+
+// These are all the queries that visitors may call. access.tests fails if there's another.
+pub type Query =
+  | overview
+  | questions(search: Text, page: Int)
+  | question(id: Int)
+  | villages
+  | village(id: Int)
+
+type Reply =
+  | overview(Overview)
+  | questions(QuestionPage)
+  | question(Journey)
+  | villages(List<VillageLine>)
+  | village(VillagePage)
+
+type Outcome<E> = replied(Reply) | refused(E)
+
+fn reply_to(query: Query, user: User?, db: State) -> Reply {
+  match query {
+    :overview => :overview(board.overview(user, db))
+    :questions(search, page) => :questions(board.questions(user, db, search, page))
+    :question(id) => :question(board.question(user, db, id))
+    :villages => :villages(board.villages(user, db))
+    :village(id) => :village(board.village(user, db, id))
+  }
+}
+
+fn outcome<E>(reply: fn() -> Reply fails E) -> Outcome<E> {
+  :replied(reply() catch refusal { return :refused(refusal) })
+}
+
+// The two have the same public entries, with the same words, villages and days. They may differ in
+// anything else.
+spec fn differ_only_in_private(a: State, b: State) -> Bool {
+  every id: Int {
+    brief.is_public(a, id) == brief.is_public(b, id)
+      and if brief.is_public(a, id) and a.entries.row(id) is some(entry) {
+        identical(b.entries.row(id), some(entry))
+          and identical(a.words.row(id), b.words.row(id))
+          and identical(a.villages.row(entry.village), b.villages.row(entry.village))
+          and a.stops.row(entry.stop)?.day == b.stops.row(entry.stop)?.day
+      }
+  }
+}
+
+pub fn private_rows_change_no_reply(
+  a: State,
+  b: State,
+  user: User?,
+  query: Query,
+) -> ProofOnly<Bool> fails nothing {
+  proved require differ_only_in_private(a, b)
+  claim result
+
+  (first, second) = (access.published(a), access.published(b))
+  prove every shown in first {
+    any other in second { identical(shown, other) }
+  }
+
+  prove every shown in second {
+    any other in first { identical(shown, other) }
+  }
+
+  proof same_members_sorted(first, second, (x, y) => x.id < y.id)
+  from_a = outcome(() => reply_to(query, user, a))
+  from_b = outcome(() => reply_to(query, user, b))
+  proof_only(identical(from_a, from_b))
+}
