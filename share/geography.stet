@@ -16,14 +16,17 @@ pub data Village { key id: Int, place: Place }
 
 const earth_radius_km = 6371.0
 
+// The box is about 1,200 km from corner to corner.
+pub type Km = Int where 0 <= it <= 1_250
+
 // The distance as the crow flies, by the haversine formula.
-pub fn km_between(a: Position, b: Position) -> Int {
+pub fn km_between(a: Position, b: Position) -> Km {
   north = ((b.latitude - a.latitude).to_radians() / 2.0).sin()
   east = ((b.longitude - a.longitude).to_radians() / 2.0).sin()
   haversine =
     north * north + a.latitude.to_radians().cos() * b.latitude.to_radians().cos() * east * east
-  (2.0 * earth_radius_km * haversine.sqrt().asin()).round().to_int()
-    else panic("both are in Rajasthan")
+  km = (2.0 * earth_radius_km * haversine.sqrt().asin()).round().to_int()
+  Km.of(km else panic("it's a number")) else panic("both are in Rajasthan")
 }
 
 test "distances match those worked out by the law of cosines" {

@@ -7,6 +7,8 @@ import server/private_rows { Private }
 import ../share/entry { Words }
 import ../share/geography { Place, Village }
 import ./brief
+import ./journeys
+import ./links
 import ./roles
 import ./rows { EntryRow, Kind, StopRow, WordsRow }
 import ./state { State }
@@ -76,7 +78,21 @@ pub fn published(db: State) -> List<PublicEntry> {
     every j in 0..i { result[j].id < result[i].id }
   }
 
-  db.entries.all().keys().filter_map(id => public_entry(db, id))
+  claim if links.are_whole(db) { journeys.has_each_question(result) }
+
+  listed = db.entries.all().keys().filter_map(id => public_entry(db, id))
+  prove every shown in listed { brief.is_public(db, shown.id) and is_as_saved(db, shown) }
+  prove every answer in listed {
+    if links.are_whole(db) and answer.kind is :answer(question) {
+      db.entries.row(question) is some(asked)
+        and asked.kind is :question
+        and asked.stop < answer.stop
+        and asked.village != answer.village.id
+        and brief.is_public(db, question)
+    }
+  }
+
+  listed
 }
 
 pub spec fn is_as_saved(db: State, shown: PublicEntry) -> Bool {
@@ -97,11 +113,15 @@ pub spec fn is_as_saved(db: State, shown: PublicEntry) -> Bool {
     })
 }
 
-pub fn public_entry(db: State, id: Int) -> PublicEntry? {
+pub inline fn public_entry(db: State, id: Int) -> PublicEntry? {
   claim (result is not none) == brief.is_public(db, id)
   claim if result is some(shown) { shown.id == id and is_as_saved(db, shown) }
 
   saved = try db.entries.get(id)
+  prove if links.are_whole(db) {
+    db.villages.has(saved.village) and db.words.has(id) and db.stops.has(saved.stop)
+  }
+
   if saved.status is not :approved { return none }
   if saved.kind is :answer(question) and db.entries.get(question)?.status != :approved {
     return none

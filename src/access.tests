@@ -14,12 +14,12 @@ import ./review
 test "each route is refused to those whom it isn't for" with scenarios {
   set_time_limit(5m)
 
-  // The board is meant for anyone. privacy.stet proves that it shows only what's approved.
+  // The board is meant for anyone. board_proofs.stet proves that it shows only what's approved.
   access_test.run(play, set_up_crew, [:shared("/*"), :shared_reply("/_calls/board/*")])
 }
 
 // Each list names what its people may use, so that a route that's added later is refused too.
-// Before you add a query for visitors, add it to privacy.stet.
+// Before you add a query for visitors, add it to board_proofs.stet.
 const not_for_visitors = """
   /_calls/* except /_calls/account/sign_in /_calls/reset/* /_calls/session /_calls/sign_out
   /_calls/board/overview /_calls/board/questions /_calls/board/question /_calls/board/villages

@@ -1,5 +1,5 @@
 // The public board. Anyone may call these queries, so each starts from `access.published`, and
-// reads nothing else. privacy.stet proves that.
+// reads nothing else. board_proofs.stet proves that.
 import calls
 import fields
 import text_search

@@ -16,12 +16,37 @@ pub data Journey {
   km: Int = 0,
 }
 
+// Each answer's question is in the list too, from an earlier stop at another village.
+pub spec fn has_each_question(published: [PublicEntry]) -> Bool {
+  every answer in published {
+    if answer.kind is :answer(question) {
+      any asked in published { asked.id == question and asked.kind is :question }
+        and every asked in published {
+          if asked.id == question {
+            asked.stop < answer.stop and asked.village.id != answer.village.id
+          }
+        }
+    }
+  }
+}
+
 // Returns a journey for each question, oldest first.
-pub fn all(published: [PublicEntry]) -> List<Journey> {
+pub inline fn all(published: [PublicEntry]) -> List<Journey> {
   var journeys = Map<Int, Journey>()
 
   // Answers may be typed up late, so it's their stops that give the order of travel.
-  for it in published.sorted_by(it => (it.stop, it.id)) {
+  in_order = published.sorted_by(it => (it.stop, it.id))
+  for done, it in in_order {
+    invariant every asked in in_order[..done] {
+      if asked.kind is :question { journeys.has(asked.id) }
+    }
+
+    invariant every id, journey in journeys {
+      any asked in published { asked.id == id and asked.village.id == journey.home.id }
+    }
+
+    invariant every _, journey in journeys { 0 <= journey.km <= 1_250 * done }
+
     match it.kind {
       :question => journeys[it.id] = Journey {
         id: it.id,
@@ -40,7 +65,7 @@ pub fn all(published: [PublicEntry]) -> List<Journey> {
   journeys.values()
 }
 
-fn Journey.add_answer(edit self, answer: PublicEntry) {
+inline fn Journey.add_answer(edit self, answer: PublicEntry) {
   from = copy (@halts.last()?.village else @home)
   if from.id != answer.village.id {
     leg_km = geography.km_between(from.place.position, answer.village.place.position)

@@ -13,8 +13,8 @@ import server/http
 import server/private_rows
 import server/saved_state
 import ./access
+import ./board_proofs
 import ./people
-import ./privacy
 import ./routes
 import ./state { database }
 

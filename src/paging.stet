@@ -11,7 +11,7 @@ pub fn Paging.new(total: Size, wanted: Int) -> Paging {
   Paging { page: wanted.clamp(1, page_count), page_count }
 }
 
-pub fn Paging.part_of<T: Copy + Owned>(self, items: [T]) -> List<T> {
+pub inline fn Paging.part_of<T: Copy + Owned>(self, items: [T]) -> List<T> {
   start = (@page - 1) * page_size
   items[start..min(start + page_size, items.size)]
 }

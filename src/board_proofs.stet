@@ -1,10 +1,13 @@
-// Proves that no reply of the public board depends on anything that isn't approved. Nothing calls
-// this code.
+// Proves that no reply of the public board depends on anything that isn't approved, and that saved
+// rows can't make it panic. Nothing calls this code.
 import server/backend { User }
+import server/store
+import ../share/geography
 import ./access
 import ./board { Overview, QuestionPage, VillageLine, VillagePage }
 import ./brief
 import ./journeys { Journey }
+import ./links
 import ./state { State }
 
 // These are all the queries that visitors may call. access.tests fails if there's another.
@@ -37,6 +40,8 @@ fn reply_to(query: Query, user: User?, db: State) -> Reply {
 fn outcome<E>(reply: fn() -> Reply fails E) -> Outcome<E> {
   :replied(reply() catch refusal { return :refused(refusal) })
 }
+
+// ## Privacy
 
 // The two have the same public entries, with the same words, villages and days. They may differ in
 // anything else.
@@ -74,4 +79,37 @@ pub fn private_rows_change_no_reply(
   from_a = outcome(() => reply_to(query, user, a))
   from_b = outcome(() => reply_to(query, user, b))
   proof_only(identical(from_a, from_b))
+}
+
+// ## Panics
+
+// Only a sum that overflows, the store itself, and the trigonometry are left unproved. The other
+// functions in this list are covered below.
+pub fn no_query_panics(db: State, user: User?, query: Query) {
+  claim never panics except [
+    access.public_entry,
+    journeys.all,
+    journeys.Journey.add_answer,
+    geography.km_between,
+    prelude.Slice.sum,
+    store.panic_too_many_rows,
+    store.panic_key_has_wrong_type,
+  ]
+
+  _ = reply_to(query, user, db)
+}
+
+pub fn no_entry_panics(db: State, id: Int) {
+  proved require links.are_whole(db)
+  claim never panics
+
+  _ = access.public_entry(db, id)
+}
+
+// `access.published` claims that its list meets this condition, if the links are whole.
+pub fn no_journey_panics(published: [access.PublicEntry]) {
+  proved require journeys.has_each_question(published)
+  claim never panics except [geography.km_between]
+
+  _ = journeys.all(published)
 }
