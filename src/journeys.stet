@@ -30,19 +30,73 @@ pub spec fn has_each_question(published: [PublicEntry]) -> Bool {
   }
 }
 
+// Each leg starts where the one before it ended, and ends at another village that answered.
+spec fn is_measured(journey: Journey) -> Bool {
+  journey.km == journey.halts.sum(halt => halt.leg_km) and every i, halt in journey.halts {
+    from = if i == 0 { journey.home } else { journey.halts[i - 1].village }
+    from.id != halt.village.id
+      and halt.answers.size > 0
+      and halt.leg_km == geography.km_between(from.place.position, halt.village.place.position)
+  }
+}
+
+spec fn starts(asked: PublicEntry, journey: Journey) -> Bool {
+  asked.kind is :question
+    and asked.id == journey.id
+    and asked.words == journey.question
+    and identical(asked.village, journey.home)
+    and asked.day == journey.day
+}
+
+// Returns each answer that a journey shows, with the village that it's shown under.
+spec fn shown_answers(halts: [Halt]) -> [(Int, Words)] {
+  halts.flat_map(halt => halt.answers.map(words => (halt.village.id, words)))
+}
+
+spec fn answers_to(entries: [PublicEntry], question: Int) -> [(Int, Words)] {
+  entries.filter(it => it.kind == :answer(question)).map(it => (it.village.id, it.words))
+}
+
 // Returns a journey for each question, oldest first.
 pub inline fn all(published: [PublicEntry]) -> List<Journey> {
-  var journeys = Map<Int, Journey>()
+  claim every journey in result { is_measured(journey) }
+  claim if has_each_question(published) {
+    every journey in result {
+      shown_answers(journey.halts) == answers_to(in_travel_order(published), journey.id)
+    }
+  }
 
-  // Answers may be typed up late, so it's their stops that give the order of travel.
-  in_order = published.sorted_by(it => (it.stop, it.id))
+  claim every asked in published {
+    if asked.kind is :question {
+      any journey in result { journey.id == asked.id }
+    }
+  }
+
+  claim every journey in result {
+    any asked in published { starts(asked, journey) }
+  }
+
+  claim every i in 0..result.size {
+    every j in 0..i { result[i].id != result[j].id }
+  }
+
+  var journeys = Map<Int, Journey>()
+  in_order = in_travel_order(published)
   for done, it in in_order {
     invariant every asked in in_order[..done] {
       if asked.kind is :question { journeys.has(asked.id) }
     }
 
     invariant every id, journey in journeys {
-      any asked in published { asked.id == id and asked.village.id == journey.home.id }
+      journey.id == id
+        and is_measured(journey)
+        and any asked in published { starts(asked, journey) }
+    }
+
+    invariant if has_each_question(published) {
+      every id, journey in journeys {
+        shown_answers(journey.halts) == answers_to(in_order[..done], id)
+      }
     }
 
     invariant every _, journey in journeys { 0 <= journey.km <= 1_250 * done }
@@ -65,7 +119,21 @@ pub inline fn all(published: [PublicEntry]) -> List<Journey> {
   journeys.values()
 }
 
+// Answers may be typed up late, so it's their stops that give the order of travel.
+fn in_travel_order(published: [PublicEntry]) -> List<PublicEntry> {
+  claim is_permutation(result, published)
+  claim every i in 0..result.size {
+    every j in 0..i { result[j].stop <= result[i].stop }
+  }
+
+  published.sorted_by(it => (it.stop, it.id))
+}
+
 inline fn Journey.add_answer(edit self, answer: PublicEntry) {
+  claim if is_measured(old self) { is_measured(self) }
+  claim old @km <= @km <= old @km + 1_250
+  claim shown_answers(@halts) == shown_answers(old @halts) + [(answer.village.id, answer.words)]
+
   from = copy (@halts.last()?.village else @home)
   if from.id != answer.village.id {
     leg_km = geography.km_between(from.place.position, answer.village.place.position)
