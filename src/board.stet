@@ -7,13 +7,26 @@ import time
 import server/backend { User }
 import ../share/geography { Village }
 import ./access
+import ./brief
 import ./journeys { Journey }
 import ./paging { Paging }
 import ./state { State }
 
 pub data Totals { questions: Int, answers: Int, km: Int }
 
+spec fn adds_up(totals: Totals, asked: [Journey]) -> Bool {
+  totals.questions == asked.size
+    and totals.answers == asked.sum(journey => journeys.answer_count(journey))
+    and totals.km == asked.sum(journey => journey.km)
+}
+
+spec fn journeys_from(db: State, village: Int) -> [Journey] {
+  journeys.all(access.published(db)).filter(it => it.home.id == village)
+}
+
 fn Totals.new(asked: [Journey]) -> Totals {
+  claim adds_up(result, asked)
+
   Totals {
     questions: asked.size,
     answers: asked.sum(it => it.halts.sum(halt => halt.answers.size)),
@@ -33,6 +46,11 @@ pub data Overview {
 }
 
 export query overview(_user: User?, db: State) -> Overview by anyone {
+  claim succeeds
+    and result.totals.questions == access.published(db).count(it => it.kind is :question)
+    and result.totals.answers == access.published(db).count(it => it.kind is :answer(_))
+    and result.totals.km == journeys.all(access.published(db)).sum(it => it.km)
+
   published = access.published(db)
   asked = journeys.all(published)
   route = Map.of(published.sorted_by(it => it.stop), it => (it.stop, it.village)).values()
@@ -65,6 +83,12 @@ fn mentions(journey: Journey, search: Str) -> Bool {
 }
 
 export query question(_user: User?, db: State, id: Int) -> Journey by anyone {
+  claim succeeds
+    == (db.entries.row(id) is some(saved) and saved.kind is :question and saved.status is :approved)
+  claim if succeeds {
+    result.id == id and journeys.all(access.published(db)).has(result)
+  }
+
   journeys.all(access.published(db)).first_where(it => it.id == id)
     else fail calls.not_found("That question isn't on the board.")
 }
@@ -77,6 +101,8 @@ pub Totals is fields.Fields
 pub VillageLine is fields.Fields
 
 export query villages(_user: User?, db: State) -> List<VillageLine> by anyone {
+  claim succeeds and every line in result { adds_up(line.totals, journeys_from(db, line.id)) }
+
   published = access.published(db)
   asked = journeys.all(published)
   each_once(published.map(it => it.village)).map(home => VillageLine {
@@ -99,6 +125,16 @@ pub data VillagePage {
 }
 
 export query village(_user: User?, db: State, id: Int) -> VillagePage by anyone {
+  claim succeeds == any entry: Int {
+    brief.is_public(db, entry) and db.entries.row(entry)?.village == id
+  }
+
+  claim if succeeds {
+    result.village.id == id
+      and identical(result.asked, journeys_from(db, id))
+      and adds_up(result.totals, result.asked)
+  }
+
   published = access.published(db)
   own = published.filter(it => it.village.id == id)
   first = own.first() else fail calls.not_found(

@@ -30,6 +30,14 @@ pub spec fn has_each_question(published: [PublicEntry]) -> Bool {
   }
 }
 
+pub spec fn has_no_repeats(published: [PublicEntry]) -> Bool {
+  every i in 0..published.size {
+    every j in 0..i { published[i].id != published[j].id }
+  }
+}
+
+pub spec fn answer_count(journey: Journey) -> Int { journey.halts.sum(halt => halt.answers.size) }
+
 // Each leg starts where the one before it ended, and ends at another village that answered.
 spec fn is_measured(journey: Journey) -> Bool {
   journey.km == journey.halts.sum(halt => halt.leg_km) and every i, halt in journey.halts {
@@ -80,6 +88,12 @@ pub inline fn all(published: [PublicEntry]) -> List<Journey> {
     every j in 0..i { result[i].id != result[j].id }
   }
 
+  claim if has_no_repeats(published) {
+    result.size == published.count(it => it.kind is :question)
+      and result.sum(journey => answer_count(journey))
+        == published.count(it => it.kind is :answer(_))
+  }
+
   var journeys = Map<Int, Journey>()
   in_order = in_travel_order(published)
   for done, it in in_order {
@@ -97,6 +111,16 @@ pub inline fn all(published: [PublicEntry]) -> List<Journey> {
       every id, journey in journeys {
         shown_answers(journey.halts) == answers_to(in_order[..done], id)
       }
+    }
+
+    invariant every id, _ in journeys {
+      any asked in in_order[..done] { asked.id == id }
+    }
+
+    invariant if has_no_repeats(published) {
+      journeys.size == in_order[..done].count(it => it.kind is :question)
+        and journeys.values().sum(journey => answer_count(journey))
+          == in_order[..done].count(it => it.kind is :answer(_))
     }
 
     invariant every _, journey in journeys { 0 <= journey.km <= 1_250 * done }
@@ -131,6 +155,7 @@ fn in_travel_order(published: [PublicEntry]) -> List<PublicEntry> {
 
 inline fn Journey.add_answer(edit self, answer: PublicEntry) {
   claim if is_measured(old self) { is_measured(self) }
+  claim answer_count(self) == answer_count(old self) + 1
   claim old @km <= @km <= old @km + 1_250
   claim shown_answers(@halts) == shown_answers(old @halts) + [(answer.village.id, answer.words)]
 
