@@ -1,0 +1,216 @@
+// Takes the real server on drawn tours, and compares the whole public board with a plain model.
+import calls { Edit, Seen }
+import random
+import time
+import server/scenarios { anonymous, wait }
+import ../share/entry { Words }
+import ../share/geography { Place, Position, Village }
+import ./board { Overview, Totals, VillageLine, VillagePage }
+import ./entries
+import ./helpers { Crew, said }
+import ./journeys { Halt, Journey }
+import ./main { play }
+import ./villages { place }
+
+// ## The model
+
+data Visit { id: Int, village: Int, day: time.Date }
+
+data Slip {
+  id: Int,
+  stop: Int,
+  answers_to: Int?,
+  words: Words,
+  is_approved: Bool = false,
+  is_decided: Bool = false,
+}
+
+data Tour { villages: List<Village>, visits: List<Visit> = [], slips: List<Slip> = [] }
+
+fn Tour.public_at(self, visit: Visit) -> List<Slip> {
+  @slips.filter(slip => {
+    question = slip.answers_to else slip.id
+    slip.stop == visit.id
+      and slip.is_approved
+      and @slips.any(it => it.id == question and it.is_approved)
+  })
+}
+
+fn Tour.public_visits(self) -> List<Visit> { @visits.filter(it => not @public_at(it).is_empty()) }
+
+fn Tour.journey(self, asked: Slip, start: Visit) -> Journey {
+  home = @villages[start.village - 1]
+  var halts = List<Halt>(), position = home.place.position
+  for visit in @visits {
+    answers = @public_at(visit).filter(it => it.answers_to == asked.id).map(it => it.words)
+    if answers.is_empty() { continue }
+    village = @villages[visit.village - 1]
+    leg_km = geography.km_between(position, village.place.position)
+    halts.push(Halt { village, day: visit.day, leg_km, answers })
+    position = village.place.position
+  }
+
+  km = halts.sum(it => it.leg_km)
+  Journey { id: asked.id, question: asked.words, home, day: start.day, halts, km }
+}
+
+fn Tour.journeys(self) -> List<Journey> {
+  @visits.flat_map(visit => {
+    @public_at(visit).filter(it => it.answers_to is none).map(asked => @journey(asked, visit))
+  })
+}
+
+fn totals_of(asked: [Journey]) -> Totals {
+  halts = asked.flat_map(it => it.halts)
+  Totals {
+    questions: asked.size,
+    answers: halts.flat_map(it => it.answers).size,
+    km: halts.sum(it => it.leg_km),
+  }
+}
+
+fn without_repeats(listed: [Village]) -> List<Village> {
+  var kept = List<Village>()
+  for village in listed {
+    if not kept.has(village) { kept.push(village) }
+  }
+
+  kept
+}
+
+fn Tour.overview(self) -> Overview {
+  asked = @journeys()
+  route = @public_visits().map(visit => @villages[visit.village - 1])
+  var farthest = asked.filter(it => it.halts.size > 0).sorted_by(it => -it.km)
+  var unanswered = asked.reversed().filter(it => it.halts.size == 0)
+  farthest.truncate(3)
+  unanswered.truncate(3)
+  Overview {
+    totals: totals_of(asked),
+    route,
+    villages: without_repeats(route),
+    farthest,
+    unanswered,
+  }
+}
+
+fn Tour.page_of(self, village: Village) -> VillagePage? {
+  visits = @public_visits().filter(it => it.village == village.id).map(it => it.day)
+  if visits.is_empty() { return none }
+  asked = @journeys().filter(it => it.home == village)
+  VillagePage {
+    village,
+    visits,
+    totals: totals_of(asked),
+    asked,
+    reached: without_repeats(asked.flat_map(it => it.halts).map(it => it.village)),
+    answered: @journeys().filter(it => it.halts.map(halt => halt.village).has(village)),
+  }
+}
+
+fn Tour.expect_on_board(self) {
+  teacher = anonymous()
+  expect teacher.send(Server.board.overview()) == @overview()
+
+  var lines = List<VillageLine>()
+  for village in @villages {
+    if @page_of(village) is some(page) {
+      expect teacher.send(Server.board.village(village.id)) == page
+      Place { name, district, .. } = village.place
+      lines.push(VillageLine { id: village.id, name, district, totals: page.totals })
+    } else {
+      expect teacher.send(Server.board.village(village.id)) fails e and e.kind is :not_found
+    }
+  }
+
+  expect teacher.send(Server.board.villages()).sorted_by(it => it.id) == lines
+
+  asked = @journeys()
+  var newest = asked.reversed()
+  newest.truncate(20)
+  expect teacher.send(Server.board.questions("", 1)).journeys == newest
+  for slip in @slips {
+    if asked.first_where(it => it.id == slip.id) is some(journey) {
+      expect teacher.send(Server.board.question(slip.id)) == journey
+    } else {
+      expect teacher.send(Server.board.question(slip.id)) fails e and e.kind is :not_found
+    }
+  }
+}
+
+// ## What the crew does
+
+fn Tour.drive_to(edit self, crew: Crew, village: Int) {
+  wait(24h)
+  id = crew.open(village)
+  @visits.push(Visit { id, village, day: time.date(Clock.now()) })
+}
+
+// Some entries are typed up late. Few are questions, so that each has a chance to travel far.
+fn Tour.type_in(edit self, crew: Crew, edit dice: random.Rng) {
+  village = @visits[max(0, @visits.size - 1 - dice.below(3))].village
+  stop = @visits.last_where(it => it.village == village)?.id else panic("the bus has been there")
+  open = crew.offered(stop).filter(id => @slips.any(it => it.id == id and it.is_approved))
+  words = said("Words {dice.below(1_000)}", "Class {dice.below(10)}")
+  answers_to = if open.is_empty() or dice.below(8) == 0 {
+    none
+  } else {
+    open[dice.below(open.size)]
+  }
+
+  id = match answers_to {
+    some(question) => crew.guide.send(Server.entries.answer(stop, question, words))
+    none => crew.guide.send(Server.entries.ask(stop, words))
+  }
+
+  @slips.push(Slip { id, stop, answers_to, words })
+  if dice.below(3) > 0 { @decide(crew, @slips.size - 1, is_approved: true) }
+}
+
+fn Tour.decide(edit self, crew: Crew, at: Int, is_approved: Bool = false) {
+  edit slip = @slips[at]
+  if is_approved { crew.approve(slip.id) } else { crew.decline(slip.id) }
+  (slip.is_approved, slip.is_decided) = (is_approved, true)
+}
+
+fn Tour.tidy_up(edit self, crew: Crew, edit dice: random.Rng) {
+  at = dice.below(@slips.size)
+  slip = copy @slips[at]
+  match dice.below(5) {
+    0 | 1 => @decide(crew, at, is_approved: not slip.is_approved)
+    2 => {
+      unnamed = Edit.of(slip.words, said(slip.words.text))
+      @slips[at].words = crew.curator.send(Server.entries.correct(slip.id, unnamed))
+    }
+    3 => if not slip.is_decided {
+      crew.guide.send(Server.entries.delete(Seen.of(crew.seen(slip.id).value.entry)))
+      @slips.remove(at)
+    }
+    else => {
+      edit village = @villages[dice.below(@villages.size)]
+      moved = Place { ..village.place, position: Position { latitude: 23.0, longitude: 69.4 } }
+      village.place =
+        crew.curator.send(Server.villages.correct(village.id, Edit.of(village.place, moved)))
+    }
+  }
+}
+
+test "after each stop of any tour, the board shows what the model does" (seed: u32) with scenarios {
+  set_time_limit(5m)
+  play(() => {
+    crew = Crew()
+    for corner in [place("Kaku", "Bikaner", 30.3, 78.3), place("Ora", "Sirohi", 23.0, 78.3)] {
+      _ = crew.guide.send(Server.villages.add(corner))
+    }
+
+    var dice = random.new(seed)
+    var tour = Tour { villages: crew.guide.send(Server.villages.list()) }
+    tour.expect_on_board()
+    for stops_made in 0..8 {
+      tour.drive_to(crew, dice.below(6) + 1)
+      for _ in 0..min(2 + stops_made, 6) { tour.type_in(crew, edit dice) }
+      for _ in 0..dice.below(3) { tour.tidy_up(crew, edit dice) }
+      tour.expect_on_board()
+    }
+  })
+}
