@@ -153,3 +153,11 @@ fn unsealed(stored: Private<WordsRow>) -> Words {
   row = stored.read(private_rows.read_as(stored.owner)) else panic("its owner can read it")
   Words { text: row.text, speaker: row.speaker }
 }
+
+pub spec fn says(stored: Private<WordsRow>, words: Words) -> Bool { unsealed(stored) == words }
+
+// The rules and the code both look at words through these, so only this would notice a slip in one.
+pub proof fn words_read_back(a: Words, b: Words) {
+  claim unsealed(rows.sealed(a)) == a
+  claim is_same_text(rows.sealed(a), rows.sealed(b)) == (a.text == b.text)
+}

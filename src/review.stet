@@ -4,7 +4,9 @@ import text_search
 import server/backend { User }
 import ../share/entry { Reason, Status }
 import ./access
+import ./brief
 import ./entries { Entry }
+import ./links
 import ./paging
 import ./state { State }
 import ./stops { Stop }
@@ -30,11 +32,26 @@ export query list(user: User, db: State, tray: Tray, search: Text, page: Int) ->
 export query waiting_count(_user: User, db: State) -> Int { ids_in(db, :waiting).size }
 
 export mutation approve(user: User, edit db: State, seen: Seen<Submission>) {
+  claim if succeeds and links.are_whole(old db) { is_approved_as_seen(db, seen.value) }
+  claim every other: Int {
+    other == seen.value.id or db.entries.row(other) == (old db).entries.row(other)
+  }
+
   decide(edit db, user, seen, :approved)
+}
+
+spec fn is_approved_as_seen(db: State, seen: Submission) -> Bool {
+  db.entries.row(seen.id) is some(saved)
+    and saved.status is :approved
+    and db.words.row(seen.id) is some(stored)
+    and access.says(stored, seen.entry.words)
+    and db.villages.row(saved.village)?.place() == seen.stop.village.place
 }
 
 // This also takes down an entry that was approved.
 export mutation decline(user: User, edit db: State, seen: Seen<Submission>, reason: Reason) {
+  claim if succeeds { not brief.is_public(db, seen.value.id) }
+
   decide(edit db, user, seen, :declined(reason))
 }
 

@@ -1,7 +1,11 @@
 import calls { Edit }
-import server/scenarios
+import tasks
+import server/scenarios { anonymous }
+import ../share/geography { Place }
+import ./board
 import ./helpers { Crew, khuri, osian, said }
 import ./main { play }
+import ./villages
 
 with scenarios
 
@@ -24,6 +28,41 @@ test "the curator doesn't approve words that have changed since they saw them" {
     changed = each(said("Something rude?"), said("Water?", "A child's full name"))
     _ = crew.guide.send(Server.entries.correct(id, Edit.of(said("Water?"), changed)))
     expect crew.curator.send(Server.review.approve(seen)) fails e and e.code == "changed_elsewhere"
+  })
+}
+
+test "the curator doesn't approve an entry whose village was renamed since they saw it" {
+  play(() => {
+    crew = Crew()
+    seen = crew.seen(crew.ask(crew.open(khuri), "Water?"))
+    place = seen.value.stop.village.place
+    renaming = Edit.of(place, Place { ..place, name: "Something rude" })
+    _ = crew.curator.send(Server.villages.correct(khuri, renaming))
+    expect crew.curator.send(Server.review.approve(seen)) fails e and e.code == "changed_elsewhere"
+  })
+}
+
+test "if a guide corrects an entry just as the curator approves it, only one of them gets through" {
+  play(() => {
+    crew = Crew()
+    id = crew.ask(crew.open(khuri), "Water?")
+    approving = Server.review.approve(crew.seen(id))
+    correcting = Server.entries.correct(id, Edit.of(said("Water?"), said("Something rude?")))
+    simulate(only: [], () => {
+      statuses = tasks.map_index(2, i => {
+        reply = if i == 0 {
+          crew.curator.post_call(approving)
+        } else {
+          crew.guide.post_call(correcting)
+        }
+
+        reply.status()
+      })
+
+      shown = anonymous().send(Server.board.questions("", 1)).journeys.map(it => it.question)
+      expect (statuses == [200, 403] and shown == [said("Water?")])
+        or (statuses == [400, 200] and shown.is_empty())
+    })
   })
 }
 

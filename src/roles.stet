@@ -11,6 +11,11 @@ pub table Role.rank(self) -> Int {
 
 pub fn is_curator(rank: Int) -> Bool { rank >= Role.curator.rank() }
 
+// The rules and the code both ask `is_curator`, so only this would notice a slip in it.
+pub proof fn guides_are_not_curators(role: Role) {
+  claim is_curator(role.rank()) == (role == :curator)
+}
+
 pub fn with_rank(rank: Int) -> Role {
   if is_curator(rank) { :curator } else { :guide }
 }
