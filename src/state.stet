@@ -97,6 +97,8 @@ pub State is saved_state.Stored {
       rules.offers_take_turns(before, after),
     )
     proved require kept_turns
+
+    // The same again, in terms of the rows alone.
     if not tx.skips_proof {
       proved require brief.new_stops_get_right_offers(before, after)
     }
@@ -127,7 +129,8 @@ pub State is saved_state.Stored {
   }
 
   // A new build also runs this as it starts, with an empty `before`. So it covers rows from a
-  // backup or from another release, which the rules never see.
+  // backup or from another release, which the rules never see. After that, the proof keeps the
+  // links whole, and no change has to read every row.
   fn invariants(before: State, after: State, edit checks: saved_state.Checks) {
     is_linked = before.stops.size() > 0 or links.test_all(after)
     checks.guard_rule("every stop and entry refers to rows that fit it", is_linked)
