@@ -5,6 +5,7 @@
 - **"Longest wait" since when?** Today, since the guide typed the question in. A new answer doesn't restart the wait.
 - **Has a village "already answered" if the curator declined its answer?** Today, yes. It isn't asked again.
 - **Do teachers sign in?** Today, no. Their page shows only what's public, so a link is enough. Only guides and curators have accounts.
+- **What should happen to a village that's listed twice?** Today, the two count as different villages, so one can be offered the other's questions. That takes another spelling, such as Osian and Osiyan, or a copy that was saved while spaces still counted. The curator can rename a copy so that guides avoid it, but can't merge the two.
 
 ## Rules that must always hold
 Who may do what:
@@ -18,7 +19,7 @@ The questions that a stop gets:
 - A village is never offered its own question, even on a return visit.
 - A village is never offered a question that it has already answered, even on a return visit.
 - A village is only offered questions that the curator has approved.
-- Of the questions that it may be offered, a stop gets the three with the fewest answers. Among equals, those that have waited longest go first.
+- Of the questions that it may be offered, a stop gets the three with the fewest answers. Among equals, those that have waited longest go first, and then those that were saved first.
 - A stop's questions stay fixed once the guide has opened it, and so does their wording.
 - An answer is to one of its stop's questions.
 
@@ -39,6 +40,7 @@ The entries, which are the questions and the answers:
 - Who asked a question can be corrected or cleared even after its wording is fixed.
 - A question that's taken down hides its answers from the public. It keeps its place at the stops that had it, but takes no more answers.
 - A village and a stop become public with their first public entry. The numbers in public addresses can have gaps, where something isn't public.
+- "Ram Pura" and "Rampura" count as the same name. If a district has both, one needs something added, such as its tehsil.
 - A village has to lie in a box around Rajasthan, and is never deleted.
 - A question's journey runs from its own village through each village with a public answer to it, in the order of the bus's stops. Each leg is a straight line, rounded to a whole kilometer.
 - A question or an answer has up to 600 characters, in any language, and is shown as it was typed.

@@ -16,23 +16,40 @@ It needs Node 22.15 or later.
 Sign in at http://127.0.0.1:8081/crew as that first curator, and invite a guide under People. `stet run` prints the mail. To check a change, run `stet prove --thorough` and `stet test --thorough --scripts`.
 
 ## What's proved
-For every mutation, and checked again before each change is saved (src/state.stet, src/rules.stet):
+The proofs take Stet's store and sign-in at their word, and stop at the server's replies.
+
+**For every mutation,** and checked again before each change is saved (src/state.stet, src/rules.stet):
 - A new stop only gets approved questions from other villages, which its village hasn't answered.
+- Of those, it gets the three with the fewest answers and then the longest wait, or all of them if there are fewer. src/brief.stet states this and the rule above from the saved rows alone, so the indexes and the picking are proved too.
+- A village isn't added or renamed to a name that its district already has. Which spellings count as the same name is only tested. The rules above take each listing to be a different village.
 - A stop's questions never change, and nor does the wording of a question that was offered.
-- An answer is to one of its stop's questions, and an entry never moves to another stop or village.
+- An answer is to one of its stop's questions, and is added at its village's latest stop. An entry never moves to another stop or village.
 - Only a curator approves or declines an entry. After that, no guide can change it, and nobody can delete it.
 - Only a curator changes a village, and nobody deletes one.
 
-For the functions that decide (src/offers.stet, src/access.stet):
-- No question is picked twice for a stop. One that could be offered is only left out for three that have fewer answers, or as many and at least as long a wait.
-- The list that the public board is drawn from has only approved entries, and no answer to a question that isn't approved.
+Every mutation also keeps the links between rows whole, so that an answer's question exists, for one, and is from an earlier stop (src/links.stet). Rows from a backup or an earlier release are checked for that when a new build starts, but not for the rules above.
+
+**For the crew's calls** (src/stops.stet, src/review.stet):
+- Opening a stop at a listed village isn't refused.
+- Approve approves just one entry, and only with the words and the village that the curator saw. A new way of approving would need this claim too.
+
+**For the public board's five queries** (src/board_proofs.stet, src/board.stet, src/journeys.stet):
+- No reply or refusal depends on anything but the public entries, with their words, villages and days. That leaves out how long a reply takes, and the gaps in public ids, which show that something else was saved.
+- Each approved question has a page, and so does each village with a public entry.
+- A journey has all of its question's public answers and no others, each under its own village, in the order of the bus's stops. Each leg starts where the last one ended, and the journey's distance is their sum.
+- The totals of questions, answers and kilometers are right, for the tour and for each village, given the length of each leg.
+- No saved rows can make a query panic. That leaves out the formula for a leg's length, a total that overflows 64 bits, and the store's own limits.
+
+## What's only checked at run time
+- Only a curator sets someone else's name.
 
 ## What's only tested
-- The lookups that those proofs rest on: which questions a village has answered, how many answers count, and whether a question was offered.
-- That opening a stop saves the questions that were picked. Random tours are compared with a plain model.
-- That the public's queries use nothing but that list. A visitor's replies are compared with and without an unapproved village, stop and entries.
-- That the curator approves only the words that they saw, and who may call what.
-- Journeys, distances, totals, maps and the screens, including stale screens, lost replies and crashes.
+- A leg's length, against a second formula, on drawn positions and at the edges of the map.
+- The board's other lists: the route, the farthest and unanswered questions, which villages are listed, and each one's visits, villages reached and answers given. Drawn tours compare these with a plain model. Searching and paging have examples.
+- That names which differ only in capitals, spaces or invisible characters count as the same.
+- Who may call what, and that those five queries are all that a visitor can read. Three scenes also compare every reply to a visitor with and without a secret: a new village, a return visit, and the answers to a question that was taken down.
+- That the crew's other valid requests are accepted, and save what was typed.
+- Accounts, maps and the screens, including stale screens, lost replies, crashes and people who act at the same time.
 
 ## The page's parts
 It uses Stet's look, data_table, zoomable, dialog, toasts, tabs, menus, combobox and icons. It leaves out tooltips and shortcuts, since it's meant for phones, and diff_view, since earlier wordings aren't kept. The map is a sketch, and not a survey of any border. Saving an entry needs a connection.
