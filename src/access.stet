@@ -80,16 +80,23 @@ pub fn published(db: State) -> List<PublicEntry> {
 
   claim if links.are_whole(db) { journeys.has_each_question(result) }
 
-  listed = db.entries.all().keys().filter_map(id => public_entry(db, id))
+  ids = db.entries.all().keys()
+  prove every i in 0..ids.size {
+    every j in 0..i { ids[j] < ids[i] }
+  }
+
+  listed = ids.filter_map(id => public_entry(db, id))
+  prove every i in 0..listed.size {
+    every j in 0..i { listed[j].id < listed[i].id }
+  }
+
   prove every shown in listed { brief.is_public(db, shown.id) and is_as_saved(db, shown) }
   prove every answer in listed {
     if links.are_whole(db) and answer.kind is :answer(question) {
-      db.entries.row(question) is some(asked)
-        and asked.kind is :question
-        and asked.stop < answer.stop
-        and asked.village != answer.village.id
-        and brief.is_public(db, question)
+      links.follows_its_question(db, answer.id) and brief.is_public(db, question)
     }
+  } by {
+    links.answers_follow_questions(db, answer.id)
   }
 
   listed

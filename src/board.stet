@@ -86,7 +86,7 @@ export query question(_user: User?, db: State, id: Int) -> Journey by anyone {
   claim succeeds
     == (db.entries.row(id) is some(saved) and saved.kind is :question and saved.status is :approved)
   claim if succeeds {
-    result.id == id and journeys.all(access.published(db)).has(result)
+    result.id == id and any it in journeys.all(access.published(db)) { identical(it, result) }
   }
 
   journeys.all(access.published(db)).first_where(it => it.id == id)

@@ -45,6 +45,8 @@ pub inline fn all(published: [PublicEntry]) -> List<Journey> {
     is_measured(journey) and halts_where_answered(journey, published)
   }
 
+  claim every journey in result { journey.km >= 0 }
+
   // Nothing is lost, or counted twice.
   claim if has_no_repeats(published) {
     result.size == published.count(it => it.kind is :question)

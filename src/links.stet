@@ -12,6 +12,19 @@ pub spec fn are_whole(db: State) -> Bool {
 
 pub proof fn new_state_is_whole() { claim are_whole(State {}) }
 
+pub spec fn follows_its_question(db: State, id: Int) -> Bool {
+  answer = db.entries.row(id) else return true
+  :answer(question) = answer.kind else return true
+  db.entries.row(question) is some(asked)
+    and asked.kind is :question
+    and asked.stop < answer.stop
+    and asked.village != answer.village
+}
+
+pub proof fn answers_follow_questions(db: State, id: Int) {
+  claim if are_whole(db) { follows_its_question(db, id) }
+}
+
 // This reads every row, so it's only for a start.
 pub fn test_all(db: State) -> Bool {
   claim result == are_whole(db)
