@@ -72,6 +72,17 @@ test "taking a question down hides its answers, until it's approved again" {
   })
 }
 
+test "a search may be as long as an entry, and no longer" {
+  play(() => {
+    (crew, longest) = (Crew(), "É".repeat(600))
+    crew.approve(crew.ask(crew.open(khuri), longest))
+    for (search, status) in [(longest, 200), ("{longest}É", 400)] {
+      body = "\{\"search\": \"{search}\", \"page\": 1}"
+      expect anonymous().post("/_calls/board/questions", body).status() == status
+    }
+  })
+}
+
 // This plays the scene with the secret part and without it, and compares every reply to a visitor.
 test "the public can't tell that a village, a stop or an entry exists until it's approved" {
   set_time_limit(5m)
