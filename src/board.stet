@@ -6,6 +6,7 @@ import text_search
 import time
 import server/backend { User }
 import ../share/geography { Village }
+import ../share/searching { SearchText }
 import ./access
 import ./brief
 import ./journeys { Journey }
@@ -72,12 +73,13 @@ fn each_once(listed: [Village]) -> List<Village> { Map.of(listed, it => (it.id, 
 pub data QuestionPage { journeys: List<Journey>, paging: Paging }
 
 export query questions(_user: User?, db: State, search: Text, page: Int) -> QuestionPage by anyone {
-  found = journeys.all(access.published(db)).filter(it => mentions(it, search.trim())).reversed()
+  found = journeys.all(access.published(db)).filter(it => mentions(it, search)).reversed()
   shown = Paging(found.size, page)
   QuestionPage { journeys: shown.part_of(found), paging: shown }
 }
 
-fn mentions(journey: Journey, search: Str) -> Bool {
+fn mentions(journey: Journey, typed: SearchText) -> Bool {
+  search = typed.trim()
   text_search.contains("{journey.question.text} {journey.home.place.name}", search)
     or journey.halts.any(halt => halt.answers.any(it => text_search.contains(it.text, search)))
 }

@@ -3,6 +3,7 @@ import calls { Seen }
 import text_search
 import server/backend { User }
 import ../share/entry { Reason, Status }
+import ../share/searching { SearchText }
 import ./access
 import ./brief
 import ./entries { Entry }
@@ -88,7 +89,7 @@ fn submission(db: State, user: User, id: Int) -> Submission {
   }
 }
 
-fn matches(submitted: Submission, search: Str) -> Bool {
+fn matches(submitted: Submission, search: SearchText) -> Bool {
   words = submitted.entry.words
   text_search.contains(
     "{words.text} {words.speaker} {submitted.stop.village.place.name}",
