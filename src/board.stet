@@ -72,7 +72,12 @@ fn each_once(listed: [Village]) -> List<Village> { Map.of(listed, it => (it.id, 
 
 pub data QuestionPage { journeys: List<Journey>, paging: Paging }
 
-export query questions(_user: User?, db: State, search: Text, page: Int) -> QuestionPage by anyone {
+export query questions(
+  _user: User?,
+  db: State,
+  search: SearchText,
+  page: Int,
+) -> QuestionPage by anyone {
   found = journeys.all(access.published(db)).filter(it => mentions(it, search)).reversed()
   shown = Paging(found.size, page)
   QuestionPage { journeys: shown.part_of(found), paging: shown }

@@ -3,6 +3,7 @@
 import server/backend { User }
 import server/store
 import ../share/geography
+import ../share/searching { SearchText }
 import ./access
 import ./board { Overview, QuestionPage, VillageLine, VillagePage }
 import ./brief
@@ -13,7 +14,7 @@ import ./state { State }
 // These are all the queries that visitors may call. access.tests fails if there's another.
 pub type Query =
   | overview
-  | questions(search: Text, page: Int)
+  | questions(search: SearchText, page: Int)
   | question(id: Int)
   | villages
   | village(id: Int)

@@ -20,7 +20,7 @@ pub data Submission { key id: Int, entry: Entry, stop: Stop, question: Entry? }
 
 pub data TrayPage { submissions: List<Submission>, paging: paging.Paging }
 
-export query list(user: User, db: State, tray: Tray, search: Text, page: Int) -> TrayPage {
+export query list(user: User, db: State, tray: Tray, search: SearchText, page: Int) -> TrayPage {
   access.check_is_curator(user)
   var ids = ids_in(db, tray).filter(id => matches(submission(db, user, id), search))
 

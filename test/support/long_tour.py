@@ -68,6 +68,7 @@ def check_board():
     assert totals["answers"] == (STOPS - 1) * 3, totals
     assert len(timed("board/villages")) == STOPS
     assert timed("board/questions", search="nowhere", page=1)["journeys"] == []
+    assert timed("board/questions", search="É" * 600, page=1)["journeys"] == []
 
     # The first village's questions were all answered by the second, a tenth of a degree north.
     assert timed("board/village", id=1)["totals"] == {"questions": 3, "answers": 3, "km": 33}

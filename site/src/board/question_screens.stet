@@ -1,11 +1,12 @@
 // Every public question, and one question's journey.
+import /share/searching { SearchText }
 import /src/board
 import ../pager { Pager }
 import ../say { say }
 import ./board_layout { BoardLayout }
 import ./journey_views { JourneyCard, JourneyMap, JourneyTeaser }
 
-view QuestionList(edit search: Text = "", edit page: Int = 1) at "/questions" in BoardLayout {
+view QuestionList(edit search: SearchText = "", edit page: Int = 1) at "/questions" in BoardLayout {
   live found = await Server.board.questions(@search, @page)
 
   <title>{say(:questions)}</title>

@@ -4,6 +4,7 @@ import icons { Icon }
 import locale
 import widgets/tabs
 import widgets/toasts
+import /share/searching { SearchText }
 import /src/review { Submission, Tray }
 import ../layout { CrewLayout, Field }
 import ../pager { Pager }
@@ -17,7 +18,7 @@ table tray_name(tray: Tray) -> Str {
 
 view ReviewScreen(
   edit tray: Tray = :waiting,
-  edit search: Text = "",
+  edit search: SearchText = "",
   edit page: Int = 1,
 ) at "/crew/review" in CrewLayout {
   live found = await Server.review.list(@tray, @search, @page)
