@@ -1,9 +1,14 @@
 // The search boxes find what's there, whichever keyboard typed it.
+import random
 import test_tabs { css, open_tab }
+import unicode
 import server/scenarios { anonymous, wait }
+import ../share/geography { PlaceName }
+import ../share/searching { SearchText }
 import ./board
 import ./helpers { Crew, khuri }
 import ./main { play }
+import ./review
 import ./villages { place }
 
 with scenarios, test_tabs
@@ -42,5 +47,51 @@ test "a teacher finds a word and a village that the guide typed on another Hindi
     tab.type(css("main input[type=search]"), "गुड\u{93c}ा")
     wait(1s)
     expect tab.texts(css("tbody a")) == ["गु\u{95c}ा"]
+  })
+}
+
+const invisible: [Str] = ["\u{ad}", "\u{200b}", "\u{200c}", "\u{200d}", "\u{200e}"]
+
+// Returns the same word, as another keyboard might send it.
+fn retyped(word: Str, edit dice: random.Rng) -> Text {
+  var typed = ""
+  for char in word.chars {
+    letter: Text = "{char}"
+    match dice.below(4) {
+      0 => typed.add(unicode.upper(letter))
+      1 | 2 => typed.add(unicode.nfd(letter))
+      else => typed.add("{letter}{invisible[dice.below(invisible.size)]}")
+    }
+  }
+
+  typed
+}
+
+test "the picker, the board and the desk find just the village, however its name is typed" {
+  set_time_limit(2m)
+  play(() => {
+    crew = Crew()
+    var dice = random.new(each(1, 2, 3))
+    names: [Str] = ["गु\u{95c}ा", "गु\u{95c}ी", "रामग\u{95d}", "\u{95e}लोदी", "Nāgaur"]
+    for name in names {
+      saved = PlaceName.of(retyped(name, edit dice)) else panic("it's short")
+      village = crew.guide.send(Server.villages.add(place(saved, "Pali", 26.0, 73.0)))
+      crew.approve(crew.ask(crew.open(village), "Water?"))
+    }
+
+    (picker, listing) = (crew.guide.open_tab("/crew"), anonymous().open_tab("/villages"))
+    for i, name in names {
+      typed = SearchText.of("{retyped(name, edit dice)} ") else panic("it's short")
+      on_board = anonymous().send(Server.board.questions(typed, 1)).journeys
+      at_desk = crew.curator.send(Server.review.list(:approved, typed, 1)).submissions
+      expect on_board.map(it => it.id) == [i + 1]
+      expect at_desk.map(it => it.id) == [i + 1]
+
+      picker.type("Next village", typed)
+      expect picker.count(css("[role=option]")) == 1
+      listing.type(css("main input[type=search]"), typed)
+      wait(1s)
+      expect listing.attribute(css("tbody a"), "href") == "/villages/{on_board[0].home.id}"
+    }
   })
 }
