@@ -1,5 +1,38 @@
 // Searching for what someone typed.
+import text_search
+import unicode
 
 // No entry is longer than this. A search is compared with every entry, so its size has to be
 // limited.
 pub type SearchText = Text where it.char_count() <= 600, "Search for up to 600 characters."
+
+pub type Search { wanted: Text }
+
+pub fn Search.new(typed: SearchText) -> Search {
+  wanted = folded(typed)
+  Search { wanted: wanted.trim() }
+}
+
+pub fn Search.is_in(self, text: Str) -> Bool { @wanted.is_empty() or folded(text).contains(@wanted) }
+
+// People space and punctuate a place's name in many ways, so only its letters and digits count.
+pub fn finds_place(typed: Str, name: Str) -> Bool {
+  letters = letters_of(name)
+  typed.words().list().all(word => letters.contains(letters_of(word)))
+}
+
+fn letters_of(text: Str) -> Text { chars_where(folded(text), it => unicode.is_word_char(it)) }
+
+// Keyboards differ in how they encode a letter such as ड़, and in the invisible joiners that they add.
+fn folded(text: Str) -> Text {
+  text_search.fold(unicode.nfkc(chars_where(text, it => not unicode.is_default_ignorable(it))))
+}
+
+fn chars_where(text: Str, is_kept: fn(Char) -> Bool) -> Text {
+  var kept = ""
+  for char in text.chars {
+    if is_kept(char) { kept.push_char(char) }
+  }
+
+  kept
+}

@@ -2,11 +2,10 @@
 // reads nothing else. board_proofs.stet proves that.
 import calls
 import fields
-import text_search
 import time
 import server/backend { User }
 import ../share/geography { Village }
-import ../share/searching { SearchText }
+import ../share/searching { Search, SearchText }
 import ./access
 import ./brief
 import ./journeys { Journey }
@@ -78,15 +77,15 @@ export query questions(
   search: SearchText,
   page: Int,
 ) -> QuestionPage by anyone {
-  found = journeys.all(access.published(db)).filter(it => mentions(it, search)).reversed()
+  wanted = Search(search)
+  found = journeys.all(access.published(db)).filter(it => mentions(it, wanted)).reversed()
   shown = Paging(found.size, page)
   QuestionPage { journeys: shown.part_of(found), paging: shown }
 }
 
-fn mentions(journey: Journey, typed: SearchText) -> Bool {
-  search = typed.trim()
-  text_search.contains("{journey.question.text} {journey.home.place.name}", search)
-    or journey.halts.any(halt => halt.answers.any(it => text_search.contains(it.text, search)))
+fn mentions(journey: Journey, search: Search) -> Bool {
+  search.is_in("{journey.question.text} {journey.home.place.name}")
+    or journey.halts.any(halt => halt.answers.any(it => search.is_in(it.text)))
 }
 
 export query question(_user: User?, db: State, id: Int) -> Journey by anyone {

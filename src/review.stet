@@ -1,9 +1,8 @@
 // The curator's desk, where each entry is approved or declined.
 import calls { Seen }
-import text_search
 import server/backend { User }
 import ../share/entry { Reason, Status }
-import ../share/searching { SearchText }
+import ../share/searching { Search, SearchText }
 import ./access
 import ./brief
 import ./entries { Entry }
@@ -22,7 +21,8 @@ pub data TrayPage { submissions: List<Submission>, paging: paging.Paging }
 
 export query list(user: User, db: State, tray: Tray, search: SearchText, page: Int) -> TrayPage {
   access.check_is_curator(user)
-  var ids = ids_in(db, tray).filter(id => matches(submission(db, user, id), search))
+  wanted = Search(search)
+  var ids = ids_in(db, tray).filter(id => matches(submission(db, user, id), wanted))
 
   // Work is done in the order that it came, and looked back on from the newest.
   if tray is not :waiting { ids.reverse() }
@@ -89,10 +89,7 @@ fn submission(db: State, user: User, id: Int) -> Submission {
   }
 }
 
-fn matches(submitted: Submission, search: SearchText) -> Bool {
+fn matches(submitted: Submission, search: Search) -> Bool {
   words = submitted.entry.words
-  text_search.contains(
-    "{words.text} {words.speaker} {submitted.stop.village.place.name}",
-    search.trim(),
-  )
+  search.is_in("{words.text} {words.speaker} {submitted.stop.village.place.name}")
 }

@@ -40,6 +40,8 @@
   "site/src/say.Say.village: Village": "गाँव",
   "site/src/say.Say.district: District": "ज़िला",
   "site/src/say.Say.no_villages: No villages are on the board yet.": "बोर्ड पर अभी कोई गाँव नहीं है।",
+  "site/src/say.Say.search_villages: Search villages and districts": "गाँव और ज़िले खोजें",
+  "site/src/say.Say.no_such_village: No villages were found.": "कोई गाँव नहीं मिला।",
   "site/src/say.Say.km_heading: Questions traveled": "सवालों का सफ़र",
   "site/src/say.Say.km: {count, number} km": "{count, number} किमी",
   "site/src/say.Say.leg: +{count, number} km": "+{count, number} किमी",

@@ -24,6 +24,8 @@ pub table Say               | text: Literal? {
   village                   | `Village`
   district                  | `District`
   no_villages               | `No villages are on the board yet.`
+  search_villages           | `Search villages and districts`
+  no_such_village           | `No villages were found.`
   km_heading                | `Questions traveled`
   km(count: Int)            | `{count, number} km`
   leg(count: Int)           | `+{count, number} km`

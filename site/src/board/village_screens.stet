@@ -2,8 +2,9 @@
 import browser
 import icons { Icon }
 import locale
-import extra/data_table { DataTable, column }
+import extra/data_table { column }
 import widgets/toasts
+import /share/searching
 import /src/board { VillagePage }
 import ../say { say }
 import ./board_layout { BoardLayout, Stat }
@@ -18,11 +19,29 @@ view VillageList() at "/villages" in BoardLayout {
     column("totals.answers", say(:received)),
     column("totals.km", say(:km_heading)),
   ]
-  live table = data_table.table(@lines, line => "{line.id}", @columns, default_sort: "name")
+  var search = ""
+
+  // The table's own search would tell apart the two ways of typing a letter such as ड़.
+  live found = @lines.filter(it => searching.finds_place(@search, "{it.name} {it.district}"))
+  live table = data_table.table(@found, line => "{line.id}", @columns, default_sort: "name")
 
   <title>{say(:villages)}</title>
   <h1>{say(:find_village)}</h1>
-  <DataTable table={@table} label={say(:villages)} empty={say(:no_villages)}>
+  <div class="row">
+    <input
+      class="search"
+      type="search"
+      aria-label={say(:search_villages)}
+      placeholder={say(:search_villages)}
+      value={edit @search}
+    />
+    <data_table.Filter table={@table} field="district"/>
+  </div>
+  <data_table.Table
+    table={@table}
+    label={say(:villages)}
+    empty={if @lines.is_empty() { say(:no_villages) } else { say(:no_such_village) }}
+  >
     view cell(line, field) {
       match field {
         "name" => <a class="row-link" href="/villages/{line.id}">{line.name}</a>
@@ -30,7 +49,8 @@ view VillageList() at "/villages" in BoardLayout {
         else => "{@table.cell_text(line, field)}"
       }
     }
-  </DataTable>
+  </data_table.Table>
+  <data_table.Footer table={@table}/>
 }
 
 view VillageScreen(id: Int) at "/villages/{id}" in BoardLayout {

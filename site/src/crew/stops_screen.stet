@@ -2,11 +2,11 @@
 import icons { Icon }
 import locale
 import router
-import text_search
 import extra/data_table { DataTable, column }
 import widgets/combobox
 import widgets/dialog
 import /share/geography { Village }
+import /share/searching
 import /src/stops { StopSummary }
 import /src/villages
 import ../layout { CrewLayout }
@@ -46,7 +46,7 @@ view NextStop(choices: List<Village>) {
   var is_adding = false
   var added: Int? = none
   live options = choices.map(option_for)
-    .filter(it => text_search.contains(it.label, @search))
+    .filter(it => searching.finds_place(@search, it.label))
     .sorted_by(it => it.label[..])
 
   <div class="card stack">

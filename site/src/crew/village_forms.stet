@@ -1,9 +1,9 @@
 // The dialogs that add a village and correct one.
 import editing { Draft }
-import text_search
 import widgets/combobox
 import widgets/dialog
 import /share/geography { Place, Village }
+import /share/searching
 import /src/villages
 import ../layout { Field }
 import ../map/frame { Point }
@@ -57,7 +57,7 @@ pub view VillageEditor(village: Village, on.close) {
 view PlaceFields(edit place: Draft<Place>) {
   live typed = @place.district.text()
   live districts =
-    rajasthan.districts.map(it => it.name).filter(it => text_search.contains(it, @typed)).sorted()
+    rajasthan.districts.map(it => it.name).filter(it => searching.finds_place(@typed, it)).sorted()
 
   <div class="columns" style.--column-width="15rem">
     <div class="stack">
