@@ -75,6 +75,20 @@ test "a guide hears how many questions are ready, and can back out" with test_ta
   })
 }
 
+test "a guide is warned that opening a village the next morning closes its last stop"
+    with test_tabs {
+  play(() => {
+    crew = Crew()
+    _ = crew.open(osian)
+    wait(18h)
+    tab = crew.guide.open_tab("/crew")
+    tab.type("Next village", "osi")
+    tab.click(role(:option, "Osian, Jodhpur"))
+    tab.click("Open stop")
+    expect tab.has_text(css("dialog"), "Stop 1, on March 1, 2027, will take no more entries")
+  })
+}
+
 test "the tour lists each stop's entries, newest stop first" with test_tabs {
   play(() => {
     crew = Crew()
