@@ -1,3 +1,4 @@
+import random
 import tasks
 import test_tabs { css, role }
 import server/scenarios { wait }
@@ -86,6 +87,33 @@ test "a guide is warned that opening a village the next morning closes its last 
     tab.click(role(:option, "Osian, Jodhpur"))
     tab.click("Open stop")
     expect tab.has_text(css("dialog"), "Stop 1, on March 1, 2027, will take no more entries")
+  })
+}
+
+test "on any tour, a guide is warned of just the stops that opening one closes" with test_tabs {
+  set_time_limit(2m)
+  play(() => {
+    crew = Crew()
+    tab = crew.guide.open_tab("/crew")
+    var dice = random.new(each(1, 2)), open_stops = List<Int>()
+    for stop in 1..=5 {
+      village = ["Khuri, Jaisalmer", "Osian, Jodhpur"][dice.below(2)]
+      tab.visit("/crew")
+      tab.type("Next village", village)
+      tab.click(role(:option, village))
+      tab.click("Open stop")
+      warned = open_stops.filter(id => tab.has_text(css("dialog"), "Stop {id},"))
+      tab.click("Open it")
+      closed = open_stops.filter(id => {
+        crew.guide.post_call(Server.entries.ask(id, helpers.said("Late?"))).status() != 200
+      })
+
+      expect warned == closed
+      open_stops.retain(id => not closed.has(id))
+      open_stops.push(stop)
+      tab.visit("/")
+      wait(24h)
+    }
   })
 }
 
