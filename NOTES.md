@@ -33,7 +33,7 @@ The entries, which are the questions and the answers:
 ## Other rules that a user would notice
 - If fewer than three questions can be offered, the stop gets those that can, and no more later. The guide is told how many before opening it.
 - A village has at most one stop a day, by India's clock. Opening it again that day leads to the same stop.
-- A stop takes new entries until the bus next stops at that village, so a guide can type up notes later.
+- A stop takes new entries until the bus next stops at that village, so a guide can type up notes later. The guide is warned of that before opening a return visit.
 - Several visitors at one stop may answer the same question, and each answer counts.
 - Any guide may correct or delete an entry that's still waiting. A deleted answer counts as never given.
 - The curator may correct an entry, take down one that's approved, and approve one that was declined. Guides see the curator's reason for declining.

@@ -35,7 +35,7 @@ pub data StopSummary {
 pub StopSummary is fields.Fields
 
 // What would happen if a stop were opened at a village now.
-pub data Preview { village: Text, question_count: Int, is_open_today: Bool }
+pub data Preview { village: Text, question_count: Int, is_open_today: Bool, last_visit: Stop? }
 
 export query list(user: User, db: State) -> List<StopSummary> {
   db.stops.all().keys().map(id => summary(db, user, id))
@@ -60,6 +60,7 @@ export query preview(user: User, db: State, now: Now, village: Int) -> Preview {
     village: access.village(db, user, village).place.name,
     question_count: offers.questions_for(db, village).size,
     is_open_today: stop_on(db, village, day_in_india(now)) is not none,
+    last_visit: db.latest_stop_at(village).map(id => described(db, user, id)),
   }
 }
 
