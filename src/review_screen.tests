@@ -47,6 +47,28 @@ test "an answer is shown with its question, and is found by its village" {
   })
 }
 
+test "the curator sees where an entry would put its village on the public map" {
+  play(() => {
+    crew = Crew()
+    _ = crew.ask(crew.open(khuri), "Water?")
+    expect crew.curator.open_tab("/crew/review").has_text(css("article"), "26.61° N, 70.71° E")
+  })
+}
+
+test "a long name doesn't run off the curator's phone" {
+  play(() => {
+    crew = Crew()
+    _ = crew.ask(
+      crew.open(khuri),
+      "Water?",
+      "MeenaKumariDaughterOfMohanRamMeghwalOfWardNumberSeventeen",
+    )
+    tab = crew.curator.open_tab("/crew/review")
+    tab.resize(360, 800)
+    expect not tab.overflows_horizontally(css("article"))
+  })
+}
+
 test "Approve is refused once if the words have changed under the curator" {
   play(() => {
     crew = Crew()
