@@ -2,6 +2,10 @@
 import calls { Edit }
 import test_tabs { css, role }
 import server/scenarios
+import ../share/entry { Words }
+import ../share/geography { Place, Position }
+import ./board
+import ./journeys { Journey }
 import ./helpers { Crew, khuri, osian, said }
 import ./main { play }
 import ./entries
@@ -66,6 +70,33 @@ test "a long name doesn't run off the curator's phone" {
     tab = crew.curator.open_tab("/crew/review")
     tab.resize(360, 800)
     expect not tab.overflows_horizontally(css("article"))
+  })
+}
+
+test "all that an approval makes public was on the curator's card" {
+  play(() => {
+    crew = Crew()
+    id = crew.ask(crew.open(each(khuri, osian)), "Water?", "A potter")
+    tab = crew.curator.open_tab("/crew/review")
+    card = tab.texts(css("article")).join(" ")
+    tab.click("Approve Water?")
+
+    // These name every field, so a new public one won't compile until it's listed here.
+    Journey { id: _, question, home, day, halts: _, km: _ } =
+      scenarios.anonymous().send(Server.board.question(id))
+    Words { text, speaker } = question
+    Place { name, district, position } = home.place
+    Position { latitude, longitude } = position
+    facts: List<Text> = [
+      "{text}",
+      "{speaker}",
+      "{name}",
+      "{district}",
+      latitude.to_fixed(2),
+      longitude.to_fixed(2),
+      "Mar {day.day}, {day.year}",
+    ]
+    expect facts.filter(it => not card.contains(it)) == []
   })
 }
 
