@@ -7,6 +7,10 @@ pub type Longitude = F64
 
 pub data Position { latitude: Latitude, longitude: Longitude }
 
+pub fn Position.in_degrees(self) -> Text {
+  "{@latitude.to_fixed(2)}° N, {@longitude.to_fixed(2)}° E"
+}
+
 pub type PlaceName = Text
   where not it.is_blank() and it.char_count() <= 60, "Enter a name of up to 60 characters."
 

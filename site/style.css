@@ -31,7 +31,8 @@ label [role=combobox] { width: 100% }
 .grow { flex: 1 1 0; min-width: 0; max-width: none }
 .bare { list-style: none; margin: 0; padding: 0 }
 .eyebrow { color: var(--primary-text); font-size: 0.875rem; font-weight: 600 }
-.said, .question { white-space: pre-line; overflow-wrap: anywhere }
+.said, .question { white-space: pre-line }
+.said, .question, .eyebrow, .halt, small, h1, h2 { overflow-wrap: anywhere }
 .question { font: 600 1.35rem / 1.3 var(--font-heading) }
 
 /* A question travels on a card with a printed border along its top. */

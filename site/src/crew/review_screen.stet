@@ -27,7 +27,7 @@ view ReviewScreen(
   <header>
     <hgroup>
       <h1>"Review"</h1>
-      <p>"Approving an entry makes it public, along with its speaker, village and date."</p>
+      <p>"Approving an entry makes it public, along with its speaker, date, village and place on the map."</p>
     </hgroup>
     <input
       class="search"
@@ -132,7 +132,7 @@ view Submitted(submitted: Submission) {
     <small class="muted">
       if not @words.speaker.is_blank() { "{@words.speaker} · " }
       <a href="/crew/stops/{submitted.stop.id}">"Stop {submitted.stop.id}"</a>
-      " · {locale.date(submitted.stop.day)}"
+      " · {locale.date(submitted.stop.day)} · {@place.position.in_degrees()}"
     </small>
     <CuratorsReason status={submitted.entry.status}/>
   </div>

@@ -18,7 +18,7 @@ view VillagesScreen() at "/crew/villages" in CrewLayout {
     id: it.id,
     name: it.place.name,
     district: it.place.district,
-    position: "{it.place.position.latitude.to_fixed(2)}° N, {it.place.position.longitude.to_fixed(2)}° E",
+    position: it.place.position.in_degrees(),
   })
 
   live columns = [
