@@ -109,6 +109,20 @@ test "a guide adds a village, and is told if it's outside Rajasthan" with scenar
   })
 }
 
+test "a guide who adds a village under another spelling is shown the one that's listed there"
+    with scenarios, test_tabs {
+  play(() => {
+    (guide, _) = invited("gita")
+    _ = guide.send(Server.villages.add(khuri))
+    tab = guide.open_tab(each("/crew", "/crew/villages"))
+    tab.click("Add a village")
+    tab.type("Name", "खुहड़ी")
+    tab.type("Latitude", "26.65")
+    tab.type("Longitude", "70.71")
+    expect tab.texts(css("dialog .nearby li")) == ["Khuri, Jaisalmer (4 km away)"]
+  })
+}
+
 test "a tap on the map places the village" with scenarios, test_tabs {
   play(() => {
     tab = signed_in("curator").open_tab("/crew/villages")
