@@ -1,3 +1,4 @@
+import random
 import test_tabs { css, role }
 import server/scenarios { anonymous }
 import ../share/geography { Latitude, Longitude, PlaceName, Position }
@@ -121,6 +122,45 @@ test "a guide who adds a village under another spelling is shown the one that's 
     tab.type("Longitude", "70.71")
     expect tab.texts(css("dialog .nearby li")) == ["Khuri, Jaisalmer (4 km away)"]
   })
+}
+
+test "wherever a new village is placed, its three nearest within 30 km are shown"
+    with scenarios, test_tabs {
+  set_time_limit(2m)
+  play(() => {
+    (guide, _) = invited("gita")
+    var dice = random.new(each(1, 2)), listed = List<Place>()
+    for number in 1..=8 {
+      name = PlaceName.of("Chak {number}") else panic("it's short")
+      added = Place { name, district: "Pali", position: somewhere(edit dice) }
+      _ = guide.send(Server.villages.add(added))
+      listed.push(added)
+    }
+
+    tab = guide.open_tab("/crew")
+    tab.click("Add a village")
+    for _ in 0..8 {
+      pin = somewhere(edit dice)
+      tab.type("Latitude", "{pin.latitude}")
+      tab.type("Longitude", "{pin.longitude}")
+      var nearest = List<Text>()
+      for km in 0..=30 {
+        for other in listed.filter(it => geography.km_between(pin, it.position) == km) {
+          nearest.push("{other.name}, Pali ({km} km away)")
+        }
+      }
+
+      nearest.truncate(3)
+      expect tab.texts(css("dialog .nearby li")) == nearest
+    }
+  })
+}
+
+fn somewhere(edit dice: random.Rng) -> Position {
+  Position {
+    latitude: Latitude.of(26.0 + F64(dice.below(12)) / 16.0) else panic("it's in the box"),
+    longitude: Longitude.of(73.0 + F64(dice.below(12)) / 16.0) else panic("it's in the box"),
+  }
 }
 
 test "a tap on the map places the village" with scenarios, test_tabs {
