@@ -41,6 +41,7 @@ The entries, which are the questions and the answers:
 - A question that's taken down hides its answers from the public. It keeps its place at the stops that had it, but takes no more answers.
 - A village and a stop become public with their first public entry. The numbers in public addresses can have gaps, where something isn't public.
 - "Ram Pura" and "Rampura" count as the same name. If a district has both, one needs something added, such as its tehsil.
+- A guide who is adding a village is shown the three nearest that are listed within 30 km, and may still save it.
 - A village has to lie in a box around Rajasthan, and is never deleted.
 - A question's journey runs from its own village through each village with a public answer to it, in the order of the bus's stops. Each leg is a straight line, rounded to a whole kilometer.
 - A question or an answer has up to 600 characters, in any language, and is shown as it was typed.

@@ -77,6 +77,7 @@ view NextStop(choices: List<Village>) {
     </form>
     if @is_adding {
       <NewVillage
+        listed={choices}
         on.close={@is_adding = false}
         on.add={(@added, @is_adding) = (some(value), false)}
       />

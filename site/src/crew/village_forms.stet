@@ -2,7 +2,7 @@
 import editing { Draft }
 import widgets/combobox
 import widgets/dialog
-import /share/geography { Place, Village }
+import /share/geography { Place, Position, Village }
 import /share/searching
 import /src/villages
 import ../layout { Field }
@@ -10,7 +10,7 @@ import ../map/frame { Point }
 import ../map/rajasthan
 import ../map/sketch_map { Marker, SketchMap }
 
-pub view NewVillage(on.close, on.add: Int) {
+pub view NewVillage(listed: List<Village>, on.close, on.add: Int) {
   var draft = Draft<Place>.blank()
 
   <dialog.AlertDialog class="village-dialog" aria-label="New village" on.close={on.close()}>
@@ -24,12 +24,36 @@ pub view NewVillage(on.close, on.add: Int) {
       }
     >
       <PlaceFields place={edit @draft}/>
+      if @draft.position.value() is some(pin) { <ListedNearby pin={pin} listed={listed}/> }
       <footer>
         <button type="button" on.click={on.close()}>"Cancel"</button>
         <button class="primary">"Save village"</button>
       </footer>
     </form>
   </dialog.AlertDialog>
+}
+
+// A fingertip covers about this much of the map on a phone.
+const nearby_km = 30
+
+// Only a person can tell that two spellings are the same village.
+view ListedNearby(pin: Position, listed: List<Village>) {
+  live nearby = listed.map(it => (geography.km_between(pin, it.place.position), copy it))
+    .filter(it => it.0 <= nearby_km)
+    .sorted_by(it => it.0)
+
+  if not @nearby.is_empty() {
+    <div class="alert warning nearby" role="status">
+      <div>
+        "If it's one of these, cancel and use that one. A village that's listed twice can be offered its own questions."
+        <ul>
+          for (km, village) in @nearby[..min(3, @nearby.size)] key village.id {
+            <li>"{village.place.name}, {village.place.district} ({km} km away)"</li>
+          }
+        </ul>
+      </div>
+    </div>
+  }
 }
 
 pub view VillageEditor(village: Village, on.close) {

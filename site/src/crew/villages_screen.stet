@@ -53,7 +53,7 @@ view VillagesScreen() at "/crew/villages" in CrewLayout {
     }
   </DataTable>
   if @is_adding {
-    <NewVillage on.close={@is_adding = false} on.add={@is_adding = false}/>
+    <NewVillage listed={@listed} on.close={@is_adding = false} on.add={@is_adding = false}/>
   }
   if @listed.first_where(it => it.id == @editing_id) is some(village) {
     <VillageEditor village={village} on.close={@editing_id = none}/>
