@@ -13,7 +13,9 @@ pub fn Search.new(typed: SearchText) -> Search {
   Search { wanted: wanted.trim() }
 }
 
-pub fn Search.is_in(self, text: Str) -> Bool { @wanted.is_empty() or folded(text).contains(@wanted) }
+pub fn Search.is_in(self, text: Str) -> Bool {
+  @wanted.is_empty() or folded(text).contains(@wanted)
+}
 
 // People space and punctuate a place's name in many ways, so only its letters and digits count.
 pub fn finds_place(typed: Str, name: Str) -> Bool {
@@ -23,7 +25,8 @@ pub fn finds_place(typed: Str, name: Str) -> Bool {
 
 fn letters_of(text: Str) -> Text { chars_where(folded(text), it => unicode.is_word_char(it)) }
 
-// Keyboards differ in how they encode a letter such as ड़, and in the invisible joiners that they add.
+// Keyboards differ in how they encode a letter such as ड़, and in the invisible joiners that they
+// add.
 fn folded(text: Str) -> Text {
   text_search.fold(unicode.nfkc(chars_where(text, it => not unicode.is_default_ignorable(it))))
 }

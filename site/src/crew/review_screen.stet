@@ -27,7 +27,9 @@ view ReviewScreen(
   <header>
     <hgroup>
       <h1>"Review"</h1>
-      <p>"Approving an entry makes it public, along with its speaker, date, village and place on the map."</p>
+      <p>
+        "Approving an entry makes it public, along with its speaker, date, village and place on the map."
+      </p>
     </hgroup>
     <input
       class="search"

@@ -94,7 +94,8 @@ fn open_stop(village: Int) {
   preview = await Server.stops.preview(village)
   if not preview.is_open_today {
     ready = preview.question_count.with_noun("question is", "questions are")
-    var detail = "{ready} ready for this village. Once the stop is open, its questions can't change."
+    var detail =
+      "{ready} ready for this village. Once the stop is open, its questions can't change."
     if preview.last_visit is some(visit) {
       detail.add(" This is a return visit. Stop {visit.id}, on {locale.date(visit.day, :long)},")
       detail.add(" will take no more entries, so type up any notes from it first.")

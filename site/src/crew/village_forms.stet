@@ -38,7 +38,8 @@ const nearby_km = 30
 
 // Only a person can tell that two spellings are the same village.
 view ListedNearby(pin: Position, listed: List<Village>) {
-  live nearby = listed.map(it => (geography.km_between(pin, it.place.position), copy it))
+  live nearby = listed
+    .map(it => (geography.km_between(pin, it.place.position), copy it))
     .filter(it => it.0 <= nearby_km)
     .sorted_by(it => it.0)
 
