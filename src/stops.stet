@@ -72,6 +72,13 @@ export mutation open(user: User, edit db: State, now: Now, village: Int) -> Int 
   claim succeeds == (old db).villages.has(village)
   claim if succeeds { db.stops.row(result)?.village == village }
 
+  // Opening a village again on the same day can't get it other questions.
+  claim if succeeds and (old db).latest_stop_at(village) is some(latest) {
+    (result == latest) == ((old db).stops.row(latest)?.day == day_in_india(now))
+  }
+
+  claim if succeeds { db.stops.row(result)?.day == day_in_india(now) }
+
   _ = access.village(db, user, village)
   day = day_in_india(now)
   if stop_on(db, village, day) is some(opened) { return opened }
@@ -87,6 +94,12 @@ fn stop_on(db: State, village: Int, day: time.Date) -> Int? {
 }
 
 export query detail(user: User, db: State, id: Int) -> StopDetail {
+  // The rules are about the saved stop, so that's what the guide has to be sent.
+  claim if succeeds {
+    db.stops.row(id) is some(opened)
+      and result.offers.map(it => it.question.entry.id) == opened.questions
+  }
+
   saved = access.stop(db, user, id)
   latest = db.latest_stop_at(saved.village)
   StopDetail {
