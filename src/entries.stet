@@ -58,6 +58,9 @@ fn add(edit db: State, user: User, now: Moment, stop: Int, kind: Kind, words: Wo
 }
 
 export mutation correct(user: User, edit db: State, id: Int, change: Edit<Words>) -> Words {
+  // A correction approves nothing, even when it's a curator's.
+  claim every entry_id: Int { db.entries.row(entry_id) == (old db).entries.row(entry_id) }
+
   _ = access.entry(db, user, id, :correct)
   saved = access.crew_words(db, user, id)
   words = change.over(saved)

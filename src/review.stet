@@ -52,6 +52,10 @@ spec fn is_approved_as_seen(db: State, seen: Submission) -> Bool {
 // This also takes down an entry that was approved.
 export mutation decline(user: User, edit db: State, seen: Seen<Submission>, reason: Reason) {
   claim if succeeds { not brief.is_public(db, seen.value.id) }
+  claim if succeeds { db.entries.row(seen.value.id)?.status == :declined(reason) }
+  claim every other: Int {
+    other == seen.value.id or db.entries.row(other) == (old db).entries.row(other)
+  }
 
   decide(edit db, user, seen, :declined(reason))
 }

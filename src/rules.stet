@@ -74,6 +74,13 @@ fn fits_its_stop(db: State, entry: EntryRow) -> Bool {
   entry.village == stop.village and db.latest_stop_at(stop.village) == entry.stop
 }
 
+// Otherwise what a curator types at a stop could be public before they've reviewed it.
+pub fn entries_start_out_waiting(before: State, after: State) -> Bool {
+  after.entries.all_changes(before.entries, (_, old_entry, new_entry) => {
+    old_entry is not none or not is_decided(new_entry)
+  })
+}
+
 pub fn only_curators_decide(before: State, after: State, is_curator: Bool) -> Bool {
   after.entries.all_changes(before.entries, (_, old_entry, new_entry) => {
     if is_decided(new_entry) { is_curator } else { not is_decided(old_entry) }

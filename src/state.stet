@@ -109,6 +109,12 @@ pub State is saved_state.Stored {
     )
     proved require kept_origins
 
+    kept_review = tx.keeps_rule(
+      "a new entry waits for review, whoever typed it",
+      rules.entries_start_out_waiting(before, after),
+    )
+    proved require kept_review
+
     kept_decisions = tx.keeps_rule(
       "only a curator decides on an entry, and then it's kept",
       rules.only_curators_decide(before, after, is_curator),

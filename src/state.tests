@@ -129,12 +129,18 @@ test "an entry fits its stop, and stays with it" {
   expect broken_rule(:curator, db => db.entries.put(5, misfit)) == rule
 }
 
+test "a new entry waits for review, whoever typed it" {
+  role = each(Role.guide, Role.curator)
+  expect broken_rule(role, db => db.entries.put(5, entry_at(2, 2, :question, :waiting))) is none
+  expect broken_rule(role, db => db.entries.put(5, entry_at(2, 2, :question, :approved)))
+    == "a new entry waits for review, whoever typed it"
+}
+
 test "only a curator decides on an entry, and then it's kept" {
   rule = "only a curator decides on an entry, and then it's kept"
   expect broken_rule(:curator, db => set_status(edit db, 3, :approved)) is none
   expect broken_rule(:guide, db => db.entries.remove(3)) is none
   expect broken_rule(:guide, db => set_status(edit db, each(3, 4), :approved)) == rule
-  expect broken_rule(:guide, db => db.entries.put(5, entry_at(2, 2, :question, :approved))) == rule
   expect broken_rule(:curator, db => set_status(edit db, 4, :waiting)) == rule
   expect broken_rule(:curator, db => db.entries.remove(each(1, 4))) == rule
 }
