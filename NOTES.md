@@ -5,7 +5,10 @@
 - **"Longest wait" since when?** Today, since the guide typed the question in. A new answer doesn't restart the wait.
 - **Has a village "already answered" if the curator declined its answer?** Today, yes. It isn't asked again.
 - **Do teachers sign in?** Today, no. Their page shows only what's public, so a link is enough. Only guides and curators have accounts.
-- **What should happen to a village that's listed twice?** Today, the two count as different villages, so one can be offered the other's questions. That takes another spelling, such as Osian and Osiyan, or a copy that was saved while spaces still counted. The curator can rename a copy so that guides avoid it, but can't merge the two.
+- **What should happen to a village that's listed twice?** Today, the two count as different villages, so one can be offered the other's questions. That breaks the spec, so **please decide this before a release.** It takes another spelling or punctuation of the name or the district, such as Osian and Osiyan, or a copy that was saved while spaces still counted. A guide is warned of villages nearby, but may still save. The curator can rename a copy, but can't merge the two. The alternatives are a merge, or having the curator confirm each new village.
+- **Is a second day in one village a new stop?** Today, yes, if the guide opens it again. It can get other questions, and the first day's stop takes no more entries. An answer that's still on paper doesn't count as given, so that question may be offered again. The alternative is one stop until the bus moves on.
+- **May the curator reword a question once it's been offered?** Today, no, so one that names a child in its text can only be taken down, which hides its answers. The alternative is to let them reword the public copy.
+- **May the public tell that something is waiting?** Today, gaps in the numbers of public addresses show roughly how many villages and entries aren't public, and nothing more. Random ids would hide that, but change teachers' links.
 
 ## Rules that must always hold
 Who may do what:
@@ -25,6 +28,7 @@ The questions that a stop gets:
 
 The entries, which are the questions and the answers:
 - Nothing is public until the curator approves it. That includes a village's name, and every count and distance.
+- Every new entry waits for review, even one that a curator typed. Correcting an entry doesn't approve it.
 - The curator only ever approves the words that they saw.
 - Once the curator has decided on an entry, no guide can change it, and nobody can delete it.
 - An entry always stays with the stop and the village where it was typed in.
@@ -46,4 +50,4 @@ The entries, which are the questions and the answers:
 - A question's journey runs from its own village through each village with a public answer to it, in the order of the bus's stops. Each leg is a straight line, rounded to a whole kilometer.
 - A question or an answer has up to 600 characters, in any language, and is shown as it was typed.
 - A search of the entries has up to 600 characters too. It ignores capitals, invisible characters, and how a keyboard encodes a letter such as ड़.
-- When a guide picks a village or a teacher looks for one, spaces and punctuation are ignored as well.
+- When a guide picks a village or a teacher looks for one, spaces and punctuation are ignored as well. The search boxes of the crew's three tables do tell the encodings of ड़ apart.

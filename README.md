@@ -24,14 +24,16 @@ The proofs take Stet's store and sign-in at their word, and stop at the server's
 - A village isn't added or renamed to a name that its district already has. Which spellings count as the same name is only tested. The rules above take each listing to be a different village.
 - A stop's questions never change, and nor does the wording of a question that was offered.
 - An answer is to one of its stop's questions, and is added at its village's latest stop. An entry never moves to another stop or village.
-- Only a curator approves or declines an entry. After that, no guide can change it, and nobody can delete it.
+- A new entry waits for review, whoever typed it. Only a curator approves or declines it. After that, no guide can change it, and nobody can delete it.
 - Only a curator changes a village, and nobody deletes one.
 
 Every mutation also keeps the links between rows whole, so that an answer's question exists, for one, and is from an earlier stop (src/links.stet). Rows from a backup or an earlier release are checked for that when a new build starts, but not for the rules above.
 
-**For the crew's calls** (src/stops.stet, src/review.stet):
-- Opening a stop at a listed village isn't refused.
-- Approve approves just one entry, and only with the words and the village that the curator saw. A new way of approving would need this claim too.
+**For the crew's calls** (src/stops.stet, src/entries.stet, src/review.stet):
+- Opening a stop at a listed village isn't refused, and opening it again that day gives the same stop. When India's day begins is only tested.
+- A stop's screen is sent just the questions that were saved with it, in their order. That their words go with them is only tested.
+- Approve approves just one entry, and only with the words and the village that the curator's page had. That the page shows all of that is only tested.
+- Correcting or declining an entry approves nothing. A new mutation for curators would need such a claim too.
 
 **For the public board's five queries** (src/board_proofs.stet, src/board.stet, src/journeys.stet):
 - No reply or refusal depends on anything but the public entries, with their words, villages and days. That leaves out how long a reply takes, and the gaps in public ids, which show that something else was saved.
@@ -45,14 +47,16 @@ Every mutation also keeps the links between rows whole, so that an answer's ques
 
 ## What's only tested
 - A leg's length, against a second formula, on drawn positions and at the edges of the map.
-- The board's other lists: the route, the farthest and unanswered questions, which villages are listed, and each one's visits, villages reached and answers given. Drawn tours compare these with a plain model. Searching and paging have examples.
+- The board's other lists: the route, the farthest and unanswered questions, which villages are listed, and each one's visits, villages reached and answers given. Drawn tours compare these with a plain model. Paging has examples.
+- Searching, with examples and with drawn ways of typing a name.
+- That a guide is warned of the villages near a new one, and of the stop that a return visit closes.
 - That names which differ only in capitals, spaces or invisible characters count as the same.
 - Who may call what, and that those five queries are all that a visitor can read. Three scenes also compare every reply to a visitor with and without a secret: a new village, a return visit, and the answers to a question that was taken down.
 - That the crew's other valid requests are accepted, and save what was typed.
 - Accounts, maps and the screens, including stale screens, lost replies, crashes and people who act at the same time.
 
 ## The page's parts
-It uses Stet's look, data_table, zoomable, dialog, toasts, tabs, menus, combobox and icons. It leaves out tooltips and shortcuts, since it's meant for phones, and diff_view, since earlier wordings aren't kept. The map is a sketch, and not a survey of any border. Saving an entry needs a connection.
+It uses Stet's look, data_table, zoomable, dialog, toasts, tabs, menus, combobox and icons. It leaves out tooltips and shortcuts, since it's meant for phones, and diff_view, since earlier wordings aren't kept. The teachers' list of villages leaves out data_table's toolbar, whose search misses a Hindi name that another keyboard typed. The map is a sketch, and not a survey of any border. Saving an entry needs a connection.
 
 ## Putting it online
 For a hosting service, run `stet release --verify --target x86_64-linux-gnu` and then `stet deploy docker`, which adds a Dockerfile and out/backup. Ship everything in out/, and give it these settings. `stet doc DEPLOY BACKUPS` has the rest.

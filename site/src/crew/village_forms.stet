@@ -46,7 +46,7 @@ view ListedNearby(pin: Position, listed: List<Village>) {
   if not @nearby.is_empty() {
     <div class="alert warning nearby" role="status">
       <div>
-        "If it's one of these, cancel and use that one. A village that's listed twice can be offered its own questions."
+        "These are listed nearby. If yours is one of them, cancel and use that one. A village that's listed twice can be offered its own questions."
         <ul>
           for (km, village) in @nearby[..min(3, @nearby.size)] key village.id {
             <li>"{village.place.name}, {village.place.district} ({km} km away)"</li>
