@@ -105,14 +105,14 @@ pub fn published(db: State) -> List<PublicEntry> {
 pub spec fn is_as_saved(db: State, shown: PublicEntry) -> Bool {
   db.entries.row(shown.id) is some(saved)
     and db.words.row(shown.id) is some(stored)
-    and db.villages.row(saved.village) is some(home)
+    and db.villages.row(brief.kept_listing(db, saved.village)) is some(home)
     and db.stops.row(saved.stop) is some(stop)
     and identical(shown, PublicEntry {
       id: shown.id,
       kind: saved.kind,
       words: unsealed(stored),
       village: Village {
-        id: saved.village,
+        id: brief.kept_listing(db, saved.village),
         place: Place { name: home.name, district: home.district, position: home.position },
       },
       stop: saved.stop,

@@ -1,6 +1,28 @@
 // The brief's rules, for claims to compare the code with. These read only the saved rows. They use
 // no index and call none of the code that they judge, so one slip can't change both.
+import ./rows { EntryRow }
 import ./state { State }
+
+// ## A village, under any of its names
+
+pub spec fn kept_listing(db: State, listing: Int) -> Int {
+  db.merges.row(listing)?.kept else listing
+}
+
+pub spec fn is_same_village(db: State, a: Int, b: Int) -> Bool {
+  kept_listing(db, a) == kept_listing(db, b)
+}
+
+pub spec fn is_stop_at(db: State, id: Int, village: Int) -> Bool {
+  db.stops.row(id) is some(stop) and is_same_village(db, stop.village, village)
+}
+
+// It's an answer that turned out to be to its village's own question.
+pub spec fn is_set_aside(db: State, entry: EntryRow) -> Bool {
+  entry.kind is :answer(question)
+    and db.entries.row(question) is some(asked)
+    and is_same_village(db, asked.village, entry.village)
+}
 
 // ## The questions that a stop gets
 
@@ -9,7 +31,7 @@ pub spec fn has_answered(db: State, village: Int, question: Int) -> Bool {
   any id: Int {
     db.entries.row(id) is some(entry)
       and entry.kind == :answer(question)
-      and entry.village == village
+      and is_same_village(db, entry.village, village)
   }
 }
 
@@ -17,14 +39,18 @@ pub spec fn may_be_offered(db: State, question: Int, village: Int) -> Bool {
   entry = db.entries.row(question) else return false
   entry.kind is :question
     and entry.status is :approved
-    and entry.village != village
+    and not is_same_village(db, entry.village, village)
     and not has_answered(db, village, question)
 }
 
 // The store counts no higher than 2^50.
 pub spec fn answer_count(db: State, question: Int) -> Int {
-  answers = db.entries.contents()
-    .filter((_, entry) => entry.kind == :answer(question) and entry.status is not :declined(_))
+  answers = db.entries.contents().filter((_, entry) => {
+    entry.kind == :answer(question)
+      and entry.status is not :declined(_)
+      and not is_set_aside(db, entry)
+  })
+
   min(answers.size(), 1 << 50)
 }
 
@@ -71,6 +97,8 @@ pub spec fn is_public(db: State, id: Int) -> Bool {
   saved = db.entries.row(id) else return false
   match saved.kind {
     :question => saved.status == :approved
-    :answer(question) => saved.status == :approved and db.entries.row(question)?.status == :approved
+    :answer(question) => saved.status == :approved
+      and db.entries.row(question)?.status == :approved
+      and not is_set_aside(db, saved)
   }
 }

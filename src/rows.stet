@@ -48,6 +48,16 @@ pub VillageIndexes is store.Indexes<Int, VillageRow> {
   fn add_keys(edit self, _id: Int, village: VillageRow) { @name.add(village.name_key()) }
 }
 
+// This is saved under the id of a listing that a curator has found to be a copy. Stops and entries
+// keep the listing that they were saved with, so compare their villages by `State.is_same_village`.
+pub data MergeRow { kept: Int }
+
+pub data MergeIndexes { kept: store.Index<Int> }
+
+pub MergeIndexes is store.Indexes<Int, MergeRow> {
+  fn add_keys(edit self, _id: Int, merge: MergeRow) { @kept.add(merge.kept) }
+}
+
 // ## Stops
 
 // `questions` has the ids of those that the village is offered at this stop.

@@ -7,7 +7,10 @@ import server/store
 import ./brief
 import ./links
 import ./roles { Role }
-import ./rows { EntryIndexes, EntryRow, StopIndexes, StopRow, VillageIndexes, VillageRow, WordsRow }
+import ./rows {
+  EntryIndexes, EntryRow, MergeIndexes, MergeRow, StopIndexes, StopRow, VillageIndexes, VillageRow,
+  WordsRow,
+}
 import ./rules
 
 // A form shows the message that follows each `where`.
@@ -17,6 +20,7 @@ pub type UserName = Text
 pub type State {
   pub names: store.Table<Text, UserName> = store.Table(),  // by user id
   pub villages: store.Table<Int, VillageRow, store.InMemory, VillageIndexes> = store.Table(),
+  pub merges: store.Table<Int, MergeRow, store.InMemory, MergeIndexes> = store.Table(),
 
   // Stops are numbered in the order that they were opened.
   pub stops: store.Table<Int, StopRow, store.InMemory, StopIndexes> = store.Table(),
@@ -32,9 +36,9 @@ pub type State {
 pub State is store.Tables
 
 pub fn State.latest_stop_at(self, village: Int) -> Int? {
-  claim if result is some(latest) { @stops.row(latest)?.village == village }
+  claim if result is some(latest) { brief.is_stop_at(self, latest, village) }
   claim every id: Int {
-    if @stops.row(id)?.village == village { result is some(latest) and id <= latest }
+    if brief.is_stop_at(self, id, village) { result is some(latest) and id <= latest }
   }
 
   @stops.all_with_key(it => it.village, village).keys().max()
@@ -66,7 +70,8 @@ pub State is saved_state.Stored {
   // This runs after every change. If a rule is broken, nothing is saved. Each `proved require` has
   // `stet prove` show that no mutation can break the rule above it.
   fn rules(before: State, after: State, edit tx: saved_state.Tx) {
-    State { names, villages: _, stops: _, entries: _, words: _, last_entry_id: _ } = after
+    State { names, villages: _, merges: _, stops: _, entries: _, words: _, last_entry_id: _ } =
+      after
     is_curator = roles.is_curator(tx.role)
 
     only_own_name = names.all_changes(before.names, (member_id, _, _) => member_id == tx.user_id)
