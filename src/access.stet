@@ -19,13 +19,27 @@ pub fn check_is_curator(user: User) {
   if not roles.is_curator(user.role) { fail calls.forbidden("Only a curator can do that.") }
 }
 
-pub fn villages(db: State, _user: User) -> List<Village> {
-  db.villages.all().map(row => Village { id: row.key(), place: row.value().place() })
+// `copies` are the listings that have been merged into this one.
+pub data Listing { key id: Int, place: Place, copies: List<Place> }
+
+pub fn listings(db: State, user: User) -> List<Listing> {
+  db.villages.all().keys().filter(id => not db.merges.has(id)).map(id => listing(db, user, id))
+}
+
+pub fn listing(db: State, _user: User, id: Int) -> Listing {
+  if db.merges.has(id) {
+    fail calls.invalid("That listing has been merged into another.")
+  }
+
+  Listing { id, place: place_of(db, id), copies: db.copies_of(id).map(it => place_of(db, it)) }
 }
 
 pub fn village(db: State, _user: User, id: Int) -> Village {
-  saved = db.villages.get(id) else fail calls.not_found("There's no such village.")
-  Village { id, place: saved.place() }
+  Village { id, place: place_of(db, id) }
+}
+
+fn place_of(db: State, id: Int) -> Place {
+  db.villages.get(id)?.place() else fail calls.not_found("There's no such village.")
 }
 
 pub fn stop(db: State, _user: User, id: Int) -> StopRow {

@@ -2,7 +2,7 @@ import calls { Edit }
 import server/access_test { Customer }
 import server/scenarios { anonymous }
 import server/two_worlds
-import ../share/geography { PlaceName }
+import ../share/geography { Place, PlaceName }
 import ./account { signed_in }
 import ./helpers { Crew }
 import ./main { play }
@@ -40,6 +40,7 @@ fn set_up_crew(name: Str) -> Customer {
   village = place(PlaceName.of(name) else panic("it's short"), "Barmer", 26.0, 71.0)
   id = guide.send(Server.villages.add(village))
   _ = crew.curator.send(Server.villages.correct(id, Edit.of(village, village)))
+  crew.merge(guide.send(Server.villages.add(Place { ..village, district: "Balotra" })), into: id)
   stop = crew.open(id)
   crew.approve(crew.ask(stop, "Approved for {name}?"))
   crew.decline(crew.ask(stop, "Declined for {name}?"))
@@ -70,6 +71,7 @@ test "only a curator can tell what a guide's email address is" with scenarios {
     village = bo.send(Server.villages.add(khuri))
     seen = crew.seen(crew.ask(crew.open(village), "Water?"))
     _ = bo.post_call(Server.villages.correct(village, Edit.of(khuri, khuri)))
+    _ = bo.post_call(Server.villages.merge(crew.seen_merge(village, village)))
     _ = bo.post_call(Server.review.approve(seen))
     _ = bo.post_call(Server.review.decline(seen, ""))
   })

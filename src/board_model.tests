@@ -204,7 +204,8 @@ test "after each stop of any tour, the board shows what the model does" (seed: u
     }
 
     var dice = random.new(seed)
-    var tour = Tour { villages: crew.guide.send(Server.villages.list()) }
+    listed = crew.guide.send(Server.villages.list())
+    var tour = Tour { villages: listed.map(it => Village { id: it.id, place: it.place }) }
     tour.expect_on_board()
     for stops_made in 0..8 {
       tour.drive_to(crew, dice.below(6) + 1)

@@ -7,7 +7,7 @@ import ./entries
 import ./people { invited }
 import ./review { Submission, Tray }
 import ./stops
-import ./villages { place }
+import ./villages { Merge, place }
 
 // These are the ids of the villages that a Crew starts with.
 pub const khuri = 1
@@ -63,4 +63,14 @@ pub fn Crew.approve(self, id: Int) { @curator.send(Server.review.approve(@seen(i
 
 pub fn Crew.decline(self, id: Int) {
   @curator.send(Server.review.decline(@seen(id), "It names a child."))
+}
+
+// Returns two listings as the confirmation of their merge shows them now.
+pub fn Crew.seen_merge(self, merged: Int, kept: Int) -> Seen<Merge> {
+  listed = Map.of(@curator.send(Server.villages.list()), it => (it.id, it))
+  Seen.of(Merge { merged: listed[merged], kept: listed[kept] })
+}
+
+pub fn Crew.merge(self, merged: Int, into: Int) {
+  @curator.send(Server.villages.merge(@seen_merge(merged, into)))
 }

@@ -1,11 +1,12 @@
 // How the saved rows refer to each other. The public board follows these links, and panics at one
 // that's broken. `State.invariants` proves that every change keeps them whole.
-import ./rows { EntryRow, StopRow }
+import ./rows { EntryRow, MergeRow, StopRow }
 import ./state { State }
 
 pub spec fn are_whole(db: State) -> Bool {
   every id: Int {
-    (if db.stops.row(id) is some(stop) { stop_is_linked(db, id, stop) })
+    (if db.merges.row(id) is some(merge) { merge_is_linked(db, id, merge) })
+      and (if db.stops.row(id) is some(stop) { stop_is_linked(db, id, stop) })
       and (if db.entries.row(id) is some(entry) { entry_is_linked(db, id, entry) })
   }
 }
@@ -29,11 +30,16 @@ pub proof fn answers_follow_questions(db: State, id: Int) {
 pub fn test_all(db: State) -> Bool {
   claim result == are_whole(db)
 
-  db.stops.all().to_list().all(((id, stop)) => stop_is_linked(db, id, stop))
+  db.merges.all().to_list().all(((id, merge)) => merge_is_linked(db, id, merge))
+    and db.stops.all().to_list().all(((id, stop)) => stop_is_linked(db, id, stop))
     and db.entries.all().to_list().all(((id, entry)) => entry_is_linked(db, id, entry))
 }
 
-// Its questions were asked by other villages at earlier stops, and may have been taken down since.
+fn merge_is_linked(db: State, id: Int, merge: MergeRow) -> Bool {
+  db.villages.has(id) and db.villages.has(merge.kept) and not db.merges.has(merge.kept)
+}
+
+// Its questions were asked by other listings at earlier stops, and may have been taken down since.
 fn stop_is_linked(db: State, id: Int, stop: StopRow) -> Bool {
   id <= db.stops.size() and db.villages.has(stop.village) and stop.questions.all(question => {
     db.entries.get(question) is some(asked)

@@ -1,7 +1,11 @@
 // One village that was listed under two names, and the merge that puts that right.
+import calls { Edit }
+import tasks
 import test_tabs { css, role }
-import server/scenarios { wait }
-import ./helpers { Crew, bagru, khuri, osian }
+import server/scenarios { anonymous, wait }
+import ../share/geography { Place, Position }
+import ./access { Listing }
+import ./helpers { Crew, bagru, khuri, molela, osian }
 import ./main { play }
 import ./villages { place }
 
@@ -42,6 +46,95 @@ fn open_next_day(crew: Crew, village: Int) -> Int {
   wait(24h)
   crew.open(village)
 }
+
+// Returns each listed village's name, followed by those of its copies.
+fn names(crew: Crew) -> List<Text> {
+  crew.guide.send(Server.villages.list())
+    .map(it => ([it.place] + it.copies).map(place => "{place.name}").join(" "))
+}
+
+// ## Merging
+
+test "a copy leaves the list, and its name stays taken" {
+  play(() => {
+    crew = tour()
+    was = crew.seen_merge(osiyan, bagru).value
+    crew.merge(osiyan, into: osian)
+    expect names(crew) == ["Khuri", "Osian Osiyan", "Bagru", "Molela"]
+
+    taken = "That district already has a village with this name."
+    expect crew.guide.send(Server.villages.add(was.merged.place)) fails e and e.message == taken
+    renaming = Edit.of(was.kept.place, was.merged.place)
+    expect crew.curator.send(Server.villages.correct(bagru, renaming)) fails e
+      and e.message == taken
+
+    freeing = Edit.of(was.merged.place, Place { ..was.merged.place, name: "Kaku" })
+    expect crew.curator.send(Server.villages.correct(osiyan, freeing)) fails e
+      and e.message == "That listing has been merged into another."
+  })
+}
+
+test "a guide or a visitor can't merge, and nobody merges a listing into itself" {
+  play(() => {
+    crew = tour()
+    merging = Server.villages.merge(crew.seen_merge(osiyan, osian))
+    expect crew.guide.send(merging) fails e and e.kind is :forbidden
+    expect anonymous().send(merging) fails e and e.kind is :signed_out
+    expect crew.merge(osian, into: osian) fails e
+      and e.message == "A listing can't be merged into itself."
+    expect names(crew) == ["Khuri", "Osian", "Bagru", "Molela", "Osiyan"]
+  })
+}
+
+test "a merge is refused if either listing has been renamed, moved or given a copy since" {
+  play(() => {
+    crew = tour()
+    seen = crew.seen_merge(osiyan, osian)
+    Listing { id, place: was, .. } = each(seen.value.merged, seen.value.kept)
+    moved = Place { ..was, position: Position { latitude: 26.0, longitude: 73.0 } }
+    match each(some(Place { ..was, name: "Kaku" }), some(moved), none) {
+      some(now) => {
+        _ = crew.curator.send(Server.villages.correct(id, Edit.of(was, now)))
+      }
+      none => crew.merge(molela, into: id)
+    }
+
+    listed = names(crew)
+    expect crew.curator.send(Server.villages.merge(seen)) fails e and e.code == "changed_elsewhere"
+    expect names(crew) == listed
+  })
+}
+
+test "a merge from or into a copy is refused" {
+  play(() => {
+    crew = tour()
+    late = [(osian, osiyan), (osiyan, bagru), (bagru, osiyan), (osiyan, osian)].map(
+      ((merged, kept)) => crew.seen_merge(merged, kept)
+    )
+    crew.merge(osiyan, into: osian)
+    for seen in late {
+      expect crew.curator.send(Server.villages.merge(seen)) fails e
+        and e.message == "That listing has been merged into another."
+    }
+
+    expect names(crew) == ["Khuri", "Osian Osiyan", "Bagru", "Molela"]
+  })
+}
+
+test "if two listings are merged into each other at once, only one merge gets through" {
+  play(() => {
+    crew = Crew()
+    merges = [crew.seen_merge(khuri, osian), crew.seen_merge(osian, khuri)]
+    simulate(only: [], () => {
+      statuses =
+        tasks.map_index(2, i => crew.curator.post_call(Server.villages.merge(merges[i])).status())
+      expect (statuses == [200, 400] and names(crew) == ["Osian Khuri", "Bagru", "Molela"])
+        or (statuses == [400, 200] and names(crew) == ["Khuri Osian", "Bagru", "Molela"])
+    })
+  })
+}
+
+// ## Through the page
 
 test "a curator merges a copy, and its village is no longer offered its own question"
     with test_tabs {

@@ -7,9 +7,10 @@ import ./state { State }
 
 // ## Villages and stops
 
+// A copy is left as it was, so that its name stays taken.
 pub fn villages_stay(before: State, after: State, is_curator: Bool) -> Bool {
-  after.villages.all_changes(before.villages, (_, old_village, new_village) => {
-    old_village is none or (is_curator and new_village is not none)
+  after.villages.all_changes(before.villages, (id, old_village, new_village) => {
+    old_village is none or (is_curator and new_village is not none and not before.merges.has(id))
   })
 }
 
@@ -19,6 +20,17 @@ pub fn villages_are_listed_once(before: State, after: State) -> Bool {
     name = new_village?.name_key() else return true
     old_village?.name_key() == name
       or after.villages.all().to_list().all(((other, it)) => other == id or it.name_key() != name)
+  })
+}
+
+// A copy leads straight to a listing that isn't one, so it has to move when that's merged in turn.
+pub fn merges_last(before: State, after: State, is_curator: Bool) -> Bool {
+  after.merges.all_changes(before.merges, (id, old_merge, new_merge) => {
+    kept = new_merge?.kept else return false
+    is_curator and not after.merges.has(kept) and match old_merge {
+      none => after.copies_of(id).is_empty()
+      some(earlier) => after.kept_listing(earlier.kept) == kept
+    }
   })
 }
 

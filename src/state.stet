@@ -35,6 +35,19 @@ pub type State {
 
 pub State is store.Tables
 
+// Returns the listing that this one was merged into, or itself if it isn't a copy.
+pub fn State.kept_listing(self, listing: Int) -> Int {
+  claim result == brief.kept_listing(self, listing)
+
+  @merges.get(listing)?.kept else listing
+}
+
+pub fn State.copies_of(self, kept: Int) -> List<Int> {
+  claim every id: Int { result.has(id) == (@merges.row(id)?.kept == kept) }
+
+  @merges.all_with_key(it => it.kept, kept).keys()
+}
+
 pub fn State.latest_stop_at(self, village: Int) -> Int? {
   claim if result is some(latest) { brief.is_stop_at(self, latest, village) }
   claim every id: Int {
@@ -86,6 +99,12 @@ pub State is saved_state.Stored {
     kept_names =
       tx.keeps_rule("a village is listed once", rules.villages_are_listed_once(before, after))
     proved require kept_names
+
+    kept_merges = tx.keeps_rule(
+      "only a curator merges listings, and they stay one village",
+      rules.merges_last(before, after, is_curator),
+    )
+    proved require kept_merges
 
     kept_stops =
       tx.keeps_rule("a stop's questions stay fixed", rules.stops_are_fixed(before, after))
@@ -144,7 +163,7 @@ pub State is saved_state.Stored {
   // links whole, and no change has to read every row.
   fn invariants(before: State, after: State, edit checks: saved_state.Checks) {
     is_linked = before.stops.size() > 0 or links.test_all(after)
-    checks.guard_rule("every stop and entry refers to rows that fit it", is_linked)
+    checks.guard_rule("every merge, stop and entry refers to rows that fit it", is_linked)
     proved require if links.are_whole(before) and is_linked and checks.have_passed() {
       links.are_whole(after)
     }

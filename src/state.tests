@@ -80,6 +80,36 @@ test "a village is listed once" {
   }) == rule
 }
 
+fn with_merges(pairs: [(Int, Int)]) -> State {
+  var db = sample_state()
+  db.villages.insert(3, VillageRow(place("Osian", "Jodhpur", 26.72, 72.91)))
+  for (id, kept) in pairs { db.merges.put(id, MergeRow { kept }) }
+  db
+}
+
+test "only a curator merges listings, and they stay one village" {
+  rule = "only a curator merges listings, and they stay one village"
+  expect broken_rule(:curator, db => db.merges.put(2, MergeRow { kept: 1 })) is none
+  expect broken_rule(:guide, db => db.merges.put(2, MergeRow { kept: 1 })) == rule
+  expect broken_rule(:curator, db => db.merges.put(2, MergeRow { kept: 2 })) == rule
+
+  before = with_merges([(2, 1)])
+  expect broken_from(before, :curator, db => {
+    for id in [1, 2] { db.merges.put(id, MergeRow { kept: 3 }) }
+  }) is none
+
+  // These leave a copy behind, take one from its village, and merge into one.
+  (id, kept) = each((1, 3), (2, 3), (3, 2))
+  expect broken_from(before, :curator, db => db.merges.put(id, MergeRow { kept })) == rule
+  expect broken_from(before, :curator, db => db.merges.remove(2)) == rule
+}
+
+test "a copy keeps its name" {
+  renamed = VillageRow(place("Kaku", "Bikaner", 27.4, 73.2))
+  expect broken_from(with_merges([(2, 1)]), :curator, db => db.villages.put(2, renamed))
+    == "only a curator corrects a village, and none is deleted"
+}
+
 test "a stop's questions stay fixed" {
   rule = "a stop's questions stay fixed"
   expect broken_rule(:curator, db => db.stops.put(2, stop_at(2, [2]))) == rule
@@ -176,6 +206,11 @@ test "a new build doesn't start on rows that would stop the public board" {
   expect not lets_a_build_start(db => db.stops.put(9, stop_at(1, [])))   // Numbers are skipped.
   expect not lets_a_build_start(db => db.stops.put(4, stop_at(1, [1])))  // It's its own question.
   expect not lets_a_build_start(db => db.stops.put(4, stop_at(1, [4])))  // That's an answer.
+
+  expect links.test_all(with_merges([(2, 1), (3, 1)]))
+  for pairs in [[(2, 1), (1, 3)], [(2, 1), (3, 3)], [(2, 1), (3, 9)], [(2, 1), (9, 1)]] {
+    expect not links.test_all(with_merges(pairs))
+  }
 
   // These are a question from after the stop that got it, and three misfits.
   expect not lets_a_build_start(db => db.entries.put(1, entry_at(3, 1, :question, :approved)))

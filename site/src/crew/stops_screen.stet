@@ -5,8 +5,8 @@ import router
 import extra/data_table { DataTable, column }
 import widgets/combobox
 import widgets/dialog
-import /share/geography { Village }
 import /share/searching
+import /src/access { Listing }
 import /src/stops { StopSummary }
 import /src/villages
 import ../layout { CrewLayout }
@@ -41,7 +41,7 @@ view LatestStop(stop: StopSummary) {
   </div>
 }
 
-view NextStop(choices: List<Village>) {
+view NextStop(choices: List<Listing>) {
   var search = ""
   var is_adding = false
   var added: Int? = none
@@ -61,7 +61,7 @@ view NextStop(choices: List<Village>) {
             required
             placeholder="Start typing its name"
             options={@options}
-            initial={choices.first_where(it => it.id == @added).map(it => option_for(it))}
+            initial={choices.filter(it => it.id == @added).map(option_for).first()}
             no_options="It isn't listed yet."
             not_an_option="Choose a village from the list, or add it as a new one."
             on.search={@search = value}
@@ -85,7 +85,7 @@ view NextStop(choices: List<Village>) {
   </div>
 }
 
-fn option_for(village: Village) -> combobox.Option {
+fn option_for(village: Listing) -> combobox.Option {
   combobox.Option { value: "{village.id}", label: "{village.place.name}, {village.place.district}" }
 }
 

@@ -2,15 +2,16 @@
 import editing { Draft }
 import widgets/combobox
 import widgets/dialog
-import /share/geography { Place, Position, Village }
+import /share/geography { Place, Position }
 import /share/searching
+import /src/access { Listing }
 import /src/villages
 import ../layout { Field }
 import ../map/frame { Point }
 import ../map/rajasthan
 import ../map/sketch_map { Marker, SketchMap }
 
-pub view NewVillage(listed: List<Village>, on.close, on.add: Int) {
+pub view NewVillage(listed: List<Listing>, on.close, on.add: Int) {
   var draft = Draft<Place>.blank()
 
   <dialog.AlertDialog class="village-dialog" aria-label="New village" on.close={on.close()}>
@@ -37,7 +38,7 @@ pub view NewVillage(listed: List<Village>, on.close, on.add: Int) {
 const nearby_km = 30
 
 // Only a person can tell that two spellings are the same village.
-view ListedNearby(pin: Position, listed: List<Village>) {
+view ListedNearby(pin: Position, listed: List<Listing>) {
   live nearby = listed
     .map(it => (geography.km_between(pin, it.place.position), copy it))
     .filter(it => it.0 <= nearby_km)
@@ -57,7 +58,7 @@ view ListedNearby(pin: Position, listed: List<Village>) {
   }
 }
 
-pub view VillageEditor(village: Village, on.close) {
+pub view VillageEditor(village: Listing, on.close) {
   var draft = Draft.of(village.place)
 
   <dialog.AlertDialog class="village-dialog" aria-label="Edit a village" on.close={on.close()}>
