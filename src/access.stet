@@ -34,8 +34,10 @@ pub fn listing(db: State, _user: User, id: Int) -> Listing {
   Listing { id, place: place_of(db, id), copies: db.copies_of(id).map(it => place_of(db, it)) }
 }
 
+// For a copy, this returns the village that it was merged into.
 pub fn village(db: State, _user: User, id: Int) -> Village {
-  Village { id, place: place_of(db, id) }
+  kept = db.kept_listing(id)
+  Village { id: kept, place: place_of(db, kept) }
 }
 
 fn place_of(db: State, id: Int) -> Place {

@@ -33,12 +33,18 @@ export mutation answer(
   question: Int,
   words: Words,
 ) -> Int {
-  if not access.stop(db, user, stop).questions.has(question) {
+  opened = access.stop(db, user, stop)
+  if not opened.questions.has(question) {
     fail calls.invalid("That isn't one of this stop's questions.")
   }
 
-  if not access.entry(db, user, question, :read).is_approved_question() {
+  asked = access.entry(db, user, question, :read)
+  if not asked.is_approved_question() {
     fail calls.invalid("The curator has taken this question down, so it takes no more answers.")
+  }
+
+  if db.is_same_village(asked.village, opened.village) {
+    fail calls.invalid("This is the village's own question, so it takes no more answers here.")
   }
 
   add(edit db, user, now, stop, :answer(question), words)

@@ -8,15 +8,18 @@ import ./access { Listing }
 import ./helpers { Crew, bagru, khuri, molela, osian }
 import ./main { play }
 import ./villages { place }
+import ./stops
+import ./line
 
 with scenarios
 
 const osiyan = 5
 
-// These are the ids of the questions that Khuri, Osian and Bagru ask.
+// These are the ids of the questions that Khuri, Osian, Bagru and Osiyan ask.
 const k = 1
 const o = 3
 const b = 6
+const y = 10
 
 // The bus goes to Khuri, Osian, Bagru and Osian again, which is saved as Osiyan. Each stop answers
 // all that it's offered, and asks a question. Those of the last stop, entries 7 to 10, are waiting.
@@ -130,6 +133,62 @@ test "if two listings are merged into each other at once, only one merge gets th
         tasks.map_index(2, i => crew.curator.post_call(Server.villages.merge(merges[i])).status())
       expect (statuses == [200, 400] and names(crew) == ["Osian Khuri", "Bagru", "Molela"])
         or (statuses == [400, 200] and names(crew) == ["Khuri Osian", "Bagru", "Molela"])
+    })
+  })
+}
+
+// ## Stops and their questions
+
+test "after a merge, stops keep their questions, and only the latest takes entries" {
+  play(() => {
+    crew = tour()
+    crew.merge(osiyan, into: osian)
+    expect crew.offered(4) == [b, o, k]
+    expect crew.answer(4, o, "Again") fails e and e.message.contains("the village's own question")
+    expect crew.seen(crew.ask(4, "New?")).value.entry.status is :waiting
+    expect crew.ask(2, "Late?") fails e and e.message.starts_with("The bus has been back")
+    expect crew.answer(2, k, "Late") fails e and e.message.starts_with("The bus has been back")
+
+    expect crew.offered(open_next_day(crew, osian)) == []
+    expect crew.offered(crew.open(molela)) == [y, o, b]
+  })
+}
+
+test "a screen that still lists the copy opens the kept village's stop" {
+  play(() => {
+    crew = tour()
+    crew.merge(osiyan, into: osian)
+    expect [crew.open(osian), crew.open(osiyan)] == [4, 4]
+    expect crew.guide.send(Server.stops.preview(osiyan)).village == "Osian"
+    expect [open_next_day(crew, osiyan), crew.open(osian)] == [5, 5]
+    expect crew.offered(5) == []
+  })
+}
+
+test "the crew's lists have the kept name, and don't count an answer that's set aside" {
+  play(() => {
+    crew = tour()
+    crew.merge(osiyan, into: osian)
+    expect crew.guide.send(Server.stops.list()).map(it => "{it.village} {it.answers}")
+      == ["Khuri 0", "Osian 1", "Bagru 2", "Osian 2"]
+    expect crew.guide.send(Server.line.list()).map(it => "{it.village} {it.text} {it.answers}")
+      == ["Osian Y? 0", "Osian O? 1", "Bagru B? 1", "Khuri K? 3"]
+  })
+}
+
+test "a stop that's opened during a merge gets the questions from before it, or from after" {
+  play(() => {
+    crew = tour()
+    wait(24h)
+    merging = Server.villages.merge(crew.seen_merge(osiyan, osian))
+    simulate(only: [], () => {
+      _ = tasks.map_index(2, i => {
+        if i == 0 { crew.curator.send(merging) } else { _ = crew.open(osian) }
+      })
+
+      expect crew.offered(5) == [] or crew.offered(5) == [y, b]
+      expect crew.answer(5, y, "Ours") fails _
+      expect crew.open(osiyan) == 5
     })
   })
 }

@@ -8,14 +8,14 @@ pub fn may_offer(db: State, question: Int, village: Int) -> Bool {
 
   entry = db.entries.get(question) else return false
   entry.is_approved_question()
-    and entry.village != village
+    and not db.is_same_village(entry.village, village)
     and not has_answered(db, village, question)
 }
 
 fn has_answered(db: State, village: Int, question: Int) -> Bool {
   claim result == brief.has_answered(db, village, question)
 
-  db.entries.count_by(it => it.answered, (village, question)) > 0
+  db.listings_of(village).any(id => db.entries.count_by(it => it.answered, (id, question)) > 0)
 }
 
 fn candidate(db: State, id: Int) -> Candidate {
@@ -23,7 +23,8 @@ fn candidate(db: State, id: Int) -> Candidate {
   claim result.answer_count == brief.answer_count(db, id)
 
   entry = db.entries.get(id) else panic("only saved questions are candidates")
-  answer_count = db.entries.count_by(it => it.counts_for, id)
+  answers = db.entries.all_with_key(it => it.counts_for, id).values()
+  answer_count = answers.count(it => not db.is_set_aside(it))
   Candidate { id, answer_count, asked_at: entry.recorded_at }
 }
 

@@ -1,8 +1,10 @@
 // Which questions a stop gets, through the real server.
 import random
 import server/scenarios { kill, start, wait }
+import ../share/geography { PlaceName }
 import ./helpers { Crew, bagru, khuri, molela, osian }
 import ./main { play }
+import ./villages { place }
 
 with scenarios
 
@@ -76,7 +78,7 @@ fn expected_offers(slips: [Slip], village: Int) -> List<Int> {
   for wanted_count in 0..=slips.size {
     for slip in slips {
       if slip.answers_to is not none or not slip.is_approved or slip.village == village { continue }
-      answers = slips.filter(it => it.answers_to == slip.id)
+      answers = slips.filter(it => it.answers_to == slip.id and it.village != slip.village)
       if answers.any(it => it.village == village) { continue }
       if answers.count(it => not it.is_declined) == wanted_count { line.push(slip.id) }
       if line.size == 3 { return line }
@@ -91,8 +93,23 @@ test "every stop of a random tour gets the questions that the model does" {
   play(() => {
     crew = Crew()
     var dice = random.new(each(1, 2, 3, 4)), slips = List<Slip>()
-    for _ in 0..14 {
-      village = dice.below(4) + 1
+    var listed: List<Int> = [khuri, osian, bagru, molela]
+    has_merges = each(false, true)
+    for day in 0..14 {
+      // A listing turns out to be a copy, and a new village keeps their number at four.
+      if has_merges and day % 4 == 3 {
+        merged = listed.remove(dice.below(4))
+        kept = listed[dice.below(3)]
+        crew.merge(merged, into: kept)
+        for edit slip in slips {
+          if slip.village == merged { slip.village = kept }
+        }
+
+        name = PlaceName.of("Chak {day}") else panic("it's short")
+        listed.push(crew.guide.send(Server.villages.add(place(name, "Pali", 26.0, 73.0))))
+      }
+
+      village = listed[dice.below(4)]
       stop = crew.open(village)
       expect crew.offered(stop) == expected_offers(slips, village)
 

@@ -46,7 +46,7 @@ spec fn is_approved_as_seen(db: State, seen: Submission) -> Bool {
     and saved.status is :approved
     and db.words.row(seen.id) is some(stored)
     and access.says(stored, seen.entry.words)
-    and db.villages.row(saved.village)?.place() == seen.stop.village.place
+    and db.villages.row(brief.kept_listing(db, saved.village))?.place() == seen.stop.village.place
 }
 
 // This also takes down an entry that was approved.

@@ -98,7 +98,7 @@ pub fn EntryRow.is_approved_question(self) -> Bool { @kind is :question and @sta
 
 pub data EntryIndexes {
   stop: store.Index<Int>,
-  answered: store.Index<(Int, Int)>,  // every answer, by its village and its question
+  answered: store.Index<(Int, Int)>,  // every answer, by its listing and its question
   counts_for: store.Index<Int>,       // the answers that aren't declined, by their question
 }
 

@@ -47,7 +47,7 @@ pub fn offers_are_fair(before: State, after: State) -> Bool {
       before.entries.get(id) is some(entry)
         and entry.kind is :question
         and entry.status is :approved
-        and entry.village != stop.village
+        and not before.is_same_village(entry.village, stop.village)
         and not has_answered(before, stop.village, id)
     })
   })
@@ -58,7 +58,7 @@ fn has_answered(db: State, village: Int, question: Int) -> Bool {
 
   db.entries.all()
     .to_list()
-    .any(((_, it)) => it.village == village and it.kind == :answer(question))
+    .any(((_, it)) => it.kind == :answer(question) and db.is_same_village(it.village, village))
 }
 
 // This does ask offers.stet, whose answer is proved against brief.stet.
@@ -83,7 +83,9 @@ pub fn entries_fit_their_stops(before: State, after: State) -> Bool {
 fn fits_its_stop(db: State, entry: EntryRow) -> Bool {
   stop = db.stops.get(entry.stop) else return false
   if entry.kind is :answer(question) and not stop.questions.has(question) { return false }
-  entry.village == stop.village and db.latest_stop_at(stop.village) == entry.stop
+  entry.village == stop.village
+    and db.latest_stop_at(stop.village) == entry.stop
+    and not db.is_set_aside(entry)
 }
 
 // Otherwise what a curator types at a stop could be public before they've reviewed it.

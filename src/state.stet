@@ -42,10 +42,23 @@ pub fn State.kept_listing(self, listing: Int) -> Int {
   @merges.get(listing)?.kept else listing
 }
 
+pub fn State.is_same_village(self, a: Int, b: Int) -> Bool {
+  claim result == brief.is_same_village(self, a, b)
+
+  @kept_listing(a) == @kept_listing(b)
+}
+
 pub fn State.copies_of(self, kept: Int) -> List<Int> {
   claim every id: Int { result.has(id) == (@merges.row(id)?.kept == kept) }
 
   @merges.all_with_key(it => it.kept, kept).keys()
+}
+
+pub fn State.listings_of(self, village: Int) -> List<Int> {
+  claim every id: Int { result.has(id) == brief.is_same_village(self, id, village) }
+
+  kept = @kept_listing(village)
+  ([kept] + @copies_of(kept)).filter(id => @kept_listing(id) == kept)
 }
 
 pub fn State.latest_stop_at(self, village: Int) -> Int? {
@@ -54,7 +67,16 @@ pub fn State.latest_stop_at(self, village: Int) -> Int? {
     if brief.is_stop_at(self, id, village) { result is some(latest) and id <= latest }
   }
 
-  @stops.all_with_key(it => it.village, village).keys().max()
+  @listings_of(village).flat_map(id => @stops.all_with_key(it => it.village, id).keys()).max()
+}
+
+// A merge can show that an answer is to its village's own question.
+pub fn State.is_set_aside(self, entry: EntryRow) -> Bool {
+  claim result == brief.is_set_aside(self, entry)
+
+  entry.kind is :answer(question)
+    and @entries.get(question) is some(asked)
+    and @is_same_village(asked.village, entry.village)
 }
 
 pub fn State.was_offered(self, question: Int) -> Bool {

@@ -126,6 +126,13 @@ test "a village is only offered others' approved questions that it hasn't answer
   expect not offers.questions_for(sample_state(), village).has(question)
 }
 
+test "a village isn't offered what it asked or answered under another name" {
+  // Village 3 is one with village 1, which asked, or with village 2, which answered.
+  (id, kept) = each((3, 1), (1, 3), (3, 2), (2, 3))
+  expect broken_from(with_merges([(id, kept)]), :guide, db => db.stops.put(4, stop_at(3, [1, 2])))
+    == "a village is only offered others' approved questions that it hasn't answered"
+}
+
 test "a stop gets the three questions whose turn it is" {
   // Question 2 has an answer. Of the rest, 6 has waited longest, and then 1, 5 and 7 are tied.
   var before = sample_state()
@@ -157,6 +164,17 @@ test "an entry fits its stop, and stays with it" {
     entry_at(9, 1, :question, :waiting),   // There's no such stop.
   )
   expect broken_rule(:curator, db => db.entries.put(5, misfit)) == rule
+}
+
+test "a merged village takes entries at its latest stop, but no answer to its own question" {
+  rule = "an entry fits its stop, and stays with it"
+  var before = with_merges([(2, 1)])
+  (asking, answering) = (entry_at(2, 2, :question, :waiting), entry_at(2, 2, :answer(2), :waiting))
+  expect broken_from(before, :guide, db => db.entries.put(5, asking)) == rule
+
+  before.stops.remove(3)
+  expect broken_from(before, :guide, db => db.entries.put(5, asking)) is none
+  expect broken_from(before, :guide, db => db.entries.put(5, answering)) == rule
 }
 
 test "a new entry waits for review, whoever typed it" {

@@ -4,7 +4,9 @@ import time
 import server/backend { Now, User }
 import ../share/geography { Village }
 import ./access
+import ./brief
 import ./entries { ListedEntry }
+import ./links
 import ./offers
 import ./rows { Kind, StopRow }
 import ./state { State }
@@ -49,7 +51,7 @@ fn summary(db: State, user: User, id: Int) -> StopSummary {
     village: stop.village.place.name,
     district: stop.village.place.district,
     day: stop.day,
-    answers: recorded.count(it => it.kind is :answer(_)),
+    answers: recorded.count(it => it.kind is :answer(_) and not db.is_set_aside(it)),
     questions: recorded.count(it => it.kind is :question),
     waiting: recorded.count(it => it.status is :waiting),
   }
@@ -69,8 +71,8 @@ fn day_in_india(now: Moment) -> time.Date { time.date(now + 5h + 30m) }
 
 // Returns the stop's id. If two guides open the same village, they both get the same stop.
 export mutation open(user: User, edit db: State, now: Now, village: Int) -> Int {
-  claim succeeds == (old db).villages.has(village)
-  claim if succeeds { db.stops.row(result)?.village == village }
+  claim if links.are_whole(old db) { succeeds == (old db).villages.has(village) }
+  claim if succeeds { brief.is_stop_at(db, result, village) }
 
   // Opening a village again on the same day can't get it other questions.
   claim if succeeds and (old db).latest_stop_at(village) is some(latest) {
