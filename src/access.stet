@@ -141,21 +141,22 @@ pub inline fn public_entry(db: State, id: Int) -> PublicEntry? {
   claim if result is some(shown) { shown.id == id and is_as_saved(db, shown) }
 
   saved = try db.entries.get(id)
+  kept = db.kept_listing(saved.village)
   prove if links.are_whole(db) {
-    db.villages.has(saved.village) and db.words.has(id) and db.stops.has(saved.stop)
+    db.villages.has(kept) and db.words.has(id) and db.stops.has(saved.stop)
   }
 
-  if saved.status is not :approved { return none }
+  if saved.status is not :approved or db.is_set_aside(saved) { return none }
   if saved.kind is :answer(question) and db.entries.get(question)?.status != :approved {
     return none
   }
 
-  home = db.villages.get(saved.village) else panic("a village is never deleted")
+  home = db.villages.get(kept) else panic("a village is never deleted")
   PublicEntry {
     id,
     kind: saved.kind,
     words: unsealed(db.words.get(id) else panic("an approved entry keeps its words")),
-    village: Village { id: saved.village, place: home.place() },
+    village: Village { id: kept, place: home.place() },
     stop: saved.stop,
     day: db.stops.get(saved.stop)?.day else panic("a stop is never deleted"),
   }

@@ -1,5 +1,5 @@
 // The public board. Anyone may call these queries, so each starts from `access.published`, and
-// reads nothing else. board_proofs.stet proves that.
+// reads nothing else but where a copy's link leads. board_proofs.stet proves that.
 import calls
 import fields
 import time
@@ -130,30 +130,34 @@ pub data VillagePage {
   answered: List<Journey>,
 }
 
+// A copy's id gets the page of the village that it was merged into.
 export query village(_user: User?, db: State, id: Int) -> VillagePage by anyone {
   claim succeeds == any entry: Int {
-    brief.is_public(db, entry) and db.entries.row(entry)?.village == id
+    brief.is_public(db, entry)
+      and db.entries.row(entry) is some(saved)
+      and brief.is_same_village(db, saved.village, id)
   }
 
   claim if succeeds {
-    result.village.id == id
-      and identical(result.asked, journeys_from(db, id))
+    result.village.id == brief.kept_listing(db, id)
+      and identical(result.asked, journeys_from(db, result.village.id))
       and adds_up(result.totals, result.asked)
   }
 
   published = access.published(db)
-  own = published.filter(it => it.village.id == id)
+  kept = db.kept_listing(id)
+  own = published.filter(it => it.village.id == kept)
   first = own.first() else fail calls.not_found(
     "Nothing from that village is on the board yet. Please look again in a few days."
   )
   everyones = journeys.all(published)
-  asked = everyones.filter(it => it.home.id == id)
+  asked = everyones.filter(it => it.home.id == kept)
   VillagePage {
     village: first.village,
-    visits: Map.of(own, it => (it.stop, it.day)).values(),
+    visits: Map.of(own.sorted_by(it => it.stop), it => (it.day, it.day)).values(),
     totals: Totals(asked),
     asked,
     reached: each_once(asked.flat_map(it => it.halts.map(halt => halt.village))),
-    answered: everyones.filter(it => it.halts.any(halt => halt.village.id == id)),
+    answered: everyones.filter(it => it.halts.any(halt => halt.village.id == kept)),
   }
 }

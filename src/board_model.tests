@@ -25,7 +25,13 @@ data Slip {
   is_decided: Bool = false,
 }
 
+// A merge moves the copy's visits to the kept village, and puts that in its place in `villages`.
 data Tour { villages: List<Village>, visits: List<Visit> = [], slips: List<Slip> = [] }
+
+fn Tour.is_asked_by(self, question: Int, village: Int) -> Bool {
+  stop = @slips.first_where(it => it.id == question)?.stop
+  @visits.any(it => it.id == stop and it.village == village)
+}
 
 fn Tour.public_at(self, visit: Visit) -> List<Slip> {
   @slips.filter(slip => {
@@ -33,6 +39,7 @@ fn Tour.public_at(self, visit: Visit) -> List<Slip> {
     slip.stop == visit.id
       and slip.is_approved
       and @slips.any(it => it.id == question and it.is_approved)
+      and (slip.answers_to is none or not @is_asked_by(question, visit.village))
   })
 }
 
@@ -45,6 +52,11 @@ fn Tour.journey(self, asked: Slip, start: Visit) -> Journey {
     answers = @public_at(visit).filter(it => it.answers_to == asked.id).map(it => it.words)
     if answers.is_empty() { continue }
     village = @villages[visit.village - 1]
+    if halts.last()?.village == village {
+      halts[halts.size - 1].answers.extend(answers)
+      continue
+    }
+
     leg_km = geography.km_between(position, village.place.position)
     halts.push(Halt { village, day: visit.day, leg_km, answers })
     position = village.place.position
@@ -113,13 +125,14 @@ fn Tour.expect_on_board(self) {
   expect teacher.send(Server.board.overview()) == @overview()
 
   var lines = List<VillageLine>()
-  for village in @villages {
+  for i, village in @villages {
     if @page_of(village) is some(page) {
-      expect teacher.send(Server.board.village(village.id)) == page
+      expect teacher.send(Server.board.village(i + 1)) == page
+      if village.id != i + 1 { continue }
       Place { name, district, .. } = village.place
       lines.push(VillageLine { id: village.id, name, district, totals: page.totals })
     } else {
-      expect teacher.send(Server.board.village(village.id)) fails e and e.kind is :not_found
+      expect teacher.send(Server.board.village(i + 1)) fails e and e.kind is :not_found
     }
   }
 
@@ -140,17 +153,19 @@ fn Tour.expect_on_board(self) {
 
 // ## What the crew does
 
-fn Tour.drive_to(edit self, crew: Crew, village: Int) {
+fn Tour.drive_to(edit self, crew: Crew, listing: Int) {
   wait(24h)
-  id = crew.open(village)
-  @visits.push(Visit { id, village, day: time.date(Clock.now()) })
+  id = crew.open(listing)
+  @visits.push(Visit { id, village: @villages[listing - 1].id, day: time.date(Clock.now()) })
 }
 
 // Some entries are typed up late. Few are questions, so that each has a chance to travel far.
 fn Tour.type_in(edit self, crew: Crew, edit dice: random.Rng) {
   village = @visits[max(0, @visits.size - 1 - dice.below(3))].village
   stop = @visits.last_where(it => it.village == village)?.id else panic("the bus has been there")
-  open = crew.offered(stop).filter(id => @slips.any(it => it.id == id and it.is_approved))
+  open = crew.offered(stop).filter(
+    id => @slips.any(it => it.id == id and it.is_approved) and not @is_asked_by(id, village)
+  )
   words = said("Words {dice.below(1_000)}", "Class {dice.below(10)}")
   answers_to = if open.is_empty() or dice.below(8) == 0 {
     none
@@ -187,11 +202,29 @@ fn Tour.tidy_up(edit self, crew: Crew, edit dice: random.Rng) {
       @slips.remove(at)
     }
     else => {
-      edit village = @villages[dice.below(@villages.size)]
+      village = copy @villages[dice.below(@villages.size)]
       moved = Place { ..village.place, position: Position { latitude: 23.0, longitude: 69.4 } }
-      village.place =
-        crew.curator.send(Server.villages.correct(village.id, Edit.of(village.place, moved)))
+      _ = crew.curator.send(Server.villages.correct(village.id, Edit.of(village.place, moved)))
+      @replace(village, Village { id: village.id, place: moved })
     }
+  }
+}
+
+fn Tour.merge(edit self, crew: Crew, edit dice: random.Rng) {
+  merged = copy @villages[@visits[dice.below(@visits.size)].village - 1]
+  kept = copy @villages[dice.below(@villages.size)]
+  if merged == kept { return }
+  crew.merge(merged.id, into: kept.id)
+  @replace(merged, kept)
+}
+
+fn Tour.replace(edit self, was: Village, now: Village) {
+  for edit village in @villages {
+    if village == was { village = now }
+  }
+
+  for edit visit in @visits {
+    if visit.village == was.id { visit.village = now.id }
   }
 }
 
@@ -211,6 +244,7 @@ test "after each stop of any tour, the board shows what the model does" (seed: u
       tour.drive_to(crew, dice.below(6) + 1)
       for _ in 0..min(2 + stops_made, 6) { tour.type_in(crew, edit dice) }
       for _ in 0..dice.below(3) { tour.tidy_up(crew, edit dice) }
+      if stops_made >= 4 and dice.below(2) == 0 { tour.merge(crew, edit dice) }
       tour.expect_on_board()
     }
   })

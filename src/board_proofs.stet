@@ -44,16 +44,20 @@ fn outcome<E>(reply: fn() -> Reply fails E) -> Outcome<E> {
 
 // ## Privacy
 
-// The two have the same public entries, with the same words, villages and days. They may differ in
-// anything else.
+// The two have the same public entries, with the same words, villages and days, and the same ids
+// lead to those villages. They may differ in anything else, such as what a copy was called.
 spec fn differ_only_in_private(a: State, b: State) -> Bool {
   every id: Int {
     brief.is_public(a, id) == brief.is_public(b, id)
       and if brief.is_public(a, id) and a.entries.row(id) is some(entry) {
+        kept = brief.kept_listing(a, entry.village)
         identical(b.entries.row(id), some(entry))
           and identical(a.words.row(id), b.words.row(id))
-          and identical(a.villages.row(entry.village), b.villages.row(entry.village))
+          and identical(a.villages.row(kept), b.villages.row(kept))
           and a.stops.row(entry.stop)?.day == b.stops.row(entry.stop)?.day
+          and every listing: Int {
+            (brief.kept_listing(a, listing) == kept) == (brief.kept_listing(b, listing) == kept)
+          }
       }
   }
 }

@@ -2,14 +2,16 @@
 import calls { Edit }
 import tasks
 import test_tabs { css, role }
-import server/scenarios { anonymous, wait }
+import server/scenarios { anonymous, kill, start, wait }
 import ../share/geography { Place, Position }
 import ./access { Listing }
+import ./board { VillagePage }
 import ./helpers { Crew, bagru, khuri, molela, osian }
 import ./main { play }
 import ./villages { place }
 import ./stops
 import ./line
+import ./review
 
 with scenarios
 
@@ -190,6 +192,78 @@ test "a stop that's opened during a merge gets the questions from before it, or 
       expect crew.answer(5, y, "Ours") fails _
       expect crew.open(osiyan) == 5
     })
+  })
+}
+
+// ## The public board
+
+// Returns its numbers of villages, questions, answers and kilometers.
+fn figures() -> [Int; 4] {
+  shown = anonymous().send(Server.board.overview())
+  [shown.villages.size, shown.totals.questions, shown.totals.answers, shown.totals.km]
+}
+
+fn legs(question: Int) -> List<Text> {
+  halts = anonymous().send(Server.board.question(question)).halts
+  halts.map(it => "{it.village.place.name} {it.leg_km}")
+}
+
+fn page(village: Int) -> VillagePage { anonymous().send(Server.board.village(village)) }
+
+fn expect_board_with_one_osian() {
+  expect figures() == [3, 4, 5, 1_267]
+  expect legs(k) == ["Osian 219", "Bagru 262", "Osian 262"]
+  expect legs(o) == ["Bagru 262"]
+  expect page(osian).visits.size == 2 and page(osian).asked.map(it => it.id) == [o, y]
+  expect page(osiyan) == page(osian)
+}
+
+test "the board has one village after a merge, and after a restart" {
+  play(() => {
+    crew = tour()
+    expect figures() == [4, 4, 6, 1_502]
+    crew.merge(osiyan, into: osian)
+    expect_board_with_one_osian()
+    kill()
+    start([])
+    expect_board_with_one_osian()
+  })
+}
+
+test "a kept village is merged again, and its copies go with it" {
+  play(() => {
+    crew = tour()
+    crew.merge(osian, into: osiyan)
+    expect figures() == [3, 4, 5, 1_240]
+    expect crew.guide.send(Server.villages.add(place("Osian", "Jodhpur", 26.72, 72.91))) fails e
+      and e.message == "That district already has a village with this name."
+
+    in_hindi = crew.guide.send(Server.villages.add(place("ओसियां", "Jodhpur", 26.72, 72.91)))
+    crew.merge(osiyan, into: in_hindi)
+    expect figures() == [3, 4, 5, 1_267]
+    for id in [osian, osiyan] { expect page(id).village.place.name == "ओसियां" }
+  })
+}
+
+test "a merge leaves entries waiting, and off the board" {
+  play(() => {
+    crew = unreviewed_tour()
+    expect figures() == [3, 3, 3, 743]
+    crew.merge(osiyan, into: osian)
+    expect figures() == [3, 3, 3, 743] and page(osian).visits.size == 1
+    expect crew.curator.send(Server.review.waiting_count()) == 4
+    for id in 7..=10 { crew.approve(id) }
+    expect_board_with_one_osian()
+  })
+}
+
+test "a merged village's visits are in order, with each day once" {
+  play(() => {
+    crew = Crew()
+    stops = [crew.open(khuri), open_next_day(crew, osian), crew.open(bagru)]
+    for stop in stops.reversed() { crew.approve(crew.ask(stop, "Typed up late?")) }
+    for id in [khuri, bagru] { crew.merge(id, into: osian) }
+    expect page(osian).visits.map(it => "{it}") == ["2027-03-01", "2027-03-02"]
   })
 }
 
