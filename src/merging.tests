@@ -1,7 +1,7 @@
 // One village that was listed under two names, and the merge that puts that right.
 import calls { Edit }
 import tasks
-import test_tabs { css, role }
+import test_tabs { css, open_tab, role }
 import server/scenarios { anonymous, kill, start, wait }
 import ../share/geography { Place, Position }
 import ./access { Listing }
@@ -281,5 +281,32 @@ test "a curator merges a copy, and its village is no longer offered its own ques
     tab.click("Merge them")
     expect tab.texts(css("tbody td:first-child")) == ["Bagru", "Khuri", "Molela", "Osian"]
     expect crew.offered(open_next_day(crew, osian)) == []
+  })
+}
+
+test "a teacher's link to the copy leads to the kept village's page" with test_tabs {
+  play(() => {
+    tour().merge(osiyan, into: osian)
+    tab = open_tab("/villages/{osiyan}")
+    expect tab.address() == "/villages/{osian}" and tab.texts(css("h1")) == ["Osian"]
+    expect tab.is_visible("Jodhpur district · The bus came on March 3, 2027 and March 5, 2027")
+    expect tab.texts(css("#asked h3")) == ["O?", "Y?"]
+    expect tab.texts(css(".said"))
+      == ["Stop 3 answers {o}", "Stop 2 answers {k}", "Stop 4 answers {k}", "Stop 4 answers {b}"]
+
+    tab.visit("/villages")
+    expect tab.texts(css("tbody a")) == ["Bagru", "Khuri", "Osian"]
+  })
+}
+
+test "a village that answered under two names is counted and mapped once" with test_tabs {
+  play(() => {
+    tour().merge(osiyan, into: osian)
+    tab = open_tab("/questions")
+    expect tab.texts(css("a[href='/questions/{k}'].last")) == ["2 villages have answered"]
+    tab.visit("/questions/{k}")
+    expect tab.texts(css(".halt")) == ["Osian", "Bagru", "Osian"]
+    expect tab.texts(css("svg .village")) == ["Khuri", "Osian", "Bagru"]
+    expect tab.count(css(".marker")) == 3
   })
 }

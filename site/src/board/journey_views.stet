@@ -30,7 +30,9 @@ pub view JourneyTeaser(journey: Journey) {
       if halt.answers.last() is some(answer) {
         <p class="said excerpt"><b>"{halt.village.place.name}: "</b>{answer.text}</p>
       }
-      <a class="last" href="/questions/{journey.id}">{say(:answered_by(journey.halts.size))}</a>
+      <a class="last" href="/questions/{journey.id}">
+        {say(:answered_by(reached_by(journey).size))}
+      </a>
     } else {
       <p class="muted last">{say(:riding)}</p>
     }
@@ -84,6 +86,11 @@ pub view JourneyMap(home: Village, reached: [Village], journeys: [Journey]) {
     </Zoomable>
     <figcaption><small class="muted">{say(:measured)}</small></figcaption>
   </figure>
+}
+
+// A village has two halts if it answered under two names.
+pub fn reached_by(journey: Journey) -> List<Village> {
+  Map.of(journey.halts, halt => (halt.village.id, halt.village)).values()
 }
 
 pub fn marker(village: Village, is_home: Bool = false) -> Marker {

@@ -4,7 +4,7 @@ import /src/board
 import ../pager { Pager }
 import ../say { say }
 import ./board_layout { BoardLayout }
-import ./journey_views { JourneyCard, JourneyMap, JourneyTeaser }
+import ./journey_views { JourneyCard, JourneyMap, JourneyTeaser, reached_by }
 
 view QuestionList(edit search: SearchText = "", edit page: Int = 1) at "/questions" in BoardLayout {
   live found = await Server.board.questions(@search, @page)
@@ -35,10 +35,6 @@ view QuestionScreen(id: Int) at "/questions/{id}" in BoardLayout {
   <h1>{say(:question_from(@journey.home.place.name))}</h1>
   <div class="columns" style.--column-width="22rem">
     <JourneyCard journey={@journey}/>
-    <JourneyMap
-      home={@journey.home}
-      reached={@journey.halts.map(it => it.village)}
-      journeys={[@journey]}
-    />
+    <JourneyMap home={@journey.home} reached={reached_by(@journey)} journeys={[@journey]}/>
   </div>
 }

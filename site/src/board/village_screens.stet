@@ -2,6 +2,7 @@
 import browser
 import icons { Icon }
 import locale
+import router
 import extra/data_table { column }
 import widgets/toasts
 import /share/searching
@@ -57,6 +58,13 @@ view VillageScreen(id: Int) at "/villages/{id}" in BoardLayout {
   live shown = await Server.board.village(id)
   live place = @shown.village.place
   live visits = locale.list(@shown.visits.map(day => locale.date(day, :long)))
+
+  // The link may be to a copy that has been merged into this village.
+  task follow_merge {
+    restart on @shown.village.id
+
+    if @shown.village.id != id { router.replace("/villages/{@shown.village.id}") }
+  }
 
   <title>{say(:sent_from(@place.name))}</title>
   <header>
