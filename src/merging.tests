@@ -1,7 +1,7 @@
 // One village that was listed under two names, and the merge that puts that right.
 import calls { Edit }
 import tasks
-import test_tabs { css, open_tab, role }
+import test_tabs { BrowserTab, css, open_tab, role }
 import server/scenarios { anonymous, kill, start, wait }
 import ../share/geography { Place, Position }
 import ./access { Listing }
@@ -269,18 +269,72 @@ test "a merged village's visits are in order, with each day once" {
 
 // ## Through the page
 
+fn about_to_merge(crew: Crew) -> BrowserTab {
+  tab = crew.curator.open_tab("/crew/villages")
+  tab.click("Merge Osiyan")
+  tab.type("Listing to keep", "osi")
+  expect tab.texts(css("[role=option]")) == ["Osian, Jodhpur"]
+  tab.click(role(:option, "Osian, Jodhpur"))
+  tab.click("Continue")
+  tab
+}
+
 test "a curator merges a copy, and its village is no longer offered its own question"
     with test_tabs {
   play(() => {
     crew = tour()
-    tab = crew.curator.open_tab("/crew/villages")
-    tab.click("Merge Osiyan")
-    tab.type("Listing to keep", "osi")
-    tab.click(role(:option, "Osian, Jodhpur"))
-    tab.click("Continue")
+    tab = about_to_merge(crew)
     tab.click("Merge them")
+    expect tab.count(css("dialog")) == 0
     expect tab.texts(css("tbody td:first-child")) == ["Bagru", "Khuri", "Molela", "Osian"]
     expect crew.offered(open_next_day(crew, osian)) == []
+  })
+}
+
+test "the confirmation shows both listings, and says that it's for good" with test_tabs {
+  play(() => {
+    crew = tour()
+    crew.merge(molela, into: osiyan)
+    tab = about_to_merge(crew)
+    expect tab.texts(css(".listing-summary > *")) == [
+      "The copy",
+      "Osiyan, Jodhpur",
+      "26.80° N, 73.00° E",
+      "Was also listed as Molela, Rajsamand",
+      "The listing to keep",
+      "Osian, Jodhpur",
+      "26.72° N, 72.91° E",
+    ]
+    expect tab.is_visible("This can't be undone.")
+    tab.click("Cancel")
+    expect names(crew) == ["Khuri", "Osian", "Bagru", "Osiyan Molela"]
+    expect not crew.guide.open_tab("/crew/villages").is_visible("Merge Osiyan")
+  })
+}
+
+test "a confirmation is refused if a listing is renamed while it's open" with test_tabs {
+  play(() => {
+    crew = tour()
+    tab = about_to_merge(crew)
+    seen = crew.seen_merge(osiyan, osian).value
+    Listing { id, place: was, .. } = each(seen.merged, seen.kept)
+    _ = crew.curator.send(Server.villages.correct(id, Edit.of(was, Place { ..was, name: "Kaku" })))
+    wait(each(0s, 5s))
+    tab.click("Merge them")
+    expect tab.has_text(css("dialog"), "has changed since") and names(crew).size == 5
+  })
+}
+
+test "in the guide's picker, a copy's name finds the kept village" with test_tabs {
+  play(() => {
+    crew = tour()
+    crew.merge(osian, into: osiyan)
+    tab = crew.guide.open_tab("/crew")
+    tab.type("Next village", each("Osian", "Osian, Jodhpur", "Osiyan", "osi"))
+    expect tab.texts(css("[role=option]")) == ["Osiyan, Jodhpur"]
+    tab.click(role(:option, "Osiyan, Jodhpur"))
+    tab.click("Open stop")
+    expect tab.address() == "/crew/stops/4"
   })
 }
 

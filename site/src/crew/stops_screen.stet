@@ -5,12 +5,11 @@ import router
 import extra/data_table { DataTable, column }
 import widgets/combobox
 import widgets/dialog
-import /share/searching
 import /src/access { Listing }
 import /src/stops { StopSummary }
 import /src/villages
 import ../layout { CrewLayout }
-import ./village_forms { NewVillage }
+import ./village_forms { NewVillage, option_for, options_for }
 
 view StopsScreen() at "/crew" in CrewLayout {
   live tour = await Server.stops.list()
@@ -45,9 +44,7 @@ view NextStop(choices: List<Listing>) {
   var search = ""
   var is_adding = false
   var added: Int? = none
-  live options = choices.map(option_for)
-    .filter(it => searching.finds_place(@search, it.label))
-    .sorted_by(it => it.label[..])
+  live options = options_for(choices, @search)
 
   <div class="card stack">
     <h2>"Where is the bus now?"</h2>
@@ -83,10 +80,6 @@ view NextStop(choices: List<Listing>) {
       />
     }
   </div>
-}
-
-fn option_for(village: Listing) -> combobox.Option {
-  combobox.Option { value: "{village.id}", label: "{village.place.name}, {village.place.district}" }
 }
 
 // Opening a stop can't be undone, so the guide first hears what it would do.

@@ -1,4 +1,4 @@
-// The dialogs that add a village and correct one.
+// The dialogs that add a village and correct one, and the options for picking one.
 import editing { Draft }
 import widgets/combobox
 import widgets/dialog
@@ -10,6 +10,22 @@ import ../layout { Field }
 import ../map/frame { Point }
 import ../map/rajasthan
 import ../map/sketch_map { Marker, SketchMap }
+
+// A village is also found by the name of a copy that was merged into it.
+pub fn options_for(listed: [Listing], search: Str) -> List<combobox.Option> {
+  listed
+    .filter(
+      it => ([it.place] + it.copies).any(place => searching.finds_place(search, label(place)))
+    )
+    .map(option_for)
+    .sorted_by(it => it.label[..])
+}
+
+pub fn option_for(village: Listing) -> combobox.Option {
+  combobox.Option { value: "{village.id}", label: label(village.place) }
+}
+
+fn label(place: Place) -> Text { "{place.name}, {place.district}" }
 
 pub view NewVillage(listed: List<Listing>, on.close, on.add: Int) {
   var draft = Draft<Place>.blank()

@@ -5,6 +5,7 @@ import extra/data_table { DataTable, column }
 import /src/account
 import /src/villages
 import ../layout { CrewLayout }
+import ./merge_dialog { MergeDialog }
 import ./village_forms { NewVillage, VillageEditor }
 
 data Line { id: Int, name: Text, district: Text, position: Text }
@@ -25,11 +26,12 @@ view VillagesScreen() at "/crew/villages" in CrewLayout {
     column("name", "Village"),
     column("district", "District", filter: true),
     column("position", "Position", sortable: false),
-    data_table.actions_column("Actions", width: 110),
+    data_table.actions_column("Actions", width: 170),
   ]
   live table = data_table.table(@lines, line => "{line.id}", @columns, default_sort: "name")
   var is_adding = false
   var editing_id: Int? = none
+  var merging_id: Int? = none
 
   <title>"Villages"</title>
   <header>
@@ -49,6 +51,9 @@ view VillagesScreen() at "/crew/villages" in CrewLayout {
         <button class="ghost small" aria-label="Edit {line.name}" on.click={@editing_id = line.id}>
           "Edit"
         </button>
+        <button class="ghost small" aria-label="Merge {line.name}" on.click={@merging_id = line.id}>
+          "Merge"
+        </button>
       }
     }
   </DataTable>
@@ -57,5 +62,8 @@ view VillagesScreen() at "/crew/villages" in CrewLayout {
   }
   if @listed.first_where(it => it.id == @editing_id) is some(village) {
     <VillageEditor village={village} on.close={@editing_id = none}/>
+  }
+  if @listed.first_where(it => it.id == @merging_id) is some(merged) {
+    <MergeDialog merged={merged} listed={@listed} on.close={@merging_id = none}/>
   }
 }
