@@ -10,7 +10,7 @@ import ./state { State }
 // changed since.
 pub data Entry { key id: Int, words: Words, status: Status }
 
-pub data ListedEntry { entry: Entry, may_correct: Bool, may_delete: Bool }
+pub data ListedEntry { entry: Entry, may_correct: Bool, may_delete: Bool, is_set_aside: Bool }
 
 pub fn listed(db: State, user: User, id: Int) -> ListedEntry {
   saved = access.entry(db, user, id, :read)
@@ -18,6 +18,7 @@ pub fn listed(db: State, user: User, id: Int) -> ListedEntry {
     entry: Entry { id, words: access.crew_words(db, user, id), status: saved.status },
     may_correct: access.entry_refusal(user, saved, :correct) is none,
     may_delete: access.entry_refusal(user, saved, :delete) is none,
+    is_set_aside: db.is_set_aside(saved),
   }
 }
 

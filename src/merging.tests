@@ -338,6 +338,24 @@ test "in the guide's picker, a copy's name finds the kept village" with test_tab
   })
 }
 
+test "the crew see why an answer is set aside, and aren't asked for another" with test_tabs {
+  play(() => {
+    crew = unreviewed_tour()
+    tab = crew.guide.open_tab("/crew/stops/4")
+    expect tab.is_visible("3 of 3 answered") and tab.count(css(".set-aside")) == 0
+    crew.merge(osiyan, into: osian)
+    wait(5s)
+    expect tab.texts(css("h1")) == ["Osian"] and tab.is_visible("2 of 3 answered")
+    expect tab.texts(css(".recorded:has(.set-aside) .said")) == ["Stop 4 answers {o}"]
+    expect tab.has_text(css("#offer-2"), "This turned out to be Osian's own question.")
+    expect [1, 2, 3].map(i => tab.count(css("#offer-{i} form"))) == [1, 0, 1]
+
+    desk = crew.curator.open_tab("/crew/review")
+    expect desk.texts(css("article:has(.set-aside) .said")) == ["Stop 4 answers {o}"]
+    expect desk.has_text(css(".set-aside"), "this answers the village's own question")
+  })
+}
+
 test "a teacher's link to the copy leads to the kept village's page" with test_tabs {
   play(() => {
     tour().merge(osiyan, into: osian)

@@ -15,7 +15,7 @@ pub type Tray = waiting | approved | declined
 
 // This is all that a decision depends on. It has the village, since that becomes public too.
 // `question` is the one that the entry answers, if it's an answer.
-pub data Submission { key id: Int, entry: Entry, stop: Stop, question: Entry? }
+pub data Submission { key id: Int, entry: Entry, stop: Stop, question: Entry?, is_set_aside: Bool }
 
 pub data TrayPage { submissions: List<Submission>, paging: paging.Paging }
 
@@ -90,6 +90,7 @@ fn submission(db: State, user: User, id: Int) -> Submission {
       :question => none
       :answer(question) => entries.listed(db, user, question).entry
     },
+    is_set_aside: db.is_set_aside(saved),
   }
 }
 

@@ -91,6 +91,7 @@ pub view RecordedEntry(listed: ListedEntry) {
         }
       </div>
       <CuratorsReason status={@entry.status}/>
+      if listed.is_set_aside { <SetAsideNote/> }
     }
   </li>
 }
@@ -107,4 +108,11 @@ pub view CuratorsReason(status: Status) {
   if status is :declined(reason) and not reason.is_blank() {
     <small class="danger">"The curator says: {reason}"</small>
   }
+}
+
+pub view SetAsideNote() {
+  <small class="warning set-aside">
+    "Set aside: a merge showed that this answers the village's own question. "
+    "It's never public, even if it's approved, and isn't counted."
+  </small>
 }

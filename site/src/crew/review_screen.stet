@@ -8,7 +8,7 @@ import /share/searching { SearchText }
 import /src/review { Submission, Tray }
 import ../layout { CrewLayout, Field }
 import ../pager { Pager }
-import ./entry_views { CuratorsReason, EntryEditor }
+import ./entry_views { CuratorsReason, EntryEditor, SetAsideNote }
 
 table tray_name(tray: Tray) -> Str {
   :waiting  => "Waiting"
@@ -125,7 +125,9 @@ view Submitted(submitted: Submission) {
     if submitted.question is some(question) {
       <p class="muted asked">{question.words.text}</p>
       <p class="said">{@words.text}</p>
-      if question.status is not :approved {
+      if submitted.is_set_aside {
+        <SetAsideNote/>
+      } else if question.status is not :approved {
         <small class="warning">"This stays hidden while its question is taken down."</small>
       }
     } else {

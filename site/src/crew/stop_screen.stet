@@ -3,7 +3,7 @@ import icons { Icon }
 import locale
 import widgets/dialog
 import /src/entries
-import /src/stops { Offer, StopDetail }
+import /src/stops { Offer, Stop, StopDetail }
 import ../layout { CrewLayout }
 import ./entry_views { NewEntryForm, RecordedEntry }
 
@@ -45,7 +45,7 @@ view StopScreen(id: Int) at "/crew/stops/{id}" in CrewLayout {
 }
 
 view Offers(detail: StopDetail) {
-  live answered = detail.offers.count(offer => not offer.answers.is_empty())
+  live answered = detail.offers.count(offer => offer.answers.any(it => not it.is_set_aside))
 
   <div class="offers stack">
     <hgroup>
@@ -59,22 +59,24 @@ view Offers(detail: StopDetail) {
       <OfferCard
         id="offer-{i + 1}"
         offer={offer}
-        stop={detail.stop.id}
+        stop={detail.stop}
         is_open={detail.return_visit is none}
       />
     }
   </div>
 }
 
-view OfferCard(offer: Offer, stop: Int, is_open: Bool, ...article) {
+view OfferCard(offer: Offer, stop: Stop, is_open: Bool, ...article) {
   live question = offer.question.entry
   live home = offer.asked_at.village.place
+  live is_own = offer.asked_at.village.id == stop.village.id
+  live may_ask = @question.status is :approved and not @is_own
   var is_enlarged = false
 
   <article class="card stack postcard" ...>
     <div class="row">
       <p class="eyebrow grow">"{@home.name}, {@home.district} asks"</p>
-      if @question.status is :approved {
+      if @may_ask {
         <button class="ghost small" on.click={@is_enlarged = true}>
           <Icon name={icons.maximize}/>"Show large"
         </button>
@@ -88,14 +90,18 @@ view OfferCard(offer: Offer, stop: Int, is_open: Bool, ...article) {
     }
     if @question.status is not :approved {
       <p class="alert danger">"The curator has taken this question down. Please don't ask it."</p>
+    } else if @is_own {
+      <p class="alert warning">
+        "This turned out to be {@home.name}'s own question. Please don't ask it here."
+      </p>
     } else if is_open {
       <NewEntryForm
         label={if offer.answers.is_empty() { "Their answer" } else { "Another answer" }}
         button="Save answer"
-        on.add={_ = await Server.entries.answer(stop, @question.id, value)}
+        on.add={_ = await Server.entries.answer(stop.id, @question.id, value)}
       />
     }
-    if @is_enlarged and @question.status is :approved {
+    if @is_enlarged and @may_ask {
       <dialog.Dialog class="enlarged" aria-label="The question" on.close={@is_enlarged = false}>
         <p class="eyebrow">"{@home.name} asks"</p>
         <p class="question">{@question.words.text}</p>
