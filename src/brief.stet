@@ -13,6 +13,10 @@ pub spec fn is_same_village(db: State, a: Int, b: Int) -> Bool {
   kept_listing(db, a) == kept_listing(db, b)
 }
 
+pub spec fn no_village_is_split(before: State, after: State) -> Bool {
+  every id: Int { is_same_village(after, id, kept_listing(before, id)) }
+}
+
 pub spec fn is_stop_at(db: State, id: Int, village: Int) -> Bool {
   db.stops.row(id) is some(stop) and is_same_village(db, stop.village, village)
 }
@@ -43,16 +47,18 @@ pub spec fn may_be_offered(db: State, question: Int, village: Int) -> Bool {
     and not has_answered(db, village, question)
 }
 
-// The store counts no higher than 2^50.
-pub spec fn answer_count(db: State, question: Int) -> Int {
-  answers = db.entries.contents().filter((_, entry) => {
-    entry.kind == :answer(question)
-      and entry.status is not :declined(_)
-      and not is_set_aside(db, entry)
-  })
-
-  min(answers.size(), 1 << 50)
+pub spec fn counts_for(db: State, id: Int, question: Int) -> Bool {
+  db.entries.row(id) is some(entry)
+    and entry.kind == :answer(question)
+    and entry.status is not :declined(_)
+    and not is_set_aside(db, entry)
 }
+
+pub spec fn counted_answers(db: State, question: Int) -> [Int] {
+  db.entries.entries().map(it => it.0).filter(id => counts_for(db, id, question))
+}
+
+pub spec fn answer_count(db: State, question: Int) -> Int { counted_answers(db, question).size }
 
 // Fewest answers come first, and then the longest wait.
 pub spec fn goes_before(db: State, a: Int, b: Int) -> Bool {

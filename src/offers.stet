@@ -15,7 +15,17 @@ pub fn may_offer(db: State, question: Int, village: Int) -> Bool {
 fn has_answered(db: State, village: Int, question: Int) -> Bool {
   claim result == brief.has_answered(db, village, question)
 
-  db.listings_of(village).any(id => db.entries.count_by(it => it.answered, (id, question)) > 0)
+  db.listings_of(village).any(listing => has_answered_as(db, listing, question))
+}
+
+fn has_answered_as(db: State, listing: Int, question: Int) -> Bool {
+  claim result == any id: Int {
+    db.entries.row(id) is some(entry)
+      and entry.kind == :answer(question)
+      and entry.village == listing
+  }
+
+  db.entries.count_by(it => it.answered, (listing, question)) > 0
 }
 
 fn candidate(db: State, id: Int) -> Candidate {
@@ -23,9 +33,21 @@ fn candidate(db: State, id: Int) -> Candidate {
   claim result.answer_count == brief.answer_count(db, id)
 
   entry = db.entries.get(id) else panic("only saved questions are candidates")
-  answers = db.entries.all_with_key(it => it.counts_for, id).values()
-  answer_count = answers.count(it => not db.is_set_aside(it))
-  Candidate { id, answer_count, asked_at: entry.recorded_at }
+  Candidate { id, answer_count: answer_count(db, id), asked_at: entry.recorded_at }
+}
+
+fn answer_count(db: State, question: Int) -> Int {
+  claim result == brief.answer_count(db, question)
+
+  ids = db.entries.all_with_key(it => it.counts_for, question).keys()
+  counted = ids.filter(id => db.entries.get(id) is some(answer) and not db.is_set_aside(answer))
+  prove every id: Int { counted.has(id) == brief.counts_for(db, id, question) }
+  prove every id: Int {
+    brief.counted_answers(db, question).has(id) == brief.counts_for(db, id, question)
+  }
+
+  proof same_members_sorted(counted, brief.counted_answers(db, question), (a, b) => a < b)
+  counted.size
 }
 
 pub fn whole_line(db: State) -> List<Candidate> {

@@ -56,9 +56,11 @@ pub fn offers_are_fair(before: State, after: State) -> Bool {
 fn has_answered(db: State, village: Int, question: Int) -> Bool {
   claim result == brief.has_answered(db, village, question)
 
-  db.entries.all()
-    .to_list()
-    .any(((_, it)) => it.kind == :answer(question) and db.is_same_village(it.village, village))
+  db.entries.all().keys().any(id => {
+    db.entries.get(id) is some(entry)
+      and entry.kind == :answer(question)
+      and db.is_same_village(entry.village, village)
+  })
 }
 
 // This does ask offers.stet, whose answer is proved against brief.stet.

@@ -61,13 +61,25 @@ pub fn State.listings_of(self, village: Int) -> List<Int> {
   ([kept] + @copies_of(kept)).filter(id => @kept_listing(id) == kept)
 }
 
+fn State.stops_saved_as(self, listing: Int) -> List<Int> {
+  claim every id: Int { result.has(id) == (@stops.row(id)?.village == listing) }
+
+  @stops.all_with_key(it => it.village, listing).keys()
+}
+
 pub fn State.latest_stop_at(self, village: Int) -> Int? {
   claim if result is some(latest) { brief.is_stop_at(self, latest, village) }
   claim every id: Int {
     if brief.is_stop_at(self, id, village) { result is some(latest) and id <= latest }
   }
 
-  @listings_of(village).flat_map(id => @stops.all_with_key(it => it.village, id).keys()).max()
+  ids = @listings_of(village).flat_map(listing => @stops_saved_as(listing))
+  prove every id in ids { brief.is_stop_at(self, id, village) }
+  prove every id: Int {
+    if brief.is_stop_at(self, id, village) { ids.has(id) }
+  }
+
+  ids.max()
 }
 
 // A merge can show that an answer is to its village's own question.
@@ -127,6 +139,11 @@ pub State is saved_state.Stored {
       rules.merges_last(before, after, is_curator),
     )
     proved require kept_merges
+
+    // Otherwise a village could be offered its own questions again.
+    if not tx.skips_proof {
+      proved require if links.are_whole(before) { brief.no_village_is_split(before, after) }
+    }
 
     kept_stops =
       tx.keeps_rule("a stop's questions stay fixed", rules.stops_are_fixed(before, after))

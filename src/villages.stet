@@ -1,11 +1,12 @@
 // The crew's list of villages, including those that the public hasn't heard from yet.
 import calls { Edit, Seen }
 import server/backend { User }
+import server/store
 import ../share/geography { Place }
 import ./access { Listing }
 import ./brief
 import ./links
-import ./rows { MergeRow, VillageRow }
+import ./rows { MergeIndexes, MergeRow, VillageRow }
 import ./state { State }
 
 export query list(user: User, db: State) -> List<Listing> { access.listings(db, user) }
@@ -35,6 +36,12 @@ export mutation merge(user: User, edit db: State, seen: Seen<Merge>) {
     and identical(db.stops, (old db).stops)
     and identical(db.villages, (old db).villages)
 
+  claim if succeeds {
+    seen.value.merged.id != seen.value.kept.id
+      and is_listed_as_seen(old db, seen.value.merged)
+      and is_listed_as_seen(old db, seen.value.kept)
+  }
+
   // The copy, with its own copies, now leads to the kept listing. No other listing has moved.
   claim if succeeds and links.are_whole(old db) {
     every id: Int {
@@ -52,8 +59,32 @@ export mutation merge(user: User, edit db: State, seen: Seen<Merge>) {
     kept: access.listing(db, user, kept),
   })
 
-  for id in db.copies_of(merged) { db.merges.put(id, MergeRow { kept }) }
-  db.merges.insert(merged, MergeRow { kept })
+  moved = [merged] + db.copies_of(merged)
+  lead_to(edit db.merges, moved, kept)
+}
+
+spec fn is_listed_as_seen(db: State, seen: Listing) -> Bool {
+  db.merges.row(seen.id) is none and db.villages.row(seen.id)?.place() == seen.place
+}
+
+// Makes each of these a copy of `kept`.
+fn lead_to(
+  edit merges: store.Table<Int, MergeRow, store.InMemory, MergeIndexes>,
+  listings: [Int],
+  kept: Int,
+) {
+  claim every id: Int {
+    merges.row(id) == if listings.has(id) { some(MergeRow { kept }) } else { (old merges).row(id) }
+  }
+
+  for done, listing in listings {
+    invariant every id: Int {
+      merges.row(id)
+        == if listings[..done].has(id) { some(MergeRow { kept }) } else { (old merges).row(id) }
+    }
+
+    merges.put(listing, MergeRow { kept })
+  }
 }
 
 // A village that was listed twice could be offered its own questions.
