@@ -1,29 +1,28 @@
 # Notes
 
 ## Open questions about the spec
-- **Which answers count toward "fewest answers"?** Today, all that the curator hasn't declined, even those still waiting. Otherwise every stop would get the same three questions whenever the curator is a few days behind.
-- **"Longest wait" since when?** Today, since the guide typed the question in. A new answer doesn't restart the wait.
-- **Has a village "already answered" if the curator declined its answer?** Today, yes. It isn't asked again.
-- **Do teachers sign in?** Today, no. Their page shows only what's public, so a link is enough. Only guides and curators have accounts.
-- **What should happen to a village that's listed twice?** Today, the two count as different villages, so one can be offered the other's questions. That breaks the spec, so **please decide this before a release.** It takes another spelling or punctuation of the name or the district, such as Osian and Osiyan, or a copy that was saved while spaces still counted. A guide is warned of villages nearby, but may still save. The curator can rename a copy, but can't merge the two. The alternatives are a merge, or having the curator confirm each new village.
-- **Is a second day in one village a new stop?** Today, yes, if the guide opens it again. It can get other questions, and the first day's stop takes no more entries. An answer that's still on paper doesn't count as given, so that question may be offered again. The alternative is one stop until the bus moves on.
-- **May the curator reword a question once it's been offered?** Today, no, so one that names a child in its text can only be taken down, which hides its answers. The alternative is to let them reword the public copy.
-- **May the public tell that something is waiting?** Today, gaps in the numbers of public addresses show roughly how many villages and entries aren't public, and nothing more. Random ids would hide that, but change teachers' links.
+- **May a kept village be renamed to the name of its own copy?** Today, no, since that name stays taken. So a curator who merges the wrong way round can't get the better spelling back. The alternative is to allow it for that village alone.
 
 ## Rules that must always hold
 Who may do what:
-- Anyone, such as a teacher, may read what the curator has approved, and nothing else.
+- Anyone may read what the curator has approved, and nothing else. Teachers need no account.
 - A guide may also see every village, stop and entry, add a village, open a stop, and type in questions and answers.
-- A curator may do all that a guide may. Only a curator approves or declines an entry, corrects a village, or manages accounts.
+- A curator may do all that a guide may. Only a curator approves or declines an entry, corrects or merges a village, or manages accounts.
 - Nobody gets an account unless a curator invites them, apart from the first curator, who comes from the server's settings.
 
+The villages:
+- A village can't be added or renamed to a name that its district already has, whatever its capitals, spaces or invisible characters. A merged copy's name stays taken.
+- Once a copy is merged into another listing, they're one village for every rule, under the kept name and position. That can't be undone, and if the kept one is merged in turn, its copies go with it.
+- A merge is refused if either listing has changed since the curator saw it, if they're the same listing, or if either is a copy that's already merged.
+- A merge loses no entry, approves nothing, and changes no stop's questions.
+
 The questions that a stop gets:
-- A village can't be added or renamed to a name that its district already has, whatever its capitals, spaces or invisible characters.
-- A village is never offered its own question, even on a return visit.
-- A village is never offered a question that it has already answered, even on a return visit.
+- A village is never offered its own question, even on a return visit, whichever name it asked under.
+- A village is never offered a question that it has already answered under any name, even on a return visit. A declined answer was still given.
 - A village is only offered questions that the curator has approved.
 - Of the questions that it may be offered, a stop gets the three with the fewest answers. Among equals, those that have waited longest go first, and then those that were saved first.
-- A stop's questions stay fixed once the guide has opened it, and so does their wording.
+- Answers that are waiting count toward "fewest", and those that are declined or set aside don't. The wait runs from when the question was typed in.
+- A stop's questions stay fixed once the guide has opened it, and so does their wording. An offered question can be taken down, but not reworded.
 - An answer is to one of its stop's questions.
 
 The entries, which are the questions and the answers:
@@ -32,11 +31,12 @@ The entries, which are the questions and the answers:
 - The curator only ever approves the words that they saw.
 - Once the curator has decided on an entry, no guide can change it, and nobody can delete it.
 - An entry always stays with the stop and the village where it was typed in.
-- No saved stop or entry refers to one that's missing, or to a question from a later stop. A new build won't start on data that does.
+- An answer that a merge shows to be to its village's own question is set aside. It stays saved, is never public, and counts for nothing. Its stop takes no more answers to that question.
+- No saved merge, stop or entry refers to one that's missing, or to a question from a later stop. A new build won't start on data that does.
 
 ## Other rules that a user would notice
 - If fewer than three questions can be offered, the stop gets those that can, and no more later. The guide is told how many before opening it.
-- A village has at most one stop a day, by India's clock. Opening it again that day leads to the same stop.
+- A village has at most one stop a day, by India's clock. Opening it again that day leads to the same stop, and a second day there is a new stop.
 - A stop takes new entries until the bus next stops at that village, so a guide can type up notes later. The guide is warned of that before opening a return visit.
 - Several visitors at one stop may answer the same question, and each answer counts.
 - Any guide may correct or delete an entry that's still waiting. A deleted answer counts as never given.
@@ -46,6 +46,11 @@ The entries, which are the questions and the answers:
 - A village and a stop become public with their first public entry. The numbers in public addresses can have gaps, where something isn't public.
 - "Ram Pura" and "Rampura" count as the same name. If a district has both, one needs something added, such as its tehsil.
 - A guide who is adding a village is shown the three nearest that are listed within 30 km, and may still save it.
+- A merged copy leaves every list. In the crew's pickers its name finds the kept village, and a link to its page leads to the kept village's page.
+- A listing that has gained a copy counts as changed, so a merge that was waiting for confirmation is refused.
+- A merge can leave a village with two stops on one day. Only the later takes entries, and its page gives that date once.
+- An answer that's set aside keeps its status, and the curator still decides on it. The stop's screen and the curator's desk say why it's set aside.
+- If a village answered a question under two names, both answers are shown, in the order of the stops. With no other village's answer between them, they're shown together under the earlier date.
 - A village has to lie in a box around Rajasthan, and is never deleted.
 - A question's journey runs from its own village through each village with a public answer to it, in the order of the bus's stops. Each leg is a straight line, rounded to a whole kilometer.
 - A question or an answer has up to 600 characters, in any language, and is shown as it was typed.

@@ -4,9 +4,11 @@ A conversation board for a museum bus in Rajasthan. At each stop, a village answ
 
 - **Teachers and visitors** need no account. They find their village, and see its questions' journeys on a map, with every answer. The page prints for a classroom wall. These screens are in English and Hindi, though no native speaker has checked the Hindi.
 - **Guides** sign in at /crew, open a stop, and type in what visitors say.
-- **Curators** also approve, edit or decline each entry, and invite the crew. Any curator can demote or disable another.
+- **Curators** also approve, edit or decline each entry, merge a village that was listed twice, and invite the crew. Any curator can demote or disable another.
 
-NOTES.md has the rules.
+Only a person can tell that two spellings are one place. **Until a curator merges them, under Villages, they count as two villages,** and one can be offered the other's questions.
+
+NOTES.md has the other rules.
 
 ## Starting it
 It needs Node 22.15 or later.
@@ -19,25 +21,27 @@ Sign in at http://127.0.0.1:8081/crew as that first curator, and invite a guide 
 The proofs take Stet's store and sign-in at their word, and stop at the server's replies.
 
 **For every mutation,** and checked again before each change is saved (src/state.stet, src/rules.stet):
-- A new stop only gets approved questions from other villages, which its village hasn't answered.
+- A new stop only gets approved questions from other villages, which its village hasn't answered. Listings that have been merged count as one village, here and below.
 - Of those, it gets the three with the fewest answers and then the longest wait, or all of them if there are fewer. src/brief.stet states this and the rule above from the saved rows alone, so the indexes and the picking are proved too.
-- A village isn't added or renamed to a name that its district already has. Which spellings count as the same name is only tested. The rules above take each listing to be a different village.
+- A village isn't added or renamed to a name that its district already has. Which spellings count as the same name is only tested. A merged copy keeps its name, so that stays taken.
+- Only a curator merges listings, and they then stay one village.
 - A stop's questions never change, and nor does the wording of a question that was offered.
-- An answer is to one of its stop's questions, and is added at its village's latest stop. An entry never moves to another stop or village.
+- An answer is to one of its stop's questions, and is added at its village's latest stop. No answer is added to the village's own question. An entry never moves to another stop or village.
 - A new entry waits for review, whoever typed it. Only a curator approves or declines it. After that, no guide can change it, and nobody can delete it.
 - Only a curator changes a village, and nobody deletes one.
 
 Every mutation also keeps the links between rows whole, so that an answer's question exists, for one, and is from an earlier stop (src/links.stet). Rows from a backup or an earlier release are checked for that when a new build starts, but not for the rules above.
 
-**For the crew's calls** (src/stops.stet, src/entries.stet, src/review.stet):
+**For the crew's calls** (src/stops.stet, src/entries.stet, src/review.stet, src/villages.stet):
 - Opening a stop at a listed village isn't refused, and opening it again that day gives the same stop. When India's day begins is only tested.
 - A stop's screen is sent just the questions that were saved with it, in their order. That their words go with them is only tested.
+- A merge changes no entry, stop or listing. It joins just the two villages, with their copies, and only if their names and positions are those that the curator's page had.
 - Approve approves just one entry, and only with the words and the village that the curator's page had. That the page shows all of that is only tested.
 - Correcting or declining an entry approves nothing. A new mutation for curators would need such a claim too.
 
 **For the public board's five queries** (src/board_proofs.stet, src/board.stet, src/journeys.stet):
-- No reply or refusal depends on anything but the public entries, with their words, villages and days. That leaves out how long a reply takes, and the gaps in public ids, which show that something else was saved.
-- Each approved question has a page, and so does each village with a public entry.
+- No reply or refusal depends on anything but the public entries, with their words, villages and days, and which ids lead to those villages. An answer to its village's own question isn't public. That leaves out how long a reply takes, and the gaps in public ids, which show that something else was saved.
+- Each approved question has a page, and so does each village with a public entry. A copy's id gets the kept village's page.
 - A journey has all of its question's public answers and no others, each under its own village, in the order of the bus's stops. Each leg starts where the last one ended, and the journey's distance is their sum.
 - The totals of questions, answers and kilometers are right, for the tour and for each village, given the length of each leg.
 - No saved rows can make a query panic. That leaves out the formula for a leg's length, a total that overflows 64 bits, and the store's own limits.
@@ -50,6 +54,7 @@ Every mutation also keeps the links between rows whole, so that an answer's ques
 - The board's other lists: the route, the farthest and unanswered questions, which villages are listed, and each one's visits, villages reached and answers given. Drawn tours compare these with a plain model. Paging has examples.
 - Searching, with examples and with drawn ways of typing a name.
 - That a guide is warned of the villages near a new one, and of the stop that a return visit closes.
+- That the crew's lists leave out copies and show the kept name, that a copy's name finds the kept village, and that the crew's own counts leave out answers that are set aside.
 - That names which differ only in capitals, spaces or invisible characters count as the same.
 - Who may call what, and that those five queries are all that a visitor can read. Three scenes also compare every reply to a visitor with and without a secret: a new village, a return visit, and the answers to a question that was taken down.
 - That the crew's other valid requests are accepted, and save what was typed.
