@@ -1,12 +1,12 @@
 // The search boxes find what's there, whichever keyboard typed it.
 import random
-import test_tabs { css, open_tab }
+import test_tabs { BrowserTab, css, open_tab }
 import unicode
 import server/scenarios { anonymous, wait }
 import ../share/geography { PlaceName }
 import ../share/searching { SearchText }
 import ./board
-import ./helpers { Crew, khuri }
+import ./helpers { Crew, khuri, osian }
 import ./main { play }
 import ./review
 import ./villages { place }
@@ -47,6 +47,29 @@ test "a teacher finds a word and a village that the guide typed on another Hindi
     tab.type(css("main input[type=search]"), "गुड\u{93c}ा")
     wait(1s)
     expect tab.texts(css("tbody a")) == ["गु\u{95c}ा"]
+  })
+}
+
+const crew_tables: [Str] = ["/crew", "/crew/villages", "/crew/line"]
+
+// Returns the text of each row that a table of the crew's has for a search.
+fn rows_found(tab: BrowserTab, typed: Str) -> List<Text> {
+  tab.type(css("main input[type=search]"), typed)
+  wait(1s)
+  tab.texts(css("tbody tr"))
+}
+
+test "the crew's tables find a village that was typed on another Hindi keyboard" {
+  play(() => {
+    crew = Crew()
+    village = crew.guide.send(Server.villages.add(place("गु\u{95c}ा", "Pali", 26.0, 73.0)))
+    for id in [village, khuri] { crew.approve(crew.ask(crew.open(id), "Water?")) }
+    tab = crew.guide.open_tab("/")
+    for address in crew_tables {
+      tab.visit(address)
+      expect rows_found(tab, "गुड\u{93c}ा").map(it => it.contains("गु\u{95c}ा")) == [true]
+      expect rows_found(tab, "गुड\u{93c}ी") == []
+    }
   })
 }
 
@@ -93,5 +116,30 @@ test "the picker, the board and the desk find just the village, however its name
       wait(1s)
       expect listing.attribute(css("tbody a"), "href") == "/villages/{on_board[0].home.id}"
     }
+  })
+}
+
+test "a table of the crew's searches all its columns, along with its filter, and can be reset" {
+  play(() => {
+    crew = Crew()
+    for id in [khuri, osian] {
+      _ = crew.open(id)
+      wait(24h)
+    }
+
+    tab = crew.guide.open_tab("/crew")
+    for typed in ["jodh OSIAN ", "Mar 2,", "2027-03-02"] {
+      expect rows_found(tab, typed).map(it => it.contains("Osian")) == [true]
+      expect tab.value(css("main input[type=search]")) == typed
+    }
+
+    tab.click("Filter by District")
+    expect tab.texts(css("label", showing: "Jaisalmer")) == ["Jaisalmer 0"]
+    tab.click(css("label", showing: "Jaisalmer"))
+    tab.press("escape")
+    expect rows_found(tab, "osian") == []
+    tab.click(each("Reset", "Clear filters"))
+    expect tab.count(css("tbody a")) == 2 and tab.value(css("main input[type=search]")) == ""
+    expect tab.is_visible("Columns")
   })
 }
