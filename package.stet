@@ -13,6 +13,9 @@ limits src/main.stet
 // The sites that the page may load from or send to. It checks each address against this as it runs (stet doc NEEDS, Pages).
 limits site
   may connect to self
+  // These search without share/searching.stet, so they miss Hindi that another keyboard typed.
+  only deps/extra.data_table may use extra/data_table.DataTable, extra/data_table.Toolbar
+  only deps/extra.data_table may use extra/data_table.Search
 
 ui site/
 shared share/  // Both the server and the page may import these files, so anyone can read them.

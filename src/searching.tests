@@ -90,7 +90,7 @@ fn retyped(word: Str, edit dice: random.Rng) -> Text {
   typed
 }
 
-test "the picker, the board and the desk find just the village, however its name is typed" {
+test "every search box finds just the village, however its name is typed" {
   set_time_limit(2m)
   play(() => {
     crew = Crew()
@@ -103,6 +103,7 @@ test "the picker, the board and the desk find just the village, however its name
     }
 
     (picker, listing) = (crew.guide.open_tab("/crew"), anonymous().open_tab("/villages"))
+    tables = crew_tables.map(address => crew.guide.open_tab(address))
     for i, name in names {
       typed = SearchText.of("{retyped(name, edit dice)} ") else panic("it's short")
       on_board = anonymous().send(Server.board.questions(typed, 1)).journeys
@@ -115,6 +116,9 @@ test "the picker, the board and the desk find just the village, however its name
       listing.type(css("main input[type=search]"), typed)
       wait(1s)
       expect listing.attribute(css("tbody a"), "href") == "/villages/{on_board[0].home.id}"
+      for tab in tables {
+        expect rows_found(tab, typed).map(it => it.contains(on_board[0].home.place.name)) == [true]
+      }
     }
   })
 }
