@@ -54,5 +54,5 @@ The entries, which are the questions and the answers:
 - A village has to lie in a box around Rajasthan, and is never deleted.
 - A question's journey runs from its own village through each village with a public answer to it, in the order of the bus's stops. Each leg is a straight line, rounded to a whole kilometer.
 - A question or an answer has up to 600 characters, in any language, and is shown as it was typed.
-- A search of the entries has up to 600 characters too. It ignores capitals, invisible characters, and how a keyboard encodes a letter such as ड़.
-- When a guide picks a village or a teacher looks for one, spaces and punctuation are ignored as well. The search boxes of the crew's three tables do tell the encodings of ड़ apart.
+- A search of the entries has up to 600 characters too. It ignores capitals, invisible characters, and how a keyboard encodes a letter such as ड़. The searches of Stops, Villages and Up next ignore the same differences.
+- When a guide picks a village or a teacher looks for one, spaces and punctuation are ignored as well.

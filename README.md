@@ -61,7 +61,7 @@ Every mutation also keeps the links between rows whole, so that an answer's ques
 - Accounts, maps and the screens, including stale screens, lost replies, crashes and people who act at the same time.
 
 ## The page's parts
-It uses Stet's look, data_table, zoomable, dialog, toasts, tabs, menus, combobox and icons. It leaves out tooltips and shortcuts, since it's meant for phones, and diff_view, since earlier wordings aren't kept. The teachers' list of villages leaves out data_table's toolbar, whose search misses a Hindi name that another keyboard typed. The map is a sketch, and not a survey of any border. Saving an entry needs a connection.
+It uses Stet's look, data_table, zoomable, dialog, toasts, tabs, menus, combobox and icons. It leaves out tooltips and shortcuts, since it's meant for phones, and diff_view, since earlier wordings aren't kept. The tables leave out data_table's toolbar and search box, which miss a Hindi name that another keyboard typed. The map is a sketch, and not a survey of any border. Saving an entry needs a connection.
 
 ## Putting it online
 For a hosting service, run `stet release --verify --target x86_64-linux-gnu` and then `stet deploy docker`, which adds a Dockerfile and out/backup. Ship everything in out/, and give it these settings. `stet doc DEPLOY BACKUPS` has the rest.

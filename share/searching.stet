@@ -27,7 +27,7 @@ fn letters_of(text: Str) -> Text { chars_where(folded(text), it => unicode.is_wo
 
 // Keyboards differ in how they encode a letter such as ड़, and in the invisible joiners that they
 // add.
-fn folded(text: Str) -> Text {
+pub fn folded(text: Str) -> Text {
   text_search.fold(unicode.nfkc(chars_where(text, it => not unicode.is_default_ignorable(it))))
 }
 

@@ -137,6 +137,12 @@ test "a table of the crew's searches all its columns, along with its filter, and
       expect tab.value(css("main input[type=search]")) == typed
     }
 
+    expect rows_found(tab, "J").size == 2 and tab.texts(css("tbody a")) == ["Osian", "Khuri"]
+    tab.click("Village")
+    expect tab.texts(css("tbody a")) == ["Khuri", "Osian"]
+    expect tab.value(css("main input[type=search]")) == "J"
+
+    _ = rows_found(tab, "osian")
     tab.click("Filter by District")
     expect tab.texts(css("label", showing: "Jaisalmer")) == ["Jaisalmer 0"]
     tab.click(css("label", showing: "Jaisalmer"))

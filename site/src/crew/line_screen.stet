@@ -1,7 +1,8 @@
 // The approved questions, in the order that they'll get their turn.
-import extra/data_table { DataTable, column }
+import extra/data_table { column }
 import /src/line
 import ../layout { CrewLayout }
+import ./crew_table { CrewTable }
 
 view LineScreen() at "/crew/line" in CrewLayout {
   live questions = await Server.line.list()
@@ -13,7 +14,6 @@ view LineScreen() at "/crew/line" in CrewLayout {
     column("days_waited", "Days waited"),
     column("times_offered", "Times offered"),
   ]
-  live table = data_table.table(@questions, it => "{it.id}", @columns, default_sort: "turn")
 
   <title>"Up next"</title>
   <hgroup>
@@ -23,8 +23,11 @@ view LineScreen() at "/crew/line" in CrewLayout {
       "A village skips its own, and any that it has answered."
     </p>
   </hgroup>
-  <DataTable
-    table={@table}
+  <CrewTable
+    rows={@questions}
+    id_of={it => it.id}
+    columns={@columns}
+    sort_by="turn"
     label="Questions"
     empty="Questions join the line when they're approved."
   />

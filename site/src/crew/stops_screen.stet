@@ -2,13 +2,14 @@
 import icons { Icon }
 import locale
 import router
-import extra/data_table { DataTable, column }
+import extra/data_table { column }
 import widgets/combobox
 import widgets/dialog
 import /src/access { Listing }
 import /src/stops { StopSummary }
 import /src/villages
 import ../layout { CrewLayout }
+import ./crew_table { CrewTable }
 import ./village_forms { NewVillage, option_for, options_for }
 
 view StopsScreen() at "/crew" in CrewLayout {
@@ -117,15 +118,21 @@ view StopTable(tour: List<StopSummary>) {
     column("questions", "New questions"),
     column("waiting", "With the curator"),
   ]
-  live table = data_table.table(tour, stop => "{stop.id}", @columns, default_sort: "-id")
 
-  <DataTable table={@table} label="Stops">
-    view cell(stop, field) {
+  <CrewTable
+    rows={tour}
+    id_of={it => it.id}
+    columns={@columns}
+    sort_by="id"
+    is_descending
+    label="Stops"
+  >
+    view cell(stop, field, text) {
       match field {
         "village" => <a class="row-link" href="/crew/stops/{stop.id}">{stop.village}</a>
         "day" => "{locale.date(stop.day)}"
-        else => "{@table.cell_text(stop, field)}"
+        else => "{text}"
       }
     }
-  </DataTable>
+  </CrewTable>
 }

@@ -1,10 +1,11 @@
 // The crew's list of villages.
 import fields
 import icons { Icon }
-import extra/data_table { DataTable, column }
+import extra/data_table { column }
 import /src/account
 import /src/villages
 import ../layout { CrewLayout }
+import ./crew_table { CrewTable }
 import ./merge_dialog { MergeDialog }
 import ./village_forms { NewVillage, VillageEditor }
 
@@ -28,7 +29,6 @@ view VillagesScreen() at "/crew/villages" in CrewLayout {
     column("position", "Position", sortable: false),
     data_table.actions_column("Actions", width: 170),
   ]
-  live table = data_table.table(@lines, line => "{line.id}", @columns, default_sort: "name")
   var is_adding = false
   var editing_id: Int? = none
   var merging_id: Int? = none
@@ -43,10 +43,17 @@ view VillagesScreen() at "/crew/villages" in CrewLayout {
       <Icon name={icons.plus}/>"Add a village"
     </button>
   </header>
-  <DataTable table={@table} label="Villages" empty="No villages have been added yet.">
-    view cell(line, field) {
+  <CrewTable
+    rows={@lines}
+    id_of={it => it.id}
+    columns={@columns}
+    sort_by="name"
+    label="Villages"
+    empty="No villages have been added yet."
+  >
+    view cell(line, field, text) {
       if field != "actions" {
-        {@table.cell_text(line, field)}
+        {text}
       } else if @me.is_curator {
         <button class="ghost small" aria-label="Edit {line.name}" on.click={@editing_id = line.id}>
           "Edit"
@@ -56,7 +63,7 @@ view VillagesScreen() at "/crew/villages" in CrewLayout {
         </button>
       }
     }
-  </DataTable>
+  </CrewTable>
   if @is_adding {
     <NewVillage listed={@listed} on.close={@is_adding = false} on.add={@is_adding = false}/>
   }
