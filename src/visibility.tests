@@ -1,0 +1,73 @@
+// A name or an entry that would show as nothing is refused.
+import calls { Edit }
+import test_tabs { css }
+import server/scenarios
+import ../share/geography { Place, PlaceName }
+import ./entries
+import ./helpers { Crew, khuri, osian, said }
+import ./main { play }
+import ./villages { place }
+
+with scenarios
+
+const no_name = "Enter a name of up to 60 characters."
+const no_words = "Type what they said, in up to 600 characters."
+
+// Tries some text as a name, a district, a question and an answer, both new and as a correction.
+fn expect_refused(texts: [Text]) {
+  crew = Crew()
+  question = crew.ask(crew.open(khuri), "Water?")
+  crew.approve(question)
+  stop = crew.open(osian)
+  waiting = [crew.ask(stop, "Tanks"), crew.answer(stop, question, "Tanks")]
+  was = villages.khuri
+  for text in texts {
+    name = PlaceName.of(text) else panic("it isn't empty, or long")
+    for now in [Place { ..was, name }, Place { ..was, district: name }] {
+      expect crew.guide.send(Server.villages.add(now)) fails e and e.message == no_name
+      expect crew.curator.send(Server.villages.correct(khuri, Edit.of(was, now))) fails e
+        and e.message == no_name
+    }
+
+    expect crew.ask(stop, text) fails e and e.message == no_words
+    expect crew.answer(stop, question, text) fails e and e.message == no_words
+    for id in waiting {
+      expect crew.guide.send(Server.entries.correct(id, Edit.of(said("Tanks"), said(text)))) fails e
+        and e.message == no_words
+    }
+  }
+}
+
+test "an unseen character, alone or between spaces, isn't a name, a question or an answer" {
+  unseen: [Str] = ["\u{200e}", "\u{2800}", "\u{3164}", "\u{ad}"]
+  play(() => expect_refused(unseen.flat_map(it => ["{it}", " {it} "])))
+}
+
+test "a name may have a joiner in it, an answer may be an emoji, and the speaker may be empty" {
+  play(() => {
+    crew = Crew()
+    question = crew.ask(crew.open(khuri), "Water?")
+    crew.approve(question)
+    joined = place("गुड\u{200d}ा", "पा\u{200d}ली", 26.0, 73.0)
+    stop = crew.open(crew.guide.send(Server.villages.add(joined)))
+    seen = crew.seen(crew.answer(stop, question, "🙂", speaker: "")).value
+    expect seen.entry.words == said("🙂") and seen.stop.village.place == joined
+  })
+}
+
+test "a form says what it does of an empty field, at that field" with test_tabs {
+  play(() => {
+    crew = Crew()
+    tab = crew.curator.open_tab("/crew/stops/{crew.open(khuri)}")
+    tab.type("Their question", "\u{2800}")
+    tab.click("Save question")
+    expect tab.is_visible(no_words) and tab.attribute("Their question", "aria-invalid") == "true"
+
+    tab.visit("/crew/villages")
+    tab.click("Edit Khuri")
+    field = css(each("dialog input[autofocus]", "dialog [role=combobox]"))
+    tab.type(field, "\u{200e}")
+    tab.click("Save village")
+    expect tab.is_visible(no_name) and tab.attribute(field, "aria-invalid") == "true"
+  })
+}
