@@ -12,6 +12,7 @@ import ./links
 import ./roles
 import ./rows { EntryRow, Kind, StopRow, WordsRow }
 import ./state { State }
+import ./visibility
 
 // ## The crew
 
@@ -173,6 +174,10 @@ pub fn is_same_text(a: Private<WordsRow>, b: Private<WordsRow>) -> Bool {
   unsealed(a).text == unsealed(b).text
 }
 
+pub fn has_visible_text(stored: Private<WordsRow>) -> Bool {
+  visibility.is_visible(unsealed(stored).text)
+}
+
 fn unsealed(stored: Private<WordsRow>) -> Words {
   row = stored.read(private_rows.read_as(stored.owner)) else panic("its owner can read it")
   Words { text: row.text, speaker: row.speaker }
@@ -184,4 +189,5 @@ pub spec fn says(stored: Private<WordsRow>, words: Words) -> Bool { unsealed(sto
 pub proof fn words_read_back(a: Words, b: Words) {
   claim unsealed(rows.sealed(a)) == a
   claim is_same_text(rows.sealed(a), rows.sealed(b)) == (a.text == b.text)
+  claim has_visible_text(rows.sealed(a)) == visibility.is_visible(a.text)
 }

@@ -23,6 +23,7 @@ claim never uses private_rows.read_as except [
   access.crew_words,
   access.public_entry,
   access.is_same_text,
+  access.has_visible_text,
 ]
 
 fn main() {

@@ -33,7 +33,7 @@ fn spelling(name: Str) -> Text {
 
 const blank_braille = '\u{2800}'
 
-fn leaves_a_mark(char: Char) -> Bool {
+pub fn leaves_a_mark(char: Char) -> Bool {
   unicode.is_printable(char)
     and not unicode.is_default_ignorable(char)
     and char != ' '

@@ -4,6 +4,7 @@ import ./brief
 import ./offers
 import ./rows { EntryRow }
 import ./state { State }
+import ./visibility { is_visible }
 
 // ## Villages and stops
 
@@ -20,6 +21,13 @@ pub fn villages_are_listed_once(before: State, after: State) -> Bool {
     name = new_village?.name_key() else return true
     old_village?.name_key() == name
       or after.villages.all().to_list().all(((other, it)) => other == id or it.name_key() != name)
+  })
+}
+
+pub fn names_are_visible(before: State, after: State) -> Bool {
+  after.villages.all_changes(before.villages, (_, _, new_village) => {
+    village = new_village else return true
+    is_visible(village.name) and is_visible(village.district)
   })
 }
 
@@ -115,5 +123,14 @@ pub fn offered_wording_is_fixed(before: State, after: State) -> Bool {
   after.words.all_changes(before.words, (id, old_words, new_words) => {
     earlier = old_words else return true
     not before.was_offered(id) or (new_words is some(later) and access.is_same_text(earlier, later))
+  })
+}
+
+// An older entry may have a blank wording that's fixed, and its speaker can still be corrected.
+pub fn words_are_visible(before: State, after: State) -> Bool {
+  after.words.all_changes(before.words, (_, old_words, new_words) => {
+    later = new_words else return true
+    access.has_visible_text(later)
+      or (old_words is some(earlier) and access.is_same_text(earlier, later))
   })
 }

@@ -195,6 +195,12 @@ pub State is saved_state.Stored {
       rules.offered_wording_is_fixed(before, after),
     )
     proved require kept_wording
+
+    kept_visible = tx.keeps_rule(
+      "no name or entry is saved that shows as nothing",
+      rules.names_are_visible(before, after) and rules.words_are_visible(before, after),
+    )
+    proved require kept_visible
   }
 
   // A new build also runs this as it starts, with an empty `before`. So it covers rows from a

@@ -207,6 +207,13 @@ test "a question that a stop was offered keeps its wording" {
     == "a question that a stop was offered keeps its wording"
 }
 
+test "no name or entry is saved that shows as nothing" {
+  rule = "no name or entry is saved that shows as nothing"
+  blank = each(Place { ..khuri, name: "\u{200e}" }, Place { ..khuri, district: "\u{2800}" })
+  expect broken_rule(:curator, db => db.villages.put(each(1, 9), VillageRow(blank))) == rule
+  expect broken_rule(:curator, db => db.words.put(each(3, 9), saying("\u{200e}"))) == rule
+}
+
 fn lets_a_build_start(make_edit: fn(edit State)) -> Bool {
   var db = sample_state()
   make_edit(edit db)

@@ -1,5 +1,6 @@
 // A name or an entry that would show as nothing is refused.
 import calls { Edit }
+import random
 import test_tabs { css }
 import server/scenarios
 import ../share/geography { Place, PlaceName }
@@ -41,6 +42,41 @@ fn expect_refused(texts: [Text]) {
 test "an unseen character, alone or between spaces, isn't a name, a question or an answer" {
   unseen: [Str] = ["\u{200e}", "\u{2800}", "\u{3164}", "\u{ad}"]
   play(() => expect_refused(unseen.flat_map(it => ["{it}", " {it} "])))
+}
+
+// Returns every character that Unicode has as a space, a control or ignorable, and the blanks.
+fn unseen_chars() -> List<Char> {
+  var chars: List<Char> = ['\u{2800}', '\u{fffc}', '\u{1d159}']
+  for property in ["White_Space", "Cc", "Default_Ignorable_Code_Point"] {
+    ranges = unicode.property_ranges(property) else panic("Unicode has it")
+    for range in ranges.chunks(2) {
+      for code in range[0]..=range[1] { chars.push(Char.of(code) else panic("it's a character")) }
+    }
+  }
+
+  chars
+}
+
+test "no unseen character is visible, and it hides nothing that is" {
+  seen: [Str] = ["a", "?", "७", "क", "\u{93e}", "🙂", "\u{1faff}", "\u{f8ff}"]
+  for char in unseen_chars() {
+    expect not is_visible("{char}")
+    for text in seen { expect is_visible("{char}{text}{char}") }
+  }
+}
+
+test "no mix of unseen characters is a name, a question or an answer" {
+  var dice = random.new(each(1, 2)), texts = List<Text>()
+
+  // Most are reserved ones in a far plane, which are all alike.
+  chars = unseen_chars().filter(it => Int(it) < 0xe0002)
+  for _ in 0..8 {
+    var text = ""
+    for _ in 0..=dice.below(6) { text.push_char(chars[dice.below(chars.size)]) }
+    if not text.is_blank() { texts.push(text) }
+  }
+
+  play(() => expect_refused(texts))
 }
 
 test "a name may have a joiner in it, an answer may be an emoji, and the speaker may be empty" {
