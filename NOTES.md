@@ -12,6 +12,7 @@ Who may do what:
 
 The villages:
 - A village can't be added or renamed to a name that its district already has, whatever its capitals, spaces or invisible characters. A merged copy's name stays taken.
+- No village name, district, question or answer is saved without a visible character. One that an earlier release saved still opens.
 - Once a copy is merged into another listing, they're one village for every rule, under the kept name and position. That can't be undone, and if the kept one is merged in turn, its copies go with it.
 - A merge is refused if either listing has changed since the curator saw it, if they're the same listing, or if either is a copy that's already merged.
 - A merge loses no entry, approves nothing, and changes no stop's questions.
@@ -53,6 +54,7 @@ The entries, which are the questions and the answers:
 - If a village answered a question under two names, both answers are shown, in the order of the stops. With no other village's answer between them, they're shown together under the earlier date.
 - A village has to lie in a box around Rajasthan, and is never deleted.
 - A question's journey runs from its own village through each village with a public answer to it, in the order of the bus's stops. Each leg is a straight line, rounded to a whole kilometer.
+- Correcting an older village or entry that shows as nothing means giving it a visible name or words. The exception is an offered question, whose wording is fixed.
 - A question or an answer has up to 600 characters, in any language, and is shown as it was typed.
 - A search of the entries has up to 600 characters too. It ignores capitals, invisible characters, and how a keyboard encodes a letter such as ड़. The searches of Stops, Villages and Up next ignore the same differences.
 - When a guide picks a village or a teacher looks for one, spaces and punctuation are ignored as well.

@@ -28,6 +28,7 @@ The proofs take Stet's store and sign-in at their word, and stop at the server's
 - A stop's questions never change, and nor does the wording of a question that was offered.
 - An answer is to one of its stop's questions, and is added at its village's latest stop. No answer is added to the village's own question. An entry never moves to another stop or village.
 - A new entry waits for review, whoever typed it. Only a curator approves or declines it. After that, no guide can change it, and nobody can delete it.
+- A new or corrected name, district, question or answer has a visible character, unless its wording is unchanged. Which characters count as visible is only tested.
 - Only a curator changes a village, and nobody deletes one.
 
 Every mutation also keeps the links between rows whole, so that an answer's question exists, for one, and is from an earlier stop (src/links.stet). Rows from a backup or an earlier release are checked for that when a new build starts, but not for the rules above.

@@ -5,6 +5,7 @@ import ../share/entry { Status, Words }
 import ./access
 import ./rows { EntryRow, Kind }
 import ./state { State }
+import ./visibility { is_visible }
 
 // An entry as someone saw it. The page passes this back, so that nobody acts on words that have
 // changed since.
@@ -52,6 +53,7 @@ export mutation answer(
 }
 
 fn add(edit db: State, user: User, now: Moment, stop: Int, kind: Kind, words: Words) -> Int {
+  check_is_visible(words)
   village = access.stop(db, user, stop).village
   if db.latest_stop_at(village) != stop {
     fail calls.invalid("The bus has been back to this village since. Add this to its latest stop.")
@@ -64,6 +66,12 @@ fn add(edit db: State, user: User, now: Moment, stop: Int, kind: Kind, words: Wo
   id
 }
 
+fn check_is_visible(words: Words) {
+  if not is_visible(words.text) {
+    fail calls.invalid("Type what they said, in up to 600 characters.", field: "text")
+  }
+}
+
 export mutation correct(user: User, edit db: State, id: Int, change: Edit<Words>) -> Words {
   // A correction approves nothing, even when it's a curator's.
   claim every entry_id: Int { db.entries.row(entry_id) == (old db).entries.row(entry_id) }
@@ -71,7 +79,9 @@ export mutation correct(user: User, edit db: State, id: Int, change: Edit<Words>
   _ = access.entry(db, user, id, :correct)
   saved = access.crew_words(db, user, id)
   words = change.over(saved)
-  if words.text != saved.text and db.was_offered(id) {
+  if not db.was_offered(id) {
+    check_is_visible(words)
+  } else if words.text != saved.text {
     fail calls.invalid(
       "A stop has been offered this question, so its wording is fixed. You can still change who asked it."
     )

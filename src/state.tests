@@ -3,6 +3,7 @@
 import time
 import ../share/entry { EntryText, Speaker, Status, Words }
 import ../share/geography { Place }
+import ./access
 import ./offers
 import ./rows { Kind }
 import ./villages { khuri, place }
@@ -212,6 +213,18 @@ test "no name or entry is saved that shows as nothing" {
   blank = each(Place { ..khuri, name: "\u{200e}" }, Place { ..khuri, district: "\u{2800}" })
   expect broken_rule(:curator, db => db.villages.put(each(1, 9), VillageRow(blank))) == rule
   expect broken_rule(:curator, db => db.words.put(each(3, 9), saying("\u{200e}"))) == rule
+}
+
+test "older rows that show as nothing still open, and can be corrected" {
+  var before = sample_state()
+  before.villages.put(1, VillageRow(Place { ..khuri, name: "\u{200e}" }))
+  for id in [1, 3] { before.words.put(id, saying("\u{2800}", "Meena")) }
+  expect links.test_all(before)
+  expect access.published(before).map(it => it.words.text) == ["\u{2800}", "Something"]
+
+  expect broken_from(before, :curator, db => db.villages.put(1, VillageRow(khuri))) is none
+  expect broken_from(before, :curator, db => db.words.put(3, saying("Water?"))) is none
+  expect broken_from(before, :curator, db => db.words.put(1, saying("\u{2800}"))) is none
 }
 
 fn lets_a_build_start(make_edit: fn(edit State)) -> Bool {

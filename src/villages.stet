@@ -8,10 +8,12 @@ import ./brief
 import ./links
 import ./rows { MergeIndexes, MergeRow, VillageRow }
 import ./state { State }
+import ./visibility { is_visible }
 
 export query list(user: User, db: State) -> List<Listing> { access.listings(db, user) }
 
 export mutation add(_user: User, edit db: State, place: Place) -> Int {
+  check_is_visible(place)
   id = db.villages.size() + 1
   check_name_is_free(db, id, place)
   db.villages.insert(id, VillageRow(place))
@@ -21,6 +23,7 @@ export mutation add(_user: User, edit db: State, place: Place) -> Int {
 export mutation correct(user: User, edit db: State, id: Int, change: Edit<Place>) -> Place {
   access.check_is_curator(user)
   place = change.over(access.listing(db, user, id).place)
+  check_is_visible(place)
   check_name_is_free(db, id, place)
   db.villages.put(id, VillageRow(place))
   place
@@ -85,6 +88,12 @@ fn lead_to(
 
     merges.put(listing, MergeRow { kept })
   }
+}
+
+fn check_is_visible(place: Place) {
+  message = "Enter a name of up to 60 characters."
+  if not is_visible(place.name) { fail calls.invalid(message, field: "name") }
+  if not is_visible(place.district) { fail calls.invalid(message, field: "district") }
 }
 
 // A village that was listed twice could be offered its own questions.
