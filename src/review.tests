@@ -1,7 +1,7 @@
 import calls { Edit }
 import tasks
 import server/scenarios { anonymous }
-import ../share/geography { Place }
+import ../share/geography { Place, Position }
 import ./board
 import ./helpers { Crew, khuri, osian, said }
 import ./main { play }
@@ -63,6 +63,18 @@ test "if a guide corrects an entry just as the curator approves it, only one of 
       expect (statuses == [200, 403] and shown == [said("Water?")])
         or (statuses == [400, 200] and shown.is_empty())
     })
+  })
+}
+
+test "correcting a village leaves its newest entry waiting, and off the board" {
+  play(() => {
+    crew = Crew()
+    id = crew.ask(crew.open(khuri), "Water?")
+    was = crew.seen(id).value.stop.village.place
+    moved = Place { ..was, position: Position { latitude: 26.6, longitude: 70.7 } }
+    expect crew.curator.send(Server.villages.correct(khuri, Edit.of(was, moved))) == moved
+    expect crew.seen(id).value.entry.status is :waiting
+    expect anonymous().send(Server.board.questions("", 1)).journeys == []
   })
 }
 

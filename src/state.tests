@@ -194,6 +194,14 @@ test "only a curator decides on an entry, and then it's kept" {
   expect broken_rule(:curator, db => db.entries.remove(each(1, 4))) == rule
 }
 
+test "an entry is approved only by a curator approving that entry" {
+  rule = "an entry is approved only by a curator approving that entry"
+  expect broken_rule(:curator, db => {
+    db.villages.put(1, VillageRow(place("Khuri", "Jaisalmer", 26.6, 70.7)))
+    set_status(edit db, each(3, 4), :approved)
+  }) == rule
+}
+
 test "only a curator corrects an entry that's been decided on" {
   rule = "only a curator corrects an entry that's been decided on"
   expect broken_rule(:guide, db => db.words.put(3, saying("Else"))) is none
