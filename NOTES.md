@@ -29,6 +29,7 @@ The questions that a stop gets:
 The entries, which are the questions and the answers:
 - Nothing is public until the curator approves it. That includes a village's name, and every count and distance.
 - Every new entry waits for review, even one that a curator typed. Correcting an entry doesn't approve it.
+- An entry is approved only by a curator approving that entry. No other call approves one.
 - The curator only ever approves the words that they saw.
 - Once the curator has decided on an entry, no guide can change it, and nobody can delete it.
 - An entry always stays with the stop and the village where it was typed in.

@@ -28,6 +28,7 @@ The proofs take Stet's store and sign-in at their word, and stop at the server's
 - A stop's questions never change, and nor does the wording of a question that was offered.
 - An answer is to one of its stop's questions, and is added at its village's latest stop. No answer is added to the village's own question. An entry never moves to another stop or village.
 - A new entry waits for review, whoever typed it. Only a curator approves or declines it. After that, no guide can change it, and nobody can delete it.
+- An entry only becomes approved in the change that records its approval. The compiler checks that only Approve records one, and that no other call can press Approve with an entry that the curator's page didn't send (src/main.stet). That covers calls that are added later.
 - A new or corrected name, district, question or answer has a visible character, unless its wording is unchanged. Which characters count as visible is only tested.
 - Only a curator changes a village, and nobody deletes one.
 
@@ -38,7 +39,6 @@ Every mutation also keeps the links between rows whole, so that an answer's ques
 - A stop's screen is sent just the questions that were saved with it, in their order. That their words go with them is only tested.
 - A merge changes no entry, stop or listing. It joins just the two villages, with their copies, and only if their names and positions are those that the curator's page had.
 - Approve approves just one entry, and only with the words and the village that the curator's page had. That the page shows all of that is only tested.
-- Correcting or declining an entry approves nothing. A new mutation for curators would need such a claim too.
 
 **For the public board's five queries** (src/board_proofs.stet, src/board.stet, src/journeys.stet):
 - No reply or refusal depends on anything but the public entries, with their words, villages and days, and which ids lead to those villages. An answer to its village's own question isn't public. That leaves out how long a reply takes, and the gaps in public ids, which show that something else was saved.

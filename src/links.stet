@@ -11,8 +11,6 @@ pub spec fn are_whole(db: State) -> Bool {
   }
 }
 
-pub proof fn new_state_is_whole() { claim are_whole(State {}) }
-
 pub spec fn follows_its_question(db: State, id: Int) -> Bool {
   answer = db.entries.row(id) else return true
   :answer(question) = answer.kind else return true

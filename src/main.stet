@@ -1,6 +1,7 @@
 // Starts the server, which embeds the built page. Its settings are HOST, PORT, HOSTS, DATA,
 // STET_BEHIND_PROXY, ADMIN_EMAIL, ADMIN_PASSWORD and those in mail_settings.stet.
 
+import calls
 import cores
 import settings
 import system
@@ -15,6 +16,7 @@ import server/saved_state
 import ./access
 import ./board_proofs
 import ./people
+import ./review
 import ./routes
 import ./state { database }
 
@@ -25,6 +27,13 @@ claim never uses private_rows.read_as except [
   access.is_same_text,
   access.has_visible_text,
 ]
+
+// `State.rules` only lets a change approve the entry that it records, and only Approve records one.
+claim never uses state.State.record_approval except [review.approve]
+
+// Nor can another call press Approve for the curator, since only their page says what they saw.
+claim never uses review.approve except [review.add_routes]
+claim never uses calls.Seen.of
 
 fn main() {
   system.private_file_modes()  // so that this machine's other users can't read what it saves

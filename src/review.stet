@@ -39,6 +39,7 @@ export mutation approve(user: User, edit db: State, seen: Seen<Submission>) {
   }
 
   decide(edit db, user, seen, :approved)
+  db.record_approval(seen.value.id)
 }
 
 spec fn is_approved_as_seen(db: State, seen: Submission) -> Bool {

@@ -3,7 +3,7 @@ import ./access
 import ./brief
 import ./offers
 import ./rows { EntryRow }
-import ./state { State }
+import ./state { Approval, State }
 import ./visibility { is_visible }
 
 // ## Villages and stops
@@ -108,6 +108,14 @@ pub fn entries_start_out_waiting(before: State, after: State) -> Bool {
 pub fn only_curators_decide(before: State, after: State, is_curator: Bool) -> Bool {
   after.entries.all_changes(before.entries, (_, old_entry, new_entry) => {
     if is_decided(new_entry) { is_curator } else { not is_decided(old_entry) }
+  })
+}
+
+pub fn approvals_are_recorded(before: State, after: State) -> Bool {
+  after.entries.all_changes(before.entries, (id, old_entry, new_entry) => {
+    new_entry?.status != :approved
+      or old_entry?.status == :approved
+      or after.last_approval == Approval { number: before.last_approval.number + 1, entry: id }
   })
 }
 

@@ -31,9 +31,17 @@ pub type State {
 
   // A deleted entry's id isn't used again, since a screen may still show it.
   pub last_entry_id: Int = 0,
+
+  // This is how a rule tells an approval from any other change that sets an entry's status.
+  pub readonly last_approval: Approval = Approval {},
 }
 
+// `number` counts the approvals, so that an old one can't stand for a new one of the same entry.
+pub data Approval { number: Int = 0, entry: Int = 0 }
+
 pub State is store.Tables
+
+pub proof fn new_state_is_whole() { claim links.are_whole(State {}) }
 
 // Returns the listing that this one was merged into, or itself if it isn't a copy.
 pub fn State.kept_listing(self, listing: Int) -> Int {
@@ -50,6 +58,7 @@ pub fn State.is_same_village(self, a: Int, b: Int) -> Bool {
 
 pub fn State.copies_of(self, kept: Int) -> List<Int> {
   claim every id: Int { result.has(id) == (@merges.row(id)?.kept == kept) }
+  claim if result.first() is some(id) { @merges.row(id)?.kept == kept }
 
   @merges.all_with_key(it => it.kept, kept).keys()
 }
@@ -97,6 +106,11 @@ pub fn State.was_offered(self, question: Int) -> Bool {
   @stops.count_by(it => it.question, question) > 0
 }
 
+// Only `review.approve` may call this, as main.stet claims.
+pub fn State.record_approval(edit self, entry: Int) {
+  @last_approval = Approval { number: @last_approval.number + 1, entry }
+}
+
 pub const database = saved_state.Database<State>.new()
 
 // Users sign in with an email address that they've shown is theirs. Their session is in a cookie.
@@ -117,8 +131,17 @@ pub State is saved_state.Stored {
   // This runs after every change. If a rule is broken, nothing is saved. Each `proved require` has
   // `stet prove` show that no mutation can break the rule above it.
   fn rules(before: State, after: State, edit tx: saved_state.Tx) {
-    State { names, villages: _, merges: _, stops: _, entries: _, words: _, last_entry_id: _ } =
-      after
+    State {
+      names,
+      villages: _,
+      merges: _,
+      stops: _,
+      entries: _,
+      words: _,
+      last_entry_id: _,
+      last_approval: _,
+    } = after
+
     is_curator = roles.is_curator(tx.role)
 
     only_own_name = names.all_changes(before.names, (member_id, _, _) => member_id == tx.user_id)
@@ -183,6 +206,12 @@ pub State is saved_state.Stored {
       rules.only_curators_decide(before, after, is_curator),
     )
     proved require kept_decisions
+
+    kept_approvals = tx.keeps_rule(
+      "an entry is approved only by a curator approving that entry",
+      rules.approvals_are_recorded(before, after),
+    )
+    proved require kept_approvals
 
     kept_words = tx.keeps_rule(
       "only a curator corrects an entry that's been decided on",

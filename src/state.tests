@@ -41,6 +41,11 @@ fn set_status(edit db: State, id: Int, status: Status) {
   expect db.entries.update(id, saved => { saved.status = status })
 }
 
+fn approve(edit db: State, id: Int) {
+  set_status(edit db, id, :approved)
+  db.record_approval(id)
+}
+
 // Returns the name of the rule that stops Ann from making this edit, or none if she may.
 fn broken_rule(role: Role, make_edit: fn(edit State)) -> Text? {
   broken_from(sample_state(), role, make_edit)
@@ -187,9 +192,9 @@ test "a new entry waits for review, whoever typed it" {
 
 test "only a curator decides on an entry, and then it's kept" {
   rule = "only a curator decides on an entry, and then it's kept"
-  expect broken_rule(:curator, db => set_status(edit db, 3, :approved)) is none
+  expect broken_rule(:curator, db => approve(edit db, 3)) is none
   expect broken_rule(:guide, db => db.entries.remove(3)) is none
-  expect broken_rule(:guide, db => set_status(edit db, each(3, 4), :approved)) == rule
+  expect broken_rule(:guide, db => approve(edit db, each(3, 4))) == rule
   expect broken_rule(:curator, db => set_status(edit db, 4, :waiting)) == rule
   expect broken_rule(:curator, db => db.entries.remove(each(1, 4))) == rule
 }
@@ -200,6 +205,18 @@ test "an entry is approved only by a curator approving that entry" {
     db.villages.put(1, VillageRow(place("Khuri", "Jaisalmer", 26.6, 70.7)))
     set_status(edit db, each(3, 4), :approved)
   }) == rule
+
+  // An approval doesn't cover a second entry, or the same one after it's been taken down.
+  expect broken_rule(:curator, db => {
+    set_status(edit db, 4, :approved)
+    approve(edit db, 3)
+  }) == rule
+
+  var before = sample_state()
+  approve(edit before, 3)
+  set_status(edit before, 3, :declined(""))
+  expect broken_from(before, :curator, db => set_status(edit db, 3, :approved)) == rule
+  expect broken_from(before, :curator, db => approve(edit db, 3)) is none
 }
 
 test "only a curator corrects an entry that's been decided on" {

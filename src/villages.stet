@@ -4,8 +4,6 @@ import server/backend { User }
 import server/store
 import ../share/geography { Place }
 import ./access { Listing }
-import ./brief
-import ./links
 import ./rows { MergeIndexes, MergeRow, VillageRow }
 import ./state { State }
 import ./visibility { is_visible }
@@ -46,11 +44,11 @@ export mutation merge(user: User, edit db: State, seen: Seen<Merge>) {
   }
 
   // The copy, with its own copies, now leads to the kept listing. No other listing has moved.
-  claim if succeeds and links.are_whole(old db) {
+  claim if succeeds {
     every id: Int {
-      was = brief.kept_listing(old db, id)
-      brief.kept_listing(db, id)
-        == if was == seen.value.merged.id { seen.value.kept.id } else { was }
+      was = (old db).merges.row(id)
+      has_moved = id == seen.value.merged.id or was?.kept == seen.value.merged.id
+      db.merges.row(id) == if has_moved { some(MergeRow { kept: seen.value.kept.id }) } else { was }
     }
   }
 
