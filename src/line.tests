@@ -6,6 +6,8 @@ import ./main { play }
 test "the line has just the approved questions, in turn" with scenarios, test_tabs {
   play(() => {
     crew = Crew()
+    expect crew.guide.open_tab("/crew/line")
+      .is_visible("Questions join the line when they're approved.")
     water = crew.ask(crew.open(khuri), "Water?")
     crew.approve(water)
     wait(48h)

@@ -65,8 +65,17 @@ pub view CrewTable<T: fields.Fields + Owned + Copy>(
       <div class="end wide-only"><data_table.ColumnChooser table={@table}/></div>
     </div>
     <data_table.Table table={@table} label={label} empty={empty}>
-      view cell(it, field) {
-        cell(it.row, field.strip_prefix("row.") else field, @table.cell_text(it, field))
+      // Table's own body would use `cell` in two places, which `stet build` refuses.
+      view body() {
+        <data_table.Rows table={@table}>
+          view row(index, row) {
+            <data_table.TableRow table={@table} index={index} row={row}>
+              view cell(it, field) {
+                cell(it.row, field.strip_prefix("row.") else field, @table.cell_text(it, field))
+              }
+            </data_table.TableRow>
+          }
+        </data_table.Rows>
       }
     </data_table.Table>
     <data_table.Footer table={@table}/>
