@@ -1,4 +1,4 @@
-"""Opens a stop in each of many villages, and checks the public totals at the end."""
+"""Opens a stop in each of many villages, and checks the public totals before and after merging them."""
 import http.cookiejar
 import json
 import os
@@ -74,6 +74,27 @@ def check_board():
     assert timed("board/village", id=1)["totals"] == {"questions": 3, "answers": 3, "km": 33}
 
 
+def merge_all_but_first():
+    """Each village goes into the one before it, and takes all of its copies along."""
+    for kept in range(STOPS - 1, 1, -1):
+        listed = call("villages/list")
+        send = timed if kept == 2 else call
+        send("villages/merge", seen={"merged": listed[kept], "kept": listed[kept - 1]})
+
+
+def check_merged_board():
+    assert [len(it["copies"]) for it in timed("villages/list")] == [0, STOPS - 2]
+
+    # Only the answers to the first village's questions aren't set aside.
+    totals = timed("board/overview")["totals"]
+    assert totals == {"questions": STOPS * QUESTIONS_PER_STOP, "answers": 3, "km": 33}, totals
+    assert timed("board/village", id=STOPS)["village"]["id"] == 2
+    assert timed("stops/preview", village=2)["question_count"] == 0
+    assert timed("stops/open", village=2) == STOPS
+    assert sum(it["answers"] for it in timed("stops/list")) == 3
+    assert sum(it["answers"] for it in timed("line/list")) == 3
+
+
 with tempfile.TemporaryDirectory() as folder:
     login = {"email": "curator@example.com", "password": "a-long-test-password"}
     settings = {
@@ -90,6 +111,8 @@ with tempfile.TemporaryDirectory() as folder:
             visit(number)
             approve_everything()
         check_board()
+        merge_all_but_first()
+        check_merged_board()
     finally:
         server.terminate()
         server.wait()
