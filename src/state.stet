@@ -58,7 +58,6 @@ pub fn State.is_same_village(self, a: Int, b: Int) -> Bool {
 
 pub fn State.copies_of(self, kept: Int) -> List<Int> {
   claim every id: Int { result.has(id) == (@merges.row(id)?.kept == kept) }
-  claim if result.first() is some(id) { @merges.row(id)?.kept == kept }
 
   @merges.all_with_key(it => it.kept, kept).keys()
 }
