@@ -49,6 +49,7 @@ The entries, which are the questions and the answers:
 - "Ram Pura" and "Rampura" count as the same name. If a district has both, one needs something added, such as its tehsil.
 - A guide who is adding a village is shown the three nearest that are listed within 30 km, and may still save it.
 - A merged copy leaves every list. In the crew's pickers its name finds the kept village, and a link to its page leads to the kept village's page.
+- If the copy has public entries, merging it makes the kept name and position public. The confirmation shows them, and says so.
 - A listing that has gained a copy counts as changed, so a merge that was waiting for confirmation is refused.
 - A merge can leave a village with two stops on one day. Only the later takes entries, and its page gives that date once.
 - An answer that's set aside keeps its status, and the curator still decides on it. The stop's screen and the curator's desk say why it's set aside.

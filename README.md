@@ -26,10 +26,10 @@ The proofs take Stet's store and sign-in at their word, and stop at the server's
 - A village isn't added or renamed to a name that its district already has. Which spellings count as the same name is only tested. A merged copy keeps its name, so that stays taken.
 - Only a curator merges listings, and they then stay one village.
 - A stop's questions never change, and nor does the wording of a question that was offered.
-- An answer is to one of its stop's questions, and is added at its village's latest stop. No answer is added to the village's own question. An entry never moves to another stop or village.
+- An answer is to one of its stop's questions, and is added at its village's latest stop. No answer is added to the village's own question. An entry never moves to another stop or listing.
 - A new entry waits for review, whoever typed it. Only a curator approves or declines it. After that, no guide can change it, and nobody can delete it.
 - An entry only becomes approved in the change that records its approval. The compiler checks that only Approve records one, and that no other call can press Approve with an entry that the curator's page didn't send (src/main.stet). That covers calls that are added later.
-- A new or corrected name, district, question or answer has a visible character, unless its wording is unchanged. Which characters count as visible is only tested.
+- A new or corrected name, district, question or answer has a visible character. The exception is an older entry whose wording stays as it was. Which characters count as visible is only tested.
 - Only a curator changes a village, and nobody deletes one.
 
 Every mutation also keeps the links between rows whole, so that an answer's question exists, for one, and is from an earlier stop (src/links.stet). Rows from a backup or an earlier release are checked for that when a new build starts, but not for the rules above.
@@ -41,7 +41,8 @@ Every mutation also keeps the links between rows whole, so that an answer's ques
 - Approve approves just one entry, and only with the words and the village that the curator's page had. That the page shows all of that is only tested.
 
 **For the public board's five queries** (src/board_proofs.stet, src/board.stet, src/journeys.stet):
-- No reply or refusal depends on anything but the public entries, with their words, villages and days, and which ids lead to those villages. An answer to its village's own question isn't public. That leaves out how long a reply takes, and the gaps in public ids, which show that something else was saved.
+- No reply or refusal depends on anything but the public entries, with their words, villages and days, and which ids lead to those villages. That leaves out how long a reply takes, and the gaps in public ids, which show that something else was saved.
+- An answer to its village's own question isn't public, even if it's approved.
 - Each approved question has a page, and so does each village with a public entry. A copy's id gets the kept village's page.
 - A journey has all of its question's public answers and no others, each under its own village, in the order of the bus's stops. Each leg starts where the last one ended, and the journey's distance is their sum.
 - The totals of questions, answers and kilometers are right, for the tour and for each village, given the length of each leg.
