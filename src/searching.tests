@@ -148,7 +148,9 @@ test "a table of the crew's searches all its columns, along with its filter, and
     tab.click(css("label", showing: "Jaisalmer"))
     tab.press("escape")
     expect rows_found(tab, "osian") == []
-    tab.click(each("Reset", "Clear filters"))
+    button = each("Reset", "Clear filters")
+    tab.click(button)
+    if button == "Clear filters" { expect tab.is_focused(css("main input[type=search]")) }
     expect tab.count(css("tbody a")) == 2 and tab.value(css("main input[type=search]")) == ""
     expect tab.is_visible("Columns")
   })

@@ -48,7 +48,9 @@ pub view CrewTable<T: fields.Fields + Owned + Copy>(
 
   <div class="stack">
     <div class="row">
+      // "Clear filters" moves the focus to this id.
       <input
+        id="table-search-{@table.id}"
         class="search"
         type="search"
         aria-label="Search"
