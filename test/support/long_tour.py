@@ -12,10 +12,7 @@ import urllib.request
 STOPS = 400
 QUESTIONS_PER_STOP = 3
 
-with socket.socket() as probe:
-    probe.bind(("127.0.0.1", 0))
-    PORT = probe.getsockname()[1]
-
+PORT = int(os.environ["PORT"])
 ORIGIN = f"http://127.0.0.1:{PORT}"
 browser = urllib.request.build_opener(
     urllib.request.ProxyHandler({}), urllib.request.HTTPCookieProcessor(http.cookiejar.CookieJar())
@@ -98,7 +95,6 @@ def check_merged_board():
 with tempfile.TemporaryDirectory() as folder:
     login = {"email": "curator@example.com", "password": "a-long-test-password"}
     settings = {
-        "PORT": str(PORT),
         "DATA": f"{folder}/data",
         "ADMIN_EMAIL": login["email"],
         "ADMIN_PASSWORD": login["password"],
