@@ -1,28 +1,38 @@
 # Notes
 
 ## Open questions about the spec
-- **May a kept village be renamed to the name of its own copy?** Today, no, since that name stays taken. So a curator who merges the wrong way round can't get the better spelling back. The alternative is to allow it for that village alone.
+- **When a village takes its copy's name, should the name that it gives up stay taken?** Today, no, as with any other renaming. So once Osian is renamed Bagru, a guide can't find it as Osian, and could list Osian afresh, though they're shown the villages nearby. The alternative is for the village and its copy to swap names.
 
 ## Rules that must always hold
 Who may do what:
 - Anyone may read what the curator has approved, and nothing else. Teachers need no account.
 - A guide may also see every village, stop and entry, add a village, open a stop, and type in questions and answers.
-- A curator may do all that a guide may. Only a curator approves or declines an entry, corrects or merges a village, or manages accounts.
+- A curator may do all that a guide may. Only a curator approves or declines an entry, corrects or merges a village, joins or separates questions, or manages accounts.
 - Nobody gets an account unless a curator invites them, apart from the first curator, who comes from the server's settings.
 
 The villages:
-- A village can't be added or renamed to a name that its district already has, whatever its capitals, spaces or invisible characters. A merged copy's name stays taken.
+- A village can't be added or renamed to a name that its district already has, whatever its capitals, spaces or invisible characters. A merged copy's name stays taken for every village but the one that it was merged into.
 - No village name, district, question or answer is saved without a visible character. One that an earlier release saved still opens.
 - Once a copy is merged into another listing, they're one village for every rule, under the kept name and position. That can't be undone, and if the kept one is merged in turn, its copies go with it.
 - A merge is refused if either listing has changed since the curator saw it, if they're the same listing, or if either is a copy that's already merged.
 - A merge loses no entry, approves nothing, and changes no stop's questions.
 
+Joined questions:
+- Only approved questions are joined, and each is in at most one group. Joining members of two groups makes one group.
+- A join is refused if the two are already together, or if either group's members, their wording or their villages have changed since the curator saw them.
+- Separating a question leaves the rest of its group together. Taking a question down separates it, and approving it again doesn't rejoin it.
+- A joined question can't be reworded.
+- Joining and separating change no entry or stop, and make no entry public.
+- An answer stays saved under the question that it was given to. It also reaches each other member of that question's group, as the group is now, that was asked at an earlier stop by another village.
+- An answer never reaches a question from its own village, or from its own stop or a later one. One that's set aside reaches nothing.
+
 The questions that a stop gets:
 - A village is never offered its own question, even on a return visit, whichever name it asked under.
 - A village is never offered a question that it has already answered under any name, even on a return visit. A declined answer was still given.
+- No new stop gets two questions from one group, or any from a group in which its village has asked or answered, under any name.
 - A village is only offered questions that the curator has approved.
-- Of the questions that it may be offered, a stop gets the three with the fewest answers. Among equals, those that have waited longest go first, and then those that were saved first.
-- Answers that are waiting count toward "fewest", and those that are declined or set aside don't. The wait runs from when the question was typed in.
+- A stop goes down the line, and takes the first three questions that it may have. Those with the fewest answers are first in line. Among equals, those that have waited longest go first, and then those that were saved first.
+- A question counts all the answers that reach it. Those that are waiting count toward "fewest", and those that are declined or set aside don't. The wait runs from when the question was typed in.
 - A stop's questions stay fixed once the guide has opened it, and so does their wording. An offered question can be taken down, but not reworded.
 - An answer is to one of its stop's questions.
 
@@ -34,7 +44,7 @@ The entries, which are the questions and the answers:
 - Once the curator has decided on an entry, no guide can change it, and nobody can delete it.
 - An entry always stays with the stop and the village where it was typed in.
 - An answer that a merge shows to be to its village's own question is set aside. It stays saved, is never public, and counts for nothing. Its stop takes no more answers to that question.
-- No saved merge, stop or entry refers to one that's missing, or to a question from a later stop. A new build won't start on data that does.
+- No saved merge, join, stop or entry refers to one that's missing, or to a question from a later stop. A new build won't start on data that does.
 
 ## Other rules that a user would notice
 - If fewer than three questions can be offered, the stop gets those that can, and no more later. The guide is told how many before opening it.
@@ -43,7 +53,10 @@ The entries, which are the questions and the answers:
 - Several visitors at one stop may answer the same question, and each answer counts.
 - Any guide may correct or delete an entry that's still waiting. A deleted answer counts as never given.
 - The curator may correct an entry, take down one that's approved, and approve one that was declined. Guides see the curator's reason for declining.
-- Who asked a question can be corrected or cleared even after its wording is fixed.
+- Who asked a question can be corrected or cleared even after its wording is fixed. A question that's been separated can be reworded again, unless a stop was offered it.
+- A change of speaker, or of a village's position, doesn't stop a join that's waiting for confirmation.
+- Up next numbers the groups in the order of their first questions, so a group's number can change when another is joined or separated.
+- A stop's card names each other village that an answer there would reach, once, as the groups are now. It leaves out the village that asked.
 - A question that's taken down hides its answers from the public. It keeps its place at the stops that had it, but takes no more answers.
 - A village and a stop become public with their first public entry. The numbers in public addresses can have gaps, where something isn't public.
 - "Ram Pura" and "Rampura" count as the same name. If a district has both, one needs something added, such as its tehsil.
@@ -55,8 +68,13 @@ The entries, which are the questions and the answers:
 - An answer that's set aside keeps its status, and the curator still decides on it. The stop's screen and the curator's desk say why it's set aside.
 - If a village answered a question under two names, both answers are shown, in the order of the stops. With no other village's answer between them, they're shown together under the earlier date.
 - A village has to lie in a box around Rajasthan, and is never deleted.
-- A question's journey runs from its own village through each village with a public answer to it, in the order of the bus's stops. Each leg is a straight line, rounded to a whole kilometer.
-- Correcting an older village or entry that shows as nothing means giving it a visible name or words. The exception is an offered question, whose wording is fixed.
+- A question's journey runs from its own village through each village with a public answer that reaches it, in the order of the bus's stops. Each leg is a straight line, rounded to a whole kilometer.
+- An answer that was given to another member says so, with a link, wherever it's shown. A search of the board finds a question by any answer that reaches it.
+- A question's page lists the rest of its group, oldest first.
+- The tour's total of answers counts each one once, and so does a village's total received. Kilometers are the sum of the questions' journeys.
+- What a village told others lists each answer once, under the question that it was given to.
+- On every map, villages' names are at least 12 pixels in size and districts' at least 10. A name that has no room at that size is left out.
+- Correcting an older village or entry that shows as nothing means giving it a visible name or words. The exception is an offered or joined question, whose wording is fixed.
 - A question or an answer has up to 600 characters, in any language, and is shown as it was typed.
 - A search of the entries has up to 600 characters too. It ignores capitals, invisible characters, and how a keyboard encodes a letter such as ड़. The searches of Stops, Villages and Up next ignore the same differences.
 - When a guide picks a village or a teacher looks for one, spaces and punctuation are ignored as well.
