@@ -3,7 +3,7 @@ import calls { Edit }
 import tasks
 import test_tabs { BrowserTab, css, open_tab, role }
 import server/scenarios { anonymous, kill, start, wait }
-import ../share/geography { Place, Position }
+import ../share/geography { Place, PlaceName, Position }
 import ./access { Listing }
 import ./board { VillagePage }
 import ./helpers { Crew, bagru, khuri, molela, osian }
@@ -76,6 +76,33 @@ test "a copy leaves the list, and its name stays taken" {
     freeing = Edit.of(was.merged.place, Place { ..was.merged.place, name: "Kaku" })
     expect crew.curator.send(Server.villages.correct(osiyan, freeing)) fails e
       and e.message == "That listing has been merged into another."
+  })
+}
+
+fn rename(crew: Crew, id: Int, name: PlaceName) {
+  was = crew.seen_merge(id, id).value.kept.place
+  renamed = Place { ..was, name, district: "Jodhpur" }
+  _ = crew.curator.send(Server.villages.correct(id, Edit.of(was, renamed)))
+}
+
+test "a kept village may take its copy's name, which stays taken for every other" {
+  play(() => {
+    crew = tour()
+    taken = "That district already has a village with this name."
+    expect rename(crew, osian, "Osiyan") fails e and e.message == taken
+    crew.merge(osiyan, into: osian)
+    for name in [PlaceName("Osiyan"), PlaceName("Kaku")] {
+      rename(crew, osian, name)
+      expect [osian, osiyan].all(id => page(id).village.place.name == name)
+      expect rename(crew, khuri, "Osiyan") fails e and e.message == taken
+      expect crew.guide.send(Server.villages.add(place("Osiyan", "Jodhpur", 26.0, 73.0))) fails e
+        and e.message == taken
+    }
+
+    // The right to the name goes with the copy, if its village is merged in turn.
+    crew.merge(osian, into: molela)
+    rename(crew, molela, "Osiyan")
+    expect names(crew) == ["Khuri", "Bagru", "Osiyan Kaku Osiyan"]
   })
 }
 

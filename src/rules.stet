@@ -20,7 +20,9 @@ pub fn villages_are_listed_once(before: State, after: State) -> Bool {
   after.villages.all_changes(before.villages, (id, old_village, new_village) => {
     name = new_village?.name_key() else return true
     old_village?.name_key() == name
-      or after.villages.all().to_list().all(((other, it)) => other == id or it.name_key() != name)
+      or after.villages.all().to_list().all(((other, it)) => {
+        other == id or it.name_key() != name or after.merges.get(other)?.kept == id
+      })
   })
 }
 

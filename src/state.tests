@@ -116,6 +116,14 @@ test "a copy keeps its name" {
     == "only a curator corrects a village, and none is deleted"
 }
 
+test "a copy's name is free for the village that it was merged into, and for no other" {
+  before = with_merges([(2, 1)])
+  renamed = VillageRow(place("Bagru", "Jaipur", 26.0, 73.0))
+  expect broken_from(before, :curator, db => db.villages.put(1, renamed)) is none
+  expect broken_from(before, :curator, db => db.villages.put(each(3, 9), renamed))
+    == "a village is listed once"
+}
+
 test "a stop's questions stay fixed" {
   rule = "a stop's questions stay fixed"
   expect broken_rule(:curator, db => db.stops.put(2, stop_at(2, [2]))) == rule

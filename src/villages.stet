@@ -94,10 +94,12 @@ fn check_is_visible(place: Place) {
   if not is_visible(place.district) { fail calls.invalid(message, field: "district") }
 }
 
-// A village that was listed twice could be offered its own questions.
+// A village that was listed twice could be offered its own questions. Its own copy is no such risk.
 fn check_name_is_free(db: State, id: Int, place: Place) {
   name = VillageRow(place).name_key()
-  if db.villages.get(id)?.name_key() != name and db.villages.count_by(it => it.name, name) > 0 {
+  if db.villages.get(id)?.name_key() == name { return }
+  holders = db.villages.all_with_key(it => it.name, name).keys()
+  if holders.any(other => db.merges.get(other)?.kept != id) {
     fail calls.invalid("That district already has a village with this name.", field: "name")
   }
 }
