@@ -4,6 +4,7 @@ import server/scenarios { anonymous }
 import server/two_worlds
 import ../share/geography { Place, PlaceName }
 import ./account { signed_in }
+import ./groups
 import ./helpers { Crew }
 import ./main { play }
 import ./people { invited }
@@ -42,7 +43,10 @@ fn set_up_crew(name: Str) -> Customer {
   _ = crew.curator.send(Server.villages.correct(id, Edit.of(village, village)))
   crew.merge(guide.send(Server.villages.add(Place { ..village, district: "Balotra" })), into: id)
   stop = crew.open(id)
-  crew.approve(crew.ask(stop, "Approved for {name}?"))
+  approved = ["Approved", "Joined", "Rejoined"].map(text => crew.ask(stop, "{text} for {name}?"))
+  for question in approved { crew.approve(question) }
+  for question in approved[1..] { crew.join(approved[0], question) }
+  crew.separate(approved[2])
   crew.decline(crew.ask(stop, "Declined for {name}?"))
   _ = crew.ask(stop, "Waiting for {name}?")
   Customer {
@@ -72,6 +76,8 @@ test "only a curator can tell what a guide's email address is" with scenarios {
     seen = crew.seen(crew.ask(crew.open(village), "Water?"))
     _ = bo.post_call(Server.villages.correct(village, Edit.of(khuri, khuri)))
     _ = bo.post_call(Server.villages.merge(crew.seen_merge(village, village)))
+    _ = bo.post_call(Server.groups.join(crew.seen_join(1, 2)))
+    _ = bo.post_call(Server.groups.separate(1))
     _ = bo.post_call(Server.review.approve(seen))
     _ = bo.post_call(Server.review.decline(seen, ""))
   })

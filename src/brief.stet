@@ -28,6 +28,15 @@ pub spec fn is_set_aside(db: State, entry: EntryRow) -> Bool {
     and is_same_village(db, asked.village, entry.village)
 }
 
+// ## Joined questions
+
+pub spec fn group_of(db: State, question: Int) -> Int {
+  db.joins.row(question)?.first else question
+}
+
+// A question is together with itself.
+pub spec fn are_together(db: State, a: Int, b: Int) -> Bool { group_of(db, a) == group_of(db, b) }
+
 // ## The questions that a stop gets
 
 // An answer that the curator declined was still given.

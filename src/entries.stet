@@ -79,16 +79,22 @@ export mutation correct(user: User, edit db: State, id: Int, change: Edit<Words>
   _ = access.entry(db, user, id, :correct)
   saved = access.crew_words(db, user, id)
   words = change.over(saved)
-  if not db.was_offered(id) {
-    check_is_visible(words)
-  } else if words.text != saved.text {
-    fail calls.invalid(
-      "A stop has been offered this question, so its wording is fixed. You can still change who asked it."
-    )
-  }
+  reason = why_wording_is_fixed(db, id)
+  if reason is none { check_is_visible(words) }
+  if reason is some(why) and words.text != saved.text { fail calls.invalid(why) }
 
   db.words.put(id, rows.sealed(words))
   words
+}
+
+fn why_wording_is_fixed(db: State, id: Int) -> Literal? {
+  if db.was_offered(id) {
+    "A stop has been offered this question, so its wording is fixed. You can still change who asked it."
+  } else if db.is_joined(id) {
+    "This question is joined with another, so its wording is fixed. You can still change who asked it."
+  } else {
+    none
+  }
 }
 
 export mutation delete(user: User, edit db: State, seen: Seen<Entry>) {

@@ -4,6 +4,7 @@ import server/scenarios { TestClient }
 import ../share/entry { EntryText, Speaker, Words }
 import ./account { signed_in }
 import ./entries
+import ./groups { Join, Side }
 import ./people { invited }
 import ./review { Submission, Tray }
 import ./stops
@@ -74,3 +75,18 @@ pub fn Crew.seen_merge(self, merged: Int, kept: Int) -> Seen<Merge> {
 pub fn Crew.merge(self, merged: Int, into: Int) {
   @curator.send(Server.villages.merge(@seen_merge(merged, into)))
 }
+
+// Returns two questions' groups as the confirmation of their join shows them now.
+pub fn Crew.seen_join(self, a: Int, b: Int) -> Seen<Join> {
+  listed = @curator.send(Server.groups.list())
+  sides = [a, b].map(question => Side {
+    question,
+    members: listed.first_where(it => it.any(member => member.id == question)) else [],
+  })
+
+  Seen.of(Join { first: sides[0], second: sides[1] })
+}
+
+pub fn Crew.join(self, a: Int, b: Int) { @curator.send(Server.groups.join(@seen_join(a, b))) }
+
+pub fn Crew.separate(self, id: Int) { @curator.send(Server.groups.separate(id)) }

@@ -6,6 +6,7 @@ import ../share/searching { Search, SearchText }
 import ./access
 import ./brief
 import ./entries { Entry }
+import ./groups
 import ./links
 import ./paging
 import ./state { State }
@@ -50,7 +51,7 @@ spec fn is_approved_as_seen(db: State, seen: Submission) -> Bool {
     and db.villages.row(brief.kept_listing(db, saved.village))?.place() == seen.stop.village.place
 }
 
-// This also takes down an entry that was approved.
+// This also takes down an entry that was approved, and separates it if it was joined.
 export mutation decline(user: User, edit db: State, seen: Seen<Submission>, reason: Reason) {
   claim if succeeds { not brief.is_public(db, seen.value.id) }
   claim if succeeds { db.entries.row(seen.value.id)?.status == :declined(reason) }
@@ -59,6 +60,7 @@ export mutation decline(user: User, edit db: State, seen: Seen<Submission>, reas
   }
 
   decide(edit db, user, seen, :declined(reason))
+  groups.leave_group(edit db, seen.value.id)
 }
 
 fn decide(edit db: State, user: User, seen: Seen<Submission>, status: Status) {

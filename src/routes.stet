@@ -5,6 +5,7 @@ import ./account
 import ./account_mail
 import ./board
 import ./entries
+import ./groups
 import ./line
 import ./people
 import ./reset
@@ -24,6 +25,7 @@ pub fn add(edit router: backend.Router) {
   account.add_routes(edit router)
   board.add_routes(edit router)
   entries.add_routes(edit router)
+  groups.add_routes(edit router)
   line.add_routes(edit router)
   people.add_routes(edit router)
   reset.add_routes(edit router)

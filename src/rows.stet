@@ -112,6 +112,16 @@ pub EntryIndexes is store.Indexes<Int, EntryRow> {
   }
 }
 
+// This is saved under the id of each joined question, apart from the first of its group. That's the
+// one with the lowest id, so a group is saved the same way however it came about.
+pub data JoinRow { first: Int }
+
+pub data JoinIndexes { first: store.Index<Int> }
+
+pub JoinIndexes is store.Indexes<Int, JoinRow> {
+  fn add_keys(edit self, _id: Int, join: JoinRow) { @first.add(join.first) }
+}
+
 pub data WordsRow { text: EntryText, speaker: Speaker }
 
 // Only access.stet can read these words again.

@@ -19,10 +19,9 @@ pub fn villages_stay(before: State, after: State, is_curator: Bool) -> Bool {
 pub fn villages_are_listed_once(before: State, after: State) -> Bool {
   after.villages.all_changes(before.villages, (id, old_village, new_village) => {
     name = new_village?.name_key() else return true
-    old_village?.name_key() == name
-      or after.villages.all().to_list().all(((other, it)) => {
-        other == id or it.name_key() != name or after.merges.get(other)?.kept == id
-      })
+    old_village?.name_key() == name or after.villages.all().to_list().all(((other, it)) => {
+      other == id or it.name_key() != name or after.merges.get(other)?.kept == id
+    })
   })
 }
 
@@ -142,5 +141,34 @@ pub fn words_are_visible(before: State, after: State) -> Bool {
     later = new_words else return true
     access.has_visible_text(later)
       or (old_words is some(earlier) and access.is_same_text(earlier, later))
+  })
+}
+
+// ## Joined questions
+
+pub fn only_curators_join(before: State, after: State, is_curator: Bool) -> Bool {
+  after.joins.all_changes(before.joins, (_, _, _) => is_curator)
+}
+
+// That can be broken by joining a question, or by taking one down.
+pub fn joined_questions_are_approved(before: State, after: State) -> Bool {
+  are_new_ones_approved = after.joins.all_changes(before.joins, (id, _, new_join) => {
+    first = new_join?.first else return true
+    is_approved_question(after, id) and is_approved_question(after, first)
+  })
+
+  are_new_ones_approved and after.entries.all_changes(before.entries, (id, _, _) => {
+    not after.is_joined(id) or is_approved_question(after, id)
+  })
+}
+
+fn is_approved_question(db: State, id: Int) -> Bool {
+  db.entries.get(id) is some(entry) and entry.kind is :question and entry.status is :approved
+}
+
+pub fn joined_wording_is_fixed(before: State, after: State) -> Bool {
+  after.words.all_changes(before.words, (id, old_words, new_words) => {
+    earlier = old_words else return true
+    not before.is_joined(id) or (new_words is some(later) and access.is_same_text(earlier, later))
   })
 }

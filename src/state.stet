@@ -8,8 +8,8 @@ import ./brief
 import ./links
 import ./roles { Role }
 import ./rows {
-  EntryIndexes, EntryRow, MergeIndexes, MergeRow, StopIndexes, StopRow, VillageIndexes, VillageRow,
-  WordsRow,
+  EntryIndexes, EntryRow, JoinIndexes, JoinRow, MergeIndexes, MergeRow, StopIndexes, StopRow,
+  VillageIndexes, VillageRow, WordsRow,
 }
 import ./rules
 
@@ -25,6 +25,7 @@ pub type State {
   // Stops are numbered in the order that they were opened.
   pub stops: store.Table<Int, StopRow, store.InMemory, StopIndexes> = store.Table(),
   pub entries: store.Table<Int, EntryRow, store.InMemory, EntryIndexes> = store.Table(),
+  pub joins: store.Table<Int, JoinRow, store.InMemory, JoinIndexes> = store.Table(),
 
   // What was said is kept apart, by its entry's id, so that a query can't show it by mistake.
   pub words: store.Table<Int, Private<WordsRow>> = store.Table(),
@@ -105,6 +106,25 @@ pub fn State.was_offered(self, question: Int) -> Bool {
   @stops.count_by(it => it.question, question) > 0
 }
 
+// A group goes by the id of its first question. One that isn't joined is in a group of its own.
+pub fn State.group_of(self, question: Int) -> Int {
+  claim result == brief.group_of(self, question)
+
+  @joins.get(question)?.first else question
+}
+
+// Returns all of a question's group, including the question.
+pub fn State.members_with(self, question: Int) -> List<Int> {
+  claim every id: Int { result.has(id) == brief.are_together(self, id, question) }
+
+  first = @group_of(question)
+  ([first] + @joins.all_with_key(it => it.first, first).keys()).filter(id => @group_of(id) == first)
+}
+
+pub fn State.is_joined(self, question: Int) -> Bool {
+  @joins.has(question) or @joins.count_by(it => it.first, question) > 0
+}
+
 // Only `review.approve` may call this, as main.stet claims.
 pub fn State.record_approval(edit self, entry: Int) {
   @last_approval = Approval { number: @last_approval.number + 1, entry }
@@ -136,6 +156,7 @@ pub State is saved_state.Stored {
       merges: _,
       stops: _,
       entries: _,
+      joins: _,
       words: _,
       last_entry_id: _,
       last_approval: _,
@@ -224,6 +245,20 @@ pub State is saved_state.Stored {
     )
     proved require kept_wording
 
+    kept_joins = tx.keeps_rule(
+      "only a curator joins or separates questions",
+      rules.only_curators_join(before, after, is_curator),
+    )
+    proved require kept_joins
+
+    are_approved = rules.joined_questions_are_approved(before, after)
+    tx.guard_rule("only approved questions are joined", are_approved)
+    is_wording_fixed = rules.joined_wording_is_fixed(before, after)
+    tx.guard_rule("a joined question keeps its wording", is_wording_fixed)
+    if not tx.skips_proof {
+      proved require if links.are_whole(before) { are_approved and is_wording_fixed }
+    }
+
     kept_visible = tx.keeps_rule(
       "no name or entry is saved that shows as nothing",
       rules.names_are_visible(before, after) and rules.words_are_visible(before, after),
@@ -236,7 +271,7 @@ pub State is saved_state.Stored {
   // links whole, and no change has to read every row.
   fn invariants(before: State, after: State, edit checks: saved_state.Checks) {
     is_linked = before.stops.size() > 0 or links.test_all(after)
-    checks.guard_rule("every merge, stop and entry refers to rows that fit it", is_linked)
+    checks.guard_rule("every merge, join, stop and entry refers to rows that fit it", is_linked)
     proved require if links.are_whole(before) and is_linked and checks.have_passed() {
       links.are_whole(after)
     }

@@ -241,6 +241,45 @@ test "a question that a stop was offered keeps its wording" {
     == "a question that a stop was offered keeps its wording"
 }
 
+// Questions 5 to 7 are approved, and no stop has been offered them.
+fn with_joins(pairs: [(Int, Int)]) -> State {
+  var db = sample_state()
+  for id in 5..=7 {
+    db.entries.insert(id, entry_at(3, 1, :question, :approved))
+    db.words.insert(id, saying("Something"))
+  }
+
+  for (id, first) in pairs { db.joins.put(id, JoinRow { first }) }
+  db
+}
+
+test "only a curator joins or separates questions" {
+  rule = "only a curator joins or separates questions"
+  before = with_joins([(6, 5)])
+  expect broken_from(before, :curator, db => db.joins.put(7, JoinRow { first: 5 })) is none
+  expect broken_from(before, :curator, db => db.joins.remove(6)) is none
+  expect broken_from(before, :guide, db => db.joins.put(7, JoinRow { first: 5 })) == rule
+  expect broken_from(before, :guide, db => db.joins.remove(6)) == rule
+}
+
+test "only approved questions are joined" {
+  rule = "only approved questions are joined"
+  before = with_joins([(6, 5)])
+
+  // Entry 3 is waiting, 4 is an answer, and there's no 9.
+  (id, first) = each((3, 1), (4, 1), (9, 1), (7, 3), (7, 4))
+  expect broken_from(before, :curator, db => db.joins.put(id, JoinRow { first })) == rule
+  expect broken_from(before, :curator, db => set_status(edit db, each(5, 6), :declined(""))) == rule
+}
+
+test "a joined question keeps its wording" {
+  (before, id) = (with_joins([(6, 5)]), each(5, 6))
+  expect broken_from(before, :curator, db => db.words.put(id, saying("Something", "Ann"))) is none
+  expect broken_from(before, :curator, db => db.words.put(7, saying("Else"))) is none
+  expect broken_from(before, :curator, db => db.words.put(id, saying("Else")))
+    == "a joined question keeps its wording"
+}
+
 test "no name or entry is saved that shows as nothing" {
   rule = "no name or entry is saved that shows as nothing"
   blank = each(Place { ..khuri, name: "\u{200e}" }, Place { ..khuri, district: "\u{2800}" })
@@ -281,6 +320,11 @@ test "a new build doesn't start on rows that would stop the public board" {
   expect links.test_all(with_merges([(2, 1), (3, 1)]))
   for pairs in [[(2, 1), (1, 3)], [(2, 1), (3, 3)], [(2, 1), (3, 9)], [(2, 1), (9, 1)]] {
     expect not links.test_all(with_merges(pairs))
+  }
+
+  expect links.test_all(with_joins([(6, 5), (7, 5)]))
+  for pairs in [[(6, 5), (7, 6)], [(6, 5), (1, 5)], [(6, 5), (7, 3)], [(6, 5), (9, 5)]] {
+    expect not links.test_all(with_joins(pairs))
   }
 
   // These are a question from after the stop that got it, and three misfits.

@@ -1,0 +1,219 @@
+// Questions that ask the same thing, and the groups that a curator joins them into.
+import calls { Edit, Seen }
+import tasks
+import server/scenarios { anonymous, kill, start, wait }
+import ../share/entry { Words }
+import ../share/geography { Place, Position }
+import ./entries
+import ./groups { Join, Side }
+import ./helpers { Crew, bagru, khuri, molela, osian, said }
+import ./main { play }
+import ./villages
+
+with scenarios
+
+// These are the ids of the tour's questions. W1, W2 and W3 all ask about water.
+pub const w1 = 1
+pub const s = 2
+pub const w2 = 4
+pub const f = 5
+pub const w3 = 7
+pub const g = 8
+
+// Khuri asks W1 and S. Osian answers S, and asks W2 and F. Bagru answers W1, and asks W3 and G.
+pub fn water_tour() -> Crew {
+  crew = Crew()
+  first = crew.open(khuri)
+  for text in ["W1?", "S?"] { crew.approve(crew.ask(first, text)) }
+
+  second = open_next_day(crew, osian)
+  crew.approve(crew.answer(second, s, "Maand"))
+  for text in ["W2?", "F?"] { crew.approve(crew.ask(second, text)) }
+
+  third = open_next_day(crew, bagru)
+  expect crew.offered(third) == [w1, w2, f]
+  crew.approve(crew.answer(third, w1, "Wells"))
+  for text in ["W3?", "G?"] { crew.approve(crew.ask(third, text, "Class 6")) }
+  crew
+}
+
+pub fn joined_tour() -> Crew {
+  crew = water_tour()
+  crew.join(w1, w2)
+  crew.join(w3, w2)
+  crew
+}
+
+fn open_next_day(crew: Crew, village: Int) -> Int {
+  wait(24h)
+  crew.open(village)
+}
+
+// Returns the members of each group that has more than one.
+pub fn groups_of(crew: Crew) -> List<List<Int>> {
+  listed = crew.curator.send(Server.groups.list())
+  listed.filter(it => it.size > 1).map(members => members.map(it => it.id))
+}
+
+pub fn correct(crew: Crew, id: Int, words: Words) {
+  was = crew.seen(id).value.entry.words
+  _ = crew.curator.send(Server.entries.correct(id, Edit.of(was, words)))
+}
+
+// ## Joining and separating
+
+test "joining members of two groups makes one group, which outlasts a restart" {
+  play(() => {
+    crew = water_tour()
+    crew.join(w3, w1)
+    crew.join(w2, g)
+    expect groups_of(crew) == [[w1, w3], [w2, g]]
+    crew.join(each(w2, g), each(w1, w3))
+    kill()
+    start([])
+    expect groups_of(crew) == [[w1, w2, w3, g]]
+  })
+}
+
+test "whichever question is separated or taken down, the rest stay together" {
+  play(() => {
+    crew = joined_tour()
+    gone = each(w1, w2, w3)
+    rest = [w1, w2, w3].filter(id => id != gone)
+    if each(true, false) { crew.separate(gone) } else { crew.decline(gone) }
+    expect groups_of(crew) == [rest]
+    crew.approve(gone)
+    expect groups_of(crew) == [rest]
+
+    crew.separate(rest[0])
+    expect groups_of(crew) == []
+  })
+}
+
+test "a guide or a visitor can't join or separate" {
+  play(() => {
+    crew = joined_tour()
+    joining = Server.groups.join(crew.seen_join(s, f))
+    expect crew.guide.send(joining) fails e and e.kind is :forbidden
+    expect anonymous().send(joining) fails e and e.kind is :signed_out
+    expect crew.guide.send(Server.groups.separate(w1)) fails e and e.kind is :forbidden
+    expect anonymous().send(Server.groups.separate(w1)) fails e and e.kind is :signed_out
+    expect groups_of(crew) == [[w1, w2, w3]]
+  })
+}
+
+test "only two approved questions that are apart are joined, and only a joined one is separated" {
+  play(() => {
+    crew = joined_tour()
+    expect crew.join(s, s) fails e and e.message == "A question can't be joined with itself."
+    expect crew.join(w1, w3) fails e and e.message == "Those two are already joined."
+
+    (answer, waiting) = (3, crew.ask(3, "Waiting?"))
+    crew.decline(g)
+    ours = crew.seen_join(w1, s).value.first
+    for question in [answer, waiting, g] {
+      theirs = Side { question, members: [] }
+      for pair in [Join { first: ours, second: theirs }, Join { first: theirs, second: ours }] {
+        expect crew.curator.send(Server.groups.join(Seen.of(pair))) fails e
+          and e.message == "Only approved questions can be joined."
+      }
+    }
+
+    for id in [s, answer, waiting, g, 99] {
+      expect crew.separate(id) fails e and e.message == "That question isn't joined with another."
+    }
+
+    expect groups_of(crew) == [[w1, w2, w3]]
+  })
+}
+
+fn move_or_rename(crew: Crew, village: Int, change: fn(Place) -> Place) {
+  was = crew.seen_merge(village, village).value.kept.place
+  _ = crew.curator.send(Server.villages.correct(village, Edit.of(was, change(was))))
+}
+
+type Meanwhile = reworded | taken_down | joined | separated | renamed | merged | replaced
+
+test "a join is refused if a member, its wording or its village has changed since" {
+  play(() => {
+    crew = water_tour()
+    crew.join(w2, s)
+    seen = crew.seen_join(w3, w2)
+    change = each(Meanwhile.all)
+    match change {
+      :reworded => correct(crew, w3, said("Rain?"))
+      :taken_down => crew.decline(w3)
+      :joined => crew.join(w2, w1)
+      :separated => crew.separate(s)
+      :renamed => move_or_rename(crew, khuri, was => Place { ..was, name: "Kaku" })
+      :merged => crew.merge(bagru, into: molela)
+      :replaced => {
+        crew.separate(s)
+        crew.join(w2, g)
+      }
+    }
+
+    before = groups_of(crew)
+    expect crew.curator.send(Server.groups.join(seen)) fails e and match change {
+      :taken_down => e.message == "Only approved questions can be joined."
+      else => e.code == "changed_elsewhere"
+    }
+
+    expect groups_of(crew) == before
+  })
+}
+
+test "a join isn't stopped by what its confirmation doesn't show" {
+  play(() => {
+    crew = water_tour()
+    seen = crew.seen_join(w3, w2)
+    correct(crew, w3, said("W3?"))
+    position = Position { latitude: 26.0, longitude: 73.0 }
+    move_or_rename(crew, osian, was => Place { ..was, position })
+    crew.curator.send(Server.groups.join(seen))
+    expect groups_of(crew) == [[w2, w3]]
+  })
+}
+
+test "a joined question keeps its wording, but not its speaker" {
+  play(() => {
+    crew = water_tour()
+    crew.join(w3, g)
+    id = each(w3, g)
+    text = crew.seen(id).value.entry.words.text
+    expect correct(crew, id, said("Rain?")) fails e and e.message.contains("is joined with another")
+    correct(crew, id, said(text))
+    expect crew.seen(id).value.entry.words == said(text)
+
+    crew.separate(w3)
+    correct(crew, id, said("Rain?"))
+  })
+}
+
+test "of two joins with one question at once, only one gets through" {
+  play(() => {
+    crew = water_tour()
+    joins = [crew.seen_join(w1, w2), crew.seen_join(w3, w2)]
+    simulate(only: [], () => {
+      statuses =
+        tasks.map_index(2, i => crew.curator.post_call(Server.groups.join(joins[i])).status())
+      expect (statuses == [200, 400] and groups_of(crew) == [[w1, w2]])
+        or (statuses == [400, 200] and groups_of(crew) == [[w2, w3]])
+    })
+  })
+}
+
+test "a question that's joined as it's taken down ends up in no group" {
+  play(() => {
+    crew = water_tour()
+    joining = Server.groups.join(crew.seen_join(w3, w2))
+    simulate(only: [], () => {
+      _ = tasks.map_index(2, i => {
+        if i == 0 { crew.decline(w2) } else { _ = crew.curator.post_call(joining) }
+      })
+
+      crew.approve(w2)
+      expect groups_of(crew) == []
+    })
+  })
+}
