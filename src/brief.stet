@@ -37,7 +37,23 @@ pub spec fn group_of(db: State, question: Int) -> Int {
 // A question is together with itself.
 pub spec fn are_together(db: State, a: Int, b: Int) -> Bool { group_of(db, a) == group_of(db, b) }
 
+// links.stet proves that this includes the question that the answer was given to.
+pub spec fn reaches(db: State, answer: EntryRow, question: Int) -> Bool {
+  answer.kind is :answer(given_to)
+    and not is_set_aside(db, answer)
+    and are_together(db, given_to, question)
+    and db.entries.row(question) is some(asked)
+    and asked.stop < answer.stop
+    and not is_same_village(db, asked.village, answer.village)
+}
+
 // ## The questions that a stop gets
+
+pub spec fn has_asked(db: State, village: Int, question: Int) -> Bool {
+  db.entries.row(question) is some(entry)
+    and entry.kind is :question
+    and is_same_village(db, entry.village, village)
+}
 
 // An answer that the curator declined was still given.
 pub spec fn has_answered(db: State, village: Int, question: Int) -> Bool {
@@ -50,17 +66,17 @@ pub spec fn has_answered(db: State, village: Int, question: Int) -> Bool {
 
 pub spec fn may_be_offered(db: State, question: Int, village: Int) -> Bool {
   entry = db.entries.row(question) else return false
-  entry.kind is :question
-    and entry.status is :approved
-    and not is_same_village(db, entry.village, village)
-    and not has_answered(db, village, question)
+  entry.kind is :question and entry.status is :approved and every member: Int {
+    if are_together(db, member, question) {
+      not has_asked(db, village, member) and not has_answered(db, village, member)
+    }
+  }
 }
 
 pub spec fn counts_for(db: State, id: Int, question: Int) -> Bool {
   db.entries.row(id) is some(entry)
-    and entry.kind == :answer(question)
     and entry.status is not :declined(_)
-    and not is_set_aside(db, entry)
+    and reaches(db, entry, question)
 }
 
 pub spec fn counted_answers(db: State, question: Int) -> [Int] {
@@ -82,11 +98,15 @@ pub spec fn is_right_offer(db: State, village: Int, questions: [Int]) -> Bool {
   questions.size <= 3
     and every id in questions { may_be_offered(db, id, village) }
     and every i in 0..questions.size {
-      every j in 0..i { goes_before(db, questions[j], questions[i]) }
+      every j in 0..i {
+        goes_before(db, questions[j], questions[i])
+          and not are_together(db, questions[j], questions[i])
+      }
     }
     and every other: Int {
       if may_be_offered(db, other, village) and not questions.has(other) {
-        questions.size == 3 and every id in questions { goes_before(db, id, other) }
+        (questions.size == 3 and every id in questions { goes_before(db, id, other) })
+          or any id in questions { goes_before(db, id, other) and are_together(db, id, other) }
       }
     }
 }

@@ -7,6 +7,7 @@ import ../share/geography { Place, Position }
 import ./entries
 import ./groups { Join, Side }
 import ./helpers { Crew, bagru, khuri, molela, osian, said }
+import ./line
 import ./main { play }
 import ./villages
 
@@ -214,6 +215,77 @@ test "a question that's joined as it's taken down ends up in no group" {
 
       crew.approve(w2)
       expect groups_of(crew) == []
+    })
+  })
+}
+
+// ## What a stop gets
+
+fn up_next(crew: Crew) -> List<Int> { crew.guide.send(Server.line.list()).map(it => it.id) }
+
+test "each question keeps its place in line, and counts the answers that reach it" {
+  play(() => {
+    crew = joined_tour()
+    expect up_next(crew) == [f, w3, g, w1, s, w2]
+    stop = open_next_day(crew, molela)
+    expect crew.offered(stop) == [f, w3, g]
+    answer = crew.answer(stop, w3, "A lake")
+    expect up_next(crew) == [f, g, s, w3, w1, w2]
+    expect crew.guide.send(Server.line.list()).map(it => it.answers) == [0, 0, 1, 1, 2, 2]
+
+    crew.decline(answer)
+    expect up_next(crew) == [f, w3, g, w1, s, w2]
+  })
+}
+
+test "a village skips the whole of a group in which it asked" {
+  play(() => {
+    crew = joined_tour()
+    (village, offered) = each((khuri, "{f} {g}"), (osian, "{g}"), (bagru, "{f} {s}"))
+    expect crew.offered(open_next_day(crew, village)).map(id => "{id}").join(" ") == offered
+  })
+}
+
+test "a village skips the whole of a group in which it answered, even if that was declined" {
+  play(() => {
+    crew = water_tour()
+    stop = open_next_day(crew, molela)
+    crew.decline(crew.answer(stop, w3, "A lake"))
+    crew.join(w2, w3)
+    expect crew.offered(open_next_day(crew, molela)) == [f, g, w1]
+    crew.separate(w3)
+    expect crew.offered(open_next_day(crew, molela)) == [w2, f, g]
+  })
+}
+
+test "a village skips a group in which it asked or answered under another name" {
+  play(() => {
+    crew = joined_tour()
+    crew.merge(bagru, into: osian)
+    expect crew.offered(open_next_day(crew, osian)) == []
+  })
+}
+
+test "a new stop gets one question from a group, and one that's open keeps its two" {
+  play(() => {
+    crew = water_tour()
+    opened = open_next_day(crew, molela)
+    crew.join(w2, w3)
+    expect crew.offered(opened) == [w2, f, w3]
+    expect crew.offered(open_next_day(crew, molela)) == [w2, f, g]
+  })
+}
+
+test "a stop that's opened during a join gets the questions from before it, or from after" {
+  play(() => {
+    crew = water_tour()
+    joining = Server.groups.join(crew.seen_join(w2, w3))
+    simulate(only: [], () => {
+      _ = tasks.map_index(2, i => {
+        if i == 0 { crew.curator.send(joining) } else { _ = crew.open(molela) }
+      })
+
+      expect crew.offered(4) == [w2, f, w3] or crew.offered(4) == [w2, f, g]
     })
   })
 }

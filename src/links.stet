@@ -1,5 +1,6 @@
 // How the saved rows refer to each other. The public board follows these links, and panics at one
 // that's broken. `State.invariants` proves that every change keeps them whole.
+import ./brief
 import ./rows { EntryRow, JoinRow, MergeRow, StopRow }
 import ./state { State }
 
@@ -23,6 +24,14 @@ pub spec fn follows_its_question(db: State, id: Int) -> Bool {
 
 pub proof fn answers_follow_questions(db: State, id: Int) {
   claim if are_whole(db) { follows_its_question(db, id) }
+}
+
+pub proof fn answers_reach_their_own_questions(db: State, id: Int) {
+  claim if are_whole(db)
+      and db.entries.row(id) is some(answer)
+      and answer.kind is :answer(question) {
+    brief.reaches(db, answer, question) == not brief.is_set_aside(db, answer)
+  }
 }
 
 // This reads every row, so it's only for a start.

@@ -1,80 +1,49 @@
 // Which questions a village may be offered, and which three it gets.
 import ./brief
 import ./picking { Candidate }
+import ./reach { Origin }
 import ./state { State }
 
-pub fn may_offer(db: State, question: Int, village: Int) -> Bool {
-  claim result == brief.may_be_offered(db, question, village)
-
-  entry = db.entries.get(question) else return false
-  entry.is_approved_question()
-    and not db.is_same_village(entry.village, village)
-    and not has_answered(db, village, question)
-}
-
-fn has_answered(db: State, village: Int, question: Int) -> Bool {
-  claim result == brief.has_answered(db, village, question)
-
-  db.listings_of(village).any(listing => has_answered_as(db, listing, question))
-}
-
-fn has_answered_as(db: State, listing: Int, question: Int) -> Bool {
-  claim result == any id: Int {
-    db.entries.row(id) is some(entry)
-      and entry.kind == :answer(question)
-      and entry.village == listing
-  }
-
-  db.entries.count_by(it => it.answered, (listing, question)) > 0
-}
-
-fn candidate(db: State, id: Int) -> Candidate {
-  claim result.id == id and db.entries.row(id)?.recorded_at == result.asked_at
-  claim result.answer_count == brief.answer_count(db, id)
-
-  entry = db.entries.get(id) else panic("only saved questions are candidates")
-  Candidate { id, answer_count: answer_count(db, id), asked_at: entry.recorded_at }
-}
-
-fn answer_count(db: State, question: Int) -> Int {
-  claim result == brief.answer_count(db, question)
-
-  ids = db.entries.all_with_key(it => it.counts_for, question).keys()
-  counted = ids.filter(id => db.entries.get(id) is some(answer) and not db.is_set_aside(answer))
-  prove every id: Int { counted.has(id) == brief.counts_for(db, id, question) }
-  prove every id: Int {
-    brief.counted_answers(db, question).has(id) == brief.counts_for(db, id, question)
-  }
-
-  proof same_members_sorted(counted, brief.counted_answers(db, question), (a, b) => a < b)
-  counted.size
-}
-
 pub fn whole_line(db: State) -> List<Candidate> {
-  approved =
-    db.entries.all().keys().filter(id => db.entries.get(id)?.is_approved_question() == true)
-  picking.in_turn(approved.map(id => candidate(db, id)))
+  answers = counted_by_group(db)
+  picking.in_turn(approved_questions(db).map(id => candidate(db, answers, id)))
 }
 
 pub fn questions_for(db: State, village: Int) -> List<Int> {
   claim brief.is_right_offer(db, village, result)
 
-  allowed = db.entries.all().keys().filter(id => may_offer(db, id, village))
-  candidates = allowed.map(id => candidate(db, id))
-  prove every i in 0..allowed.size {
-    every j in 0..i { allowed[i] != allowed[j] }
-  }
+  (skipped, answers) = (groups_involving(db, village), counted_by_group(db))
+  allowed = approved_questions(db).filter(id => not skipped.has(db.group_of(id)))
+  picking.pick(allowed.map(id => candidate(db, answers, id))).map(it => it.id)
+}
 
-  prove every id: Int {
-    if may_offer(db, id, village) { allowed.has(id) }
-  }
+fn approved_questions(db: State) -> List<Int> {
+  db.entries.all().keys().filter(id => db.entries.get(id)?.is_approved_question() == true)
+}
 
-  prove every id in allowed { candidates.has(candidate(db, id)) }
-  picked = picking.pick(candidates)
-  prove every it in picked { it == candidate(db, it.id) }
-  prove every other in allowed {
-    picked.has(candidate(db, other)) or every it in picked { brief.goes_before(db, it.id, other) }
-  }
+// Returns the groups in which a village has asked or answered.
+fn groups_involving(db: State, village: Int) -> Set<Int> {
+  kept = db.kept_listing(village)
+  origins = db.entries.all().keys().map(id => db.origin_of(id))
+  Set.of(origins.filter(it => it.village == kept).map(it => it.group))
+}
 
-  picked.map(it => it.id)
+// Each group's answers are looked up once, since all of its members have to count them.
+fn counted_by_group(db: State) -> Map<Int, List<Origin>> {
+  counted = db.entries.all().keys().filter(id => is_counted(db, id))
+  counted.map(id => db.origin_of(id)).group_by(it => it.group)
+}
+
+fn is_counted(db: State, id: Int) -> Bool {
+  db.entries.get(id) is some(entry)
+    and entry.kind is :answer(_)
+    and entry.status is not :declined(_)
+    and not db.is_set_aside(entry)
+}
+
+fn candidate(db: State, answers: Map<Int, List<Origin>>, id: Int) -> Candidate {
+  entry = db.entries.get(id) else panic("only saved questions are candidates")
+  asked = db.origin_of(id)
+  answer_count = answers.get(asked.group)?.count(it => reach.reaches(it, asked)) else 0
+  Candidate { id, group: asked.group, answer_count, asked_at: entry.recorded_at }
 }

@@ -2,7 +2,7 @@
 
 pub const questions_per_stop = 3
 
-pub data Candidate { id: Int, answer_count: Int, asked_at: Moment }
+pub data Candidate { id: Int, group: Int, answer_count: Int, asked_at: Moment }
 
 // This is the brief's rule, for claims to compare the code with.
 pub spec fn has_better_right(a: Candidate, b: Candidate) -> Bool {
@@ -13,38 +13,34 @@ pub spec fn is_ahead(a: Candidate, b: Candidate) -> Bool {
   has_better_right(a, b) or (not has_better_right(b, a) and a.id < b.id)
 }
 
-pub spec fn has_no_repeats(line: [Candidate]) -> Bool {
-  every i in 0..line.size {
-    every j in 0..i { line[i].id != line[j].id }
-  }
-}
-
 // Of two that were typed in at the same instant, the one that was saved first has the lower id.
 pub fn in_turn(candidates: [Candidate]) -> List<Candidate> {
   candidates.sorted_by(it => (it.answer_count, it.asked_at, it.id))
 }
 
+// Goes down the line, and skips a question if it has already taken one from that group.
 pub fn pick(candidates: [Candidate]) -> List<Candidate> {
-  claim result.size == min(candidates.size, 3)
+  claim result.size <= 3
   claim every picked in result { candidates.has(picked) }
-  claim if has_no_repeats(candidates) { has_no_repeats(result) }
-
-  // No question is passed over for one that has less right to a turn.
-  claim every other in candidates {
-    result.has(other)
-      or (result.size == 3 and every picked in result { not has_better_right(other, picked) })
-  }
-
-  // The same, with ties settled, and of the order of those that are picked.
   claim every i in 0..result.size {
-    every j in 0..i { not is_ahead(result[i], result[j]) }
+    every j in 0..i {
+      result[i].group != result[j].group and not is_ahead(result[i], result[j])
+    }
   }
 
+  // A question is only passed over for three that have as much right to a turn, or for one from its
+  // own group that has.
   claim every other in candidates {
-    result.has(other) or every picked in result { not is_ahead(other, picked) }
+    (result.size == 3 and every picked in result { not is_ahead(other, picked) })
+      or any picked in result { picked.group == other.group and not is_ahead(other, picked) }
   }
 
-  var line = in_turn(candidates)
-  line.truncate(questions_per_stop)
-  line
+  var picked = List<Candidate>()
+  for next in in_turn(candidates) {
+    if picked.size < questions_per_stop and not picked.any(it => it.group == next.group) {
+      picked.push(next)
+    }
+  }
+
+  picked
 }

@@ -96,20 +96,10 @@ pub data EntryRow { kind: Kind, stop: Int, village: Int, recorded_at: Moment, st
 
 pub fn EntryRow.is_approved_question(self) -> Bool { @kind is :question and @status is :approved }
 
-pub data EntryIndexes {
-  stop: store.Index<Int>,
-  answered: store.Index<(Int, Int)>,  // every answer, by its listing and its question
-  counts_for: store.Index<Int>,       // the answers that aren't declined, by their question
-}
+pub data EntryIndexes { stop: store.Index<Int> }
 
 pub EntryIndexes is store.Indexes<Int, EntryRow> {
-  fn add_keys(edit self, _id: Int, entry: EntryRow) {
-    @stop.add(entry.stop)
-    if entry.kind is :answer(question) {
-      @answered.add((entry.village, question))
-      if entry.status is not :declined(_) { @counts_for.add(question) }
-    }
-  }
+  fn add_keys(edit self, _id: Int, entry: EntryRow) { @stop.add(entry.stop) }
 }
 
 // This is saved under the id of each joined question, apart from the first of its group. That's the

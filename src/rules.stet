@@ -72,6 +72,24 @@ fn has_answered(db: State, village: Int, question: Int) -> Bool {
   })
 }
 
+// Nor does this.
+pub fn offers_respect_groups(before: State, after: State) -> Bool {
+  after.stops.all_changes(before.stops, (_, _, new_stop) => {
+    stop = new_stop else return true
+    groups = stop.questions.map(id => before.group_of(id))
+    Set.of(groups).size == groups.size
+      and groups.all(group => not has_taken_part(before, stop.village, group))
+  })
+}
+
+fn has_taken_part(db: State, village: Int, group: Int) -> Bool {
+  db.entries.all().keys().any(id => {
+    entry = db.entries.get(id) else return false
+    question = if entry.kind is :answer(given_to) { given_to } else { id }
+    db.group_of(question) == group and db.is_same_village(entry.village, village)
+  })
+}
+
 // This does ask offers.stet, whose answer is proved against brief.stet.
 pub fn offers_take_turns(before: State, after: State) -> Bool {
   after.stops.all_changes(before.stops, (_, _, new_stop) => {

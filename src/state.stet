@@ -6,6 +6,7 @@ import server/saved_state
 import server/store
 import ./brief
 import ./links
+import ./reach { Origin }
 import ./roles { Role }
 import ./rows {
   EntryIndexes, EntryRow, JoinIndexes, JoinRow, MergeIndexes, MergeRow, StopIndexes, StopRow,
@@ -125,6 +126,12 @@ pub fn State.is_joined(self, question: Int) -> Bool {
   @joins.has(question) or @joins.count_by(it => it.first, question) > 0
 }
 
+pub fn State.origin_of(self, id: Int) -> Origin {
+  entry = @entries.get(id) else panic("only a saved entry has an origin")
+  question = if entry.kind is :answer(given_to) { given_to } else { id }
+  Origin { group: @group_of(question), stop: entry.stop, village: @kept_listing(entry.village) }
+}
+
 // Only `review.approve` may call this, as main.stet claims.
 pub fn State.record_approval(edit self, entry: Int) {
   @last_approval = Approval { number: @last_approval.number + 1, entry }
@@ -197,6 +204,12 @@ pub State is saved_state.Stored {
       rules.offers_are_fair(before, after),
     )
     proved require kept_offers
+
+    kept_groups = tx.keeps_rule(
+      "a stop gets no two from a group, and none from one that its village is in",
+      rules.offers_respect_groups(before, after),
+    )
+    proved require kept_groups
 
     kept_turns = tx.keeps_rule(
       "a stop gets the three questions whose turn it is",

@@ -158,7 +158,7 @@ test "a stop gets the three questions whose turn it is" {
   before.entries.insert(8, entry_at(2, 2, :answer(2), :waiting))
   expect broken_from(before, :guide, db => db.stops.put(4, stop_at(3, [6, 1, 5]))) is none
 
-  wrong: [List<Int>] = [[], [6, 1], [6, 1, 2], [1, 5, 7], [6, 1, 7], [6, 6, 1], [1, 6, 5]]
+  wrong: [List<Int>] = [[], [6, 1], [6, 1, 2], [1, 5, 7], [6, 1, 7], [1, 6, 5]]
   for questions in wrong {
     expect broken_from(before, :curator, db => db.stops.put(4, stop_at(3, questions)))
       == "a stop gets the three questions whose turn it is"
@@ -270,6 +270,19 @@ test "only approved questions are joined" {
   (id, first) = each((3, 1), (4, 1), (9, 1), (7, 3), (7, 4))
   expect broken_from(before, :curator, db => db.joins.put(id, JoinRow { first })) == rule
   expect broken_from(before, :curator, db => set_status(edit db, each(5, 6), :declined(""))) == rule
+}
+
+test "a stop gets no two from a group, and none from one that its village is in" {
+  rule = "a stop gets no two from a group, and none from one that its village is in"
+  before = with_joins([(5, 2)])
+  expect broken_from(before, :guide, db => db.stops.put(4, stop_at(3, [1, 2, 6]))) is none
+  expect broken_from(before, :guide, db => db.stops.put(4, stop_at(3, [1, 2, 5]))) == rule
+  expect broken_from(before, :curator, db => db.stops.put(4, stop_at(3, [6, 6, 1]))) == rule
+
+  // Village 2 answered question 1, and here it has asked 7.
+  var involved = with_joins([each((5, 1), (7, 5))])
+  involved.entries.put(7, entry_at(2, 2, :question, :approved))
+  expect broken_from(involved, :guide, db => db.stops.put(4, stop_at(2, [2, 5, 6]))) == rule
 }
 
 test "a joined question keeps its wording" {
