@@ -4,34 +4,32 @@ import calls
 import fields
 import time
 import server/backend { User }
+import ../share/entry { Words }
 import ../share/geography { Village }
 import ../share/searching { Search, SearchText }
-import ./access
+import ./access { PublicEntry }
 import ./brief
-import ./journeys { Journey }
+import ./journeys { Journey, Teaser }
 import ./paging { Paging }
 import ./state { State }
 
 pub data Totals { questions: Int, answers: Int, km: Int }
 
-spec fn adds_up(totals: Totals, asked: [Journey]) -> Bool {
+spec fn adds_up(totals: Totals, db: State, village: Int) -> Bool {
+  in_order = journeys.in_travel_order(access.published(db))
+  asked = in_order.filter(it => it.kind is :question and it.village.id == village)
   totals.questions == asked.size
-    and totals.answers == asked.sum(journey => journeys.answer_count(journey))
-    and totals.km == asked.sum(journey => journey.km)
+    and totals.answers
+      == in_order.count(it => asked.any(question => it.kind == :answer(question.id)))
+    and totals.km == journeys.teasers(in_order).filter(it => it.home.id == village).sum(it => it.km)
 }
 
-spec fn journeys_from(db: State, village: Int) -> [Journey] {
-  journeys.all(access.published(db)).filter(it => it.home.id == village)
+fn asked_by(in_order: [PublicEntry], village: Int) -> List<PublicEntry> {
+  in_order.filter(it => it.kind is :question and it.village.id == village)
 }
 
-fn Totals.new(asked: [Journey]) -> Totals {
-  claim adds_up(result, asked)
-
-  Totals {
-    questions: asked.size,
-    answers: asked.sum(it => it.halts.sum(halt => halt.answers.size)),
-    km: asked.sum(it => it.km),
-  }
+fn received_count(in_order: [PublicEntry], asked: [PublicEntry]) -> Int {
+  in_order.count(it => asked.any(question => it.kind == :answer(question.id)))
 }
 
 // ## The whole tour
@@ -41,35 +39,40 @@ pub data Overview {
   totals: Totals,
   route: List<Village>,
   villages: List<Village>,
-  farthest: List<Journey>,
-  unanswered: List<Journey>,
+  farthest: List<Teaser>,
+  unanswered: List<Teaser>,
 }
 
 export query overview(_user: User?, db: State) -> Overview by anyone {
   claim succeeds
     and result.totals.questions == access.published(db).count(it => it.kind is :question)
     and result.totals.answers == access.published(db).count(it => it.kind is :answer(_))
-    and result.totals.km == journeys.all(access.published(db)).sum(it => it.km)
+    and result.totals.km
+      == journeys.teasers(journeys.in_travel_order(access.published(db))).sum(it => it.km)
 
-  published = access.published(db)
-  asked = journeys.all(published)
-  route = Map.of(published.sorted_by(it => it.stop), it => (it.stop, it.village)).values()
+  in_order = journeys.in_travel_order(access.published(db))
+  asked = journeys.teasers(in_order)
+  route = Map.of(in_order, it => (it.stop, it.village)).values()
   Overview {
-    totals: Totals(asked),
+    totals: Totals {
+      questions: asked.size,
+      answers: in_order.count(it => it.kind is :answer(_)),
+      km: asked.sum(it => it.km),
+    },
     route,
     villages: each_once(route),
-    farthest: first_few(asked.filter(it => not it.halts.is_empty()).sorted_by(it => -it.km)),
-    unanswered: first_few(asked.filter(it => it.halts.is_empty()).reversed()),
+    farthest: first_few(asked.filter(it => it.latest is not none).sorted_by(it => -it.km)),
+    unanswered: first_few(asked.filter(it => it.latest is none).reversed()),
   }
 }
 
-fn first_few(asked: [Journey]) -> List<Journey> { asked[..min(3, asked.size)] }
+fn first_few(asked: [Teaser]) -> List<Teaser> { asked[..min(3, asked.size)] }
 
 fn each_once(listed: [Village]) -> List<Village> { Map.of(listed, it => (it.id, it)).values() }
 
 // ## Questions
 
-pub data QuestionPage { journeys: List<Journey>, paging: Paging }
+pub data QuestionPage { journeys: List<Teaser>, paging: Paging }
 
 export query questions(
   _user: User?,
@@ -78,25 +81,29 @@ export query questions(
   page: Int,
 ) -> QuestionPage by anyone {
   wanted = Search(search)
-  found = journeys.all(access.published(db)).filter(it => mentions(it, wanted)).reversed()
+  in_order = journeys.in_travel_order(access.published(db))
+  answers = in_order.filter(it => it.kind is :answer(_) and wanted.is_in(it.words.text))
+  found = in_order.filter(it => it.kind is :question and mentions(it, answers, wanted)).reversed()
   shown = Paging(found.size, page)
-  QuestionPage { journeys: shown.part_of(found), paging: shown }
+  QuestionPage {
+    journeys: shown.part_of(found).map(asked => Teaser(journeys.of(asked, in_order))),
+    paging: shown,
+  }
 }
 
-fn mentions(journey: Journey, search: Search) -> Bool {
-  search.is_in("{journey.question.text} {journey.home.place.name}")
-    or journey.halts.any(halt => halt.answers.any(it => search.is_in(it.text)))
+fn mentions(asked: PublicEntry, answers_found: [PublicEntry], search: Search) -> Bool {
+  search.is_in("{asked.words.text} {asked.village.place.name}")
+    or answers_found.any(it => it.kind == :answer(asked.id))
 }
 
 export query question(_user: User?, db: State, id: Int) -> Journey by anyone {
   claim succeeds
     == (db.entries.row(id) is some(saved) and saved.kind is :question and saved.status is :approved)
-  claim if succeeds {
-    result.id == id and any it in journeys.all(access.published(db)) { identical(it, result) }
-  }
 
-  journeys.all(access.published(db)).first_where(it => it.id == id)
+  in_order = journeys.in_travel_order(access.published(db))
+  asked = in_order.first_where(it => it.id == id and it.kind is :question)
     else fail calls.not_found("That question isn't on the board.")
+  journeys.of(asked, in_order)
 }
 
 // ## Villages
@@ -107,27 +114,37 @@ pub Totals is fields.Fields
 pub VillageLine is fields.Fields
 
 export query villages(_user: User?, db: State) -> List<VillageLine> by anyone {
-  claim succeeds and every line in result { adds_up(line.totals, journeys_from(db, line.id)) }
+  claim succeeds and every line in result { adds_up(line.totals, db, line.id) }
 
   published = access.published(db)
-  asked = journeys.all(published)
-  each_once(published.map(it => it.village)).map(home => VillageLine {
-    id: home.id,
-    name: home.place.name,
-    district: home.place.district,
-    totals: Totals(asked.filter(it => it.home.id == home.id)),
+  in_order = journeys.in_travel_order(published)
+  everyones = journeys.teasers(in_order)
+  each_once(published.map(it => it.village)).map(home => {
+    asked = asked_by(in_order, home.id)
+    VillageLine {
+      id: home.id,
+      name: home.place.name,
+      district: home.place.district,
+      totals: Totals {
+        questions: asked.size,
+        answers: received_count(in_order, asked),
+        km: everyones.filter(it => it.home.id == home.id).sum(it => it.km),
+      },
+    }
   })
 }
 
-// `reached` has the villages that answered its questions, and `answered` the questions that it
-// answered for others.
+// Another village's question, with the answers that this village gave to it.
+pub data Told { key id: Int, question: Words, home: Village, answers: List<Words> }
+
+// `reached` has the villages that answered its questions.
 pub data VillagePage {
   village: Village,
   visits: List<time.Date>,
   totals: Totals,
   asked: List<Journey>,
   reached: List<Village>,
-  answered: List<Journey>,
+  answered: List<Told>,
 }
 
 // A copy's id gets the page of the village that it was merged into.
@@ -140,24 +157,33 @@ export query village(_user: User?, db: State, id: Int) -> VillagePage by anyone 
 
   claim if succeeds {
     result.village.id == brief.kept_listing(db, id)
-      and identical(result.asked, journeys_from(db, result.village.id))
-      and adds_up(result.totals, result.asked)
+      and adds_up(result.totals, db, result.village.id)
   }
 
-  published = access.published(db)
+  in_order = journeys.in_travel_order(access.published(db))
   kept = db.kept_listing(id)
-  own = published.filter(it => it.village.id == kept)
+  own = in_order.filter(it => it.village.id == kept)
   first = own.first() else fail calls.not_found(
     "Nothing from that village is on the board yet. Please look again in a few days."
   )
-  everyones = journeys.all(published)
-  asked = everyones.filter(it => it.home.id == kept)
+  own_questions = asked_by(in_order, kept)
+  asked = own_questions.map(it => journeys.of(it, in_order))
   VillagePage {
     village: first.village,
-    visits: Map.of(own.sorted_by(it => it.stop), it => (it.day, it.day)).values(),
-    totals: Totals(asked),
+    visits: Map.of(own, it => (it.day, it.day)).values(),
+    totals: Totals {
+      questions: asked.size,
+      answers: received_count(in_order, own_questions),
+      km: asked.sum(it => it.km),
+    },
     asked,
     reached: each_once(asked.flat_map(it => it.halts.map(halt => halt.village))),
-    answered: everyones.filter(it => it.halts.any(halt => halt.village.id == kept)),
+    answered: in_order.filter_map(it => told(it, own)),
   }
+}
+
+fn told(asked: PublicEntry, own: [PublicEntry]) -> Told? {
+  answers = own.filter(it => it.kind == :answer(asked.id)).map(it => it.words)
+  if answers.is_empty() { return none }
+  Told { id: asked.id, question: asked.words, home: asked.village, answers }
 }

@@ -5,10 +5,10 @@ import time
 import server/scenarios { anonymous, wait }
 import ../share/entry { Words }
 import ../share/geography { Place, Position, Village }
-import ./board { Overview, Totals, VillageLine, VillagePage }
+import ./board { Overview, Told, Totals, VillageLine, VillagePage }
 import ./entries
 import ./helpers { Crew, said }
-import ./journeys { Halt, Journey }
+import ./journeys { Halt, Journey, LatestAnswer, Teaser }
 import ./main { play }
 import ./villages { place }
 
@@ -90,6 +90,26 @@ fn without_repeats(listed: [Village]) -> List<Village> {
   kept
 }
 
+fn teaser_of(journey: Journey) -> Teaser {
+  Journey { id, question, home, day, halts, km } = journey
+  answers =
+    halts.flat_map(it => it.answers.map(answer => LatestAnswer { village: it.village, answer }))
+  village_count = without_repeats(halts.map(it => it.village)).size
+  Teaser { id, question, home, day, km, village_count, latest: answers.last() }
+}
+
+fn Tour.told_by(self, village: Village) -> List<Told> {
+  given = @visits.filter(it => it.village == village.id).flat_map(visit => @public_at(visit))
+  @journeys()
+    .map(it => Told {
+      id: it.id,
+      question: it.question,
+      home: it.home,
+      answers: given.filter(slip => slip.answers_to == it.id).map(slip => slip.words),
+    })
+    .filter(it => not it.answers.is_empty())
+}
+
 fn Tour.overview(self) -> Overview {
   asked = @journeys()
   route = @public_visits().map(visit => @villages[visit.village - 1])
@@ -101,8 +121,8 @@ fn Tour.overview(self) -> Overview {
     totals: totals_of(asked),
     route,
     villages: without_repeats(route),
-    farthest,
-    unanswered,
+    farthest: farthest.map(teaser_of),
+    unanswered: unanswered.map(teaser_of),
   }
 }
 
@@ -116,7 +136,7 @@ fn Tour.page_of(self, village: Village) -> VillagePage? {
     totals: totals_of(asked),
     asked,
     reached: without_repeats(asked.flat_map(it => it.halts).map(it => it.village)),
-    answered: @journeys().filter(it => it.halts.map(halt => halt.village).has(village)),
+    answered: @told_by(village),
   }
 }
 
@@ -141,7 +161,7 @@ fn Tour.expect_on_board(self) {
   asked = @journeys()
   var newest = asked.reversed()
   newest.truncate(20)
-  expect teacher.send(Server.board.questions("", 1)).journeys == newest
+  expect teacher.send(Server.board.questions("", 1)).journeys == newest.map(teaser_of)
   for slip in @slips {
     if asked.first_where(it => it.id == slip.id) is some(journey) {
       expect teacher.send(Server.board.question(slip.id)) == journey

@@ -93,7 +93,8 @@ pub fn private_rows_change_no_reply(
 pub fn no_query_panics(db: State, user: User?, query: Query) {
   claim never panics except [
     access.public_entry,
-    journeys.all,
+    journeys.of,
+    journeys.teasers,
     journeys.Journey.add_answer,
     geography.km_between,
     prelude.Slice.sum,
@@ -116,5 +117,5 @@ pub fn no_journey_panics(published: [access.PublicEntry]) {
   proved require journeys.has_each_question(published)
   claim never panics except [geography.km_between]
 
-  _ = journeys.all(published)
+  _ = journeys.teasers(journeys.in_travel_order(published))
 }

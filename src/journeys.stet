@@ -16,96 +16,21 @@ pub data Journey {
   km: Int = 0,
 }
 
-// Returns a journey for each question, oldest first. It's inline so that board_proofs.stet can rule
-// out its panics.
-pub inline fn all(published: [PublicEntry]) -> List<Journey> {
-  // Each question has one journey, and there are no others.
-  claim every asked in published {
-    if asked.kind is :question {
-      any journey in result { journey.id == asked.id }
-    }
-  }
-
-  claim every journey in result {
-    any asked in published { starts(asked, journey) }
-  }
-
-  claim every i in 0..result.size {
-    every j in 0..i { result[i].id != result[j].id }
-  }
-
-  // A journey shows just its own answers, in the bus's order, and is as long as its legs.
-  claim if has_each_question(published) {
-    every journey in result {
-      shown_answers(journey.halts) == answers_to(in_travel_order(published), journey.id)
-    }
-  }
-
-  claim every journey in result {
-    is_measured(journey) and halts_where_answered(journey, published)
-  }
-
-  claim every journey in result { journey.km >= 0 }
-
-  // Nothing is lost, or counted twice.
-  claim if has_no_repeats(published) {
-    result.size == published.count(it => it.kind is :question)
-      and result.sum(journey => answer_count(journey))
-        == published.count(it => it.kind is :answer(_))
-  }
-
-  var journeys = Map<Int, Journey>()
-  in_order = in_travel_order(published)
-  for done, it in in_order {
-    invariant every asked in in_order[..done] {
-      if asked.kind is :question { journeys.has(asked.id) }
-    }
-
-    invariant every id, journey in journeys {
-      journey.id == id
-        and is_measured(journey)
-        and halts_where_answered(journey, published)
-        and any asked in published { starts(asked, journey) }
-    }
-
-    invariant if has_each_question(published) {
-      every id, journey in journeys {
-        shown_answers(journey.halts) == answers_to(in_order[..done], id)
-      }
-    }
-
-    invariant every id, _ in journeys {
-      any asked in in_order[..done] { asked.id == id }
-    }
-
-    invariant if has_no_repeats(published) {
-      journeys.size == in_order[..done].count(it => it.kind is :question)
-        and journeys.values().sum(journey => answer_count(journey))
-          == in_order[..done].count(it => it.kind is :answer(_))
-    }
-
-    invariant every _, journey in journeys { 0 <= journey.km <= 1_250 * done }
-
-    match it.kind {
-      :question => journeys[it.id] = Journey {
-        id: it.id,
-        question: it.words,
-        home: it.village,
-        day: it.day,
-      }
-      :answer(question) => {
-        edit journey = journeys.get(question)
-          else panic("a public answer's question is public, and from an earlier stop")
-        journey.add_answer(it)
-      }
-    }
-  }
-
-  journeys.values()
+// What a list shows of a journey. `latest` is none until the question has an answer.
+pub data Teaser {
+  key id: Int,
+  question: Words,
+  home: Village,
+  day: time.Date,
+  km: Int,
+  village_count: Int,
+  latest: LatestAnswer?,
 }
 
+pub data LatestAnswer { village: Village, answer: Words }
+
 // Answers may be typed up late, so it's their stops that give the order of travel.
-fn in_travel_order(published: [PublicEntry]) -> List<PublicEntry> {
+pub fn in_travel_order(published: [PublicEntry]) -> List<PublicEntry> {
   claim is_permutation(result, published)
   claim every i in 0..result.size {
     every j in 0..i { result[j].stop <= result[i].stop }
@@ -114,9 +39,45 @@ fn in_travel_order(published: [PublicEntry]) -> List<PublicEntry> {
   published.sorted_by(it => (it.stop, it.id))
 }
 
+// Returns a question's journey. It's inline so that board_proofs.stet can rule out its panics.
+pub inline fn of(asked: PublicEntry, in_order: [PublicEntry]) -> Journey {
+  claim starts(asked, result) and is_measured(result) and result.km >= 0
+  claim shown_answers(result.halts) == answers_to(in_order, asked.id)
+  claim halts_where_answered(result, in_order)
+
+  var journey = Journey { id: asked.id, question: asked.words, home: asked.village, day: asked.day }
+  for it in in_order {
+    if it.kind == :answer(asked.id) { journey.add_answer(it) }
+  }
+
+  journey
+}
+
+// Returns a teaser for each question, oldest first. It holds only one whole journey at a time.
+pub inline fn teasers(in_order: [PublicEntry]) -> List<Teaser> {
+  by_question = in_order.group_by(it => if it.kind is :answer(question) { question } else { it.id })
+  in_order.filter(it => it.kind is :question).map(asked => Teaser(of(asked, by_question[asked.id])))
+}
+
+pub fn Teaser.new(journey: Journey) -> Teaser {
+  Teaser {
+    id: journey.id,
+    question: journey.question,
+    home: journey.home,
+    day: journey.day,
+    km: journey.km,
+    village_count: Set.of(journey.halts.map(it => it.village.id)).size,
+    latest: latest_answer(journey),
+  }
+}
+
+fn latest_answer(journey: Journey) -> LatestAnswer? {
+  halt = try journey.halts.last()
+  LatestAnswer { village: halt.village, answer: try halt.answers.last() }
+}
+
 inline fn Journey.add_answer(edit self, answer: PublicEntry) {
   claim if is_measured(old self) { is_measured(self) }
-  claim answer_count(self) == answer_count(old self) + 1
   claim every halt in @halts {
     is_at(halt, answer) or any earlier in old @halts {
       identical(earlier.village, halt.village) and earlier.day == halt.day
@@ -151,14 +112,6 @@ pub spec fn has_each_question(published: [PublicEntry]) -> Bool {
     }
   }
 }
-
-pub spec fn has_no_repeats(published: [PublicEntry]) -> Bool {
-  every i in 0..published.size {
-    every j in 0..i { published[i].id != published[j].id }
-  }
-}
-
-pub spec fn answer_count(journey: Journey) -> Int { journey.halts.sum(halt => halt.answers.size) }
 
 // Each leg starts where the one before it ended, and ends at another village that answered.
 spec fn is_measured(journey: Journey) -> Bool {

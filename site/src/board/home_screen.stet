@@ -2,7 +2,7 @@
 import locale
 import extra/zoomable { Zoomable }
 import /src/board { Overview }
-import /src/journeys { Journey }
+import /src/journeys { Teaser }
 import ../map/frame
 import ../map/sketch_map { SketchMap }
 import ../say { say }
@@ -50,7 +50,7 @@ view TourMap(tour: Overview) {
   </Zoomable>
 }
 
-view Shelf(heading: Str, journeys: [Journey], ...section) {
+view Shelf(heading: Str, journeys: [Teaser], ...section) {
   if not journeys.is_empty() {
     <section ...>
       <h2>{heading}</h2>

@@ -1,9 +1,10 @@
 // The ways that the board shows a question's journey.
 import locale
+import time
 import extra/zoomable { Zoomable }
 import /share/entry { Words }
 import /share/geography { Position, Village }
-import /src/journeys { Halt, Journey }
+import /src/journeys { Halt, Journey, Teaser }
 import ../map/frame { Frame }
 import ../map/sketch_map { Marker, SketchMap }
 import ../say { say }
@@ -11,7 +12,13 @@ import ../say { say }
 // A question with every answer to it.
 pub view JourneyCard(journey: Journey) {
   <article class="card stack postcard">
-    <Question journey={journey}/>
+    <Question
+      id={journey.id}
+      words={journey.question}
+      home={journey.home}
+      day={journey.day}
+      km={journey.halts.last().map(_ => journey.km)}
+    />
     if journey.halts.is_empty() {
       <p class="muted">{say(:riding)}</p>
     } else {
@@ -23,34 +30,35 @@ pub view JourneyCard(journey: Journey) {
 }
 
 // A question with just its latest answer.
-pub view JourneyTeaser(journey: Journey) {
+pub view JourneyTeaser(journey: Teaser) {
   <article class="card stack postcard">
-    <Question journey={journey}/>
-    if journey.halts.last() is some(halt) {
-      if halt.answers.last() is some(answer) {
-        <p class="said excerpt"><b>"{halt.village.place.name}: "</b>{answer.text}</p>
-      }
-      <a class="last" href="/questions/{journey.id}">
-        {say(:answered_by(reached_by(journey).size))}
-      </a>
+    <Question
+      id={journey.id}
+      words={journey.question}
+      home={journey.home}
+      day={journey.day}
+      km={journey.latest.map(_ => journey.km)}
+    />
+    if journey.latest is some(latest) {
+      <p class="said excerpt"><b>"{latest.village.place.name}: "</b>{latest.answer.text}</p>
+      <a class="last" href="/questions/{journey.id}">{say(:answered_by(journey.village_count))}</a>
     } else {
       <p class="muted last">{say(:riding)}</p>
     }
   </article>
 }
 
-view Question(journey: Journey) {
+// `km` is none until the question has an answer.
+view Question(id: Int, words: Words, home: Village, day: time.Date, km: Int?) {
   <div class="stack heading">
     <div class="row">
-      <a class="eyebrow grow" href="/villages/{journey.home.id}">
-        {say(:asks(journey.home.place.name))}
-      </a>
-      if not journey.halts.is_empty() { <span class="milestone">{say(:km(journey.km))}</span> }
+      <a class="eyebrow grow" href="/villages/{home.id}">{say(:asks(home.place.name))}</a>
+      if km is some(traveled) { <span class="milestone">{say(:km(traveled))}</span> }
     </div>
-    <h3 class="question"><a href="/questions/{journey.id}">{journey.question.text}</a></h3>
+    <h3 class="question"><a href="/questions/{id}">{words.text}</a></h3>
     <small class="muted">
-      if not journey.question.speaker.is_blank() { "{journey.question.speaker} · " }
-      {locale.date(journey.day)}
+      if not words.speaker.is_blank() { "{words.speaker} · " }
+      {locale.date(day)}
     </small>
   </div>
 }

@@ -105,13 +105,12 @@ view AnswersGiven(shown: VillagePage) {
   <section id="answered">
     <h2>{say(:told(shown.village.place.name))}</h2>
     <div class="cards">
-      for journey in shown.answered {
+      for told in shown.answered {
         <article class="card stack" style.--gap="0.4rem">
-          <p class="eyebrow">{say(:asks(journey.home.place.name))}</p>
-          <h3 class="question">{journey.question.text}</h3>
-          own = journey.halts.filter(it => it.village.id == shown.village.id)
-          for i, answer in own.flat_map(it => it.answers) key i { <Answer words={answer}/> }
-          <a class="screen-only" href="/questions/{journey.id}">{say(:follow)}</a>
+          <p class="eyebrow">{say(:asks(told.home.place.name))}</p>
+          <h3 class="question">{told.question.text}</h3>
+          for i, answer in told.answers key i { <Answer words={answer}/> }
+          <a class="screen-only" href="/questions/{told.id}">{say(:follow)}</a>
         </article>
       }
     </div>
