@@ -9,6 +9,7 @@ import ../share/geography { Place, Village }
 import ./brief
 import ./journeys
 import ./links
+import ./reach { Origin }
 import ./roles
 import ./rows { EntryRow, Kind, StopRow, WordsRow }
 import ./state { State }
@@ -73,13 +74,23 @@ pub fn entry(db: State, user: User, id: Int, action: EntryAction) -> EntryRow {
 
 // ## The public
 
+// An answer has its question's `group`.
 pub data PublicEntry {
   id: Int,
   kind: Kind,
+  group: Int,
   words: Words,
   village: Village,
   stop: Int,
   day: time.Date,
+}
+
+pub fn PublicEntry.reaches(self, asked: PublicEntry) -> Bool {
+  @kind is :answer(_) and reach.reaches(@origin(), asked.origin())
+}
+
+fn PublicEntry.origin(self) -> Origin {
+  Origin { group: @group, stop: @stop, village: @village.id }
 }
 
 // Returns all that the public may see, in the order that it was typed in.
@@ -127,6 +138,7 @@ pub spec fn is_as_saved(db: State, shown: PublicEntry) -> Bool {
     and identical(shown, PublicEntry {
       id: shown.id,
       kind: saved.kind,
+      group: brief.group_of(db, if saved.kind is :answer(question) { question } else { shown.id }),
       words: unsealed(stored),
       village: Village {
         id: brief.kept_listing(db, saved.village),
@@ -156,6 +168,7 @@ pub inline fn public_entry(db: State, id: Int) -> PublicEntry? {
   PublicEntry {
     id,
     kind: saved.kind,
+    group: db.origin_of(id).group,
     words: unsealed(db.words.get(id) else panic("an approved entry keeps its words")),
     village: Village { id: kept, place: home.place() },
     stop: saved.stop,

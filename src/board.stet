@@ -19,8 +19,7 @@ spec fn adds_up(totals: Totals, db: State, village: Int) -> Bool {
   in_order = journeys.in_travel_order(access.published(db))
   asked = in_order.filter(it => it.kind is :question and it.village.id == village)
   totals.questions == asked.size
-    and totals.answers
-      == in_order.count(it => asked.any(question => it.kind == :answer(question.id)))
+    and totals.answers == in_order.count(it => asked.any(question => it.reaches(question)))
     and totals.km == journeys.teasers(in_order).filter(it => it.home.id == village).sum(it => it.km)
 }
 
@@ -28,8 +27,9 @@ fn asked_by(in_order: [PublicEntry], village: Int) -> List<PublicEntry> {
   in_order.filter(it => it.kind is :question and it.village.id == village)
 }
 
+// An answer counts once, even if it reaches several of these questions.
 fn received_count(in_order: [PublicEntry], asked: [PublicEntry]) -> Int {
-  in_order.count(it => asked.any(question => it.kind == :answer(question.id)))
+  in_order.count(it => asked.any(question => it.reaches(question)))
 }
 
 // ## The whole tour
@@ -93,17 +93,26 @@ export query questions(
 
 fn mentions(asked: PublicEntry, answers_found: [PublicEntry], search: Search) -> Bool {
   search.is_in("{asked.words.text} {asked.village.place.name}")
-    or answers_found.any(it => it.kind == :answer(asked.id))
+    or answers_found.any(it => it.reaches(asked))
 }
 
-export query question(_user: User?, db: State, id: Int) -> Journey by anyone {
+pub data JoinedQuestion { key id: Int, text: Text, home: Village }
+
+// `joined` has the rest of the question's group, oldest first.
+pub data QuestionDetail { journey: Journey, joined: List<JoinedQuestion> }
+
+export query question(_user: User?, db: State, id: Int) -> QuestionDetail by anyone {
   claim succeeds
     == (db.entries.row(id) is some(saved) and saved.kind is :question and saved.status is :approved)
 
   in_order = journeys.in_travel_order(access.published(db))
   asked = in_order.first_where(it => it.id == id and it.kind is :question)
     else fail calls.not_found("That question isn't on the board.")
-  journeys.of(asked, in_order)
+  others = in_order.filter(it => it.kind is :question and it.group == asked.group and it.id != id)
+  QuestionDetail {
+    journey: journeys.of(asked, in_order),
+    joined: others.map(it => JoinedQuestion { id: it.id, text: it.words.text, home: it.village }),
+  }
 }
 
 // ## Villages

@@ -44,7 +44,7 @@ fn open_next_day(crew: Crew, village: Int) -> Int {
 test "a journey follows the bus, and not the order of typing" {
   play(() => {
     _ = small_tour()
-    journey = anonymous().send(Server.board.question(1))
+    journey = anonymous().send(Server.board.question(1)).journey
     expect journey.halts.map(it => "{it.village.place.name} {it.leg_km} {it.answers.size}")
       == ["Osian 219 2", "Bagru 262 1", "Molela 277 1"]
     expect journey.km == 758
@@ -68,7 +68,7 @@ test "taking a question down hides its answers, until it's approved again" {
       == Totals { questions: 2, answers: 1, km: 219 }
     expect anonymous().send(Server.board.village(bagru)) fails e and e.kind is :not_found
     crew.approve(1)
-    expect anonymous().send(Server.board.question(1)).km == 758
+    expect anonymous().send(Server.board.question(1)).journey.km == 758
   })
 }
 

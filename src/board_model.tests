@@ -5,10 +5,10 @@ import time
 import server/scenarios { anonymous, wait }
 import ../share/entry { Words }
 import ../share/geography { Place, Position, Village }
-import ./board { Overview, Told, Totals, VillageLine, VillagePage }
+import ./board { JoinedQuestion, Overview, QuestionDetail, Told, Totals, VillageLine, VillagePage }
 import ./entries
 import ./helpers { Crew, said }
-import ./journeys { Halt, Journey, LatestAnswer, Teaser }
+import ./journeys { Answer, Halt, Journey, LatestAnswer, Teaser }
 import ./main { play }
 import ./villages { place }
 
@@ -26,7 +26,16 @@ data Slip {
 }
 
 // A merge moves the copy's visits to the kept village, and puts that in its place in `villages`.
-data Tour { villages: List<Village>, visits: List<Visit> = [], slips: List<Slip> = [] }
+data Tour {
+  villages: List<Village>,
+  visits: List<Visit> = [],
+  slips: List<Slip> = [],
+  groups: List<List<Int>> = [],
+}
+
+fn Tour.group_with(self, question: Int) -> List<Int> {
+  @groups.first_where(it => it.has(question)) else [question]
+}
 
 fn Tour.is_asked_by(self, question: Int, village: Int) -> Bool {
   stop = @slips.first_where(it => it.id == question)?.stop
@@ -45,11 +54,20 @@ fn Tour.public_at(self, visit: Visit) -> List<Slip> {
 
 fn Tour.public_visits(self) -> List<Visit> { @visits.filter(it => not @public_at(it).is_empty()) }
 
+fn Tour.reaching(self, question: Int, start: Int, visit: Visit) -> List<Slip> {
+  is_further_on = start < visit.id and not @is_asked_by(question, visit.village)
+  @public_at(visit).filter(it => {
+    given_to = it.answers_to else return false
+    given_to == question or (@group_with(question).has(given_to) and is_further_on)
+  })
+}
+
 fn Tour.journey(self, asked: Slip, start: Visit) -> Journey {
   home = @villages[start.village - 1]
   var halts = List<Halt>(), position = home.place.position
   for visit in @visits {
-    answers = @public_at(visit).filter(it => it.answers_to == asked.id).map(it => it.words)
+    answers = @reaching(asked.id, asked.stop, visit)
+      .map(it => Answer { words: it.words, given_to: it.answers_to else panic("it's an answer") })
     if answers.is_empty() { continue }
     village = @villages[visit.village - 1]
     if halts.last()?.village == village {
@@ -72,12 +90,13 @@ fn Tour.journeys(self) -> List<Journey> {
   })
 }
 
-fn totals_of(asked: [Journey]) -> Totals {
-  halts = asked.flat_map(it => it.halts)
+fn Tour.totals_of(self, asked: [Journey]) -> Totals {
+  questions = @slips.filter(slip => asked.any(it => it.id == slip.id))
+  received = questions.flat_map(it => @visits.flat_map(visit => @reaching(it.id, it.stop, visit)))
   Totals {
     questions: asked.size,
-    answers: halts.flat_map(it => it.answers).size,
-    km: halts.sum(it => it.leg_km),
+    answers: Set.of(received.map(it => it.id)).size,
+    km: asked.flat_map(it => it.halts).sum(it => it.leg_km),
   }
 }
 
@@ -118,7 +137,7 @@ fn Tour.overview(self) -> Overview {
   farthest.truncate(3)
   unanswered.truncate(3)
   Overview {
-    totals: totals_of(asked),
+    totals: @totals_of(asked),
     route,
     villages: without_repeats(route),
     farthest: farthest.map(teaser_of),
@@ -133,7 +152,7 @@ fn Tour.page_of(self, village: Village) -> VillagePage? {
   VillagePage {
     village,
     visits,
-    totals: totals_of(asked),
+    totals: @totals_of(asked),
     asked,
     reached: without_repeats(asked.flat_map(it => it.halts).map(it => it.village)),
     answered: @told_by(village),
@@ -164,7 +183,10 @@ fn Tour.expect_on_board(self) {
   expect teacher.send(Server.board.questions("", 1)).journeys == newest.map(teaser_of)
   for slip in @slips {
     if asked.first_where(it => it.id == slip.id) is some(journey) {
-      expect teacher.send(Server.board.question(slip.id)) == journey
+      joined = asked
+        .filter(it => it.id != slip.id and @group_with(slip.id).has(it.id))
+        .map(it => JoinedQuestion { id: it.id, text: it.question.text, home: it.home })
+      expect teacher.send(Server.board.question(slip.id)) == QuestionDetail { journey, joined }
     } else {
       expect teacher.send(Server.board.question(slip.id)) fails e and e.kind is :not_found
     }
@@ -206,6 +228,26 @@ fn Tour.decide(edit self, crew: Crew, at: Int, is_approved: Bool = false) {
   edit slip = @slips[at]
   if is_approved { crew.approve(slip.id) } else { crew.decline(slip.id) }
   (slip.is_approved, slip.is_decided) = (is_approved, true)
+  if not is_approved { @separate(@slips[at].id) }
+}
+
+fn Tour.separate(edit self, question: Int) {
+  for edit group in @groups { group.retain(id => id != question) }
+}
+
+// Joins two approved questions, or separates one if they're together already.
+fn Tour.regroup(edit self, crew: Crew, edit dice: random.Rng) {
+  approved = @slips.filter(it => it.answers_to is none and it.is_approved).map(it => it.id)
+  if approved.size < 2 { return }
+  (a, b) = (approved[dice.below(approved.size)], approved[dice.below(approved.size)])
+  if not @group_with(a).has(b) {
+    crew.join(a, b)
+    joined = @group_with(a) + @group_with(b)
+    @groups = @groups.filter(it => not it.has(a) and not it.has(b)) + [joined]
+  } else if a != b {
+    crew.separate(a)
+    @separate(a)
+  }
 }
 
 fn Tour.tidy_up(edit self, crew: Crew, edit dice: random.Rng) {
@@ -260,10 +302,12 @@ test "after each stop of any tour, the board shows what the model does" (seed: u
     listed = crew.guide.send(Server.villages.list())
     var tour = Tour { villages: listed.map(it => Village { id: it.id, place: it.place }) }
     tour.expect_on_board()
+    has_joins = each(false, true)
     for stops_made in 0..8 {
       tour.drive_to(crew, dice.below(6) + 1)
       for _ in 0..min(2 + stops_made, 6) { tour.type_in(crew, edit dice) }
       for _ in 0..dice.below(3) { tour.tidy_up(crew, edit dice) }
+      if has_joins and stops_made >= 2 { tour.regroup(crew, edit dice) }
       if stops_made >= 4 and dice.below(2) == 0 { tour.merge(crew, edit dice) }
       tour.expect_on_board()
     }

@@ -5,9 +5,9 @@ import server/store
 import ../share/geography
 import ../share/searching { SearchText }
 import ./access
-import ./board { Overview, QuestionPage, VillageLine, VillagePage }
+import ./board { Overview, QuestionDetail, QuestionPage, VillageLine, VillagePage }
 import ./brief
-import ./journeys { Journey }
+import ./journeys
 import ./links
 import ./state { State }
 
@@ -22,7 +22,7 @@ pub type Query =
 type Reply =
   | overview(Overview)
   | questions(QuestionPage)
-  | question(Journey)
+  | question(QuestionDetail)
   | villages(List<VillageLine>)
   | village(VillagePage)
 

@@ -45,7 +45,7 @@ pub fn joined_tour() -> Crew {
   crew
 }
 
-fn open_next_day(crew: Crew, village: Int) -> Int {
+pub fn open_next_day(crew: Crew, village: Int) -> Int {
   wait(24h)
   crew.open(village)
 }
@@ -221,7 +221,7 @@ test "a question that's joined as it's taken down ends up in no group" {
 
 // ## What a stop gets
 
-fn up_next(crew: Crew) -> List<Int> { crew.guide.send(Server.line.list()).map(it => it.id) }
+pub fn up_next(crew: Crew) -> List<Int> { crew.guide.send(Server.line.list()).map(it => it.id) }
 
 test "each question keeps its place in line, and counts the answers that reach it" {
   play(() => {

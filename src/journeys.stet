@@ -3,9 +3,13 @@ import time
 import ../share/entry { Words }
 import ../share/geography { Village }
 import ./access { PublicEntry }
+import ./rows { Kind }
+
+// `given_to` is the journey's own question, or another member of its group.
+pub data Answer { words: Words, given_to: Int }
 
 // A village that answered. `leg_km` is how far it is from the one before it on the journey.
-pub data Halt { village: Village, day: time.Date, leg_km: Int, answers: List<Words> }
+pub data Halt { village: Village, day: time.Date, leg_km: Int, answers: List<Answer> }
 
 pub data Journey {
   key id: Int,
@@ -27,7 +31,7 @@ pub data Teaser {
   latest: LatestAnswer?,
 }
 
-pub data LatestAnswer { village: Village, answer: Words }
+pub data LatestAnswer { village: Village, answer: Answer }
 
 // Answers may be typed up late, so it's their stops that give the order of travel.
 pub fn in_travel_order(published: [PublicEntry]) -> List<PublicEntry> {
@@ -42,12 +46,12 @@ pub fn in_travel_order(published: [PublicEntry]) -> List<PublicEntry> {
 // Returns a question's journey. It's inline so that board_proofs.stet can rule out its panics.
 pub inline fn of(asked: PublicEntry, in_order: [PublicEntry]) -> Journey {
   claim starts(asked, result) and is_measured(result) and result.km >= 0
-  claim shown_answers(result.halts) == answers_to(in_order, asked.id)
-  claim halts_where_answered(result, in_order)
+  claim shown_answers(result.halts) == answers_reaching(in_order, asked)
+  claim halts_where_answered(result, asked, in_order)
 
   var journey = Journey { id: asked.id, question: asked.words, home: asked.village, day: asked.day }
   for it in in_order {
-    if it.kind == :answer(asked.id) { journey.add_answer(it) }
+    if it.kind is :answer(given_to) and it.reaches(asked) { journey.add_answer(it, given_to) }
   }
 
   journey
@@ -55,8 +59,8 @@ pub inline fn of(asked: PublicEntry, in_order: [PublicEntry]) -> Journey {
 
 // Returns a teaser for each question, oldest first. It holds only one whole journey at a time.
 pub inline fn teasers(in_order: [PublicEntry]) -> List<Teaser> {
-  by_question = in_order.group_by(it => if it.kind is :answer(question) { question } else { it.id })
-  in_order.filter(it => it.kind is :question).map(asked => Teaser(of(asked, by_question[asked.id])))
+  by_group = in_order.group_by(it => it.group)
+  in_order.filter(it => it.kind is :question).map(asked => Teaser(of(asked, by_group[asked.group])))
 }
 
 pub fn Teaser.new(journey: Journey) -> Teaser {
@@ -76,7 +80,7 @@ fn latest_answer(journey: Journey) -> LatestAnswer? {
   LatestAnswer { village: halt.village, answer: try halt.answers.last() }
 }
 
-inline fn Journey.add_answer(edit self, answer: PublicEntry) {
+inline fn Journey.add_answer(edit self, answer: PublicEntry, given_to: Int) {
   claim if is_measured(old self) { is_measured(self) }
   claim every halt in @halts {
     is_at(halt, answer) or any earlier in old @halts {
@@ -85,7 +89,8 @@ inline fn Journey.add_answer(edit self, answer: PublicEntry) {
   }
 
   claim old @km <= @km <= old @km + 1_250
-  claim shown_answers(@halts) == shown_answers(old @halts) + [(answer.village.id, answer.words)]
+  claim shown_answers(@halts)
+    == shown_answers(old @halts) + [(answer.village.id, answer.words, :answer(given_to))]
 
   from = copy (@halts.last()?.village else @home)
   if from.id != answer.village.id {
@@ -94,7 +99,7 @@ inline fn Journey.add_answer(edit self, answer: PublicEntry) {
     @km += leg_km
   }
 
-  @halts[@halts.size - 1].answers.push(answer.words)
+  @halts[@halts.size - 1].answers.push(Answer { words: answer.words, given_to })
 }
 
 // ## What the claims mean
@@ -131,9 +136,13 @@ spec fn starts(asked: PublicEntry, journey: Journey) -> Bool {
     and asked.day == journey.day
 }
 
-spec fn halts_where_answered(journey: Journey, published: [PublicEntry]) -> Bool {
+spec fn halts_where_answered(
+  journey: Journey,
+  asked: PublicEntry,
+  published: [PublicEntry],
+) -> Bool {
   every halt in journey.halts {
-    any answer in published { answer.kind == :answer(journey.id) and is_at(halt, answer) }
+    any answer in published { answer.reaches(asked) and is_at(halt, answer) }
   }
 }
 
@@ -141,11 +150,13 @@ spec fn is_at(halt: Halt, answer: PublicEntry) -> Bool {
   identical(halt.village, answer.village) and halt.day == answer.day
 }
 
-// Returns each answer that a journey shows, with the village that it's shown under.
-spec fn shown_answers(halts: [Halt]) -> [(Int, Words)] {
-  halts.flat_map(halt => halt.answers.map(words => (halt.village.id, words)))
+// Returns each answer that a journey shows, with its village and the question that it was given to.
+spec fn shown_answers(halts: [Halt]) -> [(Int, Words, Kind)] {
+  halts.flat_map(
+    halt => halt.answers.map(it => (halt.village.id, it.words, Kind.answer(it.given_to)))
+  )
 }
 
-spec fn answers_to(entries: [PublicEntry], question: Int) -> [(Int, Words)] {
-  entries.filter(it => it.kind == :answer(question)).map(it => (it.village.id, it.words))
+spec fn answers_reaching(entries: [PublicEntry], asked: PublicEntry) -> [(Int, Words, Kind)] {
+  entries.filter(it => it.reaches(asked)).map(it => (it.village.id, it.words, it.kind))
 }

@@ -231,7 +231,7 @@ fn figures() -> [Int; 4] {
 }
 
 fn legs(question: Int) -> List<Text> {
-  halts = anonymous().send(Server.board.question(question)).halts
+  halts = anonymous().send(Server.board.question(question)).journey.halts
   halts.map(it => "{it.village.place.name} {it.leg_km}")
 }
 

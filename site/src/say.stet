@@ -32,6 +32,9 @@ pub table Say               | text: Literal? {
   asks(name: Text)          | `{name} asks`
   question_from(name: Text) | `A question from {name}`
   riding                    | `Riding the bus, and waiting for its first answer.`
+  given_to_another          | `Given to a question that asks the same thing`
+  joined                    | `Questions that ask the same thing`
+  joined_hint               | `Their pages may have earlier answers too.`
   follow                    | `Follow its journey`
   answered_by(count: Int)   | `{count, plural, one {# village has} other {# villages have}} answered`
   in_district(name: Text)   | `{name} district`

@@ -23,7 +23,7 @@ pub view JourneyCard(journey: Journey) {
       <p class="muted">{say(:riding)}</p>
     } else {
       <ol class="bare road">
-        for i, halt in journey.halts key i { <HaltItem halt={halt}/> }
+        for i, halt in journey.halts key i { <HaltItem halt={halt} question={journey.id}/> }
       </ol>
     }
   </article>
@@ -40,7 +40,8 @@ pub view JourneyTeaser(journey: Teaser) {
       km={journey.latest.map(_ => journey.km)}
     />
     if journey.latest is some(latest) {
-      <p class="said excerpt"><b>"{latest.village.place.name}: "</b>{latest.answer.text}</p>
+      <p class="said excerpt"><b>"{latest.village.place.name}: "</b>{latest.answer.words.text}</p>
+      if latest.answer.given_to != journey.id { <GivenTo question={latest.answer.given_to}/> }
       <a class="last" href="/questions/{journey.id}">{say(:answered_by(journey.village_count))}</a>
     } else {
       <p class="muted last">{say(:riding)}</p>
@@ -63,14 +64,21 @@ view Question(id: Int, words: Words, home: Village, day: time.Date, km: Int?) {
   </div>
 }
 
-view HaltItem(halt: Halt) {
+view HaltItem(halt: Halt, question: Int) {
   <li>
     <div class="row">
       <a class="halt" href="/villages/{halt.village.id}">{halt.village.place.name}</a>
       <small class="muted leg">"{say(:leg(halt.leg_km))} · {locale.date(halt.day)}"</small>
     </div>
-    for i, answer in halt.answers key i { <Answer words={answer}/> }
+    for i, answer in halt.answers key i {
+      <Answer words={answer.words}/>
+      if answer.given_to != question { <GivenTo question={answer.given_to}/> }
+    }
   </li>
+}
+
+view GivenTo(question: Int) {
+  <small class="given-to"><a href="/questions/{question}">{say(:given_to_another)}</a></small>
 }
 
 pub view Answer(words: Words) {

@@ -1,6 +1,6 @@
 // Every public question, and one question's journey.
 import /share/searching { SearchText }
-import /src/board
+import /src/board { JoinedQuestion }
 import ../pager { Pager }
 import ../say { say }
 import ./board_layout { BoardLayout }
@@ -29,7 +29,8 @@ view QuestionList(edit search: SearchText = "", edit page: Int = 1) at "/questio
 }
 
 view QuestionScreen(id: Int) at "/questions/{id}" in BoardLayout {
-  live journey = await Server.board.question(id)
+  live shown = await Server.board.question(id)
+  live journey = @shown.journey
 
   <title>{@journey.question.text}</title>
   <h1>{say(:question_from(@journey.home.place.name))}</h1>
@@ -37,4 +38,21 @@ view QuestionScreen(id: Int) at "/questions/{id}" in BoardLayout {
     <JourneyCard journey={@journey}/>
     <JourneyMap home={@journey.home} reached={reached_by(@journey)} journeys={[@journey]}/>
   </div>
+  if not @shown.joined.is_empty() { <JoinedQuestions joined={@shown.joined}/> }
+}
+
+view JoinedQuestions(joined: [JoinedQuestion]) {
+  <section id="joined">
+    <hgroup><h2>{say(:joined)}</h2><p>{say(:joined_hint)}</p></hgroup>
+    <div class="cards">
+      for other in joined {
+        <article class="card stack" style.--gap="0.4rem">
+          <a class="eyebrow" href="/villages/{other.home.id}">
+            {say(:asks(other.home.place.name))}
+          </a>
+          <h3 class="question"><a href="/questions/{other.id}">{other.text}</a></h3>
+        </article>
+      }
+    </div>
+  </section>
 }
