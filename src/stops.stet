@@ -8,13 +8,15 @@ import ./brief
 import ./entries { ListedEntry }
 import ./links
 import ./offers
+import ./reach { Origin }
 import ./rows { Kind, StopRow }
 import ./state { State }
 
 pub data Stop { key id: Int, village: Village, day: time.Date }
 
-// `answers` are those that were given at this stop.
-pub data Offer { question: ListedEntry, asked_at: Stop, answers: List<ListedEntry> }
+// `answers` are those that were given at this stop. `also_reaches` has the villages that one would
+// reach, apart from the one that asked.
+pub data Offer { question: ListedEntry, asked_at: Stop, answers: List<ListedEntry>, also_reaches: List<Village> }
 
 pub data StopDetail {
   stop: Stop,
@@ -110,11 +112,21 @@ export query detail(user: User, db: State, id: Int) -> StopDetail {
       question: entries.listed(db, user, question),
       asked_at: described(db, user, access.entry(db, user, question, :read).stop),
       answers: entries_at(db, user, id, :answer(question)),
+      also_reaches: others_reached(db, id, saved.village, question).map(it => access.village(db, user, it)),
     }),
     own_questions: entries_at(db, user, id, :question),
     return_visit: if latest == id { none } else { latest },
     is_newest: id == db.stops.size(),
   }
+}
+
+fn others_reached(db: State, stop: Int, village: Int, question: Int) -> List<Int> {
+  asked = db.origin_of(question)
+  answer = Origin { group: asked.group, stop, village: db.kept_listing(village) }
+  if answer.village == asked.village { return [] }  // The answer would be set aside.
+
+  reached = db.members_with(question).map(id => db.origin_of(id)).filter(it => reach.reaches(answer, it))
+  Map.of(reached, it => (it.village, it)).keys().filter(it => it != asked.village)
 }
 
 pub fn described(db: State, user: User, id: Int) -> Stop {

@@ -83,6 +83,10 @@ view OfferCard(offer: Offer, stop: Stop, is_open: Bool, ...article) {
       }
     </div>
     <h3 class="question">{@question.words.text}</h3>
+    if not offer.also_reaches.is_empty() {
+      names = offer.also_reaches.map(it => "{it.place.name} ({it.place.district})")
+      <p class="said muted also-reaches">"An answer here also reaches {names.join(", ")}."</p>
+    }
     if not offer.answers.is_empty() {
       <ul class="bare stack">
         for answer in offer.answers key answer.entry.id { <RecordedEntry listed={answer}/> }
