@@ -1,8 +1,8 @@
 // What the crew see of joined questions. `water_tour` says who asked and answered what.
-import test_tabs { BrowserTab, css }
+import test_tabs { BrowserTab, css, role }
 import server/scenarios { wait }
-import ./helpers { bagru, khuri, molela, osian }
-import ./joining { f, g, joined_tour, open_next_day, s, w1, w2, w3, water_tour }
+import ./helpers { Crew, bagru, khuri, molela, said }
+import ./joining { correct, f, g, groups_of, joined_tour, open_next_day, s, w1, w2, w3, water_tour }
 import ./main { play }
 
 with scenarios, test_tabs
@@ -72,5 +72,102 @@ test "Up next shows which questions are joined, and can show one group alone" {
     for id in [f, w1] { crew.separate(id) }
     wait(5s)
     expect tab.count(css("tbody tr")) == 6
+  })
+}
+
+// ## Joining and separating
+
+const search_box = "Question that asks the same thing"
+
+fn found(tab: BrowserTab, typed: Str) -> List<Text> {
+  tab.type(search_box, typed)
+  tab.texts(css("[role=option]"))
+}
+
+fn about_to_join_w3_with_w2(crew: Crew, address: Str) -> BrowserTab {
+  tab = crew.curator.open_tab(address)
+  tab.click("Join W3?")
+  expect found(tab, "w2") == ["Osian, Jodhpur: W2?"]
+  tab.click(role(:option, "Osian, Jodhpur: W2?"))
+  tab.click("Continue")
+  tab
+}
+
+const starts: [Str] = ["/crew/line", "/crew/review?tray=approved"]
+
+test "a curator sees every member of both groups, and joins them" {
+  play(() => {
+    crew = water_tour()
+    crew.join(w1, w2)
+    crew.join(w3, g)
+    tab = about_to_join_w3_with_w2(crew, each(starts))
+    expect tab.texts(css(".members li > *")).chunks(2).map(it => it.join(" ")) == [
+      "Bagru, Jaipur asks W3?",
+      "Bagru, Jaipur asks G?",
+      "Khuri, Jaisalmer asks W1?",
+      "Osian, Jodhpur asks W2?",
+    ]
+    expect groups_of(crew) == [[w1, w2], [w3, g]]
+    tab.click("Join them")
+    expect tab.count(css("dialog")) == 0 and groups_of(crew) == [[w1, w2, w3, g]]
+  })
+}
+
+test "the search finds other groups' approved questions, by their words or their village" {
+  play(() => {
+    crew = water_tour()
+    crew.join(w1, w2)
+    crew.approve(crew.ask(3, "घ\u{95c}ा?"))
+    _ = crew.ask(3, "Waiting?")
+    tab = crew.curator.open_tab("/crew/line")
+    tab.click("Join W1?")
+    expect found(tab, "OSIAN ") == ["Osian, Jodhpur: F?"]
+    expect found(tab, "bagru w") == ["Bagru, Jaipur: W3?"]
+    expect found(tab, "घड\u{93c}ा") == ["Bagru, Jaipur: घ\u{95c}ा?"]
+    for typed in ["W1", "W2", "Wells", "Waiting"] { expect found(tab, typed) == [] }
+  })
+}
+
+type Meanwhile = reworded | taken_down | joined
+
+test "a confirmation is refused if another curator changes a question while it's open" {
+  play(() => {
+    crew = water_tour()
+    tab = about_to_join_w3_with_w2(crew, each(starts))
+    match each(Meanwhile.all) {
+      :reworded => correct(crew, w3, said("Rain?"))
+      :taken_down => crew.decline(w3)
+      :joined => crew.join(w2, w1)
+    }
+
+    before = groups_of(crew)
+    wait(5s)
+    tab.click("Join them")
+    expect tab.has_text(css("dialog"), "has changed since") and groups_of(crew) == before
+  })
+}
+
+test "a curator separates a question, and only a joined one has that button" {
+  play(() => {
+    crew = joined_tour()
+    tab = crew.curator.open_tab("/crew/line")
+    expect tab.count(css("button", text: "Separate")) == 3
+    tab.click("Separate W1?")
+    tab.click("Separate it")
+    expect groups_of(crew) == [[w2, w3]] and in_group(tab, 1) == ["W2", "W3"]
+  })
+}
+
+test "only a curator has Join, and only for an approved question" {
+  play(() => {
+    crew = joined_tour()
+    expect crew.guide.open_tab("/crew/line").count(css("tbody button")) == 0
+
+    _ = crew.ask(3, "Waiting?")
+    crew.decline(g)
+    for (tray, count) in [("waiting", 0), ("approved", 5), ("declined", 0)] {
+      tab = crew.curator.open_tab("/crew/review?tray={tray}")
+      expect tab.count(css("button", text: "Join")) == count
+    }
   })
 }

@@ -16,7 +16,12 @@ pub data Stop { key id: Int, village: Village, day: time.Date }
 
 // `answers` are those that were given at this stop. `also_reaches` has the villages that one would
 // reach, apart from the one that asked.
-pub data Offer { question: ListedEntry, asked_at: Stop, answers: List<ListedEntry>, also_reaches: List<Village> }
+pub data Offer {
+  question: ListedEntry,
+  asked_at: Stop,
+  answers: List<ListedEntry>,
+  also_reaches: List<Village>,
+}
 
 pub data StopDetail {
   stop: Stop,
@@ -112,7 +117,8 @@ export query detail(user: User, db: State, id: Int) -> StopDetail {
       question: entries.listed(db, user, question),
       asked_at: described(db, user, access.entry(db, user, question, :read).stop),
       answers: entries_at(db, user, id, :answer(question)),
-      also_reaches: others_reached(db, id, saved.village, question).map(it => access.village(db, user, it)),
+      also_reaches: others_reached(db, id, saved.village, question)
+        .map(it => access.village(db, user, it)),
     }),
     own_questions: entries_at(db, user, id, :question),
     return_visit: if latest == id { none } else { latest },
@@ -125,7 +131,8 @@ fn others_reached(db: State, stop: Int, village: Int, question: Int) -> List<Int
   answer = Origin { group: asked.group, stop, village: db.kept_listing(village) }
   if answer.village == asked.village { return [] }  // The answer would be set aside.
 
-  reached = db.members_with(question).map(id => db.origin_of(id)).filter(it => reach.reaches(answer, it))
+  reached =
+    db.members_with(question).map(id => db.origin_of(id)).filter(it => reach.reaches(answer, it))
   Map.of(reached, it => (it.village, it)).keys().filter(it => it != asked.village)
 }
 

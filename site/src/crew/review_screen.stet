@@ -9,6 +9,7 @@ import /src/review { Submission, Tray }
 import ../layout { CrewLayout, Field }
 import ../pager { Pager }
 import ./entry_views { CuratorsReason, EntryEditor, SetAsideNote }
+import ./join_dialog { JoinDialog }
 
 table tray_name(tray: Tray) -> Str {
   :waiting  => "Waiting"
@@ -22,6 +23,7 @@ view ReviewScreen(
   edit page: Int = 1,
 ) at "/crew/review" in CrewLayout {
   live found = await Server.review.list(@tray, @search, @page)
+  var joining_id: Int? = none
 
   <title>"Review"</title>
   <header>
@@ -59,14 +61,19 @@ view ReviewScreen(
         }
       </p>
     }
-    for submitted in @found.submissions { <SubmissionCard submitted={submitted}/> }
+    for submitted in @found.submissions {
+      <SubmissionCard submitted={submitted} on.join={@joining_id = submitted.id}/>
+    }
     <Pager paging={@found.paging} on.turn={@page = value}/>
   </tabs.Panel>
+  if @joining_id is some(id) {
+    <JoinDialog question={id} on.close={@joining_id = none}/>
+  }
 }
 
 type Step = reading | correcting | declining
 
-view SubmissionCard(submitted: Submission) {
+view SubmissionCard(submitted: Submission, on.join) {
   live entry = submitted.entry
   live text = @entry.words.text
   live decision = calls.deciding_on(submitted)
@@ -93,6 +100,9 @@ view SubmissionCard(submitted: Submission) {
         <button class="ghost" aria-label="Edit {@text}" on.click={@step = :correcting}>
           "Edit"
         </button>
+        if @entry.status is :approved and submitted.question is none {
+          <button class="ghost" aria-label="Join {@text}" on.click={on.join()}>"Join"</button>
+        }
         if @entry.status is not :declined(_) {
           <button class="ghost" aria-label="{@decline} {@text}" on.click={@step = :declining}>
             {@decline}

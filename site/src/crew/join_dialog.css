@@ -1,0 +1,15 @@
+.join-dialog { width: 38rem }
+
+.members {
+  display: grid;
+  gap: 0.75rem;
+  padding: 0.75rem 1rem;
+  border-radius: var(--radius);
+  background: var(--sand);
+}
+
+.members li { display: grid }
+
+/* A question can be too long for one line. */
+.join-dialog :global(.floating-panel) { max-width: min(35rem, 100vw - 2rem) }
+.join-dialog :global([role=option]) { white-space: normal; overflow-wrap: anywhere }

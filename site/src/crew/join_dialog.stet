@@ -1,0 +1,116 @@
+// The dialog in which a curator joins a question with another that asks the same thing.
+import calls
+import widgets/combobox
+import widgets/dialog
+import widgets/toasts
+import /share/searching
+import /src/groups { Join, Member, Side }
+
+pub view JoinDialog(question: Int, on.close) {
+  live listed = Server.groups.list()
+  var other_id: Int? = none
+
+  <dialog.AlertDialog class="join-dialog" aria-label="Join two questions" on.close={on.close()}>
+    if @listed is some(groups) {
+      first = side_of(groups, question)
+      if @other_id is some(other) {
+        <Confirmation join={Join { first, second: side_of(groups, other) }} on.close={on.close()}/>
+      } else {
+        <OtherChoice
+          first={first}
+          others={groups.filter(it => it != first.members).flat_map(it => it)}
+          on.choose={@other_id = value}
+          on.close={on.close()}
+        />
+      }
+    } else {
+      <p class="muted">"Fetching the questions…"</p>
+    }
+  </dialog.AlertDialog>
+}
+
+// It has no members if the question has been taken down.
+fn side_of(groups: [List<Member>], question: Int) -> Side {
+  members = groups.first_where(it => it.any(member => member.id == question))
+  Side { question, members: members else [] }
+}
+
+view OtherChoice(first: Side, others: List<Member>, on.choose: Int, on.close) {
+  var search = ""
+  live searchable = others.map(it => (option_for(it), searching.folded(option_for(it).label)))
+  live words = searching.folded(@search).words().list().map(it => Text(it))
+  live options = @searchable.filter(it => @words.all(word => it.1.contains(word))).map(it => it.0)
+
+  fn choose(other: Int) { on.choose(other) }
+
+  <h2>"Join with another question"</h2>
+
+  // allow(unchecked-edit): It saves nothing.
+  <form on.submit={choose(form)}>
+    <Members side={first}/>
+    <div>
+      <label>
+        "Question that asks the same thing"
+        <combobox.SearchableSelect
+          name="other"
+          required
+          autofocus
+          placeholder="Search its words or village"
+          options={@options}
+          no_options="No other approved question was found."
+          on.search={@search = value}
+        />
+      </label>
+    </div>
+    <footer>
+      <button type="button" on.click={on.close()}>"Cancel"</button>
+      <button class="primary">"Continue"</button>
+    </footer>
+  </form>
+}
+
+fn option_for(member: Member) -> combobox.Option {
+  combobox.Option {
+    value: "{member.id}",
+    label: "{member.village}, {member.district}: {member.text}",
+  }
+}
+
+view Confirmation(join: Join, on.close) {
+  live decision = calls.deciding_on(join)
+
+  <h2>"Join these questions?"</h2>
+  <form
+    on.submit={
+      await Server.groups.join(@decision.seen)
+      toasts.show("The questions are joined.", kind: :success, duration: 2s)
+      await on.close()
+    }
+  >
+    <Members side={join.first}/>
+    <Members side={join.second}/>
+    <p>
+      "An answer to any of them will reach those that other villages asked before it, on the public board too. "
+      "None can be reworded while it's joined. You can separate one under Up next."
+    </p>
+    <footer>
+      <button type="button" autofocus on.click={on.close()}>"Cancel"</button>
+      <button class="primary">"Join them"</button>
+    </footer>
+  </form>
+}
+
+view Members(side: Side) {
+  if side.members.is_empty() {
+    <p class="alert warning">"This question has been taken down, so it can't be joined."</p>
+  } else {
+    <ul class="bare members">
+      for member in side.members {
+        <li>
+          <small class="eyebrow">"{member.village}, {member.district} asks"</small>
+          <b class="said">{member.text}</b>
+        </li>
+      }
+    </ul>
+  }
+}
