@@ -3,6 +3,8 @@
 .heading a:hover, .halt:hover { text-decoration: underline }
 .question a { color: inherit }
 .speaker { display: block }
+.given-to a { color: var(--muted-foreground); font-style: italic }
+.said:has(+ .given-to) { margin-bottom: 0 }
 .last { margin-top: auto; font-size: 0.9rem }
 .excerpt { display: -webkit-box; -webkit-box-orient: vertical; -webkit-line-clamp: 4; overflow: hidden }
 

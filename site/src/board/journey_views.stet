@@ -4,6 +4,7 @@ import time
 import extra/zoomable { Zoomable }
 import /share/entry { Words }
 import /share/geography { Position, Village }
+import /src/board { JoinedQuestion }
 import /src/journeys { Halt, Journey, Teaser }
 import ../map/frame { Frame }
 import ../map/sketch_map { Marker, SketchMap }
@@ -86,6 +87,22 @@ pub view Answer(words: Words) {
     {words.text}
     if not words.speaker.is_blank() { <small class="muted speaker">{words.speaker}</small> }
   </p>
+}
+
+pub view JoinedQuestions(joined: [JoinedQuestion]) {
+  <section id="joined">
+    <hgroup><h2>{say(:joined)}</h2><p>{say(:joined_hint)}</p></hgroup>
+    <div class="cards">
+      for other in joined {
+        <article class="card stack heading">
+          <a class="eyebrow" href="/villages/{other.home.id}">
+            {say(:asks(other.home.place.name))}
+          </a>
+          <h3 class="question"><a href="/questions/{other.id}">{other.text}</a></h3>
+        </article>
+      }
+    </div>
+  </section>
 }
 
 pub view JourneyMap(home: Village, reached: [Village], journeys: [Journey]) {

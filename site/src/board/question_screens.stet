@@ -1,10 +1,10 @@
 // Every public question, and one question's journey.
 import /share/searching { SearchText }
-import /src/board { JoinedQuestion }
+import /src/board
 import ../pager { Pager }
 import ../say { say }
 import ./board_layout { BoardLayout }
-import ./journey_views { JourneyCard, JourneyMap, JourneyTeaser, reached_by }
+import ./journey_views { JoinedQuestions, JourneyCard, JourneyMap, JourneyTeaser, reached_by }
 
 view QuestionList(edit search: SearchText = "", edit page: Int = 1) at "/questions" in BoardLayout {
   live found = await Server.board.questions(@search, @page)
@@ -39,20 +39,4 @@ view QuestionScreen(id: Int) at "/questions/{id}" in BoardLayout {
     <JourneyMap home={@journey.home} reached={reached_by(@journey)} journeys={[@journey]}/>
   </div>
   if not @shown.joined.is_empty() { <JoinedQuestions joined={@shown.joined}/> }
-}
-
-view JoinedQuestions(joined: [JoinedQuestion]) {
-  <section id="joined">
-    <hgroup><h2>{say(:joined)}</h2><p>{say(:joined_hint)}</p></hgroup>
-    <div class="cards">
-      for other in joined {
-        <article class="card stack" style.--gap="0.4rem">
-          <a class="eyebrow" href="/villages/{other.home.id}">
-            {say(:asks(other.home.place.name))}
-          </a>
-          <h3 class="question"><a href="/questions/{other.id}">{other.text}</a></h3>
-        </article>
-      }
-    </div>
-  </section>
 }
