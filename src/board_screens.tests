@@ -1,5 +1,5 @@
 // A teacher with no account reads the board. `small_tour` says how its figures come about.
-import test_tabs { css, open_tab }
+import test_tabs { BrowserTab, becomes_true, css, open_tab }
 import server/scenarios { wait }
 import ./board { small_tour }
 import ./main { play }
@@ -110,5 +110,36 @@ test "a teacher reads their village's page in Hindi, and can switch back" {
     expect tab.texts(css(".milestone")) == ["758 किमी", "481 किमी"]
     tab.click("English")
     expect tab.is_visible("Where Khuri's questions went")
+  })
+}
+
+// Returns the size on the screen, in pixels, of each of the map's names that has this class.
+fn name_sizes(tab: BrowserTab, class: Str) -> List<F64> {
+  scale = tab.bounding_box(css("svg.map")).width / 560.0
+  List.filled_by(tab.count(css("svg text.{class}")), i => {
+    size = tab.attribute(css("svg text:nth-child({i + 1} of .{class})"), "font-size")
+    (size?.to_float() else panic("each name has a size")) * scale
+  })
+}
+
+test "on a phone, every map's names are large enough to read, and none covers another" {
+  set_time_limit(2m)
+  play(() => {
+    tab = small_tour().curator.open_tab("/")
+    tab.resize(390, 800)
+    for (address, villages) in [
+      ("/", 4), ("/villages/1", 4), ("/questions/2", 2), ("/crew/villages", 1),
+    ] {
+      tab.visit(address)
+      if address == "/crew/villages" { tab.click("Edit Khuri") }
+      expect name_sizes(tab, "village").count(it => it >= 12.0) == villages
+      expect name_sizes(tab, "district").min() is some(least) and least >= 10.0
+
+      boxes = tab.bounding_boxes(css("svg.map text"))
+      for i, box in boxes { expect not boxes[..i].any(other => other.overlaps(box)) }
+    }
+
+    tab.resize(1280, 800)
+    expect becomes_true(5s, () => tab.attribute(css("svg .village"), "font-size") == "15")
   })
 }

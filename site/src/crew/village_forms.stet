@@ -136,6 +136,7 @@ view PinMap(edit place: Draft<Place>) {
     aria-label="Where the village is"
     shown={frame.whole_state}
     markers={@pin}
+    margins={106}
     on.click={
       zoom = frame.width / event.width
       tapped = frame.whole_state.position(Point { x: event.x * zoom, y: event.y * zoom })

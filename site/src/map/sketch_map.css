@@ -13,10 +13,9 @@
 .marker.home { fill: var(--primary-text) }
 
 text { text-anchor: middle; dominant-baseline: central; user-select: none }
-.district { font-size: 11px; fill: light-dark(#80694a, #a8967a) }
+.district { fill: light-dark(#80694a, #a8967a) }
 
 .village {
-  font-size: 15px;
   font-weight: 700;
   fill: var(--foreground);
   stroke: var(--sand);
