@@ -1,38 +1,12 @@
-"""Opens a stop in each of many villages, and checks the public totals before and after merging them."""
-import http.cookiejar
-import json
-import os
-import socket
-import subprocess
+"""Opens a stop in each of many villages, and checks the board as it joins their questions and merges them."""
 import sys
 import tempfile
 import time
-import urllib.request
+
+from server import call, signed_in
 
 STOPS = 400
 QUESTIONS_PER_STOP = 3
-
-PORT = int(os.environ["PORT"])
-ORIGIN = f"http://127.0.0.1:{PORT}"
-browser = urllib.request.build_opener(
-    urllib.request.ProxyHandler({}), urllib.request.HTTPCookieProcessor(http.cookiejar.CookieJar())
-)
-
-
-def call(export, **arguments):
-    headers = {"content-type": "application/json", "origin": ORIGIN}
-    request = urllib.request.Request(f"{ORIGIN}/_calls/{export}", json.dumps(arguments).encode(), headers)
-    with browser.open(request, timeout=30) as reply:
-        return json.loads(reply.read() or "null")
-
-
-def wait_for_server():
-    for _ in range(300):
-        try:
-            return socket.create_connection(("127.0.0.1", PORT)).close()
-        except ConnectionRefusedError:
-            time.sleep(0.1)
-    sys.exit("The server didn't start.")
 
 
 def visit(number):
@@ -71,6 +45,44 @@ def check_board():
     assert timed("board/village", id=1)["totals"] == {"questions": 3, "answers": 3, "km": 33}
 
 
+def join_everything():
+    """Joins the groups in pairs, until there's one."""
+    while len(groups := call("groups/list")) > 1:
+        sides = [{"question": members[0]["id"], "members": members} for members in groups]
+        send = timed if len(sides) == 2 else call
+        for first, second in zip(sides[::2], sides[1::2]):
+            send("groups/join", seen={"first": first, "second": second})
+
+
+def check_joined_board():
+    """Every answer now reaches every question from an earlier stop, but still counts once."""
+    answers = (STOPS - 1) * 3
+    totals = timed("board/overview")["totals"]
+    assert (totals["questions"], totals["answers"]) == (STOPS * QUESTIONS_PER_STOP, answers), totals
+    lines = [it["totals"] for it in timed("board/villages")]
+    assert [it["answers"] for it in lines] == list(range(answers, -1, -3))
+    assert sum(it["km"] for it in lines) == totals["km"]
+    assert timed("board/village", id=1)["totals"] == lines[0]
+
+    first = timed("board/question", id=1)
+    assert (len(first["journey"]["halts"]), len(first["joined"])) == (STOPS - 1, totals["questions"] - 1)
+    assert timed("board/questions", search="", page=60)["journeys"][-1]["village_count"] == STOPS - 1
+    assert timed("board/questions", search="nowhere", page=1)["journeys"] == []
+
+    assert timed("line/list")[-1]["answers"] == answers
+    assert timed("stops/preview", village=1)["question_count"] == 0
+    assert len(timed("stops/detail", id=STOPS)["offers"][0]["also_reaches"]) == STOPS - 2
+
+
+def separate_everything():
+    """Separating a group's first question is the most work, so it goes first."""
+    first, _, *others = [it["id"] for it in timed("groups/list")[0]]
+    timed("groups/separate", question=first)
+    for question in others:
+        call("groups/separate", question=question)
+    assert len(call("groups/list")) == STOPS * QUESTIONS_PER_STOP
+
+
 def merge_all_but_first():
     """Each village goes into the one before it, and takes all of its copies along."""
     for kept in range(STOPS - 1, 1, -1):
@@ -92,23 +104,14 @@ def check_merged_board():
     assert sum(it["answers"] for it in timed("line/list")) == 3
 
 
-with tempfile.TemporaryDirectory() as folder:
-    login = {"email": "curator@example.com", "password": "a-long-test-password"}
-    settings = {
-        "DATA": f"{folder}/data",
-        "ADMIN_EMAIL": login["email"],
-        "ADMIN_PASSWORD": login["password"],
-    }
-    server = subprocess.Popen([sys.argv[1]], env=os.environ | settings, stderr=subprocess.DEVNULL)
-    try:
-        wait_for_server()
-        call("account/sign_in", **login)
-        for number in range(STOPS):
-            visit(number)
-            approve_everything()
-        check_board()
-        merge_all_but_first()
-        check_merged_board()
-    finally:
-        server.terminate()
-        server.wait()
+with tempfile.TemporaryDirectory() as folder, signed_in(sys.argv[1], f"{folder}/data"):
+    for number in range(STOPS):
+        visit(number)
+        approve_everything()
+    check_board()
+    join_everything()
+    check_joined_board()
+    separate_everything()
+    check_board()
+    merge_all_but_first()
+    check_merged_board()

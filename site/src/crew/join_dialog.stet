@@ -31,8 +31,10 @@ pub view JoinDialog(question: Int, on.close) {
 
 // It has no members if the question has been taken down.
 fn side_of(groups: [List<Member>], question: Int) -> Side {
-  members = groups.first_where(it => it.any(member => member.id == question))
-  Side { question, members: members else [] }
+  Side {
+    question,
+    members: groups.first_where(it => it.any(member => member.id == question)) else [],
+  }
 }
 
 view OtherChoice(first: Side, others: List<Member>, on.choose: Int, on.close) {
