@@ -7,7 +7,6 @@ import server/private_rows { Private }
 import ../share/entry { Words }
 import ../share/geography { Place, Village }
 import ./brief
-import ./journeys
 import ./links
 import ./reach { Origin }
 import ./roles
@@ -106,8 +105,6 @@ pub fn published(db: State) -> List<PublicEntry> {
     every j in 0..i { result[j].id < result[i].id }
   }
 
-  claim if links.are_whole(db) { journeys.has_each_question(result) }
-
   ids = db.entries.all().keys()
   prove every i in 0..ids.size {
     every j in 0..i { ids[j] < ids[i] }
@@ -119,14 +116,6 @@ pub fn published(db: State) -> List<PublicEntry> {
   }
 
   prove every shown in listed { brief.is_public(db, shown.id) and is_as_saved(db, shown) }
-  prove every answer in listed {
-    if links.are_whole(db) and answer.kind is :answer(question) {
-      links.follows_its_question(db, answer.id) and brief.is_public(db, question)
-    }
-  } by {
-    links.answers_follow_questions(db, answer.id)
-  }
-
   listed
 }
 
@@ -138,7 +127,7 @@ pub spec fn is_as_saved(db: State, shown: PublicEntry) -> Bool {
     and identical(shown, PublicEntry {
       id: shown.id,
       kind: saved.kind,
-      group: brief.group_of(db, if saved.kind is :answer(question) { question } else { shown.id }),
+      group: brief.origin_of(db, shown.id).group,
       words: unsealed(stored),
       village: Village {
         id: brief.kept_listing(db, saved.village),
@@ -197,6 +186,8 @@ fn unsealed(stored: Private<WordsRow>) -> Words {
 }
 
 pub spec fn says(stored: Private<WordsRow>, words: Words) -> Bool { unsealed(stored) == words }
+
+pub spec fn has_text(stored: Private<WordsRow>, text: Str) -> Bool { unsealed(stored).text == text }
 
 // The rules and the code both look at words through these, so only this would notice a slip in one.
 pub proof fn words_read_back(a: Words, b: Words) {

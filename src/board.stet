@@ -15,12 +15,16 @@ import ./state { State }
 
 pub data Totals { questions: Int, answers: Int, km: Int }
 
-spec fn adds_up(totals: Totals, db: State, village: Int) -> Bool {
-  in_order = journeys.in_travel_order(access.published(db))
-  asked = in_order.filter(it => it.kind is :question and it.village.id == village)
+spec fn on_board(db: State) -> [PublicEntry] { journeys.in_travel_order(access.published(db)) }
+
+spec fn questions_from(db: State, village: Int) -> [PublicEntry] {
+  on_board(db).filter(it => it.kind is :question and it.village.id == village)
+}
+
+spec fn has_right_counts(totals: Totals, db: State, village: Int) -> Bool {
+  asked = questions_from(db, village)
   totals.questions == asked.size
-    and totals.answers == in_order.count(it => asked.any(question => it.reaches(question)))
-    and totals.km == journeys.teasers(in_order).filter(it => it.home.id == village).sum(it => it.km)
+    and totals.answers == on_board(db).count(it => asked.any(question => it.reaches(question)))
 }
 
 fn asked_by(in_order: [PublicEntry], village: Int) -> List<PublicEntry> {
@@ -47,8 +51,7 @@ export query overview(_user: User?, db: State) -> Overview by anyone {
   claim succeeds
     and result.totals.questions == access.published(db).count(it => it.kind is :question)
     and result.totals.answers == access.published(db).count(it => it.kind is :answer(_))
-    and result.totals.km
-      == journeys.teasers(journeys.in_travel_order(access.published(db))).sum(it => it.km)
+    and result.totals.km == journeys.teasers(on_board(db)).sum(it => it.km)
 
   in_order = journeys.in_travel_order(access.published(db))
   asked = journeys.teasers(in_order)
@@ -104,6 +107,11 @@ pub data QuestionDetail { journey: Journey, joined: List<JoinedQuestion> }
 export query question(_user: User?, db: State, id: Int) -> QuestionDetail by anyone {
   claim succeeds
     == (db.entries.row(id) is some(saved) and saved.kind is :question and saved.status is :approved)
+  claim if succeeds {
+    any it in on_board(db) {
+      it.id == id and journeys.is_journey_of(result.journey, it, on_board(db))
+    }
+  }
 
   in_order = journeys.in_travel_order(access.published(db))
   asked = in_order.first_where(it => it.id == id and it.kind is :question)
@@ -123,7 +131,11 @@ pub Totals is fields.Fields
 pub VillageLine is fields.Fields
 
 export query villages(_user: User?, db: State) -> List<VillageLine> by anyone {
-  claim succeeds and every line in result { adds_up(line.totals, db, line.id) }
+  claim succeeds and every line in result {
+    has_right_counts(line.totals, db, line.id)
+      and line.totals.km
+        == journeys.teasers(on_board(db)).filter(it => it.home.id == line.id).sum(it => it.km)
+  }
 
   published = access.published(db)
   in_order = journeys.in_travel_order(published)
@@ -166,7 +178,15 @@ export query village(_user: User?, db: State, id: Int) -> VillagePage by anyone 
 
   claim if succeeds {
     result.village.id == brief.kept_listing(db, id)
-      and adds_up(result.totals, db, result.village.id)
+      and has_right_counts(result.totals, db, result.village.id)
+      and result.totals.km == result.asked.sum(it => it.km)
+  }
+
+  claim if succeeds {
+    sent = questions_from(db, result.village.id)
+    result.asked.size == sent.size and every i, journey in result.asked {
+      journeys.is_journey_of(journey, sent[i], on_board(db))
+    }
   }
 
   in_order = journeys.in_travel_order(access.published(db))
@@ -176,6 +196,8 @@ export query village(_user: User?, db: State, id: Int) -> VillagePage by anyone 
     "Nothing from that village is on the board yet. Please look again in a few days."
   )
   own_questions = asked_by(in_order, kept)
+  prove identical(in_order, on_board(db)) and identical(own_questions, questions_from(db, kept))
+  prove first.village.id == kept
   asked = own_questions.map(it => journeys.of(it, in_order))
   VillagePage {
     village: first.village,

@@ -42,16 +42,34 @@ fn outcome<E>(reply: fn() -> Reply fails E) -> Outcome<E> {
   :replied(reply() catch refusal { return :refused(refusal) })
 }
 
+// ## Reach
+
+// The claims about journeys and totals rest on `PublicEntry.reaches`, so this ties that to the
+// brief.
+pub proof fn public_answers_reach_as_the_brief_says(
+  db: State,
+  answer: access.PublicEntry,
+  asked: access.PublicEntry,
+) {
+  require access.is_as_saved(db, answer) and brief.is_public(db, answer.id)
+  require access.is_as_saved(db, asked) and asked.kind is :question
+
+  claim db.entries.row(answer.id) is some(saved)
+    and answer.reaches(asked) == brief.reaches(db, saved, asked.id)
+}
+
 // ## Privacy
 
-// The two have the same public entries, with the same words, villages and days, and the same ids
-// lead to those villages. They may differ in anything else, such as what a copy was called.
+// The two have the same public entries, with the same words, villages, days and groups, and the
+// same ids lead to those villages. They may differ in anything else, such as what a copy was
+// called.
 spec fn differ_only_in_private(a: State, b: State) -> Bool {
   every id: Int {
     brief.is_public(a, id) == brief.is_public(b, id)
       and if brief.is_public(a, id) and a.entries.row(id) is some(entry) {
         kept = brief.kept_listing(a, entry.village)
         identical(b.entries.row(id), some(entry))
+          and brief.origin_of(a, id).group == brief.origin_of(b, id).group
           and identical(a.words.row(id), b.words.row(id))
           and identical(a.villages.row(kept), b.villages.row(kept))
           and a.stops.row(entry.stop)?.day == b.stops.row(entry.stop)?.day
@@ -81,8 +99,15 @@ pub fn private_rows_change_no_reply(
   }
 
   proof same_members_sorted(first, second, (x, y) => x.id < y.id)
+  prove identical(first, second)
+  prove identical(journeys.in_travel_order(first), journeys.in_travel_order(second))
   from_a = outcome(() => reply_to(query, user, a))
   from_b = outcome(() => reply_to(query, user, b))
+  prove if query is :overview { identical(from_a, from_b) }
+  prove if query is :villages { identical(from_a, from_b) }
+  prove if query is :question(_) { identical(from_a, from_b) }
+  prove if query is :questions(_, _) { identical(from_a, from_b) }
+  prove if query is :village(_) { identical(from_a, from_b) }
   proof_only(identical(from_a, from_b))
 }
 
@@ -94,8 +119,6 @@ pub fn no_query_panics(db: State, user: User?, query: Query) {
   claim never panics except [
     access.public_entry,
     journeys.of,
-    journeys.teasers,
-    journeys.Journey.add_answer,
     geography.km_between,
     prelude.Slice.sum,
     store.panic_too_many_rows,
@@ -112,10 +135,8 @@ pub fn no_entry_panics(db: State, id: Int) {
   _ = access.public_entry(db, id)
 }
 
-// `access.published` claims that its list meets this condition, if the links are whole.
-pub fn no_journey_panics(published: [access.PublicEntry]) {
-  proved require journeys.has_each_question(published)
+pub fn no_journey_panics(asked: access.PublicEntry, in_order: [access.PublicEntry]) {
   claim never panics except [geography.km_between]
 
-  _ = journeys.teasers(journeys.in_travel_order(published))
+  _ = journeys.of(asked, in_order)
 }

@@ -1,5 +1,6 @@
 // The brief's rules, for claims to compare the code with. These read only the saved rows. They use
 // no index and call none of the code that they judge, so one slip can't change both.
+import ./reach { Origin }
 import ./rows { EntryRow }
 import ./state { State }
 
@@ -36,6 +37,42 @@ pub spec fn group_of(db: State, question: Int) -> Int {
 
 // A question is together with itself.
 pub spec fn are_together(db: State, a: Int, b: Int) -> Bool { group_of(db, a) == group_of(db, b) }
+
+pub spec fn is_joined(db: State, question: Int) -> Bool {
+  db.joins.row(question) is not none or any id: Int { db.joins.row(id)?.first == question }
+}
+
+// The groups of `a` and `b` were two, and are now one. Every other is as it was.
+pub spec fn is_joining(before: State, after: State, a: Int, b: Int) -> Bool {
+  not are_together(before, a, b) and every x: Int {
+    every y: Int {
+      are_together(after, x, y)
+        == (are_together(before, x, y)
+          or (are_together(before, x, a) and are_together(before, y, b))
+          or (are_together(before, x, b) and are_together(before, y, a)))
+    }
+  }
+}
+
+// The question is now alone, and any others are together just if they were.
+pub spec fn is_separating(before: State, after: State, question: Int) -> Bool {
+  every x: Int {
+    every y: Int {
+      are_together(after, x, y)
+        == (x == y or (are_together(before, x, y) and x != question and y != question))
+    }
+  }
+}
+
+pub spec fn origin_of(db: State, id: Int) -> Origin {
+  entry = db.entries.row(id) else return Origin { group: id, stop: 0, village: 0 }
+  question = if entry.kind is :answer(given_to) { given_to } else { id }
+  Origin {
+    group: group_of(db, question),
+    stop: entry.stop,
+    village: kept_listing(db, entry.village),
+  }
+}
 
 // links.stet proves that this includes the question that the answer was given to.
 pub spec fn reaches(db: State, answer: EntryRow, question: Int) -> Bool {

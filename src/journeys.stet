@@ -45,12 +45,20 @@ pub fn in_travel_order(published: [PublicEntry]) -> List<PublicEntry> {
 
 // Returns a question's journey. It's inline so that board_proofs.stet can rule out its panics.
 pub inline fn of(asked: PublicEntry, in_order: [PublicEntry]) -> Journey {
-  claim starts(asked, result) and is_measured(result) and result.km >= 0
-  claim shown_answers(result.halts) == answers_reaching(in_order, asked)
-  claim halts_where_answered(result, asked, in_order)
+  claim is_journey_of(result, asked, in_order) and result.km >= 0
+
+  // Nothing in it is from the question's own village, or from before the question set out.
+  claim every halt in result.halts {
+    halt.village.id != asked.village.id
+      and any answer in in_order { is_at(halt, answer) and asked.stop < answer.stop }
+  }
 
   var journey = Journey { id: asked.id, question: asked.words, home: asked.village, day: asked.day }
-  for it in in_order {
+  for done, it in in_order {
+    invariant starts(asked, journey) and is_measured(journey) and 0 <= journey.km <= 1_250 * done
+    invariant shown_answers(journey.halts) == answers_reaching(in_order[..done], asked)
+    invariant halts_where_answered(journey, asked, in_order)
+
     if it.kind is :answer(given_to) and it.reaches(asked) { journey.add_answer(it, given_to) }
   }
 
@@ -59,8 +67,41 @@ pub inline fn of(asked: PublicEntry, in_order: [PublicEntry]) -> Journey {
 
 // Returns a teaser for each question, oldest first. It holds only one whole journey at a time.
 pub inline fn teasers(in_order: [PublicEntry]) -> List<Teaser> {
+  spec questions = in_order.filter(it => it.kind is :question)
+  claim result.size == questions.size and every teaser in result { teaser.km >= 0 }
+  claim every i, teaser in result { is_teaser_of(teaser, questions[i], in_order) }
+
   by_group = in_order.group_by(it => it.group)
-  in_order.filter(it => it.kind is :question).map(asked => Teaser(of(asked, by_group[asked.group])))
+  in_order.filter(it => it.kind is :question).map(asked => {
+    members = by_group[asked.group]
+    journey = of(asked, members)
+    proof only_its_group_matters(journey, asked, in_order, members)
+    teaser = Teaser(journey)
+    prove is_journey_of(journey, asked, in_order) and sums_up(teaser, journey)
+    teaser
+  })
+}
+
+proof fn only_its_group_matters(
+  journey: Journey,
+  asked: PublicEntry,
+  in_order: [PublicEntry],
+  members: [PublicEntry],
+) {
+  require identical(members, in_order.filter(it => it.group == asked.group))
+  require is_journey_of(journey, asked, members)
+  claim is_journey_of(journey, asked, in_order)
+
+  group_has_all_that_reach(asked, in_order)
+}
+
+proof fn group_has_all_that_reach(asked: PublicEntry, entries: [PublicEntry]) {
+  claim identical(
+    entries.filter(it => it.group == asked.group).filter(it => it.reaches(asked)),
+    entries.filter(it => it.reaches(asked)),
+  )
+
+  if entries.size > 0 { group_has_all_that_reach(asked, entries[..entries.size - 1]) }
 }
 
 pub fn Teaser.new(journey: Journey) -> Teaser {
@@ -104,18 +145,23 @@ inline fn Journey.add_answer(edit self, answer: PublicEntry, given_to: Int) {
 
 // ## What the claims mean
 
-// Each answer's question is in the list too, from an earlier stop at another village.
-pub spec fn has_each_question(published: [PublicEntry]) -> Bool {
-  every answer in published {
-    if answer.kind is :answer(question) {
-      any asked in published { asked.id == question and asked.kind is :question }
-        and every asked in published {
-          if asked.id == question {
-            asked.stop < answer.stop and asked.village.id != answer.village.id
-          }
-        }
-    }
+// It shows just the answers that reach its question, in the list's order, and is as long as its
+// legs.
+pub spec fn is_journey_of(journey: Journey, asked: PublicEntry, in_order: [PublicEntry]) -> Bool {
+  starts(asked, journey)
+    and is_measured(journey)
+    and shown_answers(journey.halts) == answers_reaching(in_order, asked)
+    and halts_where_answered(journey, asked, in_order)
+}
+
+spec fn is_teaser_of(teaser: Teaser, asked: PublicEntry, in_order: [PublicEntry]) -> Bool {
+  any journey: Journey {
+    is_journey_of(journey, asked, in_order) and sums_up(teaser, journey)
   }
+}
+
+spec fn sums_up(teaser: Teaser, journey: Journey) -> Bool {
+  teaser.id == journey.id and teaser.home.id == journey.home.id and teaser.km == journey.km
 }
 
 // Each leg starts where the one before it ended, and ends at another village that answered.
@@ -129,8 +175,7 @@ spec fn is_measured(journey: Journey) -> Bool {
 }
 
 spec fn starts(asked: PublicEntry, journey: Journey) -> Bool {
-  asked.kind is :question
-    and asked.id == journey.id
+  asked.id == journey.id
     and asked.words == journey.question
     and identical(asked.village, journey.home)
     and asked.day == journey.day

@@ -13,17 +13,11 @@ pub spec fn are_whole(db: State) -> Bool {
   }
 }
 
-pub spec fn follows_its_question(db: State, id: Int) -> Bool {
-  answer = db.entries.row(id) else return true
-  :answer(question) = answer.kind else return true
-  db.entries.row(question) is some(asked)
-    and asked.kind is :question
-    and asked.stop < answer.stop
-    and asked.village != answer.village
-}
-
-pub proof fn answers_follow_questions(db: State, id: Int) {
-  claim if are_whole(db) { follows_its_question(db, id) }
+// Each joined question leads straight to the first of its group.
+pub spec fn joins_are_direct(db: State) -> Bool {
+  every id: Int {
+    if db.joins.row(id) is some(join) { join.first < id and db.joins.row(join.first) is none }
+  }
 }
 
 pub proof fn answers_reach_their_own_questions(db: State, id: Int) {

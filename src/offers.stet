@@ -5,33 +5,116 @@ import ./reach { Origin }
 import ./state { State }
 
 pub fn whole_line(db: State) -> List<Candidate> {
-  answers = counted_by_group(db)
-  picking.in_turn(approved_questions(db).map(id => candidate(db, answers, id)))
+  picking.in_turn(candidates(db, approved_questions(db)))
 }
 
 pub fn questions_for(db: State, village: Int) -> List<Int> {
   claim brief.is_right_offer(db, village, result)
 
-  (skipped, answers) = (groups_involving(db, village), counted_by_group(db))
-  allowed = approved_questions(db).filter(id => not skipped.has(db.group_of(id)))
-  picking.pick(allowed.map(id => candidate(db, answers, id))).map(it => it.id)
+  allowed = allowed_questions(db, village)
+  line = candidates(db, allowed)
+  picked = picking.pick(line)
+  prove every it in picked { is_as_saved(db, it) and allowed.has(it.id) }
+  prove every i in 0..picked.size {
+    every j in 0..i {
+      brief.goes_before(db, picked[j].id, picked[i].id)
+        and not brief.are_together(db, picked[j].id, picked[i].id)
+    }
+  }
+
+  prove every other in line {
+    every it in picked {
+      if other.id != it.id and not picking.is_ahead(other, it) {
+        brief.goes_before(db, it.id, other.id)
+      }
+    }
+  }
+
+  prove every other in allowed {
+    any it in line { it.id == other }
+  }
+
+  picked.map(it => it.id)
 }
 
 fn approved_questions(db: State) -> List<Int> {
+  claim every id: Int {
+    result.has(id) == (db.entries.row(id)?.is_approved_question() == true)
+  }
+
   db.entries.all().keys().filter(id => db.entries.get(id)?.is_approved_question() == true)
+}
+
+fn allowed_questions(db: State, village: Int) -> List<Int> {
+  claim every id: Int { result.has(id) == brief.may_be_offered(db, id, village) }
+
+  skipped = groups_involving(db, village)
+  approved_questions(db).filter(id => not skipped.has(db.group_of(id)))
 }
 
 // Returns the groups in which a village has asked or answered.
 fn groups_involving(db: State, village: Int) -> Set<Int> {
-  kept = db.kept_listing(village)
-  origins = db.entries.all().keys().map(id => db.origin_of(id))
-  Set.of(origins.filter(it => it.village == kept).map(it => it.group))
+  claim every group: Int {
+    result.has(group) == any id: Int {
+      db.entries.row(id) is some(entry)
+        and brief.is_same_village(db, entry.village, village)
+        and brief.origin_of(db, id).group == group
+    }
+  }
+
+  own = db.entries.all()
+    .keys()
+    .filter(id => db.entries.get(id) is some(entry) and db.is_same_village(entry.village, village))
+  prove every id: Int {
+    own.has(id)
+      == (db.entries.row(id) is some(entry) and brief.is_same_village(db, entry.village, village))
+  }
+
+  groups = own.map(id => db.origin_of(id).group)
+  prove every id in own { groups.has(brief.origin_of(db, id).group) }
+  Set.of(groups)
 }
 
 // Each group's answers are looked up once, since all of its members have to count them.
-fn counted_by_group(db: State) -> Map<Int, List<Origin>> {
-  counted = db.entries.all().keys().filter(id => is_counted(db, id))
-  counted.map(id => db.origin_of(id)).group_by(it => it.group)
+fn candidates(db: State, questions: [Int]) -> List<Candidate> {
+  proved require every id in questions { db.entries.row(id)?.kind == :question }
+  claim result.size == questions.size
+  claim every i, it in result { it.id == questions[i] and is_as_saved(db, it) }
+
+  answers = counted_answers(db)
+  by_group = answers.group_by(it => it.group)
+  questions.map(id => candidate(db, by_group, id))
+}
+
+spec fn is_as_saved(db: State, it: Candidate) -> Bool {
+  db.entries.row(it.id)?.recorded_at == it.asked_at
+    and it.group == brief.group_of(db, it.id)
+    and it.answer_count == brief.answer_count(db, it.id)
+}
+
+fn candidate(db: State, by_group: Map<Int, List<Origin>>, id: Int) -> Candidate {
+  proved require db.entries.row(id)?.kind == :question
+  proved require every group: Int {
+    (by_group.get(group) else []) == counted_origins(db).filter(it => it.group == group)
+  }
+
+  claim result.id == id and is_as_saved(db, result)
+
+  entry = db.entries.get(id) else panic("only saved questions are candidates")
+  asked = db.origin_of(id)
+  answer_count = by_group.get(asked.group)?.count(it => reach.reaches(it, asked)) else 0
+  prove answer_count == counted_origins(db).count(it => reach.reaches(it, asked))
+  proof counts_agree(db, id)
+  Candidate { id, group: asked.group, answer_count, asked_at: entry.recorded_at }
+}
+
+fn counted_answers(db: State) -> List<Origin> {
+  claim result == counted_origins(db)
+
+  ids = db.entries.all().keys()
+  prove ids == db.entries.entries().map(it => it.0)
+  counted = ids.filter(id => is_counted(db, id))
+  counted.map(id => db.origin_of(id))
 }
 
 fn is_counted(db: State, id: Int) -> Bool {
@@ -41,9 +124,21 @@ fn is_counted(db: State, id: Int) -> Bool {
     and not db.is_set_aside(entry)
 }
 
-fn candidate(db: State, answers: Map<Int, List<Origin>>, id: Int) -> Candidate {
-  entry = db.entries.get(id) else panic("only saved questions are candidates")
-  asked = db.origin_of(id)
-  answer_count = answers.get(asked.group)?.count(it => reach.reaches(it, asked)) else 0
-  Candidate { id, group: asked.group, answer_count, asked_at: entry.recorded_at }
+spec fn counted_origins(db: State) -> [Origin] {
+  db.entries.entries()
+    .map(it => it.0)
+    .filter(id => is_counted(db, id))
+    .map(id => brief.origin_of(db, id))
+}
+
+proof fn counts_agree(db: State, question: Int) {
+  require db.entries.row(question)?.kind == :question
+  claim counted_origins(db).count(it => reach.reaches(it, brief.origin_of(db, question)))
+    == brief.answer_count(db, question)
+
+  prove every id: Int {
+    brief.counts_for(db, id, question)
+      == (is_counted(db, id)
+        and reach.reaches(brief.origin_of(db, id), brief.origin_of(db, question)))
+  }
 }

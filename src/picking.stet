@@ -13,6 +13,13 @@ pub spec fn is_ahead(a: Candidate, b: Candidate) -> Bool {
   has_better_right(a, b) or (not has_better_right(b, a) and a.id < b.id)
 }
 
+// It was picked, or else passed over for three that aren't behind it, or for one such from its
+// group.
+pub spec fn has_had_its_turn(other: Candidate, picked: [Candidate]) -> Bool {
+  (picked.size == 3 and every it in picked { not is_ahead(other, it) })
+    or any it in picked { it.group == other.group and not is_ahead(other, it) }
+}
+
 // Of two that were typed in at the same instant, the one that was saved first has the lower id.
 pub fn in_turn(candidates: [Candidate]) -> List<Candidate> {
   candidates.sorted_by(it => (it.answer_count, it.asked_at, it.id))
@@ -28,15 +35,29 @@ pub fn pick(candidates: [Candidate]) -> List<Candidate> {
     }
   }
 
-  // A question is only passed over for three that have as much right to a turn, or for one from its
-  // own group that has.
-  claim every other in candidates {
-    (result.size == 3 and every picked in result { not is_ahead(other, picked) })
-      or any picked in result { picked.group == other.group and not is_ahead(other, picked) }
-  }
+  claim every other in candidates { has_had_its_turn(other, result) }
 
   var picked = List<Candidate>()
-  for next in in_turn(candidates) {
+  line = in_turn(candidates)
+  prove every i in 0..line.size {
+    every j in 0..i { not is_ahead(line[i], line[j]) }
+  }
+
+  for done, next in line {
+    invariant picked.size <= 3
+    invariant every it in picked { candidates.has(it) }
+    invariant every it in picked {
+      every i in done..line.size { not is_ahead(line[i], it) }
+    }
+
+    invariant every i in 0..picked.size {
+      every j in 0..i {
+        picked[i].group != picked[j].group and not is_ahead(picked[i], picked[j])
+      }
+    }
+
+    invariant every other in line[..done] { has_had_its_turn(other, picked) }
+
     if picked.size < questions_per_stop and not picked.any(it => it.group == next.group) {
       picked.push(next)
     }

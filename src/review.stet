@@ -39,6 +39,8 @@ export mutation approve(user: User, edit db: State, seen: Seen<Submission>) {
     other == seen.value.id or db.entries.row(other) == (old db).entries.row(other)
   }
 
+  claim identical(db.joins, (old db).joins)
+
   decide(edit db, user, seen, :approved)
   db.record_approval(seen.value.id)
 }
@@ -55,6 +57,7 @@ spec fn is_approved_as_seen(db: State, seen: Submission) -> Bool {
 export mutation decline(user: User, edit db: State, seen: Seen<Submission>, reason: Reason) {
   claim if succeeds { not brief.is_public(db, seen.value.id) }
   claim if succeeds { db.entries.row(seen.value.id)?.status == :declined(reason) }
+  claim if succeeds and links.are_whole(old db) { brief.is_separating(old db, db, seen.value.id) }
   claim every other: Int {
     other == seen.value.id or db.entries.row(other) == (old db).entries.row(other)
   }

@@ -76,17 +76,26 @@ fn has_answered(db: State, village: Int, question: Int) -> Bool {
 pub fn offers_respect_groups(before: State, after: State) -> Bool {
   after.stops.all_changes(before.stops, (_, _, new_stop) => {
     stop = new_stop else return true
-    groups = stop.questions.map(id => before.group_of(id))
-    Set.of(groups).size == groups.size
-      and groups.all(group => not has_taken_part(before, stop.village, group))
+    stop.questions.all(id => not has_taken_part(before, stop.village, id))
+      and are_apart(before, stop.questions)
   })
 }
 
-fn has_taken_part(db: State, village: Int, group: Int) -> Bool {
+fn are_apart(db: State, questions: [Int]) -> Bool {
+  claim result == every i in 0..questions.size {
+    every j in 0..i { not brief.are_together(db, questions[j], questions[i]) }
+  }
+
+  Set.of(questions.map(id => db.group_of(id))).size == questions.size
+}
+
+fn has_taken_part(db: State, village: Int, offered: Int) -> Bool {
+  claim if result { not brief.may_be_offered(db, offered, village) }
+
   db.entries.all().keys().any(id => {
     entry = db.entries.get(id) else return false
     question = if entry.kind is :answer(given_to) { given_to } else { id }
-    db.group_of(question) == group and db.is_same_village(entry.village, village)
+    db.group_of(question) == db.group_of(offered) and db.is_same_village(entry.village, village)
   })
 }
 

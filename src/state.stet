@@ -123,10 +123,18 @@ pub fn State.members_with(self, question: Int) -> List<Int> {
 }
 
 pub fn State.is_joined(self, question: Int) -> Bool {
+  claim result == brief.is_joined(self, question)
+
   @joins.has(question) or @joins.count_by(it => it.first, question) > 0
 }
 
+pub spec fn State.differs_only_in_joins(self, before: State) -> Bool {
+  identical(self, State { ..before, joins: @joins })
+}
+
 pub fn State.origin_of(self, id: Int) -> Origin {
+  claim @entries.row(id) is not none and result == brief.origin_of(self, id)
+
   entry = @entries.get(id) else panic("only a saved entry has an origin")
   question = if entry.kind is :answer(given_to) { given_to } else { id }
   Origin { group: @group_of(question), stop: entry.stop, village: @kept_listing(entry.village) }

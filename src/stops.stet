@@ -9,7 +9,7 @@ import ./entries { ListedEntry }
 import ./links
 import ./offers
 import ./reach { Origin }
-import ./rows { Kind, StopRow }
+import ./rows { EntryRow, Kind, StopRow }
 import ./state { State }
 
 pub data Stop { key id: Int, village: Village, day: time.Date }
@@ -127,13 +127,57 @@ export query detail(user: User, db: State, id: Int) -> StopDetail {
 }
 
 fn others_reached(db: State, stop: Int, village: Int, question: Int) -> List<Int> {
+  spec given = EntryRow {
+    kind: :answer(question),
+    stop,
+    village,
+    recorded_at: Moment.epoch(),
+    status: :waiting,
+  }
+
+  claim if links.are_whole(db)
+      and db.entries.row(question) is some(first)
+      and first.kind is :question {
+    every kept: Int {
+      result.has(kept)
+        == (kept != brief.kept_listing(db, first.village) and any id: Int {
+          brief.reaches(db, given, id) and brief.origin_of(db, id).village == kept
+        })
+    }
+  }
+
   asked = db.origin_of(question)
   answer = Origin { group: asked.group, stop, village: db.kept_listing(village) }
   if answer.village == asked.village { return [] }  // The answer would be set aside.
 
-  reached =
-    db.members_with(question).map(id => db.origin_of(id)).filter(it => reach.reaches(answer, it))
-  Map.of(reached, it => (it.village, it)).keys().filter(it => it != asked.village)
+  members = db.members_with(question)
+  reached = members.map(id => db.origin_of(id)).filter(it => reach.reaches(answer, it))
+  prove every id in members { db.entries.row(id) is not none }
+  prove if links.are_whole(db) and db.entries.row(question)?.kind == :question {
+    every id in members { db.entries.row(id)?.kind == :question }
+  }
+
+  prove if links.are_whole(db) and db.entries.row(question)?.kind == :question {
+    every id: Int {
+      brief.reaches(db, given, id)
+        == (members.has(id) and reach.reaches(answer, brief.origin_of(db, id)))
+    }
+  }
+
+  prove every id in members {
+    if reach.reaches(answer, brief.origin_of(db, id)) { reached.has(brief.origin_of(db, id)) }
+  }
+
+  prove every it in reached {
+    reach.reaches(answer, it) and any id in members { it == brief.origin_of(db, id) }
+  }
+
+  villages = Map.of(reached, it => (it.village, it)).keys()
+  prove every kept: Int {
+    villages.has(kept) == any it in reached { it.village == kept }
+  }
+
+  villages.filter(it => it != asked.village)
 }
 
 pub fn described(db: State, user: User, id: Int) -> Stop {

@@ -18,7 +18,7 @@ pub view JourneyCard(journey: Journey) {
       words={journey.question}
       home={journey.home}
       day={journey.day}
-      km={journey.halts.last().map(_ => journey.km)}
+      km={if journey.halts.is_empty() { none } else { journey.km }}
     />
     if journey.halts.is_empty() {
       <p class="muted">{say(:riding)}</p>
@@ -38,7 +38,7 @@ pub view JourneyTeaser(journey: Teaser) {
       words={journey.question}
       home={journey.home}
       day={journey.day}
-      km={journey.latest.map(_ => journey.km)}
+      km={if journey.latest is none { none } else { journey.km }}
     />
     if journey.latest is some(latest) {
       <p class="said excerpt"><b>"{latest.village.place.name}: "</b>{latest.answer.words.text}</p>
