@@ -3,6 +3,7 @@ import calls { Edit, Seen }
 import server/backend { Now, User }
 import ../share/entry { Status, Words }
 import ./access
+import ./brief
 import ./rows { EntryRow, Kind }
 import ./state { State }
 import ./visibility { is_visible }
@@ -88,6 +89,8 @@ export mutation correct(user: User, edit db: State, id: Int, change: Edit<Words>
 }
 
 fn why_wording_is_fixed(db: State, id: Int) -> Literal? {
+  claim (result is none) == (not brief.was_offered(db, id) and not brief.is_joined(db, id))
+
   if db.was_offered(id) {
     "A stop has been offered this question, so its wording is fixed. You can still change who asked it."
   } else if db.is_joined(id) {
