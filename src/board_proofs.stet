@@ -99,10 +99,10 @@ pub fn private_rows_change_no_reply(
   }
 
   proof same_members_sorted(first, second, (x, y) => x.id < y.id)
-  prove identical(first, second)
-  prove identical(journeys.in_travel_order(first), journeys.in_travel_order(second))
   from_a = outcome(() => reply_to(query, user, a))
   from_b = outcome(() => reply_to(query, user, b))
+
+  // The search is quicker and steadier with one query at a time.
   prove if query is :overview { identical(from_a, from_b) }
   prove if query is :villages { identical(from_a, from_b) }
   prove if query is :question(_) { identical(from_a, from_b) }

@@ -56,8 +56,10 @@ pub inline fn of(asked: PublicEntry, in_order: [PublicEntry]) -> Journey {
   var journey = Journey { id: asked.id, question: asked.words, home: asked.village, day: asked.day }
   for done, it in in_order {
     invariant starts(asked, journey) and is_measured(journey) and 0 <= journey.km <= 1_250 * done
-    invariant shown_answers(journey.halts) == answers_reaching(in_order[..done], asked)
     invariant halts_where_answered(journey, asked, in_order)
+
+    // So far, it shows just those of the entries so far that reach the question.
+    invariant shown_answers(journey.halts) == answers_reaching(in_order[..done], asked)
 
     if it.kind is :answer(given_to) and it.reaches(asked) { journey.add_answer(it, given_to) }
   }

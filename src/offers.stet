@@ -65,14 +65,7 @@ fn groups_involving(db: State, village: Int) -> Set<Int> {
   own = db.entries.all()
     .keys()
     .filter(id => db.entries.get(id) is some(entry) and db.is_same_village(entry.village, village))
-  prove every id: Int {
-    own.has(id)
-      == (db.entries.row(id) is some(entry) and brief.is_same_village(db, entry.village, village))
-  }
-
-  groups = own.map(id => db.origin_of(id).group)
-  prove every id in own { groups.has(brief.origin_of(db, id).group) }
-  Set.of(groups)
+  Set.of(own.map(id => db.origin_of(id).group))
 }
 
 // Each group's answers are looked up once, since all of its members have to count them.
@@ -81,8 +74,7 @@ fn candidates(db: State, questions: [Int]) -> List<Candidate> {
   claim result.size == questions.size
   claim every i, it in result { it.id == questions[i] and is_as_saved(db, it) }
 
-  answers = counted_answers(db)
-  by_group = answers.group_by(it => it.group)
+  by_group = counted_answers(db).group_by(it => it.group)
   questions.map(id => candidate(db, by_group, id))
 }
 

@@ -39,21 +39,10 @@ pub fn pick(candidates: [Candidate]) -> List<Candidate> {
 
   var picked = List<Candidate>()
   line = in_turn(candidates)
-  prove every i in 0..line.size {
-    every j in 0..i { not is_ahead(line[i], line[j]) }
-  }
-
   for done, next in line {
     invariant picked.size <= 3
-    invariant every it in picked { candidates.has(it) }
     invariant every it in picked {
       every i in done..line.size { not is_ahead(line[i], it) }
-    }
-
-    invariant every i in 0..picked.size {
-      every j in 0..i {
-        picked[i].group != picked[j].group and not is_ahead(picked[i], picked[j])
-      }
     }
 
     invariant every other in line[..done] { has_had_its_turn(other, picked) }
