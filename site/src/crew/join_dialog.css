@@ -11,5 +11,4 @@
 .members li { display: grid }
 
 /* A question can be too long for one line. */
-.join-dialog :global(.floating-panel) { max-width: min(35rem, 100vw - 2rem) }
-.join-dialog :global([role=option]) { white-space: normal; overflow-wrap: anywhere }
+.join-dialog :global([role=option]) { max-width: 35rem; white-space: normal; overflow-wrap: anywhere }
