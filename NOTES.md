@@ -76,5 +76,5 @@ The entries, which are the questions and the answers:
 - On a phone, a map's village names are at least 12 pixels in size, and its district names at least 10. A name that has no room at that size is left out.
 - Correcting an older village or entry that shows as nothing means giving it a visible name or words. The exception is an offered or joined question, whose wording is fixed.
 - A question or an answer has up to 600 characters, in any language, and is shown as it was typed.
-- A search of the entries has up to 600 characters too. It ignores capitals, invisible characters, and how a keyboard encodes a letter such as ड़. The searches of Stops, Villages and Up next ignore the same differences.
+- A search of the entries has up to 600 characters too. It ignores capitals, invisible characters, and how a keyboard encodes a letter such as ड़. The searches of Stops, Villages and Up next, and for a question to join, ignore the same differences.
 - When a guide picks a village or a teacher looks for one, spaces and punctuation are ignored as well.

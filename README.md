@@ -4,9 +4,11 @@ A conversation board for a museum bus in Rajasthan. At each stop, a village answ
 
 - **Teachers and visitors** need no account. They find their village, and see its questions' journeys on a map, with every answer. The page prints for a classroom wall. These screens are in English and Hindi, though no native speaker has checked the Hindi.
 - **Guides** sign in at /crew, open a stop, and type in what visitors say.
-- **Curators** also approve, edit or decline each entry, merge a village that was listed twice, and invite the crew. Any curator can demote or disable another.
+- **Curators** also approve, edit or decline each entry, join questions that ask the same thing, merge a village that was listed twice, and invite the crew. Any curator can demote or disable another.
 
 Only a person can tell that two spellings are one place. **Until a curator merges them, under Villages, they count as two villages,** and one can be offered the other's questions.
+
+Questions that ask the same thing can be joined into a group, from Up next or Review, and separated again in Up next. An answer to one then *reaches* the others that other villages asked at earlier stops, and shows in their journeys. A join sends back the wording that the curator saw, so a group can't outgrow a request's 2 MB. That's about 1,000 of the longest questions in Hindi.
 
 NOTES.md has the other rules.
 
@@ -22,8 +24,10 @@ The proofs take Stet's store and sign-in at their word, and stop at the server's
 
 **For every mutation,** and checked again before each change is saved (src/state.stet, src/rules.stet):
 - A new stop only gets approved questions from other villages, which its village hasn't answered. Listings that have been merged count as one village, here and below.
-- Of those, it gets the three with the fewest answers and then the longest wait, or all of them if there are fewer. src/brief.stet states this and the rule above from the saved rows alone, so the indexes and the picking are proved too.
-- A village isn't added or renamed to a name that its district already has. Which spellings count as the same name is only tested. A merged copy keeps its name, so that stays taken.
+- It gets no two from one group, and none from a group in which its village has asked or answered.
+- It gets the first three in line that it may have, or as many as there are. The line goes by the fewest answers that reach a question, and then by the longest wait. src/brief.stet states these three rules from the saved rows alone, so the counting and the picking are proved too.
+- Only a curator joins or separates questions. A joined question is an approved one, and keeps its wording.
+- A village isn't added or renamed to a name that its district already has, unless only its own copies have it. Which spellings count as the same name is only tested. A merged copy keeps its name, so that stays taken for every other village.
 - Only a curator merges listings, and they then stay one village.
 - A stop's questions never change, and nor does the wording of a question that was offered.
 - An answer is to one of its stop's questions, and is added at its village's latest stop. No answer is added to the village's own question. An entry never moves to another stop or listing.
@@ -32,20 +36,24 @@ The proofs take Stet's store and sign-in at their word, and stop at the server's
 - A new or corrected name, district, question or answer has a visible character. The exception is an older entry whose wording stays as it was. Which characters count as visible is only tested.
 - Only a curator changes a village, and nobody deletes one.
 
-Every mutation also keeps the links between rows whole, so that an answer's question exists, for one, and is from an earlier stop (src/links.stet). Rows from a backup or an earlier release are checked for that when a new build starts, but not for the rules above.
+Every mutation also keeps the links between rows whole, so that an answer's question exists, for one, and is from an earlier stop (src/links.stet). So an answer that isn't set aside always reaches its own question. Rows from a backup or an earlier release are checked for that when a new build starts, but not for the rules above.
 
-**For the crew's calls** (src/stops.stet, src/entries.stet, src/review.stet, src/villages.stet):
+**For the crew's calls** (src/stops.stet, src/entries.stet, src/review.stet, src/villages.stet, src/groups.stet):
 - Opening a stop at a listed village isn't refused, and opening it again that day gives the same stop. When India's day begins is only tested.
 - A stop's screen is sent just the questions that were saved with it, in their order. That their words go with them is only tested.
 - A merge changes no entry, stop or listing. It joins just the two villages, with their copies, and only if their names and positions are those that the curator's page had.
+- Joining and separating change no entry or stop, and make no entry public.
+- A join makes one group of just the two, and only if their members, wording and villages' names are those that the curator's page had.
+- Separating a question or taking it down leaves it alone, and every other question with those that it was with. Approving changes no group.
 - Approve approves just one entry, and only with the words and the village that the curator's page had. That the page shows all of that is only tested.
 
 **For the public board's five queries** (src/board_proofs.stet, src/board.stet, src/journeys.stet):
-- No reply or refusal depends on anything but the public entries, with their words, villages and days, and which ids lead to those villages. That leaves out how long a reply takes, and the gaps in public ids, which show that something else was saved.
+- No reply or refusal depends on anything but the public entries, with their words, villages, days and groups, and which ids lead to those villages. That leaves out how long a reply takes, and the gaps in public ids, which show that something else was saved.
 - An answer to its village's own question isn't public, even if it's approved.
 - Each approved question has a page, and so does each village with a public entry. A copy's id gets the kept village's page.
-- A journey has all of its question's public answers and no others, each under its own village, in the order of the bus's stops. Each leg starts where the last one ended, and the journey's distance is their sum.
-- The totals of questions, answers and kilometers are right, for the tour and for each village, given the length of each leg.
+- The journeys on a question's page and a village's have all the public answers that reach their questions, and no others. None is from the question's own village, or from its own stop or an earlier one.
+- Each of those answers is under its own village, with the question that it was given to, in the order of the bus's stops. Each leg starts where the last one ended, and the journey's distance is their sum.
+- The totals of questions, answers and kilometers are right, for the tour and for each village, given the length of each leg. An answer counts once, however many questions it reaches.
 - No saved rows can make a query panic. That leaves out the formula for a leg's length, a total that overflows 64 bits, and the store's own limits.
 
 ## What's only checked at run time
@@ -53,8 +61,11 @@ Every mutation also keeps the links between rows whole, so that an answer's ques
 
 ## What's only tested
 - A leg's length, against a second formula, on drawn positions and at the edges of the map.
-- The board's other lists: the route, the farthest and unanswered questions, which villages are listed, and each one's visits, villages reached and answers given. Drawn tours compare these with a plain model. Paging has examples.
+- The board's other lists: the route, the farthest and unanswered questions, what a list of questions shows of each, the rest of a question's group, which villages are listed, and each one's visits, villages reached and answers given. Drawn tours compare these with a plain model. Paging has examples.
 - Searching, with examples and with drawn ways of typing a name.
+- What Up next shows, and that a stop's card names the villages that an answer would reach. Finding those villages is proved.
+- That the map's names are large enough on a phone, and don't overlap, in Chromium at 390 pixels wide.
+- That data from before there were groups opens as it was (test/older_data.sh).
 - That a guide is warned of the villages near a new one, and of the stop that a return visit closes.
 - That the crew's lists leave out copies and show the kept name, that a copy's name finds the kept village, and that the crew's own counts leave out answers that are set aside.
 - That names which differ only in capitals, spaces or invisible characters count as the same.
