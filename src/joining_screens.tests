@@ -128,6 +128,22 @@ test "the search finds other groups' approved questions, by their words or their
   })
 }
 
+test "of two questions with the same words and village, the one that's picked is joined" {
+  play(() => {
+    crew = water_tour()
+    again = crew.ask(2, "W2?")
+    crew.approve(again)
+    tab = crew.curator.open_tab("/crew/line")
+    tab.click("Join W3?")
+    expect found(tab, "w2").size == 2
+    at = each(0, 1)
+    tab.click(css("[role=option]:nth-child({at + 1} of [role=option])"))
+    tab.click("Continue")
+    tab.click("Join them")
+    expect groups_of(crew).map(it => it.filter(id => id != w3)) == [[[w2, again][at]]]
+  })
+}
+
 type Meanwhile = reworded | taken_down | joined
 
 test "a confirmation is refused if another curator changes a question while it's open" {
