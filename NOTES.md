@@ -1,7 +1,7 @@
 # Notes
 
 ## Open questions about the spec
-- **When a village takes its copy's name, should the name that it gives up stay taken?** Today, no, as with any other renaming. So once Osian is renamed Bagru, a guide can't find it as Osian, and could list Osian afresh, though they're shown the villages nearby. The alternative is for the village and its copy to swap names.
+- **Should a place on the board allow for an answer that's waiting for review?** Today, no, since nothing is public until it's approved, counts included. A stop does count that answer. So until the curator decides on it, the board can say that a question "could be asked at the next stop" when it has in fact moved back, and those behind it are nearer than they look. Allowing for it would let anyone tell that an unapproved answer exists.
 
 ## Rules that must always hold
 Who may do what:
@@ -11,7 +11,7 @@ Who may do what:
 - Nobody gets an account unless a curator invites them, apart from the first curator, who comes from the server's settings.
 
 The villages:
-- A village can't be added or renamed to a name that its district already has, whatever its capitals, spaces or invisible characters. A merged copy's name stays taken for every village but the one that it was merged into.
+- A village can't be added or renamed to a name that its district already has, whatever its capitals, spaces or invisible characters. A merged copy's name stays taken for every village but the one that it was merged into. A village that takes its copy's name frees the one that it gives up.
 - No village name, district, question or answer is saved without a visible character. One that an earlier release saved still opens.
 - Once a copy is merged into another listing, they're one village for every rule, under the kept name and position. That can't be undone, and if the kept one is merged in turn, its copies go with it.
 - A merge is refused if either listing has changed since the curator saw it, if they're the same listing, or if either is a copy that's already merged.
@@ -35,6 +35,13 @@ The questions that a stop gets:
 - A question counts all the answers that reach it. Those that are waiting count toward "fewest", and those that are declined or set aside don't. The wait runs from when the question was typed in.
 - A stop's questions stay fixed once the guide has opened it, and so does their wording. An offered question can be taken down, but not reworded.
 - An answer is to one of its stop's questions.
+
+A question's place in line, on the public board:
+- A public question has a place just if its journey shows no answer. It's the same on every page of the board, whichever village, search or page is shown.
+- The places run from 1 with no gaps, and only questions of one group share a place.
+- They go by the longest wait, and then by which was saved first. A group's unanswered questions all have the place of the first of them.
+- Places are worked out from public entries alone, so an entry that's waiting for review moves none.
+- Showing places changes nothing about which questions a stop gets.
 
 The entries, which are the questions and the answers:
 - Nothing is public until the curator approves it. That includes a village's name, and every count and distance.
@@ -70,6 +77,8 @@ The entries, which are the questions and the answers:
 - A village has to lie in a box around Rajasthan, and is never deleted.
 - A question's journey runs from its own village through each village with a public answer that reaches it, in the order of the bus's stops. Each leg is a straight line, rounded to a whole kilometer.
 - An answer that was given to another member says so, with a link, wherever it's shown. A search of the board finds a question by any answer that reaches it.
+- Wherever the board says that a question is waiting for its first answer, its place follows, in print too. Numbers 1 to 3 "could be asked at the next stop". A later one is about its number divided by three stops away, rounded up, whichever villages come next.
+- The board's places can differ from the turns in Up next, which gives each member of a group its own, and counts answers that are waiting.
 - A question's page lists the rest of its group, oldest first.
 - The tour's total of answers counts each one once, and so does a village's total received. Kilometers are the sum of the questions' journeys.
 - What a village told others lists each answer once, under the question that it was given to.
