@@ -106,6 +106,16 @@ test "a kept village may take its copy's name, which stays taken for every other
   })
 }
 
+test "a village that takes its copy's name frees the one that it gives up" {
+  play(() => {
+    crew = tour()
+    crew.merge(osiyan, into: osian)
+    rename(crew, osian, "Osiyan")
+    _ = crew.guide.send(Server.villages.add(place("Osian", "Jodhpur", 26.0, 73.0)))
+    expect names(crew) == ["Khuri", "Osiyan Osiyan", "Bagru", "Molela", "Osian"]
+  })
+}
+
 test "a guide or a visitor can't merge, and nobody merges a listing into itself" {
   play(() => {
     crew = tour()
