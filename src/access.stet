@@ -82,6 +82,7 @@ pub data PublicEntry {
   village: Village,
   stop: Int,
   day: time.Date,
+  recorded_at: Moment,
 }
 
 pub fn PublicEntry.reaches(self, asked: PublicEntry) -> Bool {
@@ -135,6 +136,7 @@ pub spec fn is_as_saved(db: State, shown: PublicEntry) -> Bool {
       },
       stop: saved.stop,
       day: stop.day,
+      recorded_at: saved.recorded_at,
     })
 }
 
@@ -162,6 +164,7 @@ pub inline fn public_entry(db: State, id: Int) -> PublicEntry? {
     village: Village { id: kept, place: home.place() },
     stop: saved.stop,
     day: db.stops.get(saved.stop)?.day else panic("a stop is never deleted"),
+    recorded_at: saved.recorded_at,
   }
 }
 

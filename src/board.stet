@@ -8,6 +8,7 @@ import ../share/entry { Words }
 import ../share/geography { Village }
 import ../share/searching { Search, SearchText }
 import ./access { PublicEntry }
+import ./board_line
 import ./brief
 import ./journeys { Journey, Teaser }
 import ./paging { Paging }
@@ -88,8 +89,9 @@ export query questions(
   answers = in_order.filter(it => it.kind is :answer(_) and wanted.is_in(it.words.text))
   found = in_order.filter(it => it.kind is :question and mentions(it, answers, wanted)).reversed()
   shown = Paging(found.size, page)
+  places = board_line.places(in_order)
   QuestionPage {
-    journeys: shown.part_of(found).map(asked => Teaser(journeys.of(asked, in_order))),
+    journeys: shown.part_of(found).map(asked => Teaser(journeys.of(asked, in_order, places))),
     paging: shown,
   }
 }
@@ -118,7 +120,7 @@ export query question(_user: User?, db: State, id: Int) -> QuestionDetail by any
     else fail calls.not_found("That question isn't on the board.")
   others = in_order.filter(it => it.kind is :question and it.group == asked.group and it.id != id)
   QuestionDetail {
-    journey: journeys.of(asked, in_order),
+    journey: journeys.of(asked, in_order, board_line.places(in_order)),
     joined: others.map(it => JoinedQuestion { id: it.id, text: it.words.text, home: it.village }),
   }
 }
@@ -198,7 +200,8 @@ export query village(_user: User?, db: State, id: Int) -> VillagePage by anyone 
   own_questions = asked_by(in_order, kept)
   prove identical(in_order, on_board(db)) and identical(own_questions, questions_from(db, kept))
   prove first.village.id == kept
-  asked = own_questions.map(it => journeys.of(it, in_order))
+  places = board_line.places(in_order)
+  asked = own_questions.map(it => journeys.of(it, in_order, places))
   VillagePage {
     village: first.village,
     visits: Map.of(own, it => (it.day, it.day)).values(),

@@ -62,6 +62,17 @@ fn Tour.reaching(self, question: Int, start: Int, visit: Visit) -> List<Slip> {
   })
 }
 
+// The slips are in the order that they were typed in, so the first has waited longest.
+fn Tour.place_in_line(self, question: Int) -> Int? {
+  unanswered = @slips
+    .filter(it => it.answers_to is none and it.is_approved)
+    .filter(it => @visits.all(visit => @reaching(it.id, it.stop, visit).is_empty()))
+    .map(it => it.id)
+  if not unanswered.has(question) { return none }
+  firsts = unanswered.filter(id => unanswered.first_where(it => @group_with(id).has(it)) == id)
+  (try firsts.find_where(it => @group_with(question).has(it))) + 1
+}
+
 fn Tour.journey(self, asked: Slip, start: Visit) -> Journey {
   home = @villages[start.village - 1]
   var halts = List<Halt>(), position = home.place.position
@@ -81,7 +92,8 @@ fn Tour.journey(self, asked: Slip, start: Visit) -> Journey {
   }
 
   km = halts.sum(it => it.leg_km)
-  Journey { id: asked.id, question: asked.words, home, day: start.day, halts, km }
+  place_in_line = @place_in_line(asked.id)
+  Journey { id: asked.id, question: asked.words, home, day: start.day, place_in_line, halts, km }
 }
 
 fn Tour.journeys(self) -> List<Journey> {
@@ -110,11 +122,11 @@ fn without_repeats(listed: [Village]) -> List<Village> {
 }
 
 fn teaser_of(journey: Journey) -> Teaser {
-  Journey { id, question, home, day, halts, km } = journey
+  Journey { id, question, home, day, place_in_line, halts, km } = journey
   answers =
     halts.flat_map(it => it.answers.map(answer => LatestAnswer { village: it.village, answer }))
   village_count = without_repeats(halts.map(it => it.village)).size
-  Teaser { id, question, home, day, km, village_count, latest: answers.last() }
+  Teaser { id, question, home, day, place_in_line, km, village_count, latest: answers.last() }
 }
 
 fn Tour.told_by(self, village: Village) -> List<Told> {

@@ -6,6 +6,7 @@ import ../share/geography
 import ../share/searching { SearchText }
 import ./access
 import ./board { Overview, QuestionDetail, QuestionPage, VillageLine, VillagePage }
+import ./board_line { Places }
 import ./brief
 import ./journeys
 import ./links
@@ -135,8 +136,12 @@ pub fn no_entry_panics(db: State, id: Int) {
   _ = access.public_entry(db, id)
 }
 
-pub fn no_journey_panics(asked: access.PublicEntry, in_order: [access.PublicEntry]) {
+pub fn no_journey_panics(
+  asked: access.PublicEntry,
+  in_order: [access.PublicEntry],
+  places: Places,
+) {
   claim never panics except [geography.km_between]
 
-  _ = journeys.of(asked, in_order)
+  _ = journeys.of(asked, in_order, places)
 }

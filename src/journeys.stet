@@ -3,6 +3,7 @@ import time
 import ../share/entry { Words }
 import ../share/geography { Village }
 import ./access { PublicEntry }
+import ./board_line { Places }
 import ./rows { Kind }
 
 // `given_to` is the journey's own question, or another member of its group.
@@ -11,11 +12,13 @@ pub data Answer { words: Words, given_to: Int }
 // A village that answered. `leg_km` is how far it is from the one before it on the journey.
 pub data Halt { village: Village, day: time.Date, leg_km: Int, answers: List<Answer> }
 
+// `place_in_line` is none once the question has an answer.
 pub data Journey {
   key id: Int,
   question: Words,
   home: Village,
   day: time.Date,
+  place_in_line: Int?,
   halts: List<Halt> = [],
   km: Int = 0,
 }
@@ -26,6 +29,7 @@ pub data Teaser {
   question: Words,
   home: Village,
   day: time.Date,
+  place_in_line: Int?,
   km: Int,
   village_count: Int,
   latest: LatestAnswer?,
@@ -44,7 +48,7 @@ pub fn in_travel_order(published: [PublicEntry]) -> List<PublicEntry> {
 }
 
 // Returns a question's journey. It's inline so that board_proofs.stet can rule out its panics.
-pub inline fn of(asked: PublicEntry, in_order: [PublicEntry]) -> Journey {
+pub inline fn of(asked: PublicEntry, in_order: [PublicEntry], places: Places) -> Journey {
   claim is_journey_of(result, asked, in_order) and result.km >= 0
 
   // Nothing in it is from the question's own village, or from before the question set out.
@@ -53,7 +57,14 @@ pub inline fn of(asked: PublicEntry, in_order: [PublicEntry]) -> Journey {
       and any answer in in_order { is_at(halt, answer) and asked.stop < answer.stop }
   }
 
-  var journey = Journey { id: asked.id, question: asked.words, home: asked.village, day: asked.day }
+  var journey = Journey {
+    id: asked.id,
+    question: asked.words,
+    home: asked.village,
+    day: asked.day,
+    place_in_line: places.get(asked.id),
+  }
+
   for done, it in in_order {
     invariant starts(asked, journey) and is_measured(journey) and 0 <= journey.km <= 1_250 * done
     invariant halts_where_answered(journey, asked, in_order)
@@ -73,10 +84,11 @@ pub inline fn teasers(in_order: [PublicEntry]) -> List<Teaser> {
   claim result.size == questions.size and every teaser in result { teaser.km >= 0 }
   claim every i, teaser in result { is_teaser_of(teaser, questions[i], in_order) }
 
+  places = board_line.places(in_order)
   by_group = in_order.group_by(it => it.group)
   in_order.filter(it => it.kind is :question).map(asked => {
     members = by_group[asked.group]
-    journey = of(asked, members)
+    journey = of(asked, members, places)
     proof only_its_group_matters(journey, asked, in_order, members)
     teaser = Teaser(journey)
     prove is_journey_of(journey, asked, in_order) and sums_up(teaser, journey)
@@ -112,6 +124,7 @@ pub fn Teaser.new(journey: Journey) -> Teaser {
     question: journey.question,
     home: journey.home,
     day: journey.day,
+    place_in_line: journey.place_in_line,
     km: journey.km,
     village_count: Set.of(journey.halts.map(it => it.village.id)).size,
     latest: latest_answer(journey),

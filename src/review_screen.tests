@@ -82,7 +82,7 @@ test "all that an approval makes public was on the curator's card" {
     tab.click("Approve Water?")
 
     // These name every field, so a new public one won't compile until it's listed here.
-    Journey { id: _, question, home, day, halts: _, km: _ } =
+    Journey { id: _, question, home, day, place_in_line: _, halts: _, km: _ } =
       scenarios.anonymous().send(Server.board.question(id)).journey
     Words { text, speaker } = question
     Place { name, district, position } = home.place
