@@ -1,9 +1,10 @@
 // The places that the board gives to unanswered questions. `water_tour` says who asked what.
+import test_tabs { BrowserTab, css, open_tab }
 import time
 import server/scenarios { anonymous, kill, start, wait }
 import ../share/geography { Village }
-import ./helpers { Crew, khuri, molela, osian, said }
-import ./joining { f, g, joined_tour, open_next_day, up_next, w2, w3, water_tour }
+import ./helpers { Crew, bagru, khuri, molela, osian, said }
+import ./joining { f, g, joined_tour, open_next_day, up_next, w1, w2, w3, water_tour }
 import ./main { play }
 import ./villages
 import ./board
@@ -144,4 +145,69 @@ test "if the clock was set back, the wait goes by the clock, and a tie by the or
   })
 
   expect [1, 2, 3].map(id => places(asked)[id]) == [3, 1, 2]
+}
+
+// ## Through the page
+
+const riding = "Riding the bus, and waiting for its first answer."
+const third = "Number 3 in line. It could be asked at the next stop."
+const fourth = "Number 4 in line, about 2 stops away."
+
+// Returns what a question's card says below its heading.
+fn card(tab: BrowserTab, question: Int) -> List<Text> {
+  tab.texts(css("article:has(h3 a[href='/questions/{question}']) p"))
+}
+
+test "each page of the board gives the place, after saying that the question is waiting"
+    with test_tabs {
+  play(() => {
+    _ = water_tour()
+    tab = open_tab("/")
+    for address in ["/", "/questions", "/villages/{bagru}"] {
+      tab.visit(address)
+      expect card(tab, w3) == [riding, third] and card(tab, g) == [riding, fourth]
+    }
+
+    tab.visit("/questions/{g}")
+    expect card(tab, g) == [riding, fourth]
+    tab.visit("/questions/{w1}")
+    expect card(tab, w1) == ["Wells"]
+
+    tab.visit("/questions")
+    expect card(tab, w1) == ["Bagru: Wells"]
+    tab.type("Search questions and answers", "G?")
+    wait(1s)
+    expect tab.texts(css("h3")) == ["G?"] and card(tab, g) == [riding, fourth]
+  })
+}
+
+test "every three places are another stop away, in English and in Hindi" with test_tabs {
+  play(() => {
+    _ = late_tour()
+    tab = open_tab("/questions")
+    expect tab.texts(css(".in-line")).sorted() == [
+      "Number 1 in line. It could be asked at the next stop.",
+      "Number 2 in line. It could be asked at the next stop.",
+      third,
+      fourth,
+      "Number 5 in line, about 2 stops away.",
+      "Number 6 in line, about 2 stops away.",
+      "Number 7 in line, about 3 stops away.",
+    ]
+
+    tab.click("हिन्दी")
+    waiting = "बस में सवार है, पहले जवाब के इंतज़ार में।"
+    expect card(tab, w3) == [waiting, "कतार में नंबर 3। यह अगले पड़ाव पर पूछा जा सकता है।"]
+    expect card(tab, g) == [waiting, "कतार में नंबर 4, लगभग 2 पड़ाव दूर।"]
+  })
+}
+
+test "a village's page has the places when it's printed" with test_tabs {
+  play(() => {
+    _ = water_tour()
+    tab = open_tab("/villages/{bagru}")
+    tab.set_printing(true)
+    expect not tab.is_visible("Print for the classroom")
+    expect tab.is_visible(third) and tab.is_visible(fourth)
+  })
 }

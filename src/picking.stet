@@ -1,6 +1,5 @@
 // The order in which questions get their turn: fewest answers first, and then the longest wait.
-
-pub const questions_per_stop = 3
+import ../share/turns { questions_per_stop }
 
 pub data Candidate { id: Int, group: Int, answer_count: Int, asked_at: Moment }
 

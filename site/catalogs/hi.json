@@ -48,6 +48,8 @@
   "site/src/say.Say.asks: {name} asks": "{name} का सवाल",
   "site/src/say.Say.question_from: A question from {name}": "{name} से एक सवाल",
   "site/src/say.Say.riding: Riding the bus, and waiting for its first answer.": "बस में सवार है, पहले जवाब के इंतज़ार में।",
+  "site/src/say.Say.next_in_line: Number {place, number} in line. It could be asked at the next stop.": "कतार में नंबर {place, number}। यह अगले पड़ाव पर पूछा जा सकता है।",
+  "site/src/say.Say.in_line: Number {place, number} in line, about {stops, number} stops away.": "कतार में नंबर {place, number}, लगभग {stops, number} पड़ाव दूर।",
   "site/src/say.Say.given_to_another: Given to a question that asks the same thing": "यह जवाब ऐसे ही एक दूसरे सवाल पर दिया गया था",
   "site/src/say.Say.joined: Questions that ask the same thing": "यही बात पूछने वाले दूसरे सवाल",
   "site/src/say.Say.joined_hint: Their pages may have earlier answers too.": "उनके पन्नों पर पहले के जवाब भी मिल सकते हैं।",

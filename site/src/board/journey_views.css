@@ -6,6 +6,8 @@
 .given-to a { color: var(--muted-foreground); font-style: italic }
 .said:has(+ .given-to) { margin-bottom: 0 }
 .last { margin-top: auto; font-size: 0.9rem }
+.riding p { margin-block: 0 }
+.in-line { color: var(--indigo); font-weight: 600 }
 .excerpt { display: -webkit-box; -webkit-box-orient: vertical; -webkit-line-clamp: 4; overflow: hidden }
 
 /* This is shaped like the yellow-capped stones along India's highways. */

@@ -4,6 +4,7 @@ import time
 import extra/zoomable { Zoomable }
 import /share/entry { Words }
 import /share/geography { Position, Village }
+import /share/turns
 import /src/board { JoinedQuestion }
 import /src/journeys { Halt, Journey, Teaser }
 import ../map/frame { Frame }
@@ -21,7 +22,7 @@ pub view JourneyCard(journey: Journey) {
       km={if journey.halts.is_empty() { none } else { journey.km }}
     />
     if journey.halts.is_empty() {
-      <p class="muted">{say(:riding)}</p>
+      <Riding place_in_line={journey.place_in_line}/>
     } else {
       <ol class="bare road">
         for i, halt in journey.halts key i { <HaltItem halt={halt} question={journey.id}/> }
@@ -45,9 +46,21 @@ pub view JourneyTeaser(journey: Teaser) {
       if latest.answer.given_to != journey.id { <GivenTo question={latest.answer.given_to}/> }
       <a class="last" href="/questions/{journey.id}">{say(:answered_by(journey.village_count))}</a>
     } else {
-      <p class="muted last">{say(:riding)}</p>
+      <Riding class="last" place_in_line={journey.place_in_line}/>
     }
   </article>
+}
+
+view Riding(place_in_line: Int?, ...div) {
+  <div class="riding" ...>
+    <p class="muted">{say(:riding)}</p>
+    if place_in_line is some(place) {
+      stops = turns.stops_away(place)
+      <p class="in-line">
+        {say(if stops == 1 { :next_in_line(place) } else { :in_line(place, stops) })}
+      </p>
+    }
+  </div>
 }
 
 // `km` is none until the question has an answer.
