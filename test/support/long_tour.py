@@ -33,6 +33,18 @@ def timed(export, **arguments):
     return result
 
 
+def check_newest_places(expected):
+    """The last stop's questions have these places, on every page that shows them."""
+    newest = call("board/overview")["unanswered"]
+    for listed in [
+        newest,
+        timed("board/questions", search="", page=1)["journeys"][:3],
+        timed("board/village", id=STOPS)["asked"][::-1][:3],
+        [timed("board/question", id=it["id"])["journey"] for it in newest],
+    ]:
+        assert [it["place_in_line"] for it in listed] == expected
+
+
 def check_board():
     totals = timed("board/overview")["totals"]
     assert totals["questions"] == STOPS * QUESTIONS_PER_STOP, totals
@@ -43,6 +55,7 @@ def check_board():
 
     # The first village's questions were all answered by the second, a tenth of a degree north.
     assert timed("board/village", id=1)["totals"] == {"questions": 3, "answers": 3, "km": 33}
+    check_newest_places([3, 2, 1])
 
 
 def join_everything():
@@ -68,6 +81,7 @@ def check_joined_board():
     assert (len(first["journey"]["halts"]), len(first["joined"])) == (STOPS - 1, totals["questions"] - 1)
     assert timed("board/questions", search="", page=60)["journeys"][-1]["village_count"] == STOPS - 1
     assert timed("board/questions", search="nowhere", page=1)["journeys"] == []
+    check_newest_places([1, 1, 1])
 
     assert timed("line/list")[-1]["answers"] == answers
     assert timed("stops/preview", village=1)["question_count"] == 0
@@ -98,6 +112,7 @@ def check_merged_board():
     totals = timed("board/overview")["totals"]
     assert totals == {"questions": STOPS * QUESTIONS_PER_STOP, "answers": 3, "km": 33}, totals
     assert timed("board/village", id=STOPS)["village"]["id"] == 2
+    check_newest_places([1197, 1196, 1195])
     assert timed("stops/preview", village=2)["question_count"] == 0
     assert timed("stops/open", village=2) == STOPS
     assert sum(it["answers"] for it in timed("stops/list")) == 3

@@ -20,6 +20,12 @@ def check_as_it_was():
     assert [len(members) for members in call("groups/list")] == [1] * 6
 
 
+def check_places():
+    waiting = call("board/questions", search="", page=1)["journeys"][:4]
+    places = [(it["question"]["text"], it["place_in_line"]) for it in waiting]
+    assert places == [("G?", 4), ("W3?", 3), ("F?", 2), ("W2?", 1)], places
+
+
 def check_joining():
     sides = {it[0]["text"]: {"question": it[0]["id"], "members": it} for it in call("groups/list")}
     call("groups/join", seen={"first": sides["W1?"], "second": sides["W2?"]})
@@ -31,4 +37,5 @@ with tempfile.TemporaryDirectory() as folder:
         saved.extractall(folder)
     with signed_in(sys.argv[1], f"{folder}/data"):
         check_as_it_was()
+        check_places()
         check_joining()
