@@ -16,7 +16,11 @@ import ./state { State }
 
 pub data Totals { questions: Int, answers: Int, km: Int }
 
-spec fn on_board(db: State) -> [PublicEntry] { journeys.in_travel_order(access.published(db)) }
+pub spec fn on_board(db: State) -> [PublicEntry] { journeys.in_travel_order(access.published(db)) }
+
+// Every query claims that it gives this place, and board_proofs.stet proves that it's the right
+// one.
+spec fn place_of(db: State, question: Int) -> Int? { board_line.places(on_board(db)).get(question) }
 
 spec fn questions_from(db: State, village: Int) -> [PublicEntry] {
   on_board(db).filter(it => it.kind is :question and it.village.id == village)
@@ -53,10 +57,17 @@ export query overview(_user: User?, db: State) -> Overview by anyone {
     and result.totals.questions == access.published(db).count(it => it.kind is :question)
     and result.totals.answers == access.published(db).count(it => it.kind is :answer(_))
     and result.totals.km == journeys.teasers(on_board(db)).sum(it => it.km)
+  claim succeeds and every it in result.unanswered { it.place_in_line == place_of(db, it.id) }
+  claim succeeds and every it in result.farthest { it.place_in_line == place_of(db, it.id) }
 
   in_order = journeys.in_travel_order(access.published(db))
   asked = journeys.teasers(in_order)
+  prove every it in asked { it.place_in_line == place_of(db, it.id) }
   route = Map.of(in_order, it => (it.stop, it.village)).values()
+  farthest = asked.filter(it => it.latest is not none).sorted_by(it => -it.km)
+  unanswered = asked.filter(it => it.latest is none).reversed()
+  prove every it in farthest { it.place_in_line == place_of(db, it.id) }
+  prove every it in unanswered { it.place_in_line == place_of(db, it.id) }
   Overview {
     totals: Totals {
       questions: asked.size,
@@ -65,12 +76,18 @@ export query overview(_user: User?, db: State) -> Overview by anyone {
     },
     route,
     villages: each_once(route),
-    farthest: first_few(asked.filter(it => it.latest is not none).sorted_by(it => -it.km)),
-    unanswered: first_few(asked.filter(it => it.latest is none).reversed()),
+    farthest: first_few(farthest),
+    unanswered: first_few(unanswered),
   }
 }
 
-fn first_few(asked: [Teaser]) -> List<Teaser> { asked[..min(3, asked.size)] }
+fn first_few(asked: [Teaser]) -> List<Teaser> {
+  claim every shown in result {
+    any it in asked { identical(it, shown) }
+  }
+
+  asked[..min(3, asked.size)]
+}
 
 fn each_once(listed: [Village]) -> List<Village> { Map.of(listed, it => (it.id, it)).values() }
 
@@ -84,6 +101,8 @@ export query questions(
   search: SearchText,
   page: Int,
 ) -> QuestionPage by anyone {
+  claim succeeds and every it in result.journeys { it.place_in_line == place_of(db, it.id) }
+
   wanted = Search(search)
   in_order = journeys.in_travel_order(access.published(db))
   answers = in_order.filter(it => it.kind is :answer(_) and wanted.is_in(it.words.text))
@@ -114,6 +133,8 @@ export query question(_user: User?, db: State, id: Int) -> QuestionDetail by any
       it.id == id and journeys.is_journey_of(result.journey, it, on_board(db))
     }
   }
+
+  claim if succeeds { result.journey.place_in_line == place_of(db, id) }
 
   in_order = journeys.in_travel_order(access.published(db))
   asked = in_order.first_where(it => it.id == id and it.kind is :question)
@@ -189,6 +210,10 @@ export query village(_user: User?, db: State, id: Int) -> VillagePage by anyone 
     result.asked.size == sent.size and every i, journey in result.asked {
       journeys.is_journey_of(journey, sent[i], on_board(db))
     }
+  }
+
+  claim if succeeds {
+    every it in result.asked { it.place_in_line == place_of(db, it.id) }
   }
 
   in_order = journeys.in_travel_order(access.published(db))

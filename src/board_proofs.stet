@@ -59,11 +59,36 @@ pub proof fn public_answers_reach_as_the_brief_says(
     and answer.reaches(asked) == brief.reaches(db, saved, asked.id)
 }
 
+// ## Places in line
+
+pub proof fn places_are_right(db: State) {
+  claim board_line.are_right(board_line.places(board.on_board(db)), board.on_board(db))
+
+  prove board_line.have_own_ids(access.published(db))
+  prove board_line.have_own_ids(board.on_board(db))
+}
+
+// Nobody is told to wait for an answer that's on the page, or left to wait with no place.
+pub proof fn a_journey_has_a_place_or_an_answer(
+  db: State,
+  asked: access.PublicEntry,
+  journey: journeys.Journey,
+) {
+  require asked.kind is :question and any it in board.on_board(db) { identical(it, asked) }
+  require journeys.is_journey_of(journey, asked, board.on_board(db))
+  claim board_line.places(board.on_board(db)).has(asked.id) == journey.halts.is_empty()
+
+  places_are_right(db)
+  prove board_line.have_own_ids(access.published(db))
+  prove board_line.have_own_ids(board.on_board(db))
+  prove journey.halts.is_empty() == board_line.is_unanswered(asked, board.on_board(db))
+}
+
 // ## Privacy
 
-// The two have the same public entries, with the same words, villages, days and groups, and the
-// same ids lead to those villages. They may differ in anything else, such as what a copy was
-// called.
+// The two have the same public entries, with the same words, villages, days and groups, typed in at
+// the same times, and the same ids lead to those villages. They may differ in anything else, such
+// as what a copy was called.
 spec fn differ_only_in_private(a: State, b: State) -> Bool {
   every id: Int {
     brief.is_public(a, id) == brief.is_public(b, id)

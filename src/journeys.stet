@@ -50,6 +50,7 @@ pub fn in_travel_order(published: [PublicEntry]) -> List<PublicEntry> {
 // Returns a question's journey. It's inline so that board_proofs.stet can rule out its panics.
 pub inline fn of(asked: PublicEntry, in_order: [PublicEntry], places: Places) -> Journey {
   claim is_journey_of(result, asked, in_order) and result.km >= 0
+  claim result.place_in_line == places.get(asked.id)
 
   // Nothing in it is from the question's own village, or from before the question set out.
   claim every halt in result.halts {
@@ -68,6 +69,7 @@ pub inline fn of(asked: PublicEntry, in_order: [PublicEntry], places: Places) ->
   for done, it in in_order {
     invariant starts(asked, journey) and is_measured(journey) and 0 <= journey.km <= 1_250 * done
     invariant halts_where_answered(journey, asked, in_order)
+    invariant journey.place_in_line == places.get(asked.id)
 
     // So far, it shows just those of the entries so far that reach the question.
     invariant shown_answers(journey.halts) == answers_reaching(in_order[..done], asked)
@@ -83,6 +85,9 @@ pub inline fn teasers(in_order: [PublicEntry]) -> List<Teaser> {
   spec questions = in_order.filter(it => it.kind is :question)
   claim result.size == questions.size and every teaser in result { teaser.km >= 0 }
   claim every i, teaser in result { is_teaser_of(teaser, questions[i], in_order) }
+  claim every teaser in result {
+    teaser.place_in_line == board_line.places(in_order).get(teaser.id)
+  }
 
   places = board_line.places(in_order)
   by_group = in_order.group_by(it => it.group)
