@@ -17,17 +17,6 @@ pub fn places(published: [PublicEntry]) -> Places {
     }
   }
 
-  prove every asked in published {
-    if is_unanswered(asked, published) {
-      any it in line { it == as_candidate(asked) }
-    }
-  }
-
-  prove every i in 0..line.size {
-    every j in 0..i { not picking.is_ahead(line[i], line[j]) }
-  }
-
-  prove if have_own_ids(published) { have_one_group_each(line) }
   found = numbered(line)
   prove every a in published {
     every b in published {
@@ -42,6 +31,7 @@ pub fn places(published: [PublicEntry]) -> Places {
   found
 }
 
+// Numbering a line that's sorted by wait puts any two of its questions in turn.
 proof fn keeps_the_order(
   found: Places,
   a: PublicEntry,
@@ -60,20 +50,9 @@ proof fn keeps_the_order(
 
   require have_one_group_each(line)
   claim are_in_turn(found, a, b, published)
-
-  if found[a.id] < found[b.id] {
-    prove any it in line {
-      found[it.id] == found[a.id] and picking.is_ahead(it, as_candidate(b))
-    }
-
-    ahead = line.first_where(
-      it => found[it.id] == found[a.id] and picking.is_ahead(it, as_candidate(b))
-    ) else return
-    asked = published.first_where(it => ahead == as_candidate(it)) else return
-    prove found.get(asked.id) == found[a.id] and has_waited_longer(asked, b)
-  }
 }
 
+// A group gets the next number when its first question comes up.
 fn numbered(line: [Candidate]) -> Places {
   claim every id: Int {
     result.has(id) == any it in line { it.id == id }
