@@ -2,13 +2,15 @@
 
 A conversation board for a museum bus in Rajasthan. At each stop, a village answers three questions from earlier stops, and leaves its own for the road ahead.
 
-- **Teachers and visitors** need no account. They find their village, and see its questions' journeys on a map, with every answer. The page prints for a classroom wall. These screens are in English and Hindi, though no native speaker has checked the Hindi.
+- **Teachers and visitors** need no account. They find their village, and see its questions' journeys on a map, with every answer. A question with no answer yet shows its place in line. The page prints for a classroom wall. These screens are in English and Hindi, though no native speaker has checked the Hindi.
 - **Guides** sign in at /crew, open a stop, and type in what visitors say.
 - **Curators** also approve, edit or decline each entry, join questions that ask the same thing, merge a village that was listed twice, and invite the crew. Any curator can demote or disable another.
 
 Only a person can tell that two spellings are one place. **Until a curator merges them, under Villages, they count as two villages,** and one can be offered the other's questions.
 
 Questions that ask the same thing can be joined into a group, from Up next or Review, and separated again in Up next. An answer to one then *reaches* the others that other villages asked at earlier stops, and shows in their journeys. A join sends back the wording that the curator saw, so a group can't outgrow a request's 2 MB. That's about 1,000 of the longest questions in Hindi.
+
+**A place in line counts only public answers,** though a stop also counts those that are waiting for review. So the board's places can lag behind Up next until the curator has decided.
 
 NOTES.md has the other rules.
 
@@ -47,13 +49,15 @@ Every mutation also keeps the links between rows whole, so that an answer's ques
 - Separating a question or taking it down leaves it alone, and every other question with those that it was with. Approving changes no group.
 - Approve approves just one entry, and only with the words and the village that the curator's page had. That the page shows all of that is only tested.
 
-**For the public board's five queries** (src/board_proofs.stet, src/board.stet, src/journeys.stet):
-- No reply or refusal depends on anything but the public entries, with their words, villages, days and groups, and which ids lead to those villages. That leaves out how long a reply takes, and the gaps in public ids, which show that something else was saved.
+**For the public board's five queries** (src/board_proofs.stet, src/board.stet, src/journeys.stet, src/board_line.stet):
+- No reply or refusal depends on anything but the public entries, with their words, villages, days, groups and the times that they were typed in, and which ids lead to those villages. That leaves out how long a reply takes, and the gaps in public ids, which show that something else was saved.
 - An answer to its village's own question isn't public, even if it's approved.
 - Each approved question has a page, and so does each village with a public entry. A copy's id gets the kept village's page.
 - The journeys on a question's page and a village's have all the public answers that reach their questions, and no others. None is from the question's own village, or from its own stop or an earlier one.
 - Each of those answers is under its own village, with the question that it was given to, in the order of the bus's stops. Each leg starts where the last one ended, and the journey's distance is their sum.
 - The totals of questions, answers and kilometers are right, for the tour and for each village, given the length of each leg. An answer counts once, however many questions it reaches.
+- A public question has a place in line just if no public answer reaches it, and every query that sends its place sends the same one.
+- The places run from 1 with no gaps. A group's unanswered questions share one, and no others do. They go by each group's longest wait among those, and then by which was saved first. Places aren't saved, so the rules above for what a stop gets don't depend on them.
 - No saved rows can make a query panic. That leaves out the formula for a leg's length, a total that overflows 64 bits, and the store's own limits.
 
 ## What's only checked at run time
@@ -61,7 +65,8 @@ Every mutation also keeps the links between rows whole, so that an answer's ques
 
 ## What's only tested
 - A leg's length, against a second formula, on drawn positions and at the edges of the map.
-- The board's other lists: the route, the farthest and unanswered questions, what a list of questions shows of each, the rest of a question's group, which villages are listed, and each one's visits, villages reached and answers given. Drawn tours compare these with a plain model. Paging has examples.
+- The board's other lists: the route, the farthest and unanswered questions, what a list of questions shows of each besides its place, the rest of a question's group, which villages are listed, and each one's visits, villages reached and answers given. Drawn tours compare these with a plain model. Paging has examples.
+- The sentence that gives a place, in English, in Hindi and in print, and its estimate of how many stops away that is.
 - Searching, with examples and with drawn ways of typing a name.
 - What Up next shows, and that a stop's card names the villages that an answer would reach. Finding those villages is proved.
 - That the map's names are large enough on a phone, and don't overlap, in Chromium at 390 pixels wide.
