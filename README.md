@@ -22,43 +22,45 @@ It needs Node 22.15 or later.
 Sign in at http://127.0.0.1:8081/crew as that first curator, and invite a guide under People. `stet run` prints the mail. To check a change, run `stet prove --thorough` and `stet test --thorough --scripts`.
 
 ## What's proved
-The proofs take Stet's store and sign-in at their word, and stop at the server's replies.
+The proofs take Stet's store and sign-in at their word, and stop at the server's replies. What a screen shows of a reply is only tested.
 
-**For every mutation,** and checked again before each change is saved (src/state.stet, src/rules.stet):
-- A new stop only gets approved questions from other villages, which its village hasn't answered. Listings that have been merged count as one village, here and below.
+Here, a *listing* is a row in the list of villages. Merging makes one listing a *copy* of another, and they then count as one village. If that shows an answer to be to its village's own question, the answer is *set aside*. An entry is *public* once it's approved, except for an answer that's set aside or whose question has been taken down.
+
+**For every change that's saved,** and checked again before it's saved (src/state.stet, src/rules.stet):
+- A new stop only gets approved questions from other villages, which its village hasn't answered. A declined answer counts as given, but a deleted one doesn't.
 - It gets no two from one group, and none from a group in which its village has asked or answered.
-- It gets the first three in line that it may have, or as many as there are. The line goes by the fewest answers that reach a question, and then by the longest wait. src/brief.stet states these three rules from the saved rows alone, so the counting and the picking are proved too.
-- Only a curator joins or separates questions. A joined question is an approved one, and keeps its wording.
-- A village isn't added or renamed to a name that its district already has, unless only its own copies have it. Which spellings count as the same name is only tested. A merged copy keeps its name, so that stays taken for every other village.
-- Only a curator merges listings, and they then stay one village.
-- A stop's questions never change, and nor does the wording of a question that was offered.
+- It gets the first three in line that it may have, or as many as there are. The line goes by the fewest answers that reach a question, approved or waiting, and then by the longest wait. The counting and the picking are proved too (src/brief.stet).
+- A stop's questions never change, and nor does their wording. So the three rules above hold when it's opened, and a later merge, join or takedown can leave it with a question that it wouldn't get now.
 - An answer is to one of its stop's questions, and is added at its village's latest stop. No answer is added to the village's own question. An entry never moves to another stop or listing.
 - A new entry waits for review, whoever typed it. Only a curator approves or declines it. After that, no guide can change it, and nobody can delete it.
-- An entry only becomes approved in the change that records its approval. The compiler checks that only Approve records one, and that no other call can press Approve with an entry that the curator's page didn't send (src/main.stet). That covers calls that are added later.
-- A new or corrected name, district, question or answer has a visible character. The exception is an older entry whose wording stays as it was. Which characters count as visible is only tested.
-- Only a curator changes a village, and nobody deletes one.
+- Only Approve approves an entry, and no other call can press it for the curator, even one that's added later (src/main.stet). A curator's correction to a public entry or village needs no second approval, and is public at once.
+- Only a curator joins or separates questions. A joined question is an approved one, and keeps its wording.
+- Only a curator corrects or merges a village. Nobody deletes one, or undoes a merge.
+- A village isn't added or renamed to a name that its district already has. A copy's name stays taken, except for the village that it was merged into. Which spellings count as the same name is only tested.
+- No village name, district, question or answer is saved without a visible character, unless it's an older entry whose wording stays as it was. Which characters count as visible is only tested.
 
-Every mutation also keeps the links between rows whole, so that an answer's question exists, for one, and is from an earlier stop (src/links.stet). So an answer that isn't set aside always reaches its own question. Rows from a backup or an earlier release are checked for that when a new build starts, but not for the rules above.
+Every change also keeps the links between rows whole. For one, an answer's question exists, and is from an earlier stop (src/links.stet). So an answer that isn't set aside always reaches its own question. When a new build starts, it checks those links in data from a backup or an earlier release, but not the rules above.
 
 **For the crew's calls** (src/stops.stet, src/entries.stet, src/review.stet, src/villages.stet, src/groups.stet):
 - Opening a stop at a listed village isn't refused, and opening it again that day gives the same stop. When India's day begins is only tested.
 - A stop's screen is sent just the questions that were saved with it, in their order. That their words go with them is only tested.
-- A merge changes no entry, stop or listing. It joins just the two villages, with their copies, and only if their names and positions are those that the curator's page had.
-- Joining and separating change no entry or stop, and make no entry public.
+- Approve approves just one entry, and only with the words and the village that the curator's page had. It changes no group.
+- A merge makes one village of just the two, with their copies, and only if their names and positions are those that the curator's page had. It changes no entry, stop or listing.
 - A join makes one group of just the two, and only if their members, wording and villages' names are those that the curator's page had.
-- Separating a question or taking it down leaves it alone, and every other question with those that it was with. Approving changes no group.
-- Approve approves just one entry, and only with the words and the village that the curator's page had. That the page shows all of that is only tested.
+- A question that's separated or taken down leaves its group, and the rest stay together. No other group changes.
+- Joining and separating change no entry or stop, and make no entry public.
 
 **For the public board's five queries** (src/board_proofs.stet, src/board.stet, src/journeys.stet, src/board_line.stet):
-- No reply or refusal depends on anything but the public entries, with their words, villages, days, groups and the times that they were typed in, and which ids lead to those villages. That leaves out how long a reply takes, and the gaps in public ids, which show that something else was saved.
-- An answer to its village's own question isn't public, even if it's approved.
-- Each approved question has a page, and so does each village with a public entry. A copy's id gets the kept village's page.
-- The journeys on a question's page and a village's have all the public answers that reach their questions, and no others. None is from the question's own village, or from its own stop or an earlier one.
-- Each of those answers is under its own village, with the question that it was given to, in the order of the bus's stops. Each leg starts where the last one ended, and the journey's distance is their sum.
+- Every reply or refusal depends only on the public entries, with their words, villages, stops, groups and times, and on which copies lead to those villages. That leaves out how long a reply takes, and the gaps in public ids, which show that something else was saved.
+- Each approved question has a page, and so does each village with a public entry. A link to a copy gets the page of the village that it was merged into.
+- On those pages, a journey has all the public answers that reach its question, and no others. None is from the question's own village, or from its own stop or an earlier one.
+- Each answer is under its own village, with the question that it was given to, in the order of the bus's stops. Its date is only tested. If a village answered on two visits with no other village's answer between them, both have the earlier date.
+- Each leg starts where the last one ended, and a journey's distance is their sum.
 - The totals of questions, answers and kilometers are right, for the tour and for each village, given the length of each leg. An answer counts once, however many questions it reaches.
-- A public question has a place in line just if no public answer reaches it, and every query that sends its place sends the same one.
-- The places run from 1 with no gaps. A group's unanswered questions share one, and no others do. They go by each group's longest wait among those, and then by which was saved first. Places aren't saved, so the rules above for what a stop gets don't depend on them.
-- No saved rows can make a query panic. That leaves out the formula for a leg's length, a total that overflows 64 bits, and the store's own limits.
+- A public question has a place in line exactly when no public answer reaches it, and every query gives it the same one.
+- The places run from 1 with no gaps. They go by the longest wait, and then by which was saved first. A group's unanswered questions share the place of the first of them, and no others share one.
+- Places have no effect on what a stop gets. They don't promise it either, since a stop also counts answers that are waiting, and skips what its village may not have.
+- No saved data can make a query panic. That leaves out the formula for a leg's length, a total that overflows 64 bits, and the store's own limits.
 
 ## What's only checked at run time
 - Only a curator sets someone else's name.
