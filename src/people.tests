@@ -14,7 +14,7 @@ pub fn invited(name: Str, role: Role = :guide) -> (TestClient, Text) {
   (signed_in(name), id_of(curator, name))
 }
 
-fn id_of(curator: TestClient, name: Str) -> Text {
+pub fn id_of(curator: TestClient, name: Str) -> Text {
   everyone = curator.send(Server.people.list())
   copy (everyone.first_where(it => it.email == "{name.lower_ascii()}@example.com")
     else panic("not listed")).id
