@@ -1,5 +1,6 @@
 // An invitation only lasts while whoever sent it is a curator.
 import calls { CallError }
+import random
 import server/scenarios { TestClient, anonymous, checkpoint, kill, start }
 import ./account { mailed_code, signed_in }
 import ./main { play }
@@ -74,5 +75,91 @@ test "an invitation belongs to whoever sent it last" {
     remove(owner, ann_id, :disabled)
     expect accept(bo)
     for code in cy_links { expect not accept(code) }
+  })
+}
+
+// ## A plain model
+
+data Account {
+  role: Role,
+  is_disabled: Bool = false,
+  sender: Text? = none,  // This is none once they've accepted.
+  link: Text = "",
+  link_works: Bool = true,  // Disabling an invitee ends their link, even if they're enabled again.
+}
+
+fn Account.is_in_charge(self) -> Bool { @role is :curator and not @is_disabled and @sender is none }
+
+type Step = invite(Role) | accept | withdraw | remove(Removal) | restore
+
+// Returns the steps that make sense for someone's account, with the likelier ones repeated.
+fn steps_for(account: Account?) -> List<Step> {
+  inviting = Role.all.map(it => Step.invite(it))
+  known = account else return inviting
+  changes: List<Step> = [:remove(:disabled), :remove(:demoted), :restore]
+  if known.sender is none { return changes + [:restore] }
+  if known.is_disabled { return changes + [:withdraw] }
+  changes + inviting + inviting + [:accept, :withdraw]
+}
+
+fn take_step(edit accounts: Map<Text, Account>, actor: Str, name: Str, step: Step) {
+  curator = signed_in(actor)
+  match step {
+    :invite(role) => accounts[name] = Account {
+      role,
+      sender: Text(actor),
+      link: invite(curator, name, role),
+    }
+    :accept => {
+      expect accept(accounts[name].link) == accounts[name].link_works
+      if accounts[name].link_works { accounts[name].sender = none }
+    }
+    :withdraw => {
+      curator.send(Server.people.withdraw(id_of(curator, name)))
+      _ = accounts.swap_remove(name)
+    }
+    :remove(how) => {
+      remove(curator, id_of(curator, name), how)
+      accounts[name] = match how {
+        :disabled => Account { ..accounts[name], is_disabled: true, link_works: false }
+        :demoted => Account { ..accounts[name], role: :guide }
+      }
+    }
+    :restore => {
+      restore(curator, id_of(curator, name))
+      accounts[name] = Account { ..accounts[name], role: :curator, is_disabled: false }
+    }
+  }
+}
+
+test "whatever the curators do, an invitation lasts just while its sender is one" (seed: u32) {
+  set_time_limit(5m)
+  play(() => {
+    var dice = random.new(seed), accounts = Map<Text, Account>()
+    for name in ["ann", "bo"] { _ = invited(name, :curator) }
+    for name in ["curator", "ann", "bo"] { accounts[name] = Account { role: :curator } }
+
+    for _ in 0..30 {
+      in_charge = accounts.keys().filter(it => accounts[it].is_in_charge())
+      actor = in_charge[dice.below(in_charge.size)]
+      others = ["curator", "ann", "bo", "cy", "dev", "esha"].filter(it => it != actor)
+      name = others[dice.below(others.size)]
+      steps = steps_for(accounts.get(name))
+      take_step(edit accounts, actor, name, steps[dice.below(steps.size)])
+
+      for invitee in accounts.keys() {
+        if accounts[invitee].sender is some(sender) and not accounts[sender].is_in_charge() {
+          expect not accept(accounts[invitee].link)
+          _ = accounts.swap_remove(invitee)
+        }
+      }
+
+      listed = signed_in(actor).send(Server.people.list())
+      expect Map.of(listed, it => (it.email, (it.role, it.is_disabled, it.is_invited)))
+        == Map.of(accounts.keys(), it => {
+          Account { role, is_disabled, sender, .. } = accounts[it]
+          ("{it}@example.com", (role, is_disabled, sender is not none))
+        })
+    }
   })
 }
