@@ -9,6 +9,8 @@ Who may do what:
 - A guide may also see every village, stop and entry, add a village, open a stop, and type in questions and answers.
 - A curator may do all that a guide may. Only a curator approves or declines an entry, corrects or merges a village, joins or separates questions, or manages accounts.
 - Nobody gets an account unless a curator invites them, apart from the first curator, who comes from the server's settings.
+- Disabling a curator, or making them a guide, withdraws every invitation of theirs that hasn't been accepted, whatever its role. Restoring them brings none back, and accepted accounts stay.
+- An invitation belongs to whoever sent it last. One with no known sender, from an earlier release, is withdrawn when any curator is disabled or made a guide.
 
 The villages:
 - A village can't be added or renamed to a name that its district already has, whatever its capitals, spaces or invisible characters. A merged copy's name stays taken for every village but the one that it was merged into. A village that takes its copy's name frees the one that it gives up.
@@ -54,6 +56,7 @@ The entries, which are the questions and the answers:
 - No saved merge, join, stop or entry refers to one that's missing, or to a question from a later stop. A new build won't start on data that does.
 
 ## Other rules that a user would notice
+- Someone who's invited as a curator isn't one until they accept, so disabling or demoting them withdraws no invitation. Changing an invitee's role doesn't change whose invitation it is.
 - If fewer than three questions can be offered, the stop gets those that can, and no more later. The guide is told how many before opening it.
 - A village has at most one stop a day, by India's clock. Opening it again that day leads to the same stop, and a second day there is a new stop.
 - A stop takes new entries until the bus next stops at that village, so a guide can type up notes later. The guide is warned of that before opening a return visit.

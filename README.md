@@ -64,6 +64,7 @@ Every change also keeps the links between rows whole. For one, an answer's quest
 
 ## What's only checked at run time
 - Only a curator sets someone else's name.
+- No change is saved that leaves an unaccepted invitation whose known sender is disabled or a guide. Recording the sender, and withdrawing an invitation that has none, are only tested.
 
 ## What's only tested
 - A leg's length, against a second formula, on drawn positions and at the edges of the map.

@@ -1,6 +1,7 @@
 // An invitation only lasts while whoever sent it is a curator.
 import calls { CallError }
 import random
+import tasks
 import server/scenarios { TestClient, anonymous, checkpoint, kill, start }
 import ./account { mailed_code, signed_in }
 import ./main { play }
@@ -75,6 +76,46 @@ test "an invitation belongs to whoever sent it last" {
     remove(owner, ann_id, :disabled)
     expect accept(bo)
     for code in cy_links { expect not accept(code) }
+  })
+}
+
+test "a curator who's refused their own removal keeps their invitations" {
+  play(() => {
+    (ann, ann_id) = invited("Ann", :curator)
+    bo = invite(ann, "Bo", :guide)
+    expect remove(ann, ann_id, each(Removal.all)) fails CallError(e) and e.kind is :forbidden
+    expect accept(bo)
+  })
+}
+
+test "a curator can't slip an invitation in as they're removed" {
+  play(() => {
+    ((ann, ann_id), owner) = (invited("Ann", :curator), signed_in("curator"))
+    how = each(Removal.all)
+    simulate(only: [], () => {
+      _ = tasks.map_index(2, i => {
+        inviting = Server.people.invite("Bo", "bo@example.com", :curator)
+        if i == 0 { remove(owner, ann_id, how) } else { _ = ann.post_call(inviting) }
+      })
+
+      expect names(owner) == ["Ann", "Curator"]
+    })
+  })
+}
+
+test "an invitation that's accepted as its sender is removed leaves a whole account, or none" {
+  play(() => {
+    ((ann, ann_id), owner) = (invited("Ann", :curator), signed_in("curator"))
+    bo = invite(ann, "Bo", :guide)
+    simulate(only: [], () => {
+      outcomes = tasks.map_index(2, i => {
+        if i == 0 { return accept(bo) }
+        remove(owner, ann_id, :disabled)
+        true
+      })
+
+      expect names(owner) == if outcomes[0] { ["Ann", "Bo", "Curator"] } else { ["Ann", "Curator"] }
+    })
   })
 }
 

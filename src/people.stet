@@ -62,28 +62,48 @@ Invitation is backend.Change {
     member = password_reset.invite(edit tx, @email, members.as_staff(staff), database)
     members.set_role(edit tx, member.id, @role.rank(), members.as_staff(staff), database)
     db.names.put(member.id, @name)
+    db.inviters.put(member.id, staff.id)
   }
 }
 
-// Removes someone who hasn't accepted, which ends their link and frees their address.
 export mutation withdraw(staff: Staff, edit db: State, edit tx: Tx, id: Text) {
-  members.withdraw_invitation(edit tx, id, members.as_staff(staff), database)
-  db.names.remove(id)
+  remove_invitee(staff, edit db, edit tx, id)
 }
 
-export mutation set_role(staff: Staff, edit _db: State, edit tx: Tx, id: Text, role: Role) {
+// Removes someone who hasn't accepted, which ends their link and frees their address.
+fn remove_invitee(staff: Staff, edit db: State, edit tx: Tx, id: Str) {
+  members.withdraw_invitation(edit tx, id, members.as_staff(staff), database)
+  db.names.remove(id)
+  db.inviters.remove(id)
+}
+
+// Otherwise a curator who's being removed could get back in under another address.
+fn withdraw_invitations_from(staff: Staff, edit db: State, edit tx: Tx, id: Str) {
+  leaver = tx.members.get(id) else return
+  if leaver.invited or not roles.is_curator(leaver.role) { return }
+
+  for member in tx.members.list().items.filter(it => it.invited) {
+    // If the sender isn't known, it may have been them.
+    sender = db.inviters.get(member.id)
+    if sender is none or sender == id { remove_invitee(staff, edit db, edit tx, member.id) }
+  }
+}
+
+export mutation set_role(staff: Staff, edit db: State, edit tx: Tx, id: Text, role: Role) {
+  if role is not :curator { withdraw_invitations_from(staff, edit db, edit tx, id) }
   members.set_role(edit tx, id, role.rank(), members.as_staff(staff), database)
 }
 
 // For someone who has left. They're signed out and can't sign in, and their rows stay.
 export mutation set_disabled(
   staff: Staff,
-  edit _db: State,
+  edit db: State,
   edit tx: Tx,
   id: Text,
   is_disabled: Bool,
 ) {
   if is_disabled {
+    withdraw_invitations_from(staff, edit db, edit tx, id)
     members.disable(edit tx, id, members.as_staff(staff), database)
   } else {
     members.enable(edit tx, id, members.as_staff(staff), database)

@@ -20,6 +20,11 @@ pub type UserName = Text
 
 pub type State {
   pub names: store.Table<Text, UserName> = store.Table(),  // by user id
+
+  // The id of whoever last sent each unaccepted invitation, by the invitee's id. An invitation from
+  // an earlier release has no row.
+  pub inviters: store.Table<Text, Text> = store.Table(),
+
   pub villages: store.Table<Int, VillageRow, store.InMemory, VillageIndexes> = store.Table(),
   pub merges: store.Table<Int, MergeRow, store.InMemory, MergeIndexes> = store.Table(),
 
@@ -167,6 +172,7 @@ pub State is saved_state.Stored {
   fn rules(before: State, after: State, edit tx: saved_state.Tx) {
     State {
       names,
+      inviters,
       villages: _,
       merges: _,
       stops: _,
@@ -181,6 +187,13 @@ pub State is saved_state.Stored {
 
     only_own_name = names.all_changes(before.names, (member_id, _, _) => member_id == tx.user_id)
     tx.guard_rule("only a curator can set someone else's name", only_own_name or is_curator)
+
+    // This reads every row, since the change may only have been to a sender's account.
+    are_senders_curators = inviters.all().values().all(id => {
+      tx.members.get(id) is some(sender) and roles.is_curator(sender.role) and not sender.disabled
+    })
+
+    tx.guard_rule("an invitation only lasts while its sender is a curator", are_senders_curators)
 
     kept_villages = tx.keeps_rule(
       "only a curator corrects a village, and none is deleted",

@@ -65,6 +65,25 @@ test "only a curator can set someone else's name" {
     == "only a curator can set someone else's name"
 }
 
+test "an invitation only lasts while its sender is a curator" {
+  var db = sample_state(), tx = saved_state.fake_tx("ann", Moment.epoch(), Role.curator.rank())
+  (role, is_disabled) = (each(Role.all), each(false, true))
+  sender = members.add_account(edit tx, "bo", members.no_password(), database).id
+  members.set_role(edit tx, sender, role.rank(), members.allowed_by_app(), database)
+  if is_disabled {
+    members.disable(edit tx, sender, members.allowed_by_app(), database)
+  }
+
+  db.inviters.put("cy", sender)
+  saved_state.run_rules(db, db, edit tx)
+  expect tx.broken_rule.map(rule => "{rule.text()}")
+    == if role is :curator and not is_disabled {
+      none
+    } else {
+      "an invitation only lasts while its sender is a curator"
+    }
+}
+
 test "only a curator corrects a village, and none is deleted" {
   rule = "only a curator corrects a village, and none is deleted"
   osian = VillageRow(place("Osian", "Jodhpur", 26.72, 72.91))
