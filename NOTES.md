@@ -1,7 +1,7 @@
 # Notes
 
 ## Open questions about the spec
-- **Should a place on the board allow for an answer that's waiting for review?** Today, no, since nothing is public until it's approved, counts included. A stop does count that answer. So until the curator decides on it, the board can say that a question "could be asked at the next stop" when it has in fact moved back, and those behind it are nearer than they look. Allowing for it would let anyone tell that an unapproved answer exists.
+None.
 
 ## Rules that must always hold
 Who may do what:
@@ -42,7 +42,7 @@ A question's place in line, on the public board:
 - A public question has a place just if its journey shows no answer. It's the same on every page of the board, whichever village, search or page is shown.
 - The places run from 1 with no gaps, and only questions of one group share a place.
 - They go by the longest wait, and then by which was saved first. A group's unanswered questions all have the place of the first of them.
-- Places are worked out from public entries alone, so an entry that's waiting for review moves none.
+- Places are worked out from public entries alone, so an entry that's waiting for review moves none, though a stop does count it.
 - Showing places changes nothing about which questions a stop gets.
 
 The entries, which are the questions and the answers:
