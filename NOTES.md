@@ -56,6 +56,7 @@ The entries, which are the questions and the answers:
 - No saved merge, join, stop or entry refers to one that's missing, or to a question from a later stop. A new build won't start on data that does.
 
 ## Other rules that a user would notice
+- People gives the name and address of whoever sent each unaccepted invitation, or says that the sender isn't known.
 - Someone who's invited as a curator isn't one until they accept, so disabling or demoting them withdraws no invitation. Changing an invitee's role doesn't change whose invitation it is.
 - If fewer than three questions can be offered, the stop gets those that can, and no more later. The guide is told how many before opening it.
 - A village has at most one stop a day, by India's clock. Opening it again that day leads to the same stop, and a second day there is a new stop.

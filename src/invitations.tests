@@ -2,6 +2,7 @@
 import calls { CallError }
 import random
 import tasks
+import test_tabs { css }
 import server/scenarios { TestClient, anonymous, checkpoint, kill, start }
 import ./account { mailed_code, signed_in }
 import ./main { play }
@@ -76,6 +77,29 @@ test "an invitation belongs to whoever sent it last" {
     remove(owner, ann_id, :disabled)
     expect accept(bo)
     for code in cy_links { expect not accept(code) }
+  })
+}
+
+test "People says who sent each invitation last, until it's accepted or withdrawn" with test_tabs {
+  play(() => {
+    ((ann, _), owner) = (invited("Ann", :curator), signed_in("curator"))
+    expect accept(invite(ann, "Dev", :guide))
+    _ = (invite(ann, "Bo", :curator), invite(owner, "Cy", :guide), invite(ann, "Cy", :guide))
+    _ = invite(owner, "Esha", :guide)
+
+    tab = owner.open_tab("/crew/people")
+    expect tab.texts(css("main li small")) == [
+      "curator",
+      "curator",
+      "guide",
+      "curator, invited by Ann (ann@example.com)",
+      "guide, invited by Ann (ann@example.com)",
+      "guide, invited by Curator (curator@example.com)",
+    ]
+    tab.click(each("Disable ann@example.com", "Make ann@example.com guide"))
+    expect tab.count(css("main li")) == 4
+    expect tab.count(css("main li", showing: "invited by")) == 1
+    expect tab.is_visible("Delete esha@example.com")
   })
 }
 
@@ -196,6 +220,12 @@ test "whatever the curators do, an invitation lasts just while its sender is one
       }
 
       listed = signed_in(actor).send(Server.people.list())
+      for person in listed {
+        sender = accounts[person.name.lower_ascii()].sender
+        expect listed.first_where(it => it.id == person.invited_by)?.email
+          == sender.map(it => "{it}@example.com")
+      }
+
       expect Map.of(listed, it => (it.email, (it.role, it.is_disabled, it.is_invited)))
         == Map.of(accounts.keys(), it => {
           Account { role, is_disabled, sender, .. } = accounts[it]

@@ -31,6 +31,7 @@ pub data Person {
   email: Text,
   role: Role,
   is_invited: Bool,
+  invited_by: Text?,  // the sender's id, if the invitation is unaccepted and that's known
   is_disabled: Bool,
   may_change: Bool,
 }
@@ -42,6 +43,7 @@ export query list(staff: Staff) -> List<Person> {
     email: member.name,
     role: roles.with_rank(member.role),
     is_invited: member.invited,
+    invited_by: database.state().inviters.get(member.id),
     is_disabled: member.disabled,
     may_change: member.id != staff.id,
   })

@@ -10,7 +10,9 @@ view PeopleScreen() at "/crew/people" in CrewLayout {
   <title>"People"</title>
   <h1>"People"</h1>
   <ul class="list">
-    for person in @everyone { <PersonRow person={person}/> }
+    for person in @everyone {
+      <PersonRow person={person} sender={@everyone.first_where(it => it.id == person.invited_by)}/>
+    }
   </ul>
   <h2>"Invite someone"</h2>
   <form
@@ -35,13 +37,17 @@ view PeopleScreen() at "/crew/people" in CrewLayout {
   </form>
 }
 
-view PersonRow(person: Person) {
+view PersonRow(person: Person, sender: Person?) {
   <li tabindex="-1">
     <div>
       "{person.name} ({person.email})"
       <small>
         {person.role.name}
-        if person.is_invited { ", invited" }
+        if sender is some(curator) {
+          ", invited by {curator.name} ({curator.email})"
+        } else if person.is_invited {
+          ", invited, sender not known"
+        }
       </small>
     </div>
     if person.may_change {
