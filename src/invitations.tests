@@ -103,6 +103,16 @@ test "People says who sent each invitation last, until it's accepted or withdraw
   })
 }
 
+test "a phone has room to say who sent an invitation" with test_tabs {
+  play(() => {
+    owner = signed_in("curator")
+    _ = invite(owner, "Bo", :curator)
+    tab = owner.open_tab("/crew/people")
+    tab.resize(390, 700)
+    expect not tab.overflows_horizontally(css("small", showing: "invited by"))
+  })
+}
+
 test "a curator who's refused their own removal keeps their invitations" {
   play(() => {
     (ann, ann_id) = invited("Ann", :curator)

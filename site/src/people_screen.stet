@@ -41,7 +41,7 @@ view PersonRow(person: Person, sender: Person?) {
   <li tabindex="-1">
     <div>
       "{person.name} ({person.email})"
-      <small>
+      <small class="standing">
         {person.role.name}
         if sender is some(curator) {
           ", invited by {curator.name} ({curator.email})"
