@@ -50,6 +50,39 @@ test "a teacher finds a word and a village that the guide typed on another Hindi
   })
 }
 
+fn on_board(typed: SearchText) -> List<Int> {
+  anonymous().send(Server.board.questions(typed, 1)).journeys.map(it => it.id)
+}
+
+fn in_review(crew: Crew, typed: SearchText) -> List<Int> {
+  crew.curator.send(Server.review.list(:approved, typed, 1)).submissions.map(it => it.id)
+}
+
+test "a run of spaces or line breaks counts as one space, in an entry and in a search" {
+  play(() => {
+    crew = Crew()
+    first = crew.open(khuri)
+    saved: [Str] = ["What  do you sing at weddings?", "How do you\nstore water?", "In a \n\n tanka"]
+    (songs, water) = (crew.ask(first, saved[0]), crew.ask(first, saved[1]))
+    for id in [songs, water] { crew.approve(id) }
+    tanka = crew.answer(crew.open(osian), water, saved[2])
+    crew.approve(tanka)
+
+    searches: [(SearchText, List<Int>)] = [
+      ("What do you sing at weddings?", [songs]),
+      ("you store water", [water]),
+      ("store  water", [water]),
+      ("storewater", []),
+    ]
+    for (typed, found) in searches {
+      expect on_board(typed) == found and in_review(crew, typed) == found
+    }
+
+    expect on_board("in a tanka") == [water] and in_review(crew, "in a tanka") == [tanka]
+    for i, id in [songs, water, tanka] { expect crew.seen(id).value.entry.words.text == saved[i] }
+  })
+}
+
 const crew_tables: [Str] = ["/crew", "/crew/villages", "/crew/line"]
 
 // Returns the text of each row that a table of the crew's has for a search.
@@ -106,18 +139,17 @@ test "every search box finds just the village, however its name is typed" {
     tables = crew_tables.map(address => crew.guide.open_tab(address))
     for i, name in names {
       typed = SearchText.of("{retyped(name, edit dice)} ") else panic("it's short")
-      on_board = anonymous().send(Server.board.questions(typed, 1)).journeys
-      at_desk = crew.curator.send(Server.review.list(:approved, typed, 1)).submissions
-      expect on_board.map(it => it.id) == [i + 1]
-      expect at_desk.map(it => it.id) == [i + 1]
+      teasers = anonymous().send(Server.board.questions(typed, 1)).journeys
+      expect teasers.map(it => it.id) == [i + 1]
+      expect in_review(crew, typed) == [i + 1]
 
       picker.type("Next village", typed)
       expect picker.count(css("[role=option]")) == 1
       listing.type(css("main input[type=search]"), typed)
       wait(1s)
-      expect listing.attribute(css("tbody a"), "href") == "/villages/{on_board[0].home.id}"
+      expect listing.attribute(css("tbody a"), "href") == "/villages/{teasers[0].home.id}"
       for tab in tables {
-        expect rows_found(tab, typed).map(it => it.contains(on_board[0].home.place.name)) == [true]
+        expect rows_found(tab, typed).map(it => it.contains(teasers[0].home.place.name)) == [true]
       }
     }
   })
