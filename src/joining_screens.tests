@@ -128,6 +128,21 @@ test "the search finds other groups' approved questions, by their words or their
   })
 }
 
+test "a question is found and joined, however its words are spaced" {
+  play(() => {
+    crew = water_tour()
+    spaced = crew.ask(2, "How do you{each("  ", "\n", "\t", "\u{2028}")}store water?\n")
+    crew.approve(spaced)
+    tab = crew.curator.open_tab("/crew/line")
+    tab.click("Join W3?")
+    expect found(tab, "you store").size == 1 and found(tab, "you\u{2028}store").size == 1
+    tab.click(css("[role=option]"))
+    tab.click("Continue")
+    tab.click("Join them")
+    expect groups_of(crew) == [[w3, spaced]]
+  })
+}
+
 test "of two questions with the same words and village, the one that's picked is joined" {
   play(() => {
     crew = water_tour()

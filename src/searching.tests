@@ -155,6 +155,48 @@ test "every search box finds just the village, however its name is typed" {
   })
 }
 
+const blanks: [Str] = [" ", " ", "\t", "\n", "\r\n", "\u{a0}", "\u{2003}", "\u{2028}", " \u{200b} "]
+
+// Puts a drawn run of blanks around each word.
+fn respaced(words: [Text], edit dice: random.Rng) -> SearchText {
+  var typed = ""
+  for word in [""] + words {
+    typed.add(word)
+    for _ in 0..=dice.below(3) { typed.add(blanks[dice.below(blanks.size)]) }
+  }
+
+  SearchText.of(typed) else panic("it's short")
+}
+
+test "words from an entry find just that entry, however either is spaced" (seed: u32) {
+  set_time_limit(2m)
+  play(() => {
+    crew = Crew()
+    stop = crew.open(khuri)
+    var dice = random.new(seed)
+    wordings = List.filled_by(3, n => ["How", "do", "पानी", "you", "go?"].map(it => "{it}{n}"))
+    ids = wordings.map(words => crew.ask(stop, respaced(words, edit dice)))
+    for id in ids { crew.approve(id) }
+
+    up_next = crew.guide.open_tab("/crew/line")
+    for n, words in wordings {
+      start = dice.below(4)
+      copied = words[start..start + 2 + dice.below(4 - start)]
+      plain = SearchText.of(copied.join(" ")) else panic("it's short")
+      for typed in [plain, respaced(copied, edit dice)] {
+        expect on_board(typed) == [ids[n]] and in_review(crew, typed) == [ids[n]]
+
+        // A search box turns a line break that's pasted into a space.
+        rows = rows_found(up_next, typed.replace("\r", " ").replace("\n", " "))
+        expect rows.map(it => it.contains(words[0])) == [true]
+      }
+
+      run_together = SearchText.of(copied.join("")) else panic("it's short")
+      expect on_board(run_together) == [] and in_review(crew, run_together) == []
+    }
+  })
+}
+
 test "a table of the crew's searches all its columns, along with its filter, and can be reset" {
   play(() => {
     crew = Crew()
