@@ -50,6 +50,7 @@ The entries, which are the questions and the answers:
 - Every new entry waits for review, even one that a curator typed. Correcting an entry doesn't approve it.
 - An entry is approved only by a curator approving that entry. No other call approves one.
 - The curator only ever approves the words that they saw.
+- Words copied from an entry, as the screen shows them, find that entry. Any run of spaces, tabs or line breaks counts as one space, in the entry and in the search.
 - Once the curator has decided on an entry, no guide can change it, and nobody can delete it.
 - An entry always stays with the stop and the village where it was typed in.
 - An answer that a merge shows to be to its village's own question is set aside. It stays saved, is never public, and counts for nothing. Its stop takes no more answers to that question.
@@ -88,6 +89,6 @@ The entries, which are the questions and the answers:
 - What a village told others lists each answer once, under the question that it was given to.
 - On a phone, a map's village names are at least 12 pixels in size, and its district names at least 10. A name that has no room at that size is left out.
 - Correcting an older village or entry that shows as nothing means giving it a visible name or words. The exception is an offered or joined question, whose wording is fixed.
-- A question or an answer has up to 600 characters, in any language, and is shown as it was typed.
+- A question or an answer has up to 600 characters, in any language, and is saved as it was typed. It's shown with its line breaks, and with one space for each run of spaces.
 - A search of the entries has up to 600 characters too. It ignores capitals, invisible characters, and how a keyboard encodes a letter such as ड़. The searches of Stops, Villages and Up next, and for a question to join, ignore the same differences.
 - When a guide picks a village or a teacher looks for one, spaces and punctuation are ignored as well.

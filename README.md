@@ -70,7 +70,7 @@ Every change also keeps the links between rows whole. For one, an answer's quest
 - A leg's length, against a second formula, on drawn positions and at the edges of the map.
 - The board's other lists: the route, the farthest and unanswered questions, what a list of questions shows of each besides its place, the rest of a question's group, which villages are listed, and each one's visits, villages reached and answers given. Drawn tours compare these with a plain model. Paging has examples.
 - The sentence that gives a place, in English, in Hindi and in print, and its estimate of how many stops away that is.
-- Searching, with examples and with drawn ways of typing a name.
+- Searching, with examples and with drawn ways of typing a name and of spacing an entry's words.
 - What Up next shows, and that a stop's card names the villages that an answer would reach. Finding those villages is proved.
 - That the map's names are large enough on a phone, and don't overlap, in Chromium at 390 pixels wide.
 - That data from before there were groups opens as it was (test/older_data.sh), and that an invitation with no known sender works until any curator is removed (test/older_invitations.sh).

@@ -8,10 +8,7 @@ pub type SearchText = Text where it.char_count() <= 600, "Search for up to 600 c
 
 pub type Search { wanted: Text }
 
-pub fn Search.new(typed: SearchText) -> Search {
-  wanted = folded(typed)
-  Search { wanted: wanted.trim() }
-}
+pub fn Search.new(typed: SearchText) -> Search { Search { wanted: folded(typed) } }
 
 pub fn Search.is_in(self, text: Str) -> Bool {
   @wanted.is_empty() or folded(text).contains(@wanted)
@@ -26,9 +23,11 @@ pub fn finds_place(typed: Str, name: Str) -> Bool {
 fn letters_of(text: Str) -> Text { chars_where(folded(text), it => unicode.is_word_char(it)) }
 
 // Keyboards differ in how they encode a letter such as ड़, and in the invisible joiners that they
-// add.
+// add. Nor can a reader tell how many spaces or line breaks are between two words.
 pub fn folded(text: Str) -> Text {
-  text_search.fold(unicode.nfkc(chars_where(text, it => not unicode.is_default_ignorable(it))))
+  visible = chars_where(text, it => not unicode.is_default_ignorable(it))
+  plain = text_search.fold(unicode.nfkc(visible))
+  unicode.words(plain).join(" ")
 }
 
 fn chars_where(text: Str, is_kept: fn(Char) -> Bool) -> Text {
