@@ -45,3 +45,71 @@ test "Show large opens a long question at its top each time, and its end can be 
     }
   })
 }
+
+// This leaves out the search for a question to join, which opens at its field, ready for typing.
+type Opening =
+  | show_large
+  | delete
+  | separate
+  | confirm_join
+  | choose_merge
+  | confirm_merge
+  | add_village
+  | edit_village
+  | open_stop
+
+// Khuri has three of the longest questions, of which two are joined. Osian's answer is as long.
+fn wordy_tour() -> Crew {
+  crew = Crew()
+  first = crew.open(khuri)
+  for _ in 0..3 { crew.approve(crew.ask(first, longest)) }
+  crew.join(1, 2)
+  _ = crew.answer(crew.open(osian), 1, longest)
+  wait(24h)
+  crew
+}
+
+fn open(tab: BrowserTab, opening: Opening) {
+  tab.visit(match opening {
+    :show_large | :delete => "/crew/stops/2"
+    :separate | :confirm_join => "/crew/line"
+    :choose_merge | :confirm_merge | :add_village | :edit_village => "/crew/villages"
+    :open_stop => "/crew"
+  })
+
+  match opening {
+    :show_large => tab.click(css("#offer-1 button", text: "Show large"))
+    :delete => tab.click(css("button", text: "Delete"))
+    :separate => tab.click(css("tbody tr:last-child button", text: "Separate"))
+    :confirm_join => tab.click(css("tbody tr:last-child button", text: "Join"))
+    :choose_merge | :confirm_merge => tab.click("Merge Khuri")
+    :add_village => tab.click("Add a village")
+    :edit_village => tab.click("Edit Khuri")
+    :open_stop => {
+      tab.type("Next village", "Khuri, Jaisalmer")
+      tab.press("escape")
+      tab.click("Open stop")
+    }
+  }
+
+  if opening is :confirm_join | :confirm_merge {
+    tab.type(css("dialog [role=combobox]"), "Jai")
+    tab.click(css("[role=option]"))
+    tab.click("Continue")
+  }
+}
+
+test "every dialog opens at its top, even with the longest entries" {
+  set_time_limit(3m)
+  play(() => {
+    tab = wordy_tour().curator.open_tab("/crew")
+    (width, height) = each((1366, 650), (390, 700), (700, 390))
+    tab.resize(width, height)
+    hiding_their_start = Opening.all.filter(opening => {
+      open(tab, opening)
+      not edges_in_sight(tab, css("dialog[open] > :first-child")).0
+    })
+
+    expect hiding_their_start == []
+  })
+}
