@@ -69,6 +69,7 @@ The entries, which are the questions and the answers:
 - A change of speaker, or of a village's position, doesn't stop a join that's waiting for confirmation.
 - Up next numbers the groups in the order of their first questions, so a group's number can change when another is joined or separated.
 - A stop's card names each other village that an answer there would reach, once, as the groups are now. It leaves out the village that asked.
+- "Show large" opens at its top, with who asks and the first word in sight, and so does a confirmation. The rest can be scrolled to.
 - A question that's taken down hides its answers from the public. It keeps its place at the stops that had it, but takes no more answers.
 - A village and a stop become public with their first public entry. The numbers in public addresses can have gaps, where something isn't public.
 - "Ram Pura" and "Rampura" count as the same name. If a district has both, one needs something added, such as its tehsil.

@@ -22,6 +22,12 @@
 .sign-in-again > .row { order: -1 }
 .sign-in-again::backdrop { background: var(--background) }
 
+/* A dialog scrolls to whatever has the focus, so one that can be tall gives that to its first line.
+   A confirmation gives it to a button, so there only the words between title and buttons scroll. */
+dialog [autofocus][tabindex="-1"] { outline: none }
+dialog.confirm[open] { display: flex; flex-direction: column }
+dialog.confirm > p { overflow-y: auto }
+
 /* These are shared by the crew's screens and the public board. */
 h1 { font-size: 2rem }
 h2 { font-family: var(--font-heading); font-size: 1.5rem }

@@ -81,7 +81,7 @@ fn option_for(member: Member) -> combobox.Option {
 view Confirmation(join: Join, on.close) {
   live decision = calls.deciding_on(join)
 
-  <h2>"Join these questions?"</h2>
+  <h2 tabindex="-1" autofocus>"Join these questions?"</h2>
   <form
     on.submit={
       await Server.groups.join(@decision.seen)
@@ -96,7 +96,7 @@ view Confirmation(join: Join, on.close) {
       "None can be reworded while it's joined. You can separate one under Up next."
     </p>
     <footer>
-      <button type="button" autofocus on.click={on.close()}>"Cancel"</button>
+      <button type="button" on.click={on.close()}>"Cancel"</button>
       <button class="primary">"Join them"</button>
     </footer>
   </form>

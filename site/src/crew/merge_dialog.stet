@@ -55,7 +55,7 @@ view KeptChoice(others: List<Listing>, on.choose: Int, on.close) {
 view Confirmation(merged: Listing, kept: Listing, on.close) {
   live decision = calls.deciding_on(Merge { merged, kept })
 
-  <h2>"Merge {merged.place.name} into {kept.place.name}?"</h2>
+  <h2 tabindex="-1" autofocus>"Merge {merged.place.name} into {kept.place.name}?"</h2>
   <form
     on.submit={
       await Server.villages.merge(@decision.seen)
@@ -70,7 +70,7 @@ view Confirmation(merged: Listing, kept: Listing, on.close) {
     </p>
     <p class="alert warning">"This can't be undone."</p>
     <footer>
-      <button type="button" autofocus on.click={on.close()}>"Cancel"</button>
+      <button type="button" on.click={on.close()}>"Cancel"</button>
       <button class="danger">"Merge them"</button>
     </footer>
   </form>

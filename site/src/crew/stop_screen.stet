@@ -107,7 +107,8 @@ view OfferCard(offer: Offer, stop: Stop, is_open: Bool, ...article) {
     }
     if @is_enlarged and @may_ask {
       <dialog.Dialog class="enlarged" aria-label="The question" on.close={@is_enlarged = false}>
-        <p class="eyebrow">"{@home.name} asks"</p>
+        // A dialog scrolls to whatever has the focus, which would otherwise be Close.
+        <p class="eyebrow" tabindex="-1" autofocus>"{@home.name} asks"</p>
         <p class="question">{@question.words.text}</p>
         <button on.click={@is_enlarged = false}>"Close"</button>
       </dialog.Dialog>
