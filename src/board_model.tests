@@ -1,10 +1,13 @@
-// Takes the real server on drawn tours, and compares the whole public board with a plain model.
+// Takes the real server on drawn tours, and compares the whole public board, and the warnings on
+// the stops' cards, with a plain model.
 import calls { Edit, Seen }
 import random
+import test_tabs
 import time
 import server/scenarios { anonymous, wait }
 import ../share/entry { Words }
 import ../share/geography { Place, Position, Village }
+import ./answered_before { cards }
 import ./board { JoinedQuestion, Overview, QuestionDetail, Told, Totals, VillageLine, VillagePage }
 import ./entries
 import ./helpers { Crew, said }
@@ -205,6 +208,31 @@ fn Tour.expect_on_board(self) {
   }
 }
 
+// Returns a question's words, and then why it shouldn't be asked at this visit, if it shouldn't.
+fn Tour.card(self, visit: Visit, question: Int) -> List<Text> {
+  asked = @slips.first_where(it => it.id == question) else panic("it can't be deleted")
+  name = @villages[visit.village - 1].place.name
+  answered = @visits.first_where(earlier => {
+    earlier.id < visit.id and earlier.village == visit.village and @slips.any(slip => {
+      given_to = slip.answers_to else return false
+      slip.stop == earlier.id
+        and @group_with(question).has(given_to)
+        and not @is_asked_by(given_to, visit.village)
+    })
+  })
+
+  var shown: List<Text> = [asked.words.text]
+  if not asked.is_approved {
+    shown.push("The curator has taken this question down. Please don't ask it.")
+  } else if @is_asked_by(question, visit.village) {
+    shown.push("This turned out to be {name}'s own question. Please don't ask it here.")
+  } else if answered is some(first) {
+    shown.push("{name} has already answered this, at stop {first.id}. Please don't ask it again.")
+  }
+
+  shown
+}
+
 // ## What the crew does
 
 fn Tour.drive_to(edit self, crew: Crew, listing: Int) {
@@ -322,6 +350,32 @@ test "after each stop of any tour, the board shows what the model does" (seed: u
       if has_joins and stops_made >= 2 { tour.regroup(crew, edit dice) }
       if stops_made >= 4 and dice.below(2) == 0 { tour.merge(crew, edit dice) }
       tour.expect_on_board()
+    }
+  })
+}
+
+test "after any merges and joins, each card warns just as the model does" (seed: u32)
+    with scenarios, test_tabs {
+  set_time_limit(5m)
+  play(() => {
+    crew = Crew()
+    var dice = random.new(seed)
+    listed = crew.guide.send(Server.villages.list())
+    var tour = Tour { villages: listed.map(it => Village { id: it.id, place: it.place }) }
+    var offered = List<List<Int>>()
+    for _ in 0..7 {
+      tour.drive_to(crew, dice.below(listed.size) + 1)
+      offered.push(crew.offered(tour.visits.size))
+      for _ in 0..4 { tour.type_in(crew, edit dice) }
+    }
+
+    for _ in 0..2 {
+      tour.merge(crew, edit dice)
+      tour.regroup(crew, edit dice)
+      tour.tidy_up(crew, edit dice)
+      for i, visit in tour.visits {
+        expect cards(crew, visit.id) == offered[i].flat_map(question => tour.card(visit, question))
+      }
     }
   })
 }
