@@ -37,6 +37,7 @@ The questions that a stop gets:
 - A question counts all the answers that reach it. Those that are waiting count toward "fewest", and those that are declined or set aside don't. The wait runs from when the question was typed in.
 - A stop's questions stay fixed once the guide has opened it, and so does their wording. An offered question can be taken down, but not reworded.
 - An answer is to one of its stop's questions.
+- A stop's card warns whenever its village answered that question, or another of its group, at an earlier stop, as villages and groups are now. It names the first such stop. Answers that are waiting or declined count, and those that are deleted or set aside don't.
 
 A question's place in line, on the public board:
 - A public question has a place just if its journey shows no answer. It's the same on every page of the board, whichever village, search or page is shown.
@@ -69,6 +70,7 @@ The entries, which are the questions and the answers:
 - A change of speaker, or of a village's position, doesn't stop a join that's waiting for confirmation.
 - Up next numbers the groups in the order of their first questions, so a group's number can change when another is joined or separated.
 - A stop's card names each other village that an answer there would reach, once, as the groups are now. It leaves out the village that asked.
+- A question that the village has already answered keeps its place and "Show large", and still takes answers. A card that says that its question is taken down, or is the village's own, says only that.
 - "Show large" opens at its top, with who asks and the first word in sight, and so does a confirmation. The rest can be scrolled to.
 - A question that's taken down hides its answers from the public. It keeps its place at the stops that had it, but takes no more answers.
 - A village and a stop become public with their first public entry. The numbers in public addresses can have gaps, where something isn't public.

@@ -44,6 +44,7 @@ Every change also keeps the links between rows whole. For one, an answer's quest
 **For the crew's calls** (src/stops.stet, src/entries.stet, src/review.stet, src/villages.stet, src/groups.stet):
 - Opening a stop at a listed village isn't refused, and opening it again that day gives the same stop. When India's day begins is only tested.
 - A stop's screen is sent just the questions that were saved with it, in their order. That their words go with them is only tested.
+- With each, it's sent the first earlier stop at which its village answered that question or another of its group, whenever there is one. An answer that's waiting or declined counts, and one that's deleted or set aside doesn't. The card's warning is only tested, with examples and on drawn tours.
 - Approve approves just one entry, and only with the words and the village that the curator's page had. It changes no group.
 - A merge makes one village of just the two, with their copies, and only if their names and positions are those that the curator's page had. It changes no entry, stop or listing.
 - A join makes one group of just the two, and only if their members, wording and villages' names are those that the curator's page had.

@@ -162,6 +162,30 @@ pub spec fn was_offered(db: State, question: Int) -> Bool {
   }
 }
 
+// ## What a stop's card warns of
+
+// At this stop, the village answered the question or another of its group.
+pub spec fn answered_at(db: State, stop: Int, village: Int, question: Int) -> Bool {
+  is_stop_at(db, stop, village) and any id: Int {
+    db.entries.row(id) is some(entry)
+      and entry.stop == stop
+      and entry.kind is :answer(given_to)
+      and are_together(db, given_to, question)
+      and not is_set_aside(db, entry)
+  }
+}
+
+// `named` is the first earlier stop at which this stop's village answered, or none if there's none.
+pub spec fn is_right_warning(db: State, stop: Int, question: Int, named: Int?) -> Bool {
+  village = db.stops.row(stop)?.village else return false
+  (if named is some(first) { first < stop and answered_at(db, first, village, question) })
+    and every earlier: Int {
+      if earlier < stop and answered_at(db, earlier, village, question) {
+        named is some(first) and first <= earlier
+      }
+    }
+}
+
 // ## What's public
 
 // An answer is only public while its question is.

@@ -82,19 +82,22 @@ fn State.stops_saved_as(self, listing: Int) -> List<Int> {
   @stops.all_with_key(it => it.village, listing).keys()
 }
 
+pub fn State.stops_at(self, village: Int) -> List<Int> {
+  claim every id in result { brief.is_stop_at(self, id, village) }
+  claim every id: Int {
+    if brief.is_stop_at(self, id, village) { result.has(id) }
+  }
+
+  @listings_of(village).flat_map(listing => @stops_saved_as(listing))
+}
+
 pub fn State.latest_stop_at(self, village: Int) -> Int? {
   claim if result is some(latest) { brief.is_stop_at(self, latest, village) }
   claim every id: Int {
     if brief.is_stop_at(self, id, village) { result is some(latest) and id <= latest }
   }
 
-  ids = @listings_of(village).flat_map(listing => @stops_saved_as(listing))
-  prove every id in ids { brief.is_stop_at(self, id, village) }
-  prove every id: Int {
-    if brief.is_stop_at(self, id, village) { ids.has(id) }
-  }
-
-  ids.max()
+  @stops_at(village).max()
 }
 
 // A merge can show that an answer is to its village's own question.

@@ -15,12 +15,14 @@ import ./state { State }
 pub data Stop { key id: Int, village: Village, day: time.Date }
 
 // `answers` are those that were given at this stop. `also_reaches` has the villages that one would
-// reach, apart from the one that asked.
+// reach, apart from the one that asked. `answered_at` is the first earlier stop at which this
+// village answered the question or another of its group, which a merge or a join can bring about.
 pub data Offer {
   question: ListedEntry,
   asked_at: Stop,
   answers: List<ListedEntry>,
   also_reaches: List<Village>,
+  answered_at: Int?,
 }
 
 pub data StopDetail {
@@ -109,6 +111,12 @@ export query detail(user: User, db: State, id: Int) -> StopDetail {
       and result.offers.map(it => it.question.entry.id) == opened.questions
   }
 
+  claim if succeeds {
+    every it in result.offers {
+      brief.is_right_warning(db, id, it.question.entry.id, it.answered_at)
+    }
+  }
+
   saved = access.stop(db, user, id)
   latest = db.latest_stop_at(saved.village)
   StopDetail {
@@ -119,11 +127,35 @@ export query detail(user: User, db: State, id: Int) -> StopDetail {
       answers: entries_at(db, user, id, :answer(question)),
       also_reaches: others_reached(db, id, saved.village, question)
         .map(it => access.village(db, user, it)),
+      answered_at: first_answered_at(db, id, saved.village, question),
     }),
     own_questions: entries_at(db, user, id, :question),
     return_visit: if latest == id { none } else { latest },
     is_newest: id == db.stops.size(),
   }
+}
+
+fn first_answered_at(db: State, stop: Int, village: Int, question: Int) -> Int? {
+  claim if db.stops.row(stop)?.village == village {
+    brief.is_right_warning(db, stop, question, result)
+  }
+
+  db.stops_at(village).filter(it => it < stop and has_answer_to_group(db, it, question)).min()
+}
+
+fn has_answer_to_group(db: State, stop: Int, question: Int) -> Bool {
+  claim every village: Int {
+    if brief.is_stop_at(db, stop, village) {
+      result == brief.answered_at(db, stop, village, question)
+    }
+  }
+
+  db.entries.all_with_key(it => it.stop, stop).keys().any(id => {
+    db.entries.get(id) is some(entry)
+      and entry.kind is :answer(given_to)
+      and db.group_of(given_to) == db.group_of(question)
+      and not db.is_set_aside(entry)
+  })
 }
 
 fn others_reached(db: State, stop: Int, village: Int, question: Int) -> List<Int> {

@@ -115,6 +115,7 @@ def check_merged_board():
     check_newest_places([1197, 1196, 1195])
     assert timed("stops/preview", village=2)["question_count"] == 0
     assert timed("stops/open", village=2) == STOPS
+    assert [it.get("answered_at") for it in timed("stops/detail", id=STOPS)["offers"]] == [None] * 3
     assert sum(it["answers"] for it in timed("stops/list")) == 3
     assert sum(it["answers"] for it in timed("line/list")) == 3
 

@@ -83,6 +83,12 @@ view OfferCard(offer: Offer, stop: Stop, is_open: Bool, ...article) {
       }
     </div>
     <h3 class="question">{@question.words.text}</h3>
+    if @may_ask and offer.answered_at is some(earlier) {
+      <p class="alert warning">
+        "{stop.village.place.name} has already answered this, at stop {earlier}. "
+        "Please don't ask it again."
+      </p>
+    }
     if not offer.also_reaches.is_empty() {
       names = offer.also_reaches.map(it => "{it.place.name} ({it.place.district})")
       <p class="said muted also-reaches">"An answer here also reaches {names.join(", ")}."</p>
