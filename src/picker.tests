@@ -1,8 +1,12 @@
 // The box under "Next village", whose list has to follow the text that's in it.
+import calls { Edit }
+import random
 import test_tabs { BrowserTab, css, role }
-import server/scenarios
+import server/scenarios { wait }
+import ../share/geography { Place, PlaceName }
 import ./helpers { Crew }
 import ./main { play }
+import ./villages
 
 with scenarios, test_tabs
 
@@ -35,5 +39,47 @@ test "a village that's added after a search for something else is in the list" {
     tab.click("Cancel")
     tab.type(box, "Sum")
     expect tab.is_visible(not_listed)
+  })
+}
+
+type Step = search | add | pick | take_back | rename
+
+test "whatever came before, the list has each village that the box's text matches" (seed: u32) {
+  set_time_limit(3m)
+  play(() => {
+    crew = Crew()
+    tab = crew.guide.open_tab("/crew")
+    var dice = random.new(seed)
+    for turn in 10..22 {
+      listed = crew.guide.send(Server.villages.list())
+      match Step.all[dice.below(Step.all.size)] {
+        :search => tab.type(box, ["Sum", "Sam", "Osi", "Jai", ""][dice.below(5)])
+        :add => add_village(tab, "Sam {turn}")
+        :pick => {
+          tab.press_in(box, "down")
+          if tab.count(css("[role=option]")) > 0 { tab.press("enter") }
+        }
+        :take_back => tab.press_in(box, "escape")
+        :rename => {
+          newest = listed[listed.size - 1]
+          renamed = Place {
+            ..newest.place,
+            name: PlaceName.of("Kanoi {turn}") else panic("it's short"),
+          }
+
+          _ = crew.curator.send(Server.villages.correct(newest.id, Edit.of(newest.place, renamed)))
+          wait(15s)
+        }
+      }
+
+      tab.click(box)
+      matching = crew.guide.send(Server.villages.list())
+        .map(it => "{it.place.name}, {it.place.district}")
+        .filter(label => label.contains(tab.value(box)))
+      options = tab.texts(css("[role=option]"))
+      expect matching.filter(it => not options.has(it)) == []
+      if not matching.is_empty() { expect not tab.is_visible(not_listed) }
+      tab.click(css("h1"))
+    }
   })
 }
