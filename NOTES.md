@@ -76,6 +76,7 @@ The entries, which are the questions and the answers:
 - A village and a stop become public with their first public entry. The numbers in public addresses can have gaps, where something isn't public.
 - "Ram Pura" and "Rampura" count as the same name. If a district has both, one needs something added, such as its tehsil.
 - A guide who is adding a village is shown the three nearest that are listed within 30 km, and may still save it.
+- A village that's added under "Next village" fills that box, and is in its list. "It isn't listed yet." is only for text in the box that matches no village.
 - A merged copy leaves every list. In the crew's pickers its name finds the kept village, and a link to its page leads to the kept village's page.
 - If the copy has public entries, merging it makes the kept name and position public. The confirmation shows them, and says so.
 - A listing that has gained a copy counts as changed, so a merge that was waiting for confirmation is refused.

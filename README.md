@@ -76,6 +76,7 @@ Every change also keeps the links between rows whole. For one, an answer's quest
 - That the map's names are large enough on a phone, and don't overlap, in Chromium at 390 pixels wide.
 - That "Show large" and the confirmations open at their top with the longest entries, in Chromium at three sizes.
 - That data from before there were groups opens as it was (test/older_data.sh), and that an invitation with no known sender works until any curator is removed (test/older_invitations.sh).
+- That the list under "Next village" has each village that the box's text matches.
 - That a guide is warned of the villages near a new one, and of the stop that a return visit closes.
 - That the crew's lists leave out copies and show the kept name, that a copy's name finds the kept village, and that the crew's own counts leave out answers that are set aside.
 - That names which differ only in capitals, spaces or invisible characters count as the same.

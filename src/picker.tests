@@ -31,7 +31,7 @@ test "a village that's added after a search for something else is in the list" {
     add_village(tab, "Sam")
     tab.click(box)
     expect tab.value(box) == "Sam, Jaisalmer" and not tab.is_visible(not_listed)
-    expect tab.texts(css("[role=option]")).has("Sam, Jaisalmer")
+    expect tab.texts(css("[role=option]")) == ["Sam, Jaisalmer"]
 
     tab.press("escape")
     tab.click("Open stop")
@@ -44,12 +44,12 @@ test "a village that's added after a search for something else is in the list" {
 
 type Step = search | add | pick | take_back | rename
 
-test "whatever came before, the list has each village that the box's text matches" (seed: u32) {
+test "whatever came before, the list has each village that the box's text matches" {
   set_time_limit(3m)
   play(() => {
     crew = Crew()
     tab = crew.guide.open_tab("/crew")
-    var dice = random.new(seed)
+    var dice = random.new(each(1, 2, 3, 4, 5, 6, 7, 8))
     for turn in 10..22 {
       listed = crew.guide.send(Server.villages.list())
       match Step.all[dice.below(Step.all.size)] {

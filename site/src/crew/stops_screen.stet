@@ -42,30 +42,14 @@ view LatestStop(stop: StopSummary) {
 }
 
 view NextStop(choices: List<Listing>) {
-  var search = ""
   var is_adding = false
   var added: Int? = none
-  live options = options_for(choices, @search)
 
   <div class="card stack">
     <h2>"Where is the bus now?"</h2>
     // allow(unchecked-edit): It only suggests the village that was just added.
     <form key={@added} on.submit={await open_stop(form)}>
-      <div>
-        <label>
-          "Next village"
-          <combobox.SearchableSelect
-            name="village"
-            required
-            placeholder="Start typing its name"
-            options={@options}
-            initial={choices.filter(it => it.id == @added).map(option_for).first()}
-            no_options="It isn't listed yet."
-            not_an_option="Choose a village from the list, or add it as a new one."
-            on.search={@search = value}
-          />
-        </label>
-      </div>
+      <VillageField choices={choices} suggested={@added}/>
       <footer>
         <button type="button" on.click={@is_adding = true}>
           <Icon name={icons.plus}/>"Add a village"
@@ -80,6 +64,29 @@ view NextStop(choices: List<Listing>) {
         on.add={(@added, @is_adding) = (some(value), false)}
       />
     }
+  </div>
+}
+
+// The search is kept with the field, so that they start over together.
+view VillageField(choices: List<Listing>, suggested: Int?) {
+  var search: Text? = none
+  live initial = choices.filter(it => it.id == suggested).map(option_for).first()
+  live options = options_for(choices, @search else @initial?.label else "")
+
+  <div>
+    <label>
+      "Next village"
+      <combobox.SearchableSelect
+        name="village"
+        required
+        placeholder="Start typing its name"
+        options={@options}
+        initial={@initial}
+        no_options="It isn't listed yet."
+        not_an_option="Choose a village from the list, or add it as a new one."
+        on.search={@search = value}
+      />
+    </label>
   </div>
 }
 
