@@ -5,10 +5,10 @@ import server/two_worlds
 import ../share/geography { Place, PlaceName }
 import ./account { signed_in }
 import ./groups
-import ./helpers { Crew }
+import ./helpers { Crew, khuri_place, place }
 import ./main { play }
 import ./people { invited }
-import ./villages { khuri, place }
+import ./villages
 import ./review
 
 // The crew all work on the same data, so this checks their roles. It finds each export by itself.
@@ -72,9 +72,9 @@ test "only a curator can tell what a guide's email address is" with scenarios {
 
     // The test can't make up arguments for these calls.
     crew = Crew { guide: copy bo, curator: copy curator }
-    village = bo.send(Server.villages.add(khuri))
+    village = bo.send(Server.villages.add(khuri_place))
     seen = crew.seen(crew.ask(crew.open(village), "Water?"))
-    _ = bo.post_call(Server.villages.correct(village, Edit.of(khuri, khuri)))
+    _ = bo.post_call(Server.villages.correct(village, Edit.of(khuri_place, khuri_place)))
     _ = bo.post_call(Server.villages.merge(crew.seen_merge(village, village)))
     _ = bo.post_call(Server.groups.join(crew.seen_join(1, 2)))
     _ = bo.post_call(Server.groups.separate(1))

@@ -3,24 +3,13 @@ import calls { Seen }
 import test_tabs { BrowserTab, css }
 import server/scenarios { becomes_true }
 import ./entries
-import ./helpers { Crew, bagru, khuri, molela, osian }
-import ./joining { open_next_day }
+import ./helpers { Crew, bagru, khuri, molela, osian, place }
 import ./main { play }
-import ./villages { place }
+import ./villages
 
 with scenarios, test_tabs
 
 const warning = "Osian has already answered this, at stop 2. Please don't ask it again."
-
-fn open_stop(crew: Crew, stop: Int) -> BrowserTab { crew.guide.open_tab("/crew/stops/{stop}") }
-
-// Returns each of a stop's questions, followed by what its card warns of.
-pub fn cards(crew: Crew, stop: Int) -> List<Text> {
-  tab = open_stop(crew, stop)
-  shown = tab.texts(css(".offers :is(h3, .alert)"))
-  tab.close()
-  shown
-}
 
 const osiyan = 5
 const w = 1
@@ -32,24 +21,24 @@ fn tour_with_copy() -> Crew {
   _ = crew.guide.send(Server.villages.add(place("Osiyan", "Jodhpur", 26.8, 73.0)))
   first = crew.open(khuri)
   for text in ["W?", "S?"] { crew.approve(crew.ask(first, text)) }
-  _ = crew.answer(open_next_day(crew, osian), w, "Wells")
-  _ = open_next_day(crew, osiyan)
+  _ = crew.answer(crew.open_next_day(osian), w, "Wells")
+  _ = crew.open_next_day(osiyan)
   crew
 }
 
 test "after a merge, a card warns of what was answered under the other name, and takes answers" {
   play(() => {
     crew = tour_with_copy()
-    tab = open_stop(crew, 3)
-    expect cards(crew, 3) == ["S?", "W?"]
+    tab = crew.guide.open_tab("/crew/stops/3")
+    expect crew.cards(3) == ["S?", "W?"]
     crew.merge(osiyan, into: osian)
-    expect cards(crew, 3) == ["S?", "W?", warning]
+    expect crew.cards(3) == ["S?", "W?", warning]
     expect becomes_true(15s, () => tab.is_visible(warning))
 
     tab.type(css("#offer-2 textarea"), "Tanks")
     tab.click(css("#offer-2 form button"))
     expect tab.texts(css("#offer-2 .said")) == ["Tanks"] and tab.is_visible(warning)
-    expect cards(crew, 2) == ["W?", "S?"]
+    expect crew.cards(2) == ["W?", "S?"]
   })
 }
 
@@ -59,10 +48,10 @@ test "an answer that's declined was still given, but one that's deleted wasn't" 
     crew.merge(osiyan, into: osian)
     if each(true, false) {
       crew.decline(first_answer)
-      expect cards(crew, 3) == ["S?", "W?", warning]
+      expect crew.cards(3) == ["S?", "W?", warning]
     } else {
       crew.guide.send(Server.entries.delete(Seen.of(crew.seen(first_answer).value.entry)))
-      expect cards(crew, 3) == ["S?", "W?"]
+      expect crew.cards(3) == ["S?", "W?"]
     }
   })
 }
@@ -73,36 +62,37 @@ test "a card names the first stop and the kept village, even once it takes no mo
     _ = crew.answer(3, w, "Tanks")
     _ = crew.answer(2, w, "A pond, typed up late")
     crew.guide.send(Server.entries.delete(Seen.of(crew.seen(first_answer).value.entry)))
-    _ = (open_next_day(crew, molela), open_next_day(crew, molela))
+    _ = (crew.open_next_day(molela), crew.open_next_day(molela))
     for copy_id in [osiyan, molela] { crew.merge(copy_id, into: osian) }
-    for stop in 3..=5 { expect cards(crew, stop) == ["S?", "W?", warning] }
+    for stop in 3..=5 { expect crew.cards(stop) == ["S?", "W?", warning] }
   })
 }
 
-const w1 = 1
-const w2 = 3
+// These are the ids of W1 and W2.
+const from_khuri = 1
+const from_bagru = 3
 
 // Khuri asks W1, Osian answers it at stop 2, and Bagru asks W2. Stop 4 is Osian's return.
 fn tour_with_return() -> Crew {
   crew = Crew()
   crew.approve(crew.ask(crew.open(khuri), "W1?"))
-  crew.approve(crew.answer(open_next_day(crew, osian), w1, "Wells"))
-  crew.approve(crew.ask(open_next_day(crew, bagru), "W2?"))
-  _ = open_next_day(crew, osian)
+  crew.approve(crew.answer(crew.open_next_day(osian), from_khuri, "Wells"))
+  crew.approve(crew.ask(crew.open_next_day(bagru), "W2?"))
+  _ = crew.open_next_day(osian)
   crew
 }
 
 test "a card warns of an answer to another of its group, while they're joined" {
   play(() => {
     crew = tour_with_return()
-    expect cards(crew, 4) == ["W2?"]
-    crew.join(w1, w2)
-    expect cards(crew, 4) == ["W2?", warning]
-    crew.separate(w2)
-    expect cards(crew, 4) == ["W2?"]
-    crew.join(w1, w2)
-    crew.decline(w2)
-    expect cards(crew, 4)
+    expect crew.cards(4) == ["W2?"]
+    crew.join(from_khuri, from_bagru)
+    expect crew.cards(4) == ["W2?", warning]
+    crew.separate(from_bagru)
+    expect crew.cards(4) == ["W2?"]
+    crew.join(from_khuri, from_bagru)
+    crew.decline(from_bagru)
+    expect crew.cards(4)
       == ["W2?", "The curator has taken this question down. Please don't ask it."]
   })
 }
@@ -113,13 +103,13 @@ test "a card says only that a question is taken down, or is the village's own" {
       crew = tour_with_copy()
       crew.merge(osiyan, into: osian)
       crew.decline(w)
-      expect cards(crew, 3)
+      expect crew.cards(3)
         == ["S?", "W?", "The curator has taken this question down. Please don't ask it."]
     } else {
       crew = tour_with_return()
-      crew.join(w1, w2)
+      crew.join(from_khuri, from_bagru)
       crew.merge(bagru, into: osian)
-      expect cards(crew, 4)
+      expect crew.cards(4)
         == ["W2?", "This turned out to be Osian's own question. Please don't ask it here."]
     }
   })
@@ -128,8 +118,8 @@ test "a card says only that a question is taken down, or is the village's own" {
 test "a card doesn't warn of an answer that's set aside" {
   play(() => {
     crew = tour_with_return()
-    crew.join(w1, w2)
+    crew.join(from_khuri, from_bagru)
     crew.merge(khuri, into: osian)
-    expect cards(crew, 4) == ["W2?"]
+    expect crew.cards(4) == ["W2?"]
   })
 }

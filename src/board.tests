@@ -1,50 +1,18 @@
 import server/scenarios { anonymous, wait }
 import server/two_worlds
-import ./helpers { Crew, bagru, khuri, molela, osian, said }
+import ./helpers { Crew, bagru, khuri, osian, place, public_journey, said }
 import ./main { play }
-import ./villages { place }
+import ./tours { small_tour }
+import ./villages
 import ./entries
 import ./review { Tray }
 
 with scenarios
 
-// The bus goes to Khuri, Osian, Bagru, Molela and Khuri again, a day apart. "Water?" (entry 1)
-// travels 219 + 262 + 277 km, "Bread?" (2) 481, and Osian's "Songs?" 219. The rest go nowhere.
-pub fn small_tour() -> Crew {
-  crew = Crew()
-  first = crew.open(khuri)
-  (water, bread) = (crew.ask(first, "Water?", "Class 6"), crew.ask(first, "Bread?"))
-  for id in [water, bread] { crew.approve(id) }
-  _ = crew.ask(first, "Waiting?")
-
-  second = open_next_day(crew, osian)
-  for text in ["Tanks", "Pots"] { crew.approve(crew.answer(second, water, text)) }
-  crew.decline(crew.answer(second, bread, "Declined"))
-  songs = crew.ask(second, "Songs?")
-  crew.approve(songs)
-
-  (third, fourth) = (open_next_day(crew, bagru), open_next_day(crew, molela))
-  crew.approve(crew.answer(fourth, water, "A lake"))
-  _ = crew.answer(fourth, bread, "Waiting")
-  crew.approve(crew.ask(fourth, "Clay?"))
-
-  // Bagru's answers are typed up after Molela's.
-  crew.approve(crew.answer(third, water, "Wells"))
-  crew.approve(crew.answer(third, bread, "Wheat"))
-
-  crew.approve(crew.answer(open_next_day(crew, khuri), songs, "Maand"))
-  crew
-}
-
-fn open_next_day(crew: Crew, village: Int) -> Int {
-  wait(24h)
-  crew.open(village)
-}
-
 test "a journey follows the bus, and not the order of typing" {
   play(() => {
     _ = small_tour()
-    journey = anonymous().send(Server.board.question(1)).journey
+    journey = public_journey(1)
     expect journey.halts.map(it => "{it.village.place.name} {it.leg_km} {it.answers.size}")
       == ["Osian 219 2", "Bagru 262 1", "Molela 277 1"]
     expect journey.km == 758
@@ -68,7 +36,7 @@ test "taking a question down hides its answers, until it's approved again" {
       == Totals { questions: 2, answers: 1, km: 219 }
     expect anonymous().send(Server.board.village(bagru)) fails e and e.kind is :not_found
     crew.approve(1)
-    expect anonymous().send(Server.board.question(1)).journey.km == 758
+    expect public_journey(1).km == 758
   })
 }
 
@@ -124,11 +92,11 @@ test "the public can't tell that the bus has been back to a village until an ent
   two_worlds.run(play, worlds => {
     crew = Crew()
     crew.approve(crew.ask(crew.open(khuri), "Water?"))
-    clay = crew.ask(open_next_day(crew, osian), "Clay?")
+    clay = crew.ask(crew.open_next_day(osian), "Clay?")
     crew.approve(clay)
 
     // If the secret were the first write after a wait, the worlds' random session ids would differ.
-    _ = open_next_day(crew, bagru)
+    _ = crew.open_next_day(bagru)
     _ = worlds.secretly(owner: crew.guide, outsiders: [anonymous()], () => {
       stop = crew.open(khuri)
       _ = crew.answer(stop, clay, "Tanks")
@@ -148,7 +116,7 @@ test "the public can't tell that a question which was taken down has approved an
     for id in [water, bread] { crew.approve(id) }
 
     // Osian is public for its answer to the other question, and Bagru has no other entry.
-    (second, third) = (open_next_day(crew, osian), open_next_day(crew, bagru))
+    (second, third) = (crew.open_next_day(osian), crew.open_next_day(bagru))
     crew.approve(crew.answer(second, water, "Pots"))
     _ = worlds.secretly(owner: crew.curator, outsiders: [anonymous()], () => {
       crew.approve(crew.answer(second, bread, "Tanks"))

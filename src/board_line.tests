@@ -3,10 +3,9 @@ import test_tabs { BrowserTab, css, open_tab }
 import time
 import server/scenarios { anonymous, kill, start, wait }
 import ../share/geography { Village }
-import ./helpers { Crew, bagru, khuri, molela, osian, said }
-import ./joining { f, g, joined_tour, open_next_day, up_next, w1, w2, w3, water_tour }
+import ./helpers { Crew, bagru, khuri, khuri_place, molela, osian, said }
 import ./main { play }
-import ./villages
+import ./tours { f, g, joined_tour, w1, w2, w3, water_tour }
 import ./board
 
 with scenarios
@@ -61,7 +60,7 @@ test "a member that an answer reaches has no place, and doesn't hold one for the
 test "a question leaves the line with its answer, and is back if that's taken down" {
   play(() => {
     crew = water_tour()
-    stop = open_next_day(crew, molela)
+    stop = crew.open_next_day(molela)
     expect crew.offered(stop) == [w2, f, w3]
     answer = crew.answer(stop, w2, "A lake")
     for id in [answer, crew.ask(stop, "M?")] { crew.approve(id) }
@@ -85,7 +84,7 @@ test "a question that's taken down leaves no gap, and gets its place back if it'
 }
 
 // The next day, three more questions are typed up at Khuri's stop, and approved from the last.
-pub fn late_tour() -> Crew {
+fn late_tour() -> Crew {
   crew = water_tour()
   wait(24h)
   for id in ["L1?", "L2?", "L3?"].map(text => crew.ask(1, text)).reversed() { crew.approve(id) }
@@ -109,13 +108,13 @@ test "a question is back in line once a merge sets its answer aside" {
 test "an entry that's waiting for review moves no place, though a stop counts such an answer" {
   play(() => {
     crew = water_tour()
-    stop = open_next_day(crew, molela)
+    stop = crew.open_next_day(molela)
     _ = crew.ask(stop, "Waiting?")
     crew.approve(crew.ask(stop, "M?"))
     answer = crew.answer(stop, w2, "A lake")
     expect line() == "{at_first}, M? 5"
-    expect crew.offered(open_next_day(crew, molela)) == [f, w3, g]
-    expect up_next(crew).last() == w2
+    expect crew.offered(crew.open_next_day(molela)) == [f, w3, g]
+    expect crew.up_next().last() == w2
     crew.approve(answer)
     expect line() == "F? 1, W3? 2, G? 3, M? 4"
   })
@@ -138,7 +137,7 @@ test "if the clock was set back, the wait goes by the clock, and a tie by the or
     kind: :question,
     group: id,
     words: said("Water?"),
-    village: Village { id: khuri, place: villages.khuri },
+    village: Village { id: khuri, place: khuri_place },
     stop: 1,
     day: time.date(now),
     recorded_at,

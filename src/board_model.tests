@@ -7,13 +7,12 @@ import time
 import server/scenarios { anonymous, wait }
 import ../share/entry { Words }
 import ../share/geography { Place, Position, Village }
-import ./answered_before { cards }
 import ./board { JoinedQuestion, Overview, QuestionDetail, Told, Totals, VillageLine, VillagePage }
 import ./entries
-import ./helpers { Crew, said }
+import ./helpers { Crew, place, said }
 import ./journeys { Answer, Halt, Journey, LatestAnswer, Teaser }
 import ./main { play }
-import ./villages { place }
+import ./villages
 
 // ## The model
 
@@ -374,7 +373,7 @@ test "after any merges and joins, each card warns just as the model does" (seed:
       tour.regroup(crew, edit dice)
       tour.tidy_up(crew, edit dice)
       for i, visit in tour.visits {
-        expect cards(crew, visit.id) == offered[i].flat_map(question => tour.card(visit, question))
+        expect crew.cards(visit.id) == offered[i].flat_map(question => tour.card(visit, question))
       }
     }
   })

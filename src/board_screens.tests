@@ -1,8 +1,8 @@
 // A teacher with no account reads the board. `small_tour` says how its figures come about.
 import test_tabs { BrowserTab, becomes_true, css, open_tab }
 import server/scenarios { wait }
-import ./board { small_tour }
 import ./main { play }
+import ./tours { small_tour }
 
 with scenarios, test_tabs
 

@@ -2,64 +2,15 @@
 import calls { Edit, Seen }
 import tasks
 import server/scenarios { anonymous, kill, start, wait }
-import ../share/entry { Words }
 import ../share/geography { Place, Position }
-import ./entries
 import ./groups { Join, Side }
 import ./helpers { Crew, bagru, khuri, molela, osian, said }
 import ./line
 import ./main { play }
+import ./tours { f, g, joined_tour, s, w1, w2, w3, water_tour }
 import ./villages
 
 with scenarios
-
-// These are the ids of the tour's questions. W1, W2 and W3 all ask about water.
-pub const w1 = 1
-pub const s = 2
-pub const w2 = 4
-pub const f = 5
-pub const w3 = 7
-pub const g = 8
-
-// Khuri asks W1 and S. Osian answers S, and asks W2 and F. Bagru answers W1, and asks W3 and G.
-pub fn water_tour() -> Crew {
-  crew = Crew()
-  first = crew.open(khuri)
-  for text in ["W1?", "S?"] { crew.approve(crew.ask(first, text)) }
-
-  second = open_next_day(crew, osian)
-  crew.approve(crew.answer(second, s, "Maand"))
-  for text in ["W2?", "F?"] { crew.approve(crew.ask(second, text)) }
-
-  third = open_next_day(crew, bagru)
-  expect crew.offered(third) == [w1, w2, f]
-  crew.approve(crew.answer(third, w1, "Wells"))
-  for text in ["W3?", "G?"] { crew.approve(crew.ask(third, text, "Class 6")) }
-  crew
-}
-
-pub fn joined_tour() -> Crew {
-  crew = water_tour()
-  crew.join(w1, w2)
-  crew.join(w3, w2)
-  crew
-}
-
-pub fn open_next_day(crew: Crew, village: Int) -> Int {
-  wait(24h)
-  crew.open(village)
-}
-
-// Returns the members of each group that has more than one.
-pub fn groups_of(crew: Crew) -> List<List<Int>> {
-  listed = crew.curator.send(Server.groups.list())
-  listed.filter(it => it.size > 1).map(members => members.map(it => it.id))
-}
-
-pub fn correct(crew: Crew, id: Int, words: Words) {
-  was = crew.seen(id).value.entry.words
-  _ = crew.curator.send(Server.entries.correct(id, Edit.of(was, words)))
-}
 
 // ## Joining and separating
 
@@ -68,11 +19,11 @@ test "joining members of two groups makes one group, which outlasts a restart" {
     crew = water_tour()
     crew.join(w3, w1)
     crew.join(w2, g)
-    expect groups_of(crew) == [[w1, w3], [w2, g]]
+    expect crew.groups() == [[w1, w3], [w2, g]]
     crew.join(each(w2, g), each(w1, w3))
     kill()
     start([])
-    expect groups_of(crew) == [[w1, w2, w3, g]]
+    expect crew.groups() == [[w1, w2, w3, g]]
   })
 }
 
@@ -82,12 +33,12 @@ test "whichever question is separated or taken down, the rest stay together" {
     gone = each(w1, w2, w3)
     rest = [w1, w2, w3].filter(id => id != gone)
     if each(true, false) { crew.separate(gone) } else { crew.decline(gone) }
-    expect groups_of(crew) == [rest]
+    expect crew.groups() == [rest]
     crew.approve(gone)
-    expect groups_of(crew) == [rest]
+    expect crew.groups() == [rest]
 
     crew.separate(rest[0])
-    expect groups_of(crew) == []
+    expect crew.groups() == []
   })
 }
 
@@ -99,7 +50,7 @@ test "a guide or a visitor can't join or separate" {
     expect anonymous().send(joining) fails e and e.kind is :signed_out
     expect crew.guide.send(Server.groups.separate(w1)) fails e and e.kind is :forbidden
     expect anonymous().send(Server.groups.separate(w1)) fails e and e.kind is :signed_out
-    expect groups_of(crew) == [[w1, w2, w3]]
+    expect crew.groups() == [[w1, w2, w3]]
   })
 }
 
@@ -124,7 +75,7 @@ test "only two approved questions that are apart are joined, and only a joined o
       expect crew.separate(id) fails e and e.message == "That question isn't joined with another."
     }
 
-    expect groups_of(crew) == [[w1, w2, w3]]
+    expect crew.groups() == [[w1, w2, w3]]
   })
 }
 
@@ -142,7 +93,7 @@ test "a join is refused if a member, its wording or its village has changed sinc
     seen = crew.seen_join(w3, w2)
     change = each(Meanwhile.all)
     match change {
-      :reworded => correct(crew, w3, said("Rain?"))
+      :reworded => crew.correct_entry(w3, said("Rain?"))
       :taken_down => crew.decline(w3)
       :joined => crew.join(w2, w1)
       :separated => crew.separate(s)
@@ -154,13 +105,13 @@ test "a join is refused if a member, its wording or its village has changed sinc
       }
     }
 
-    before = groups_of(crew)
+    before = crew.groups()
     expect crew.curator.send(Server.groups.join(seen)) fails e and match change {
       :taken_down => e.message == "Only approved questions can be joined."
       else => e.code == "changed_elsewhere"
     }
 
-    expect groups_of(crew) == before
+    expect crew.groups() == before
   })
 }
 
@@ -168,11 +119,11 @@ test "a join isn't stopped by what its confirmation doesn't show" {
   play(() => {
     crew = water_tour()
     seen = crew.seen_join(w3, w2)
-    correct(crew, w3, said("W3?"))
+    crew.correct_entry(w3, said("W3?"))
     position = Position { latitude: 26.0, longitude: 73.0 }
     move_or_rename(crew, osian, was => Place { ..was, position })
     crew.curator.send(Server.groups.join(seen))
-    expect groups_of(crew) == [[w2, w3]]
+    expect crew.groups() == [[w2, w3]]
   })
 }
 
@@ -182,12 +133,13 @@ test "a joined question keeps its wording, but not its speaker" {
     crew.join(w3, g)
     id = each(w3, g)
     text = crew.seen(id).value.entry.words.text
-    expect correct(crew, id, said("Rain?")) fails e and e.message.contains("is joined with another")
-    correct(crew, id, said(text))
+    expect crew.correct_entry(id, said("Rain?")) fails e
+      and e.message.contains("is joined with another")
+    crew.correct_entry(id, said(text))
     expect crew.seen(id).value.entry.words == said(text)
 
     crew.separate(w3)
-    correct(crew, id, said("Rain?"))
+    crew.correct_entry(id, said("Rain?"))
   })
 }
 
@@ -198,8 +150,8 @@ test "of two joins with one question at once, only one gets through" {
     simulate(only: [], () => {
       statuses =
         tasks.map_index(2, i => crew.curator.post_call(Server.groups.join(joins[i])).status())
-      expect (statuses == [200, 400] and groups_of(crew) == [[w1, w2]])
-        or (statuses == [400, 200] and groups_of(crew) == [[w2, w3]])
+      expect (statuses == [200, 400] and crew.groups() == [[w1, w2]])
+        or (statuses == [400, 200] and crew.groups() == [[w2, w3]])
     })
   })
 }
@@ -214,27 +166,25 @@ test "a question that's joined as it's taken down ends up in no group" {
       })
 
       crew.approve(w2)
-      expect groups_of(crew) == []
+      expect crew.groups() == []
     })
   })
 }
 
 // ## What a stop gets
 
-pub fn up_next(crew: Crew) -> List<Int> { crew.guide.send(Server.line.list()).map(it => it.id) }
-
 test "each question keeps its place in line, and counts the answers that reach it" {
   play(() => {
     crew = joined_tour()
-    expect up_next(crew) == [f, w3, g, w1, s, w2]
-    stop = open_next_day(crew, molela)
+    expect crew.up_next() == [f, w3, g, w1, s, w2]
+    stop = crew.open_next_day(molela)
     expect crew.offered(stop) == [f, w3, g]
     answer = crew.answer(stop, w3, "A lake")
-    expect up_next(crew) == [f, g, s, w3, w1, w2]
+    expect crew.up_next() == [f, g, s, w3, w1, w2]
     expect crew.guide.send(Server.line.list()).map(it => it.answers) == [0, 0, 1, 1, 2, 2]
 
     crew.decline(answer)
-    expect up_next(crew) == [f, w3, g, w1, s, w2]
+    expect crew.up_next() == [f, w3, g, w1, s, w2]
   })
 }
 
@@ -242,19 +192,19 @@ test "a village skips the whole of a group in which it asked" {
   play(() => {
     crew = joined_tour()
     (village, offered) = each((khuri, "{f} {g}"), (osian, "{g}"), (bagru, "{f} {s}"))
-    expect crew.offered(open_next_day(crew, village)).map(id => "{id}").join(" ") == offered
+    expect crew.offered(crew.open_next_day(village)).map(id => "{id}").join(" ") == offered
   })
 }
 
 test "a village skips the whole of a group in which it answered, even if that was declined" {
   play(() => {
     crew = water_tour()
-    stop = open_next_day(crew, molela)
+    stop = crew.open_next_day(molela)
     crew.decline(crew.answer(stop, w3, "A lake"))
     crew.join(w2, w3)
-    expect crew.offered(open_next_day(crew, molela)) == [f, g, w1]
+    expect crew.offered(crew.open_next_day(molela)) == [f, g, w1]
     crew.separate(w3)
-    expect crew.offered(open_next_day(crew, molela)) == [w2, f, g]
+    expect crew.offered(crew.open_next_day(molela)) == [w2, f, g]
   })
 }
 
@@ -262,17 +212,17 @@ test "a village skips a group in which it asked or answered under another name" 
   play(() => {
     crew = joined_tour()
     crew.merge(bagru, into: osian)
-    expect crew.offered(open_next_day(crew, osian)) == []
+    expect crew.offered(crew.open_next_day(osian)) == []
   })
 }
 
 test "a new stop gets one question from a group, and one that's open keeps its two" {
   play(() => {
     crew = water_tour()
-    opened = open_next_day(crew, molela)
+    opened = crew.open_next_day(molela)
     crew.join(w2, w3)
     expect crew.offered(opened) == [w2, f, w3]
-    expect crew.offered(open_next_day(crew, molela)) == [w2, f, g]
+    expect crew.offered(crew.open_next_day(molela)) == [w2, f, g]
   })
 }
 

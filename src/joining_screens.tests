@@ -2,8 +2,8 @@
 import test_tabs { BrowserTab, css, role }
 import server/scenarios { wait }
 import ./helpers { Crew, bagru, khuri, molela, said }
-import ./joining { correct, f, g, groups_of, joined_tour, open_next_day, s, w1, w2, w3, water_tour }
 import ./main { play }
+import ./tours { f, g, joined_tour, s, w1, w2, w3, water_tour }
 
 with scenarios, test_tabs
 
@@ -17,7 +17,7 @@ fn reach_notes(tab: BrowserTab) -> List<Text> {
 test "a card names each other village that an answer would reach, once" {
   play(() => {
     crew = joined_tour()
-    tab = crew.guide.open_tab("/crew/stops/{open_next_day(crew, molela)}")
+    tab = crew.guide.open_tab("/crew/stops/{crew.open_next_day(molela)}")
     note: Text = "An answer here also reaches Khuri (Jaisalmer), Osian (Jodhpur)."
     expect reach_notes(tab) == ["", note, ""]
 
@@ -107,9 +107,9 @@ test "a curator sees every member of both groups, and joins them" {
       "Khuri, Jaisalmer asks W1?",
       "Osian, Jodhpur asks W2?",
     ]
-    expect groups_of(crew) == [[w1, w2], [w3, g]]
+    expect crew.groups() == [[w1, w2], [w3, g]]
     tab.click("Join them")
-    expect tab.count(css("dialog")) == 0 and groups_of(crew) == [[w1, w2, w3, g]]
+    expect tab.count(css("dialog")) == 0 and crew.groups() == [[w1, w2, w3, g]]
   })
 }
 
@@ -139,7 +139,7 @@ test "a question is found and joined, however its words are spaced" {
     tab.click(css("[role=option]"))
     tab.click("Continue")
     tab.click("Join them")
-    expect groups_of(crew) == [[w3, spaced]]
+    expect crew.groups() == [[w3, spaced]]
   })
 }
 
@@ -155,7 +155,7 @@ test "of two questions with the same words and village, the one that's picked is
     tab.click(css("[role=option]:nth-child({at + 1} of [role=option])"))
     tab.click("Continue")
     tab.click("Join them")
-    expect groups_of(crew).map(it => it.filter(id => id != w3)) == [[[w2, again][at]]]
+    expect crew.groups().map(it => it.filter(id => id != w3)) == [[[w2, again][at]]]
   })
 }
 
@@ -166,15 +166,15 @@ test "a confirmation is refused if another curator changes a question while it's
     crew = water_tour()
     tab = about_to_join_w3_with_w2(crew, each(starts))
     match each(Meanwhile.all) {
-      :reworded => correct(crew, w3, said("Rain?"))
+      :reworded => crew.correct_entry(w3, said("Rain?"))
       :taken_down => crew.decline(w3)
       :joined => crew.join(w2, w1)
     }
 
-    before = groups_of(crew)
+    before = crew.groups()
     wait(5s)
     tab.click("Join them")
-    expect tab.has_text(css("dialog"), "has changed since") and groups_of(crew) == before
+    expect tab.has_text(css("dialog"), "has changed since") and crew.groups() == before
   })
 }
 
@@ -185,7 +185,7 @@ test "a curator separates a question, and only a joined one has that button" {
     expect tab.count(css("button", text: "Separate")) == 3
     tab.click("Separate W1?")
     tab.click("Separate it")
-    expect groups_of(crew) == [[w2, w3]] and in_group(tab, 1) == ["W2", "W3"]
+    expect crew.groups() == [[w2, w3]] and in_group(tab, 1) == ["W2", "W3"]
   })
 }
 

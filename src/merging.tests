@@ -6,9 +6,11 @@ import server/scenarios { anonymous, kill, start, wait }
 import ../share/geography { Place, PlaceName, Position }
 import ./access { Listing }
 import ./board { VillagePage }
-import ./helpers { Crew, bagru, khuri, molela, osian }
+import ./helpers {
+  Crew, bagru, board_totals, khuri, molela, osian, osian_place, place, public_journey, village_page,
+}
 import ./main { play }
-import ./villages { place }
+import ./villages
 import ./stops
 import ./line
 import ./review
@@ -29,7 +31,7 @@ fn unreviewed_tour() -> Crew {
   crew = Crew()
   _ = crew.guide.send(Server.villages.add(place("Osiyan", "Jodhpur", 26.8, 73.0)))
   for (village, question) in [(khuri, "K?"), (osian, "O?"), (bagru, "B?"), (osiyan, "Y?")] {
-    stop = open_next_day(crew, village)
+    stop = crew.open_next_day(village)
     answers = crew.offered(stop).map(id => crew.answer(stop, id, "Stop {stop} answers {id}"))
     typed = answers + [crew.ask(stop, question)]
     if village != osiyan {
@@ -45,11 +47,6 @@ fn tour() -> Crew {
   crew = unreviewed_tour()
   for id in 7..=10 { crew.approve(id) }
   crew
-}
-
-fn open_next_day(crew: Crew, village: Int) -> Int {
-  wait(24h)
-  crew.open(village)
 }
 
 // Returns each listed village's name, followed by those of its copies.
@@ -93,7 +90,7 @@ test "a kept village may take its copy's name, which stays taken for every other
     crew.merge(osiyan, into: osian)
     for name in [PlaceName("Osiyan"), PlaceName("Kaku")] {
       rename(crew, osian, name)
-      expect [osian, osiyan].all(id => page(id).village.place.name == name)
+      expect [osian, osiyan].all(id => village_page(id).village.place.name == name)
       expect rename(crew, khuri, "Osiyan") fails e and e.message == taken
       expect crew.guide.send(Server.villages.add(place("Osiyan", "Jodhpur", 26.0, 73.0))) fails e
         and e.message == taken
@@ -188,7 +185,7 @@ test "after a merge, stops keep their questions, and only the latest takes entri
     expect crew.ask(2, "Late?") fails e and e.message.starts_with("The bus has been back")
     expect crew.answer(2, k, "Late") fails e and e.message.starts_with("The bus has been back")
 
-    expect crew.offered(open_next_day(crew, osian)) == []
+    expect crew.offered(crew.open_next_day(osian)) == []
     expect crew.offered(crew.open(molela)) == [y, o, b]
   })
 }
@@ -199,7 +196,7 @@ test "a screen that still lists the copy opens the kept village's stop" {
     crew.merge(osiyan, into: osian)
     expect [crew.open(osian), crew.open(osiyan)] == [4, 4]
     expect crew.guide.send(Server.stops.preview(osiyan)).village == "Osian"
-    expect [open_next_day(crew, osiyan), crew.open(osian)] == [5, 5]
+    expect [crew.open_next_day(osiyan), crew.open(osian)] == [5, 5]
     expect crew.offered(5) == []
   })
 }
@@ -234,31 +231,25 @@ test "a stop that's opened during a merge gets the questions from before it, or 
 
 // ## The public board
 
-// Returns its numbers of villages, questions, answers and kilometers.
-fn figures() -> [Int; 4] {
-  shown = anonymous().send(Server.board.overview())
-  [shown.villages.size, shown.totals.questions, shown.totals.answers, shown.totals.km]
-}
+fn villages_on_board() -> Int { anonymous().send(Server.board.overview()).villages.size }
 
 fn legs(question: Int) -> List<Text> {
-  halts = anonymous().send(Server.board.question(question)).journey.halts
-  halts.map(it => "{it.village.place.name} {it.leg_km}")
+  public_journey(question).halts.map(it => "{it.village.place.name} {it.leg_km}")
 }
 
-fn page(village: Int) -> VillagePage { anonymous().send(Server.board.village(village)) }
-
 fn expect_board_with_one_osian() {
-  expect figures() == [3, 4, 5, 1_267]
+  expect villages_on_board() == 3 and board_totals() == [4, 5, 1_267]
   expect legs(k) == ["Osian 219", "Bagru 262", "Osian 262"]
   expect legs(o) == ["Bagru 262"]
-  expect page(osian).visits.size == 2 and page(osian).asked.map(it => it.id) == [o, y]
-  expect page(osiyan) == page(osian)
+  expect village_page(osian).visits.size == 2
+    and village_page(osian).asked.map(it => it.id) == [o, y]
+  expect village_page(osiyan) == village_page(osian)
 }
 
 test "the board has one village after a merge, and after a restart" {
   play(() => {
     crew = tour()
-    expect figures() == [4, 4, 6, 1_502]
+    expect villages_on_board() == 4 and board_totals() == [4, 6, 1_502]
     crew.merge(osiyan, into: osian)
     expect_board_with_one_osian()
     kill()
@@ -271,23 +262,25 @@ test "a kept village is merged again, and its copies go with it" {
   play(() => {
     crew = tour()
     crew.merge(osian, into: osiyan)
-    expect figures() == [3, 4, 5, 1_240]
-    expect crew.guide.send(Server.villages.add(place("Osian", "Jodhpur", 26.72, 72.91))) fails e
+    expect villages_on_board() == 3 and board_totals() == [4, 5, 1_240]
+    expect crew.guide.send(Server.villages.add(osian_place)) fails e
       and e.message == "That district already has a village with this name."
 
     in_hindi = crew.guide.send(Server.villages.add(place("ओसियां", "Jodhpur", 26.72, 72.91)))
     crew.merge(osiyan, into: in_hindi)
-    expect figures() == [3, 4, 5, 1_267]
-    for id in [osian, osiyan] { expect page(id).village.place.name == "ओसियां" }
+    expect villages_on_board() == 3 and board_totals() == [4, 5, 1_267]
+    for id in [osian, osiyan] { expect village_page(id).village.place.name == "ओसियां" }
   })
 }
 
 test "a merge leaves entries waiting, and off the board" {
   play(() => {
     crew = unreviewed_tour()
-    expect figures() == [3, 3, 3, 743]
+    expect villages_on_board() == 3 and board_totals() == [3, 3, 743]
     crew.merge(osiyan, into: osian)
-    expect figures() == [3, 3, 3, 743] and page(osian).visits.size == 1
+    expect villages_on_board() == 3
+      and board_totals() == [3, 3, 743]
+      and village_page(osian).visits.size == 1
     expect crew.curator.send(Server.review.waiting_count()) == 4
     for id in 7..=10 { crew.approve(id) }
     expect_board_with_one_osian()
@@ -297,10 +290,10 @@ test "a merge leaves entries waiting, and off the board" {
 test "a merged village's visits are in order, with each day once" {
   play(() => {
     crew = Crew()
-    stops = [crew.open(khuri), open_next_day(crew, osian), crew.open(bagru)]
+    stops = [crew.open(khuri), crew.open_next_day(osian), crew.open(bagru)]
     for stop in stops.reversed() { crew.approve(crew.ask(stop, "Typed up late?")) }
     for id in [khuri, bagru] { crew.merge(id, into: osian) }
-    expect page(osian).visits.map(it => "{it}") == ["2027-03-01", "2027-03-02"]
+    expect village_page(osian).visits.map(it => "{it}") == ["2027-03-01", "2027-03-02"]
   })
 }
 
@@ -324,7 +317,7 @@ test "a curator merges a copy, and its village is no longer offered its own ques
     tab.click("Merge them")
     expect tab.count(css("dialog")) == 0
     expect tab.texts(css("tbody td:first-child")) == ["Bagru", "Khuri", "Molela", "Osian"]
-    expect crew.offered(open_next_day(crew, osian)) == []
+    expect crew.offered(crew.open_next_day(osian)) == []
   })
 }
 

@@ -2,10 +2,10 @@
 import random
 import server/scenarios { kill, start, wait }
 import ../share/geography { PlaceName }
-import ./helpers { Crew, bagru, khuri, molela, osian }
+import ./helpers { Crew, bagru, khuri, molela, osian, place }
 import ./line
 import ./main { play }
-import ./villages { place }
+import ./villages
 
 with scenarios
 

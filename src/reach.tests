@@ -4,41 +4,33 @@ import test_tabs { BrowserTab, css, open_tab }
 import server/scenarios { anonymous, kill, start, wait }
 import ../share/geography { Place }
 import ./board { Totals, VillagePage }
-import ./helpers { Crew, bagru, khuri, molela, osian }
-import ./joining { f, g, groups_of, joined_tour, open_next_day, s, up_next, w1, w2, w3, water_tour }
+import ./helpers { Crew, bagru, board_totals, khuri, molela, osian, public_journey, village_page }
 import ./main { play }
+import ./tours { f, g, joined_tour, s, w1, w2, w3, water_tour }
 import ./villages
 
 with scenarios
 
-// Returns its numbers of questions, answers and kilometers.
-fn figures() -> [Int; 3] {
-  Totals { questions, answers, km } = anonymous().send(Server.board.overview()).totals
-  [questions, answers, km]
-}
-
 // Returns each halt's village and leg, and the questions that its answers were given to.
-fn legs(question: Int) -> List<Text> {
-  anonymous().send(Server.board.question(question)).journey.halts.map(halt => {
+fn legs_given_to(question: Int) -> List<Text> {
+  public_journey(question).halts.map(halt => {
     given_to = halt.answers.map(it => "{it.given_to}").join(" and ")
     "{halt.village.place.name} {halt.leg_km}, to {given_to}"
   })
 }
 
-fn page(village: Int) -> VillagePage { anonymous().send(Server.board.village(village)) }
-
 fn expect_three_joined() {
-  expect legs(w1) == ["Bagru 481, to {w1}"]
-  expect legs(w2) == ["Bagru 262, to {w1}"]
-  expect legs(w3) == []
+  expect legs_given_to(w1) == ["Bagru 481, to {w1}"]
+  expect legs_given_to(w2) == ["Bagru 262, to {w1}"]
+  expect legs_given_to(w3) == []
   expect anonymous().send(Server.board.question(w3)).joined.map(it => it.id) == [w1, w2]
-  expect figures() == [6, 2, 962]
+  expect board_totals() == [6, 2, 962]
 }
 
 test "an older answer reaches the questions that were asked before it" {
   play(() => {
     crew = water_tour()
-    expect figures() == [6, 2, 700]
+    expect board_totals() == [6, 2, 700]
     crew.join(w1, w2)
     crew.join(w3, w2)
     expect_three_joined()
@@ -50,19 +42,19 @@ test "an older answer reaches the questions that were asked before it" {
 // The three are joined, and Molela's answer to W3 is approved.
 fn answered_tour() -> Crew {
   crew = joined_tour()
-  answer = crew.answer(open_next_day(crew, molela), w3, "A lake")
+  answer = crew.answer(crew.open_next_day(molela), w3, "A lake")
   expect_three_joined()
   crew.approve(answer)
   crew
 }
 
 fn expect_molela_in_all_three(crew: Crew) {
-  expect legs(w1) == ["Bagru 481, to {w1}", "Molela 277, to {w3}"]
-  expect legs(w2) == ["Bagru 262, to {w1}", "Molela 277, to {w3}"]
-  expect legs(w3) == ["Molela 277, to {w3}"]
-  expect figures() == [6, 3, 1_793]
-  expect page(molela).answered.map(it => (it.id, it.answers.size)) == [(w3, 1)]
-  expect up_next(crew) == [f, g, s, w3, w1, w2]
+  expect legs_given_to(w1) == ["Bagru 481, to {w1}", "Molela 277, to {w3}"]
+  expect legs_given_to(w2) == ["Bagru 262, to {w1}", "Molela 277, to {w3}"]
+  expect legs_given_to(w3) == ["Molela 277, to {w3}"]
+  expect board_totals() == [6, 3, 1_793]
+  expect village_page(molela).answered.map(it => (it.id, it.answers.size)) == [(w3, 1)]
+  expect crew.up_next() == [f, g, s, w3, w1, w2]
 }
 
 test "one answer serves the whole group once it's approved, and after a restart" {
@@ -79,9 +71,10 @@ test "separating a question undoes the reach, and joining it brings that back" {
   play(() => {
     crew = answered_tour()
     crew.separate(w1)
-    expect legs(w1) == ["Bagru 481, to {w1}"]
-    expect legs(w2) == ["Molela 214, to {w3}"] and legs(w3) == ["Molela 277, to {w3}"]
-    expect figures() == [6, 3, 1_191]
+    expect legs_given_to(w1) == ["Bagru 481, to {w1}"]
+    expect legs_given_to(w2) == ["Molela 214, to {w3}"]
+      and legs_given_to(w3) == ["Molela 277, to {w3}"]
+    expect board_totals() == [6, 3, 1_191]
     crew.join(w1, w3)
     expect_molela_in_all_three(crew)
   })
@@ -91,7 +84,7 @@ test "a question that's taken down leaves every page, and comes back by itself" 
   play(() => {
     crew = answered_tour()
     crew.decline(w3)
-    expect figures() == [5, 2, 962]
+    expect board_totals() == [5, 2, 962]
     tab = open_tab("/")
     for address in ["/", "/questions", "/villages"]
         + [w1, w2, w3].map(id => "/questions/{id}")
@@ -102,19 +95,19 @@ test "a question that's taken down leaves every page, and comes back by itself" 
     }
 
     crew.approve(w3)
-    expect figures() == [6, 3, 1_239] and groups_of(crew) == [[w1, w2]]
+    expect board_totals() == [6, 3, 1_239] and crew.groups() == [[w1, w2]]
   })
 }
 
 test "a stop that was opened before a join answers both, and they show at one halt" {
   play(() => {
     crew = water_tour()
-    stop = open_next_day(crew, molela)
+    stop = crew.open_next_day(molela)
     crew.join(w2, w3)
     for id in [w2, w3] { crew.approve(crew.answer(stop, id, "A lake")) }
-    expect legs(w2) == ["Molela 214, to {w2} and {w3}"]
-    expect legs(w3) == ["Molela 277, to {w2} and {w3}"]
-    expect figures() == [6, 4, 1_191]
+    expect legs_given_to(w2) == ["Molela 214, to {w2} and {w3}"]
+    expect legs_given_to(w3) == ["Molela 277, to {w2} and {w3}"]
+    expect board_totals() == [6, 4, 1_191]
   })
 }
 
@@ -122,11 +115,11 @@ test "a village counts an answer once, though it reaches two of its questions" {
   play(() => {
     water_tour().join(w1, s)
     for id in [w1, s] {
-      expect legs(id) == ["Osian 219, to {s}", "Bagru 262, to {w1}"]
+      expect legs_given_to(id) == ["Osian 219, to {s}", "Bagru 262, to {w1}"]
     }
 
-    expect page(khuri).totals == Totals { questions: 2, answers: 2, km: 962 }
-    expect anonymous().send(Server.board.villages())[0].totals == page(khuri).totals
+    expect village_page(khuri).totals == Totals { questions: 2, answers: 2, km: 962 }
+    expect anonymous().send(Server.board.villages())[0].totals == village_page(khuri).totals
   })
 }
 
@@ -143,13 +136,14 @@ test "an answer doesn't reach its own village's question, under any name" {
     })
 
     crew.merge(bagru, into: osian)
-    expect legs(w2) == [] and legs(w1) == ["Osian 219, to {w1}"]
-    expect figures() == [6, 2, 438]
+    expect legs_given_to(w2) == [] and legs_given_to(w1) == ["Osian 219, to {w1}"]
+    expect board_totals() == [6, 2, 438]
 
     expect crew.curator.send(renaming[0]) fails e and e.message.contains("already has a village")
     _ = crew.curator.send(renaming[1])
     expect crew.curator.send(renaming[0]) fails e and e.message.contains("already has a village")
-    expect page(osian).village.place.name == "Bagru" and page(bagru) == page(osian)
+    expect village_page(osian).village.place.name == "Bagru"
+      and village_page(bagru) == village_page(osian)
   })
 }
 
@@ -157,8 +151,8 @@ test "an answer that's set aside reaches nothing" {
   play(() => {
     crew = joined_tour()
     crew.merge(bagru, into: khuri)
-    expect legs(w1) == [] and legs(w2) == []
-    expect up_next(crew) == [w1, w2, f, w3, g, s]
+    expect legs_given_to(w1) == [] and legs_given_to(w2) == []
+    expect crew.up_next() == [w1, w2, f, w3, g, s]
   })
 }
 
@@ -167,7 +161,7 @@ test "an answer that's typed up late doesn't reach a question from a later stop"
     crew = water_tour()
     crew.join(w1, w3)
     crew.approve(crew.answer(2, w1, "Tanks"))
-    expect legs(w3) == [] and up_next(crew) == [w2, f, w3, g, s, w1]
+    expect legs_given_to(w3) == [] and crew.up_next() == [w2, f, w3, g, s, w1]
   })
 }
 

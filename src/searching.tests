@@ -6,10 +6,10 @@ import server/scenarios { anonymous, wait }
 import ../share/geography { PlaceName }
 import ../share/searching { SearchText }
 import ./board
-import ./helpers { Crew, khuri, osian }
+import ./helpers { Crew, khuri, osian, place }
 import ./main { play }
 import ./review
-import ./villages { place }
+import ./villages
 
 with scenarios, test_tabs
 

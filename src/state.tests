@@ -4,15 +4,15 @@ import time
 import ../share/entry { EntryText, Speaker, Status, Words }
 import ../share/geography { Place }
 import ./access
+import ./helpers { khuri_place, osian_place, place }
 import ./offers
 import ./rows { Kind }
-import ./villages { khuri, place }
 
 // Village 1 asked entries 1 to 3, of which 3 is still waiting. At stop 2, village 2 was offered 1
 // and 2, and its answer to 1 was declined. Stop 3 is a return to village 1.
 fn sample_state() -> State {
   var db = State {}
-  db.villages.insert(1, VillageRow(khuri))
+  db.villages.insert(1, VillageRow(khuri_place))
   db.villages.insert(2, VillageRow(place("Bagru", "Jaipur", 26.81, 75.55)))
   db.stops.insert(1, stop_at(1, []))
   db.stops.insert(2, stop_at(2, [1, 2]))
@@ -86,28 +86,26 @@ test "an invitation only lasts while its sender is a curator" {
 
 test "only a curator corrects a village, and none is deleted" {
   rule = "only a curator corrects a village, and none is deleted"
-  osian = VillageRow(place("Osian", "Jodhpur", 26.72, 72.91))
-  expect broken_rule(:guide, db => db.villages.put(9, osian)) is none
-  expect broken_rule(:curator, db => db.villages.put(1, osian)) is none
-  expect broken_rule(:guide, db => db.villages.put(1, osian)) == rule
+  expect broken_rule(:guide, db => db.villages.put(9, VillageRow(osian_place))) is none
+  expect broken_rule(:curator, db => db.villages.put(1, VillageRow(osian_place))) is none
+  expect broken_rule(:guide, db => db.villages.put(1, VillageRow(osian_place))) == rule
   expect broken_rule(:curator, db => db.villages.remove(1)) == rule
 }
 
 test "a village is listed once" {
   rule = "a village is listed once"
-  again = VillageRow(Place { ..khuri, name: each("Khuri", "khu  ri", "Khuri\u{200b}") })
+  again = VillageRow(Place { ..khuri_place, name: each("Khuri", "khu  ri", "Khuri\u{200b}") })
   expect broken_rule(:guide, db => db.villages.put(9, again)) == rule
   expect broken_rule(:curator, db => db.villages.put(1, again)) is none
 
-  osian = VillageRow(place("Osian", "Jodhpur", 26.72, 72.91))
   expect broken_rule(:guide, db => {
-    for id in [8, 9] { db.villages.put(id, osian) }
+    for id in [8, 9] { db.villages.put(id, VillageRow(osian_place)) }
   }) == rule
 }
 
 fn with_merges(pairs: [(Int, Int)]) -> State {
   var db = sample_state()
-  db.villages.insert(3, VillageRow(place("Osian", "Jodhpur", 26.72, 72.91)))
+  db.villages.insert(3, VillageRow(osian_place))
   for (id, kept) in pairs { db.merges.put(id, MergeRow { kept }) }
   db
 }
@@ -314,19 +312,20 @@ test "a joined question keeps its wording" {
 
 test "no name or entry is saved that shows as nothing" {
   rule = "no name or entry is saved that shows as nothing"
-  blank = each(Place { ..khuri, name: "\u{200e}" }, Place { ..khuri, district: "\u{2800}" })
+  blank =
+    each(Place { ..khuri_place, name: "\u{200e}" }, Place { ..khuri_place, district: "\u{2800}" })
   expect broken_rule(:curator, db => db.villages.put(each(1, 9), VillageRow(blank))) == rule
   expect broken_rule(:curator, db => db.words.put(each(3, 9), saying("\u{200e}"))) == rule
 }
 
 test "older rows that show as nothing still open, and can be corrected" {
   var before = sample_state()
-  before.villages.put(1, VillageRow(Place { ..khuri, name: "\u{200e}" }))
+  before.villages.put(1, VillageRow(Place { ..khuri_place, name: "\u{200e}" }))
   for id in [1, 3] { before.words.put(id, saying("\u{2800}", "Meena")) }
   expect links.test_all(before)
   expect access.published(before).map(it => it.words.text) == ["\u{2800}", "Something"]
 
-  expect broken_from(before, :curator, db => db.villages.put(1, VillageRow(khuri))) is none
+  expect broken_from(before, :curator, db => db.villages.put(1, VillageRow(khuri_place))) is none
   expect broken_from(before, :curator, db => db.words.put(3, saying("Water?"))) is none
   expect broken_from(before, :curator, db => db.words.put(1, saying("\u{2800}"))) is none
 }

@@ -3,24 +3,14 @@ import test_tabs { css, role }
 import server/scenarios { anonymous }
 import ../share/geography { Latitude, Longitude, PlaceName, Position }
 import ./account { signed_in }
+import ./helpers { khuri_place, place }
 import ./main { play }
 import ./people { invited }
-
-pub fn place(
-  name: PlaceName,
-  district: PlaceName,
-  latitude: Latitude,
-  longitude: Longitude,
-) -> Place {
-  Place { name, district, position: Position { latitude, longitude } }
-}
-
-pub const khuri = place("Khuri", "Jaisalmer", 26.61, 70.71)
 
 test "a village is listed once, though another district may have its name" with scenarios {
   play(() => {
     (guide, _) = invited("gita")
-    expect guide.send(Server.villages.add(khuri)) == 1
+    expect guide.send(Server.villages.add(khuri_place)) == 1
     again = place(each("Khuri", " KHURI "), "jaisalmer", 26.0, 71.0)
     expect guide.send(Server.villages.add(again)) fails e
       and e.message == "That district already has a village with this name."
@@ -48,11 +38,11 @@ test "a village can't be added or renamed to a name that only looks different to
       place("गु\u{95c}ा", "Jodhpur", 26.0, 73.0),  // The letter and its dot are one character.
       place("गुड\u{200d}\u{93c}ा", "Jodhpur", 26.0, 73.0),
     ]
-    osian = place("Osian", "Jodhpur", 26.1, 73.1)
+    listed = place("Osian", "Jodhpur", 26.1, 73.1)
     refusal = "That district already has a village with this name."
     for again in copies {
       expect curator.send(Server.villages.add(again)) fails e and e.message == refusal
-      expect curator.send(Server.villages.correct(3, Edit.of(osian, again))) fails e
+      expect curator.send(Server.villages.correct(3, Edit.of(listed, again))) fails e
         and e.message == refusal
     }
   })
@@ -60,7 +50,7 @@ test "a village can't be added or renamed to a name that only looks different to
 
 test "names that differ in a vowel sign, a dot or a number are different villages" {
   names: [PlaceName] = ["गुड़ा", "गुडा", "गुड़ी", "गड़ा", "Chak 12", "Chak 21", "Chak 1-2"]
-  keys = names.map(name => VillageRow(Place { ..khuri, name }).name_key())
+  keys = names.map(name => VillageRow(Place { ..khuri_place, name }).name_key())
   expect Set.of(keys).size == names.size
 }
 
@@ -81,15 +71,15 @@ test "nothing unseen, put anywhere in any name, makes it another" (name: PlaceNa
   start = name.first_bytes(Int(at) % (name.size + 1))
   for extra in unseen {
     padded = PlaceName.of("{start}{extra}{name[start.size..]}") else continue
-    expect VillageRow(Place { ..khuri, name: padded }).name_key()
-      == VillageRow(Place { ..khuri, name }).name_key()
+    expect VillageRow(Place { ..khuri_place, name: padded }).name_key()
+      == VillageRow(Place { ..khuri_place, name }).name_key()
   }
 }
 
 test "a stranger can't list or add villages" with scenarios {
   play(() => {
     expect anonymous().send(Server.villages.list()) fails e and e.kind is :signed_out
-    expect anonymous().send(Server.villages.add(khuri)) fails e and e.kind is :signed_out
+    expect anonymous().send(Server.villages.add(khuri_place)) fails e and e.kind is :signed_out
   })
 }
 
@@ -114,7 +104,7 @@ test "a guide who adds a village under another spelling is shown the one that's 
     with scenarios, test_tabs {
   play(() => {
     (guide, _) = invited("gita")
-    _ = guide.send(Server.villages.add(khuri))
+    _ = guide.send(Server.villages.add(khuri_place))
     tab = guide.open_tab(each("/crew", "/crew/villages"))
     tab.click("Add a village")
     tab.type("Name", "खुहड़ी")
@@ -177,15 +167,15 @@ test "a tap on the map places the village" with scenarios, test_tabs {
 test "only a curator corrects a village" with scenarios, test_tabs {
   play(() => {
     (guide, _) = invited("gita")
-    id = guide.send(Server.villages.add(khuri))
+    id = guide.send(Server.villages.add(khuri_place))
     expect not guide.open_tab("/crew/villages").is_visible("Edit Khuri")
-    expect guide.send(Server.villages.correct(id, Edit.of(khuri, khuri))) fails e
+    expect guide.send(Server.villages.correct(id, Edit.of(khuri_place, khuri_place))) fails e
       and e.kind is :forbidden
 
     tab = signed_in("curator").open_tab("/crew/villages")
     tab.click("Edit Khuri")
     tab.type("Name", "Khuhri")
     tab.click("Save village")
-    expect guide.send(Server.villages.list())[0].place == Place { ..khuri, name: "Khuhri" }
+    expect guide.send(Server.villages.list())[0].place == Place { ..khuri_place, name: "Khuhri" }
   })
 }

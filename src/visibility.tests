@@ -5,9 +5,9 @@ import test_tabs { css }
 import server/scenarios
 import ../share/geography { Place, PlaceName }
 import ./entries
-import ./helpers { Crew, khuri, osian, said }
+import ./helpers { Crew, khuri, khuri_place, osian, place, said }
 import ./main { play }
-import ./villages { place }
+import ./villages
 
 with scenarios
 
@@ -21,7 +21,7 @@ fn expect_refused(texts: [Text]) {
   crew.approve(question)
   stop = crew.open(osian)
   waiting = [crew.ask(stop, "Tanks"), crew.answer(stop, question, "Tanks")]
-  was = villages.khuri
+  was = khuri_place
   for text in texts {
     name = PlaceName.of(text) else panic("it isn't empty, or long")
     for now in [Place { ..was, name }, Place { ..was, district: name }] {
