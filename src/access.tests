@@ -1,15 +1,14 @@
-import calls { Edit }
 import server/access_test { Customer }
 import server/scenarios { anonymous }
 import server/two_worlds
 import ../share/geography { Place, PlaceName }
 import ./account { signed_in }
 import ./groups
-import ./helpers { Crew, khuri_place, place }
+import ./helpers { Crew, correcting_village, khuri_place, place }
 import ./main { play }
 import ./people { invited }
-import ./villages
 import ./review
+import ./villages
 
 // The crew all work on the same data, so this checks their roles. It finds each export by itself.
 test "each route is refused to those whom it isn't for" with scenarios {
@@ -40,7 +39,7 @@ fn set_up_crew(name: Str) -> Customer {
   crew = Crew { guide: copy guide, curator: signed_in("curator") }
   village = place(PlaceName.of(name) else panic("it's short"), "Barmer", 26.0, 71.0)
   id = guide.send(Server.villages.add(village))
-  _ = crew.curator.send(Server.villages.correct(id, Edit.of(village, village)))
+  _ = crew.correct_village(id, was => was)
   crew.merge(guide.send(Server.villages.add(Place { ..village, district: "Balotra" })), into: id)
   stop = crew.open(id)
   approved = ["Approved", "Joined", "Rejoined"].map(text => crew.ask(stop, "{text} for {name}?"))
@@ -74,7 +73,7 @@ test "only a curator can tell what a guide's email address is" with scenarios {
     crew = Crew { guide: copy bo, curator: copy curator }
     village = bo.send(Server.villages.add(khuri_place))
     seen = crew.seen(crew.ask(crew.open(village), "Water?"))
-    _ = bo.post_call(Server.villages.correct(village, Edit.of(khuri_place, khuri_place)))
+    _ = bo.post_call(correcting_village(village, khuri_place, khuri_place))
     _ = bo.post_call(Server.villages.merge(crew.seen_merge(village, village)))
     _ = bo.post_call(Server.groups.join(crew.seen_join(1, 2)))
     _ = bo.post_call(Server.groups.separate(1))

@@ -1,8 +1,6 @@
 // A merge or a join can leave a stop with a question that its village has already answered.
-import calls { Seen }
-import test_tabs { BrowserTab, css }
+import test_tabs { css }
 import server/scenarios { becomes_true }
-import ./entries
 import ./helpers { Crew, bagru, khuri, molela, osian, place }
 import ./main { play }
 import ./villages
@@ -50,7 +48,7 @@ test "an answer that's declined was still given, but one that's deleted wasn't" 
       crew.decline(first_answer)
       expect crew.cards(3) == ["S?", "W?", warning]
     } else {
-      crew.guide.send(Server.entries.delete(Seen.of(crew.seen(first_answer).value.entry)))
+      crew.delete_entry(first_answer)
       expect crew.cards(3) == ["S?", "W?"]
     }
   })
@@ -61,7 +59,7 @@ test "a card names the first stop and the kept village, even once it takes no mo
     crew = tour_with_copy()
     _ = crew.answer(3, w, "Tanks")
     _ = crew.answer(2, w, "A pond, typed up late")
-    crew.guide.send(Server.entries.delete(Seen.of(crew.seen(first_answer).value.entry)))
+    crew.delete_entry(first_answer)
     _ = (crew.open_next_day(molela), crew.open_next_day(molela))
     for copy_id in [osiyan, molela] { crew.merge(copy_id, into: osian) }
     for stop in 3..=5 { expect crew.cards(stop) == ["S?", "W?", warning] }

@@ -1,4 +1,4 @@
-import server/scenarios { anonymous, wait }
+import server/scenarios { anonymous }
 import server/two_worlds
 import ./helpers { Crew, bagru, khuri, osian, place, public_journey, said }
 import ./main { play }

@@ -3,10 +3,10 @@ import test_tabs { BrowserTab, css, open_tab }
 import time
 import server/scenarios { anonymous, kill, start, wait }
 import ../share/geography { Village }
+import ./board
 import ./helpers { Crew, bagru, khuri, khuri_place, molela, osian, said }
 import ./main { play }
 import ./tours { f, g, joined_tour, w1, w2, w3, water_tour }
-import ./board
 
 with scenarios
 

@@ -1,6 +1,6 @@
 // Takes the real server on drawn tours, and compares the whole public board, and the warnings on
 // the stops' cards, with a plain model.
-import calls { Edit, Seen }
+import calls { Edit }
 import random
 import test_tabs
 import time
@@ -9,7 +9,7 @@ import ../share/entry { Words }
 import ../share/geography { Place, Position, Village }
 import ./board { JoinedQuestion, Overview, QuestionDetail, Told, Totals, VillageLine, VillagePage }
 import ./entries
-import ./helpers { Crew, place, said }
+import ./helpers { Crew, correcting_village, place, said }
 import ./journeys { Answer, Halt, Journey, LatestAnswer, Teaser }
 import ./main { play }
 import ./villages
@@ -299,13 +299,13 @@ fn Tour.tidy_up(edit self, crew: Crew, edit dice: random.Rng) {
       @slips[at].words = crew.curator.send(Server.entries.correct(slip.id, unnamed))
     }
     3 => if not slip.is_decided {
-      crew.guide.send(Server.entries.delete(Seen.of(crew.seen(slip.id).value.entry)))
+      crew.delete_entry(slip.id)
       @slips.remove(at)
     }
     else => {
       village = copy @villages[dice.below(@villages.size)]
       moved = Place { ..village.place, position: Position { latitude: 23.0, longitude: 69.4 } }
-      _ = crew.curator.send(Server.villages.correct(village.id, Edit.of(village.place, moved)))
+      _ = crew.curator.send(correcting_village(village.id, village.place, moved))
       @replace(village, Village { id: village.id, place: moved })
     }
   }

@@ -1,5 +1,5 @@
 import server/scenarios { wait }
-import ./helpers { Crew, khuri, osian, said }
+import ./helpers { Crew, deleting_entry, khuri, osian, said }
 import ./main { play }
 import ./stops
 
@@ -19,10 +19,9 @@ test "a guide corrects and deletes a question, but not from a screen that's behi
     _ = crew.guide.send(Server.entries.correct(id, Edit.of(said("Wter?"), said("Water?"))))
     expect crew.guide.send(Server.entries.correct(id, Edit.of(said("Wter?"), said("Tea?")))) fails e
       and e.code == "changed_elsewhere"
-    expect crew.guide.send(Server.entries.delete(Seen.of(misspelled))) fails e
-      and e.code == "changed_elsewhere"
+    expect crew.guide.send(deleting_entry(misspelled)) fails e and e.code == "changed_elsewhere"
 
-    crew.guide.send(Server.entries.delete(Seen.of(Entry { ..misspelled, words: said("Water?") })))
+    crew.guide.send(deleting_entry(Entry { ..misspelled, words: said("Water?") }))
     expect questions_at(crew, 1).is_empty()
     expect crew.ask(1, "Bread?") != id
   })

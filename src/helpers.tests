@@ -1,13 +1,13 @@
 // What the scenes share: a guide and a curator, who call the server as their pages would, and what
 // a teacher reads on the board. The tours that they share are in tours.tests.
-import calls { Edit, Seen }
+import calls { Edit, ExportCall, Seen }
 import test_tabs { css }
 import server/scenarios { TestClient, anonymous, wait }
 import ../share/entry { EntryText, Speaker, Words }
 import ../share/geography { Latitude, Longitude, Place, PlaceName, Position }
 import ./account { signed_in }
 import ./board { Totals, VillagePage }
-import ./entries
+import ./entries { Entry }
 import ./groups { Join, Side }
 import ./journeys { Journey }
 import ./line
@@ -48,6 +48,21 @@ pub fn Crew.new() -> Crew {
   ]
   for it in places { _ = guide.send(Server.villages.add(it)) }
   Crew { guide, curator: signed_in("curator") }
+}
+
+pub fn Crew.listed_place(self, village: Int) -> Place {
+  listed = @curator.send(Server.villages.list())
+  listed.first_where(it => it.id == village)?.place else panic("it's listed, and isn't a copy")
+}
+
+// Returns the call, for a test that has someone else send it, or sends it late.
+pub fn correcting_village(id: Int, was: Place, now: Place) -> ExportCall<Place> {
+  Server.villages.correct(id, Edit.of(was, now))
+}
+
+pub fn Crew.correct_village(self, id: Int, change: fn(Place) -> Place) -> Place {
+  was = @listed_place(id)
+  @curator.send(correcting_village(id, was, change(was)))
 }
 
 // Returns two listings as the confirmation of their merge shows them now.
@@ -119,6 +134,11 @@ pub fn Crew.correct_entry(self, id: Int, words: Words) {
   was = @seen(id).value.entry.words
   _ = @curator.send(Server.entries.correct(id, Edit.of(was, words)))
 }
+
+// Returns the call, for a test that has someone else send it, or sends it late.
+pub fn deleting_entry(shown: Entry) -> ExportCall<()> { Server.entries.delete(Seen.of(shown)) }
+
+pub fn Crew.delete_entry(self, id: Int) { @guide.send(deleting_entry(@seen(id).value.entry)) }
 
 // ## Groups
 

@@ -1,14 +1,13 @@
 // Questions that ask the same thing, and the groups that a curator joins them into.
-import calls { Edit, Seen }
+import calls { Seen }
 import tasks
-import server/scenarios { anonymous, kill, start, wait }
+import server/scenarios { anonymous, kill, start }
 import ../share/geography { Place, Position }
 import ./groups { Join, Side }
-import ./helpers { Crew, bagru, khuri, molela, osian, said }
+import ./helpers { bagru, khuri, molela, osian, said }
 import ./line
 import ./main { play }
 import ./tours { f, g, joined_tour, s, w1, w2, w3, water_tour }
-import ./villages
 
 with scenarios
 
@@ -79,11 +78,6 @@ test "only two approved questions that are apart are joined, and only a joined o
   })
 }
 
-fn move_or_rename(crew: Crew, village: Int, change: fn(Place) -> Place) {
-  was = crew.seen_merge(village, village).value.kept.place
-  _ = crew.curator.send(Server.villages.correct(village, Edit.of(was, change(was))))
-}
-
 type Meanwhile = reworded | taken_down | joined | separated | renamed | merged | replaced
 
 test "a join is refused if a member, its wording or its village has changed since" {
@@ -97,7 +91,7 @@ test "a join is refused if a member, its wording or its village has changed sinc
       :taken_down => crew.decline(w3)
       :joined => crew.join(w2, w1)
       :separated => crew.separate(s)
-      :renamed => move_or_rename(crew, khuri, was => Place { ..was, name: "Kaku" })
+      :renamed => _ = crew.correct_village(khuri, was => Place { ..was, name: "Kaku" })
       :merged => crew.merge(bagru, into: molela)
       :replaced => {
         crew.separate(s)
@@ -121,7 +115,7 @@ test "a join isn't stopped by what its confirmation doesn't show" {
     seen = crew.seen_join(w3, w2)
     crew.correct_entry(w3, said("W3?"))
     position = Position { latitude: 26.0, longitude: 73.0 }
-    move_or_rename(crew, osian, was => Place { ..was, position })
+    _ = crew.correct_village(osian, was => Place { ..was, position })
     crew.curator.send(Server.groups.join(seen))
     expect crew.groups() == [[w2, w3]]
   })

@@ -1,19 +1,19 @@
 // One village that was listed under two names, and the merge that puts that right.
-import calls { Edit }
 import tasks
 import test_tabs { BrowserTab, css, open_tab, role }
 import server/scenarios { anonymous, kill, start, wait }
 import ../share/geography { Place, PlaceName, Position }
 import ./access { Listing }
-import ./board { VillagePage }
+import ./board
 import ./helpers {
-  Crew, bagru, board_totals, khuri, molela, osian, osian_place, place, public_journey, village_page,
+  Crew, bagru, board_totals, correcting_village, khuri, molela, osian, osian_place, place,
+  public_journey, village_page,
 }
-import ./main { play }
-import ./villages
-import ./stops
 import ./line
+import ./main { play }
 import ./review
+import ./stops
+import ./villages
 
 with scenarios
 
@@ -60,45 +60,41 @@ fn names(crew: Crew) -> List<Text> {
 test "a copy leaves the list, and its name stays taken" {
   play(() => {
     crew = tour()
-    was = crew.seen_merge(osiyan, bagru).value
+    copied = crew.listed_place(osiyan)
     crew.merge(osiyan, into: osian)
     expect names(crew) == ["Khuri", "Osian Osiyan", "Bagru", "Molela"]
 
     taken = "That district already has a village with this name."
-    expect crew.guide.send(Server.villages.add(was.merged.place)) fails e and e.message == taken
-    renaming = Edit.of(was.kept.place, was.merged.place)
-    expect crew.curator.send(Server.villages.correct(bagru, renaming)) fails e
-      and e.message == taken
+    expect crew.guide.send(Server.villages.add(copied)) fails e and e.message == taken
+    expect crew.correct_village(bagru, _ => copied) fails e and e.message == taken
 
-    freeing = Edit.of(was.merged.place, Place { ..was.merged.place, name: "Kaku" })
-    expect crew.curator.send(Server.villages.correct(osiyan, freeing)) fails e
+    freeing = correcting_village(osiyan, copied, Place { ..copied, name: "Kaku" })
+    expect crew.curator.send(freeing) fails e
       and e.message == "That listing has been merged into another."
   })
 }
 
-fn rename(crew: Crew, id: Int, name: PlaceName) {
-  was = crew.seen_merge(id, id).value.kept.place
-  renamed = Place { ..was, name, district: "Jodhpur" }
-  _ = crew.curator.send(Server.villages.correct(id, Edit.of(was, renamed)))
+fn rename_in_jodhpur(crew: Crew, id: Int, name: PlaceName) {
+  _ = crew.correct_village(id, was => Place { ..was, name, district: "Jodhpur" })
 }
 
 test "a kept village may take its copy's name, which stays taken for every other" {
   play(() => {
     crew = tour()
     taken = "That district already has a village with this name."
-    expect rename(crew, osian, "Osiyan") fails e and e.message == taken
+    expect rename_in_jodhpur(crew, osian, "Osiyan") fails e and e.message == taken
     crew.merge(osiyan, into: osian)
     for name in [PlaceName("Osiyan"), PlaceName("Kaku")] {
-      rename(crew, osian, name)
+      rename_in_jodhpur(crew, osian, name)
       expect [osian, osiyan].all(id => village_page(id).village.place.name == name)
-      expect rename(crew, khuri, "Osiyan") fails e and e.message == taken
+      expect rename_in_jodhpur(crew, khuri, "Osiyan") fails e and e.message == taken
       expect crew.guide.send(Server.villages.add(place("Osiyan", "Jodhpur", 26.0, 73.0))) fails e
         and e.message == taken
     }
 
     // The right to the name goes with the copy, if its village is merged in turn.
     crew.merge(osian, into: molela)
-    rename(crew, molela, "Osiyan")
+    rename_in_jodhpur(crew, molela, "Osiyan")
     expect names(crew) == ["Khuri", "Bagru", "Osiyan Kaku Osiyan"]
   })
 }
@@ -107,7 +103,7 @@ test "a village that takes its copy's name frees the one that it gives up" {
   play(() => {
     crew = tour()
     crew.merge(osiyan, into: osian)
-    rename(crew, osian, "Osiyan")
+    rename_in_jodhpur(crew, osian, "Osiyan")
     _ = crew.guide.send(Server.villages.add(place("Osian", "Jodhpur", 26.0, 73.0)))
     expect names(crew) == ["Khuri", "Osiyan Osiyan", "Bagru", "Molela", "Osian"]
   })
@@ -132,9 +128,7 @@ test "a merge is refused if either listing has been renamed, moved or given a co
     Listing { id, place: was, .. } = each(seen.value.merged, seen.value.kept)
     moved = Place { ..was, position: Position { latitude: 26.0, longitude: 73.0 } }
     match each(some(Place { ..was, name: "Kaku" }), some(moved), none) {
-      some(now) => {
-        _ = crew.curator.send(Server.villages.correct(id, Edit.of(was, now)))
-      }
+      some(now) => _ = crew.correct_village(id, _ => now)
       none => crew.merge(molela, into: id)
     }
 
@@ -346,9 +340,7 @@ test "a confirmation is refused if a listing is renamed while it's open" with te
   play(() => {
     crew = tour()
     tab = about_to_merge(crew)
-    seen = crew.seen_merge(osiyan, osian).value
-    Listing { id, place: was, .. } = each(seen.merged, seen.kept)
-    _ = crew.curator.send(Server.villages.correct(id, Edit.of(was, Place { ..was, name: "Kaku" })))
+    _ = crew.correct_village(each(osiyan, osian), was => Place { ..was, name: "Kaku" })
     wait(each(0s, 5s))
     tab.click("Merge them")
     expect tab.has_text(css("dialog"), "has changed since") and names(crew).size == 5

@@ -1,5 +1,4 @@
 // The box under "Next village", whose list has to follow the text that's in it.
-import calls { Edit }
 import random
 import test_tabs { BrowserTab, css, role }
 import server/scenarios { wait }
@@ -61,13 +60,8 @@ test "whatever came before, the list has each village that the box's text matche
         }
         :take_back => tab.press_in(box, "escape")
         :rename => {
-          newest = listed[listed.size - 1]
-          renamed = Place {
-            ..newest.place,
-            name: PlaceName.of("Kanoi {turn}") else panic("it's short"),
-          }
-
-          _ = crew.curator.send(Server.villages.correct(newest.id, Edit.of(newest.place, renamed)))
+          name = PlaceName.of("Kanoi {turn}") else panic("it's short")
+          _ = crew.correct_village(listed[listed.size - 1].id, was => Place { ..was, name })
           wait(15s)
         }
       }

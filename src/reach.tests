@@ -1,13 +1,11 @@
 // What the public board makes of joined questions. `water_tour` says who asked and answered what.
-import calls { Edit }
 import test_tabs { BrowserTab, css, open_tab }
-import server/scenarios { anonymous, kill, start, wait }
+import server/scenarios { anonymous, kill, start }
 import ../share/geography { Place }
-import ./board { Totals, VillagePage }
+import ./board { Totals }
 import ./helpers { Crew, bagru, board_totals, khuri, molela, osian, public_journey, village_page }
 import ./main { play }
 import ./tours { f, g, joined_tour, s, w1, w2, w3, water_tour }
-import ./villages
 
 with scenarios
 
@@ -123,25 +121,20 @@ test "a village counts an answer once, though it reaches two of its questions" {
   })
 }
 
+fn take_bagrus_name(crew: Crew, village: Int) {
+  _ = crew.correct_village(village, was => Place { ..was, name: "Bagru", district: "Jaipur" })
+}
+
 test "an answer doesn't reach its own village's question, under any name" {
   play(() => {
     crew = joined_tour()
-    was = crew.seen_merge(khuri, osian).value
-    renaming = [was.merged, was.kept].map(it => {
-      Server.villages.correct(it.id, Edit.of(it.place, Place {
-        ..it.place,
-        name: "Bagru",
-        district: "Jaipur",
-      }))
-    })
-
     crew.merge(bagru, into: osian)
     expect legs_given_to(w2) == [] and legs_given_to(w1) == ["Osian 219, to {w1}"]
     expect board_totals() == [6, 2, 438]
 
-    expect crew.curator.send(renaming[0]) fails e and e.message.contains("already has a village")
-    _ = crew.curator.send(renaming[1])
-    expect crew.curator.send(renaming[0]) fails e and e.message.contains("already has a village")
+    expect take_bagrus_name(crew, khuri) fails e and e.message.contains("already has a village")
+    take_bagrus_name(crew, osian)
+    expect take_bagrus_name(crew, khuri) fails e and e.message.contains("already has a village")
     expect village_page(osian).village.place.name == "Bagru"
       and village_page(bagru) == village_page(osian)
   })

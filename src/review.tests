@@ -3,9 +3,8 @@ import tasks
 import server/scenarios { anonymous }
 import ../share/geography { Place, Position }
 import ./board
-import ./helpers { Crew, khuri, osian, said }
+import ./helpers { Crew, deleting_entry, khuri, khuri_place, osian, said }
 import ./main { play }
-import ./villages
 
 with scenarios
 
@@ -35,9 +34,7 @@ test "the curator doesn't approve an entry whose village was renamed since they 
   play(() => {
     crew = Crew()
     seen = crew.seen(crew.ask(crew.open(khuri), "Water?"))
-    place = seen.value.stop.village.place
-    renaming = Edit.of(place, Place { ..place, name: "Something rude" })
-    _ = crew.curator.send(Server.villages.correct(khuri, renaming))
+    _ = crew.correct_village(khuri, was => Place { ..was, name: "Something rude" })
     expect crew.curator.send(Server.review.approve(seen)) fails e and e.code == "changed_elsewhere"
   })
 }
@@ -70,9 +67,8 @@ test "correcting a village leaves its newest entry waiting, and off the board" {
   play(() => {
     crew = Crew()
     id = crew.ask(crew.open(khuri), "Water?")
-    was = crew.seen(id).value.stop.village.place
-    moved = Place { ..was, position: Position { latitude: 26.6, longitude: 70.7 } }
-    expect crew.curator.send(Server.villages.correct(khuri, Edit.of(was, moved))) == moved
+    moved = Place { ..khuri_place, position: Position { latitude: 26.6, longitude: 70.7 } }
+    expect crew.correct_village(khuri, _ => moved) == moved
     expect crew.seen(id).value.entry.status is :waiting
     expect anonymous().send(Server.board.questions("", 1)).journeys == []
   })
@@ -93,7 +89,7 @@ test "after a decision, only a curator corrects an entry, and nobody deletes it"
     crew = Crew()
     id = crew.ask(crew.open(khuri), "Wter?")
     if each(true, false) { crew.approve(id) } else { crew.decline(id) }
-    deleting = Server.entries.delete(Seen.of(crew.seen(id).value.entry))
+    deleting = deleting_entry(crew.seen(id).value.entry)
     expect crew.curator.send(deleting) fails e and e.message.contains("can't be deleted")
     correcting = Server.entries.correct(id, Edit.of(said("Wter?"), said("Water?")))
     expect crew.guide.send(correcting) fails e and e.message.contains("only a curator")

@@ -3,7 +3,7 @@ import test_tabs { css, role }
 import server/scenarios { anonymous }
 import ../share/geography { Latitude, Longitude, PlaceName, Position }
 import ./account { signed_in }
-import ./helpers { khuri_place, place }
+import ./helpers { correcting_village, khuri_place, place }
 import ./main { play }
 import ./people { invited }
 
@@ -42,8 +42,7 @@ test "a village can't be added or renamed to a name that only looks different to
     refusal = "That district already has a village with this name."
     for again in copies {
       expect curator.send(Server.villages.add(again)) fails e and e.message == refusal
-      expect curator.send(Server.villages.correct(3, Edit.of(listed, again))) fails e
-        and e.message == refusal
+      expect curator.send(correcting_village(3, listed, again)) fails e and e.message == refusal
     }
   })
 }
@@ -169,7 +168,7 @@ test "only a curator corrects a village" with scenarios, test_tabs {
     (guide, _) = invited("gita")
     id = guide.send(Server.villages.add(khuri_place))
     expect not guide.open_tab("/crew/villages").is_visible("Edit Khuri")
-    expect guide.send(Server.villages.correct(id, Edit.of(khuri_place, khuri_place))) fails e
+    expect guide.send(correcting_village(id, khuri_place, khuri_place)) fails e
       and e.kind is :forbidden
 
     tab = signed_in("curator").open_tab("/crew/villages")

@@ -26,8 +26,7 @@ fn expect_refused(texts: [Text]) {
     name = PlaceName.of(text) else panic("it isn't empty, or long")
     for now in [Place { ..was, name }, Place { ..was, district: name }] {
       expect crew.guide.send(Server.villages.add(now)) fails e and e.message == no_name
-      expect crew.curator.send(Server.villages.correct(khuri, Edit.of(was, now))) fails e
-        and e.message == no_name
+      expect crew.correct_village(khuri, _ => now) fails e and e.message == no_name
     }
 
     expect crew.ask(stop, text) fails e and e.message == no_words
