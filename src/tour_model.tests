@@ -14,7 +14,7 @@ import ./journeys { Answer, Halt, Journey, LatestAnswer, Teaser }
 import ./main { play }
 import ./villages
 
-// ## The model
+// ## The tour so far
 
 data Visit { id: Int, village: Int, day: time.Date }
 
@@ -43,6 +43,8 @@ fn Tour.is_asked_by(self, question: Int, village: Int) -> Bool {
   stop = @slips.first_where(it => it.id == question)?.stop
   @visits.any(it => it.id == stop and it.village == village)
 }
+
+// ## What the board should show
 
 fn Tour.public_at(self, visit: Visit) -> List<Slip> {
   @slips.filter(slip => {
@@ -207,6 +209,8 @@ fn Tour.expect_on_board(self) {
   }
 }
 
+// ## What a stop's card should show
+
 // Returns a question's words, and then why it shouldn't be asked at this visit, if it shouldn't.
 fn Tour.card(self, visit: Visit, question: Int) -> List<Text> {
   asked = @slips.first_where(it => it.id == question) else panic("it can't be deleted")
@@ -289,20 +293,27 @@ fn Tour.regroup(edit self, crew: Crew, edit dice: random.Rng) {
   }
 }
 
+type Chore = change_decision | clear_speaker | delete_entry | move_village
+
+// The likelier one is repeated.
+const chores: [Chore] = [
+  :change_decision, :change_decision, :clear_speaker, :delete_entry, :move_village,
+]
+
 fn Tour.tidy_up(edit self, crew: Crew, edit dice: random.Rng) {
   at = dice.below(@slips.size)
   slip = copy @slips[at]
-  match dice.below(5) {
-    0 | 1 => @decide(crew, at, is_approved: not slip.is_approved)
-    2 => {
+  match chores[dice.below(chores.size)] {
+    :change_decision => @decide(crew, at, is_approved: not slip.is_approved)
+    :clear_speaker => {
       unnamed = Edit.of(slip.words, said(slip.words.text))
       @slips[at].words = crew.curator.send(Server.entries.correct(slip.id, unnamed))
     }
-    3 => if not slip.is_decided {
+    :delete_entry => if not slip.is_decided {
       crew.delete_entry(slip.id)
       @slips.remove(at)
     }
-    else => {
+    :move_village => {
       village = copy @villages[dice.below(@villages.size)]
       moved = Place { ..village.place, position: Position { latitude: 23.0, longitude: 69.4 } }
       _ = crew.curator.send(correcting_village(village.id, village.place, moved))
@@ -328,6 +339,8 @@ fn Tour.replace(edit self, was: Village, now: Village) {
     if visit.village == was.id { visit.village = now.id }
   }
 }
+
+// ## The drawn tours
 
 test "after each stop of any tour, the board shows what the model does" (seed: u32) with scenarios {
   set_time_limit(5m)
