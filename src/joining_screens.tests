@@ -75,6 +75,26 @@ test "Up next shows which questions are joined, and can show one group alone" {
   })
 }
 
+test "Up next numbers the groups in the order of their first questions" {
+  play(() => {
+    crew = Crew()
+    stop = crew.open(khuri)
+    [a, b, c, d] =
+      ["A?", "B?", "C?", "D?"].map(text => crew.ask(stop, text)) else panic("there are four")
+    for id in [a, b, c, d] { crew.approve(id) }
+
+    crew.join(c, d)
+    tab = crew.guide.open_tab("/crew/line")
+    expect in_group(tab, 1) == ["C", "D"]
+    crew.join(a, b)
+    wait(5s)
+    expect in_group(tab, 1) == ["A", "B"] and in_group(tab, 2) == ["C", "D"]
+    crew.separate(a)
+    wait(5s)
+    expect in_group(tab, 1) == ["C", "D"] and tab.count(css("tbody .badge")) == 2
+  })
+}
+
 // ## Joining and separating
 
 const search_box = "Question that asks the same thing"

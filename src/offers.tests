@@ -37,6 +37,17 @@ test "a village isn't asked again, whatever the curator made of its answer" {
   })
 }
 
+test "a village is asked again if its answer was deleted, but not if it was declined" {
+  play(() => {
+    crew = crew_with_questions(2)
+    stop = crew.open_next_day(osian)
+    (first, second) = (crew.answer(stop, 1, "Wells"), crew.answer(stop, 2, "Maand"))
+    crew.delete_entry(first)
+    crew.decline(second)
+    expect crew.offered(crew.open_next_day(osian)) == [1]
+  })
+}
+
 test "an answer that's waiting counts, and one that's declined doesn't" {
   play(() => {
     crew = crew_with_questions(4)

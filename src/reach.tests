@@ -201,3 +201,36 @@ test "the lists and a village's page say so too, and what it told others is ther
     expect tab.count(css("#joined")) == 0
   })
 }
+
+// Returns a question's distance, and then each halt's village, leg, date and answers.
+fn road(tab: BrowserTab, question: Int) -> List<Text> {
+  tab.visit("/questions/{question}")
+  tab.texts(css(".milestone, .road :is(.halt, .leg, .said)"))
+}
+
+test "a village's two visits share a halt, until another village's answer comes between them"
+    with test_tabs {
+  play(() => {
+    crew = Crew()
+    from_khuri = crew.ask(crew.open(khuri), "W1?")
+    crew.approve(from_khuri)
+    crew.approve(crew.answer(crew.open_next_day(osian), from_khuri, "Wells"))
+    third = crew.open_next_day(bagru)
+    (from_bagru, pots) = (crew.ask(third, "W2?"), crew.answer(third, from_khuri, "Pots"))
+    crew.approve(from_bagru)
+    crew.approve(crew.answer(crew.open_next_day(osian), from_bagru, "Tanks"))
+    crew.join(from_khuri, from_bagru)
+
+    tab = open_tab("/")
+    expect road(tab, from_khuri) == ["219 km", "Osian", "+219 km · Mar 2, 2027", "Wells", "Tanks"]
+    expect road(tab, from_bagru) == ["262 km", "Osian", "+262 km · Mar 4, 2027", "Tanks"]
+
+    crew.approve(pots)
+    expect road(tab, from_khuri).join("|")
+      == "743 km|Osian|+219 km · Mar 2, 2027|Wells|Bagru|+262 km · Mar 3, 2027|Pots|"
+        + "Osian|+262 km · Mar 4, 2027|Tanks"
+    expect tab.count(css(".marker")) == 3
+    tab.visit("/questions")
+    expect tab.texts(css("a[href='/questions/{from_khuri}'].last")) == ["2 villages have answered"]
+  })
+}

@@ -6,7 +6,7 @@ import ../share/entry { Words }
 import ../share/geography { Place, Position }
 import ./board
 import ./journeys { Journey }
-import ./helpers { Crew, khuri, osian, said }
+import ./helpers { Crew, board_totals, khuri, osian, said }
 import ./main { play }
 import ./entries
 
@@ -48,6 +48,28 @@ test "an answer is shown with its question, and is found by its village" {
     _ = crew.answer(crew.open(osian), 1, "Tanks")
     tab = crew.curator.open_tab("/crew/review?search=osian")
     expect tab.texts(css("article p")) == ["Osian, Jodhpur answers", "Water?", "Tanks"]
+  })
+}
+
+test "an answer stays hidden while its question is taken down, and its card says so" {
+  play(() => {
+    crew = Crew()
+    water = crew.ask(crew.open(khuri), "Water?")
+    crew.approve(water)
+    _ = crew.answer(crew.open_next_day(osian), water, "Tanks")
+    crew.decline(water)
+
+    note = "This stays hidden while its question is taken down."
+    tab = crew.curator.open_tab("/crew/review")
+    expect tab.is_visible(note)
+    tab.click("Approve Tanks")
+    tab.click(role(:tab, "Approved"))
+    expect tab.is_visible(note) and board_totals() == [0, 0, 0]
+
+    crew.approve(water)
+    tab.reload()
+    expect tab.texts(css(".said")) == ["Tanks", "Water?"] and not tab.is_visible(note)
+    expect board_totals() == [1, 1, 219]
   })
 }
 

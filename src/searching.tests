@@ -85,7 +85,7 @@ test "a run of spaces or line breaks counts as one space, in an entry and in a s
 
 const crew_tables: [Str] = ["/crew", "/crew/villages", "/crew/line"]
 
-// Returns the text of each row that a table of the crew's has for a search.
+// Returns the text of each row that a table has for a search.
 fn rows_found(tab: BrowserTab, typed: Str) -> List<Text> {
   tab.type(css("main input[type=search]"), typed)
   wait(1s)
@@ -227,5 +227,53 @@ test "a table of the crew's searches all its columns, along with its filter, and
     if button == "Clear filters" { expect tab.is_focused(css("main input[type=search]")) }
     expect tab.count(css("tbody a")) == 2 and tab.value(css("main input[type=search]")) == ""
     expect tab.is_visible("Columns")
+  })
+}
+
+// ## Which box matches in which way
+
+// Returns the questions that the curator is offered to join with this one.
+fn found_to_join(crew: Crew, question: Str, typed: Str) -> List<Text> {
+  tab = crew.curator.open_tab("/crew/line")
+  tab.click("Join {question}")
+  tab.type("Question that asks the same thing", typed)
+  tab.texts(css("[role=option]"))
+}
+
+test "the board and Review look for a phrase, but Up next and a join for words in any order" {
+  play(() => {
+    crew = Crew()
+    water = crew.ask(crew.open(khuri), "How do you store water?", "A potter")
+    crew.approve(water)
+    stop = crew.open_next_day(osian)
+    (tanka, songs) = (crew.answer(stop, water, "In a tanka"), crew.ask(stop, "What do you sing?"))
+    for id in [tanka, songs] { crew.approve(id) }
+
+    expect on_board("store water") == [water] and in_review(crew, "store water") == [water]
+    expect on_board("water store") == [] and in_review(crew, "water store") == []
+    rows = rows_found(crew.guide.open_tab("/crew/line"), "water store")
+    expect rows.map(it => it.contains("How do you store water?")) == [true]
+    expect found_to_join(crew, "What do you sing?", "water store")
+      == ["Khuri, Jaisalmer: How do you store water?"]
+
+    expect on_board("potter") == [] and in_review(crew, "potter") == [water]
+    expect on_board("osian") == [songs] and in_review(crew, "osian") == [songs, tanka]
+  })
+}
+
+test "a picker and the teachers' list ignore a name's spaces, but the crew's table doesn't" {
+  play(() => {
+    crew = Crew()
+    village = crew.guide.send(Server.villages.add(place("Ram Pura", "Pali", 26.0, 73.0)))
+    crew.approve(crew.ask(crew.open(village), "Water?"))
+    expect rows_found(open_tab("/villages"), "rampura").map(it => it.contains("Ram Pura")) == [true]
+
+    tab = crew.curator.open_tab("/crew/villages")
+    tab.click("Merge Khuri")
+    tab.type("Listing to keep", "ram-pura")
+    expect tab.texts(css("[role=option]")) == ["Ram Pura, Pali"]
+
+    table = crew.curator.open_tab("/crew/villages")
+    expect rows_found(table, "ram pura").size == 1 and rows_found(table, "rampura") == []
   })
 }

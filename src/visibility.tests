@@ -90,6 +90,40 @@ test "a name may have a joiner in it, an answer may be an emoji, and the speaker
   })
 }
 
+test "a wording that's fixed is refused as that, and not as blank" {
+  play(() => {
+    crew = Crew()
+    stop = crew.open(khuri)
+    (offered, joined, free) = (crew.ask(stop, "A?"), crew.ask(stop, "B?"), crew.ask(stop, "C?"))
+    crew.approve(offered)
+    _ = crew.open_next_day(osian)
+    for id in [joined, free] { crew.approve(id) }
+    crew.join(offered, joined)
+
+    blank = said("\u{2800}")
+    expect crew.correct_entry(offered, blank) fails e
+      and e.message.starts_with("A stop has been offered this question")
+    expect crew.correct_entry(joined, blank) fails e
+      and e.message.starts_with("This question is joined with another")
+    expect crew.correct_entry(free, blank) fails e and e.message == no_words
+  })
+}
+
+fn add_in_jaisalmer(crew: Crew, name: PlaceName) {
+  _ = crew.guide.send(Server.villages.add(Place { ..khuri_place, name }))
+}
+
+test "a phone maker's symbol is visible but tells no names apart, and U+FFFC is the other way" {
+  play(() => {
+    crew = Crew()
+    expect add_in_jaisalmer(crew, "Khuri\u{f8ff}") fails e
+      and e.message == "That district already has a village with this name."
+    expect add_in_jaisalmer(crew, "\u{f8ff}") succeeds
+    expect add_in_jaisalmer(crew, "\u{fffc}") fails e and e.message == no_name
+    expect add_in_jaisalmer(crew, "Khuri\u{fffc}") succeeds
+  })
+}
+
 test "a form says what it does of an empty field, at that field" with test_tabs {
   play(() => {
     crew = Crew()
