@@ -35,6 +35,7 @@ Here, a *listing* is a row in the list of villages. Merging makes one listing a 
 - A new entry waits for review, whoever typed it. Only a curator approves or declines it. After that, no guide can change it, and nobody can delete it.
 - Only Approve approves an entry, and no other call can press it for the curator, even one that's added later (src/main.stet). A curator's correction to a public entry or village needs no second approval, and is public at once.
 - Only a curator joins or separates questions. A joined question is an approved one, and keeps its wording.
+- Only a curator sets someone else's name.
 - Only a curator corrects or merges a village. Nobody deletes one, or undoes a merge.
 - A village isn't added or renamed to a name that its district already has. A copy's name stays taken, except for the village that it was merged into. Which spellings count as the same name is only tested.
 - No village name, district, question or answer is saved without a visible character, unless it's an older entry whose wording stays as it was. Which characters count as visible is only tested.
@@ -64,7 +65,6 @@ Every change also keeps the links between rows whole. For one, an answer's quest
 - No saved data can make a query panic. That leaves out the formula for a leg's length, a total that overflows 64 bits, and the store's own limits.
 
 ## What's only checked at run time
-- Only a curator sets someone else's name.
 - No change is saved that leaves an unaccepted invitation whose known sender is disabled or a guide. Recording the sender, and withdrawing an invitation that has none, are only tested.
 
 ## What's only tested

@@ -1,12 +1,32 @@
 // Each of these says whether a change keeps one of the rules that `State.rules` lists.
+import server/saved_state { Tx }
 import ./access
 import ./brief
 import ./offers
+import ./roles
 import ./rows { EntryRow }
 import ./state { Approval, State }
 import ./visibility { is_visible }
 
-// ## Villages and stops
+// ## Accounts
+
+pub fn only_curators_name_others(
+  before: State,
+  after: State,
+  user_id: Str,
+  is_curator: Bool,
+) -> Bool {
+  after.names.all_changes(before.names, (id, _, _) => is_curator or id == user_id)
+}
+
+// This reads every row, since the change may only have been to a sender's account.
+pub fn senders_are_curators(after: State, tx: Tx) -> Bool {
+  after.inviters.all().values().all(id => {
+    tx.members.get(id) is some(sender) and roles.is_curator(sender.role) and not sender.disabled
+  })
+}
+
+// ## Villages
 
 // A copy is left as it was, so that its name stays taken.
 pub fn villages_stay(before: State, after: State, is_curator: Bool) -> Bool {
@@ -25,13 +45,6 @@ pub fn villages_are_listed_once(before: State, after: State) -> Bool {
   })
 }
 
-pub fn names_are_visible(before: State, after: State) -> Bool {
-  after.villages.all_changes(before.villages, (_, _, new_village) => {
-    village = new_village else return true
-    is_visible(village.name) and is_visible(village.district)
-  })
-}
-
 // A copy leads straight to a listing that isn't one, so it has to move when that's merged in turn.
 pub fn merges_last(before: State, after: State, is_curator: Bool) -> Bool {
   after.merges.all_changes(before.merges, (id, old_merge, new_merge) => {
@@ -42,6 +55,8 @@ pub fn merges_last(before: State, after: State, is_curator: Bool) -> Bool {
     }
   })
 }
+
+// ## Stops
 
 pub fn stops_are_fixed(before: State, after: State) -> Bool {
   after.stops.all_old_rows(before.stops, _ => false)
@@ -72,7 +87,7 @@ fn has_answered(db: State, village: Int, question: Int) -> Bool {
   })
 }
 
-// Nor does this.
+// Like `offers_are_fair`, this uses neither offers.stet nor an index.
 pub fn offers_respect_groups(before: State, after: State) -> Bool {
   after.stops.all_changes(before.stops, (_, _, new_stop) => {
     stop = new_stop else return true
@@ -99,7 +114,8 @@ fn has_taken_part(db: State, village: Int, offered: Int) -> Bool {
   })
 }
 
-// This does ask offers.stet, whose answer is proved against brief.stet.
+// Unlike the other rules about offers, this asks offers.stet, whose answer is proved against
+// brief.stet.
 pub fn offers_take_turns(before: State, after: State) -> Bool {
   after.stops.all_changes(before.stops, (_, _, new_stop) => {
     stop = new_stop else return true
@@ -162,22 +178,13 @@ pub fn offered_wording_is_fixed(before: State, after: State) -> Bool {
   })
 }
 
-// An older entry may have a blank wording that's fixed, and its speaker can still be corrected.
-pub fn words_are_visible(before: State, after: State) -> Bool {
-  after.words.all_changes(before.words, (_, old_words, new_words) => {
-    later = new_words else return true
-    access.has_visible_text(later)
-      or (old_words is some(earlier) and access.is_same_text(earlier, later))
-  })
-}
-
 // ## Joined questions
 
 pub fn only_curators_join(before: State, after: State, is_curator: Bool) -> Bool {
   after.joins.all_changes(before.joins, (_, _, _) => is_curator)
 }
 
-// That can be broken by joining a question, or by taking one down.
+// This can be broken by joining a question, or by taking one down.
 pub fn joined_questions_are_approved(before: State, after: State) -> Bool {
   are_new_ones_approved = after.joins.all_changes(before.joins, (id, _, new_join) => {
     first = new_join?.first else return true
@@ -197,5 +204,23 @@ pub fn joined_wording_is_fixed(before: State, after: State) -> Bool {
   after.words.all_changes(before.words, (id, old_words, new_words) => {
     earlier = old_words else return true
     not before.is_joined(id) or (new_words is some(later) and access.is_same_text(earlier, later))
+  })
+}
+
+// ## Blank text
+
+pub fn names_are_visible(before: State, after: State) -> Bool {
+  after.villages.all_changes(before.villages, (_, _, new_village) => {
+    village = new_village else return true
+    is_visible(village.name) and is_visible(village.district)
+  })
+}
+
+// An older entry may have a blank wording that's fixed, and its speaker can still be corrected.
+pub fn words_are_visible(before: State, after: State) -> Bool {
+  after.words.all_changes(before.words, (_, old_words, new_words) => {
+    later = new_words else return true
+    access.has_visible_text(later)
+      or (old_words is some(earlier) and access.is_same_text(earlier, later))
   })
 }

@@ -170,12 +170,19 @@ pub State is saved_state.Stored {
   keeps_jobs = true
   staff_role = Role.curator.rank()  // The lowest rank for an export that takes `Staff`.
 
-  // This runs after every change. If a rule is broken, nothing is saved. Each `proved require` has
-  // `stet prove` show that no mutation can break the rule above it.
+  // This runs after every change. If a rule is broken, nothing is saved. The rules are written out
+  // in rules.stet, and a new one should take the first of these forms that it can:
+  // 1. `keeps_rule`, and then `proved require`. It's checked on every change, and `stet prove`
+  //    shows that no mutation can break it.
+  // 2. `guard_rule`, and then a `proved require` under `skips_proof`. That's the same, for a proof
+  //    that has to assume whole links, which `keeps_rule` has no way to say. The `if` only leaves
+  //    out state.tests, which breaks the rules on purpose.
+  // 3. `guard_rule` alone. It's checked but not proved, so README.md has to say that.
   fn rules(before: State, after: State, edit tx: saved_state.Tx) {
+    // A new table won't compile until it's listed here, as a reminder to give it rules.
     State {
-      names,
-      inviters,
+      names: _,
+      inviters: _,
       villages: _,
       merges: _,
       stops: _,
@@ -188,119 +195,138 @@ pub State is saved_state.Stored {
 
     is_curator = roles.is_curator(tx.role)
 
-    only_own_name = names.all_changes(before.names, (member_id, _, _) => member_id == tx.user_id)
-    tx.guard_rule("only a curator can set someone else's name", only_own_name or is_curator)
+    // ## Accounts
 
-    // This reads every row, since the change may only have been to a sender's account.
-    are_senders_curators = inviters.all().values().all(id => {
-      tx.members.get(id) is some(sender) and roles.is_curator(sender.role) and not sender.disabled
-    })
+    only_curators_name_others = tx.keeps_rule(
+      "only a curator can set someone else's name",
+      rules.only_curators_name_others(before, after, tx.user_id, is_curator),
+    )
+    proved require only_curators_name_others
 
-    tx.guard_rule("an invitation only lasts while its sender is a curator", are_senders_curators)
+    // A proof would have to know that this held before the change. But accounts are kept outside
+    // the State, so `links.are_whole` can't say so.
+    tx.guard_rule(
+      "an invitation only lasts while its sender is a curator",
+      rules.senders_are_curators(after, tx),
+    )
 
-    kept_villages = tx.keeps_rule(
+    // ## Villages
+
+    villages_stay = tx.keeps_rule(
       "only a curator corrects a village, and none is deleted",
       rules.villages_stay(before, after, is_curator),
     )
-    proved require kept_villages
+    proved require villages_stay
 
-    kept_names =
+    villages_are_listed_once =
       tx.keeps_rule("a village is listed once", rules.villages_are_listed_once(before, after))
-    proved require kept_names
+    proved require villages_are_listed_once
 
-    kept_merges = tx.keeps_rule(
+    merges_last = tx.keeps_rule(
       "only a curator merges listings, and they stay one village",
       rules.merges_last(before, after, is_curator),
     )
-    proved require kept_merges
+    proved require merges_last
 
-    // Otherwise a village could be offered its own questions again.
+    // Otherwise a village could be offered its own questions again. What's in brief.stet can't run,
+    // so this is only proved.
     if not tx.skips_proof {
       proved require if links.are_whole(before) { brief.no_village_is_split(before, after) }
     }
 
-    kept_stops =
-      tx.keeps_rule("a stop's questions stay fixed", rules.stops_are_fixed(before, after))
-    proved require kept_stops
+    // ## Stops
 
-    kept_offers = tx.keeps_rule(
+    stops_are_fixed =
+      tx.keeps_rule("a stop's questions stay fixed", rules.stops_are_fixed(before, after))
+    proved require stops_are_fixed
+
+    offers_are_fair = tx.keeps_rule(
       "a village is only offered others' approved questions that it hasn't answered",
       rules.offers_are_fair(before, after),
     )
-    proved require kept_offers
+    proved require offers_are_fair
 
-    kept_groups = tx.keeps_rule(
+    offers_respect_groups = tx.keeps_rule(
       "a stop gets no two from a group, and none from one that its village is in",
       rules.offers_respect_groups(before, after),
     )
-    proved require kept_groups
+    proved require offers_respect_groups
 
-    kept_turns = tx.keeps_rule(
+    offers_take_turns = tx.keeps_rule(
       "a stop gets the three questions whose turn it is",
       rules.offers_take_turns(before, after),
     )
-    proved require kept_turns
+    proved require offers_take_turns
 
-    // The same again, in terms of the rows alone.
+    // These are the last three rules again, as brief.stet states them from the rows alone.
     if not tx.skips_proof {
       proved require brief.new_stops_get_right_offers(before, after)
     }
 
-    kept_origins = tx.keeps_rule(
+    // ## Entries
+
+    entries_fit_their_stops = tx.keeps_rule(
       "an entry fits its stop, and stays with it",
       rules.entries_fit_their_stops(before, after),
     )
-    proved require kept_origins
+    proved require entries_fit_their_stops
 
-    kept_review = tx.keeps_rule(
+    entries_start_out_waiting = tx.keeps_rule(
       "a new entry waits for review, whoever typed it",
       rules.entries_start_out_waiting(before, after),
     )
-    proved require kept_review
+    proved require entries_start_out_waiting
 
-    kept_decisions = tx.keeps_rule(
+    only_curators_decide = tx.keeps_rule(
       "only a curator decides on an entry, and then it's kept",
       rules.only_curators_decide(before, after, is_curator),
     )
-    proved require kept_decisions
+    proved require only_curators_decide
 
-    kept_approvals = tx.keeps_rule(
+    approvals_are_recorded = tx.keeps_rule(
       "an entry is approved only by a curator approving that entry",
       rules.approvals_are_recorded(before, after),
     )
-    proved require kept_approvals
+    proved require approvals_are_recorded
 
-    kept_words = tx.keeps_rule(
+    decided_words_stay = tx.keeps_rule(
       "only a curator corrects an entry that's been decided on",
       rules.decided_words_stay(before, after, is_curator),
     )
-    proved require kept_words
+    proved require decided_words_stay
 
-    kept_wording = tx.keeps_rule(
+    offered_wording_is_fixed = tx.keeps_rule(
       "a question that a stop was offered keeps its wording",
       rules.offered_wording_is_fixed(before, after),
     )
-    proved require kept_wording
+    proved require offered_wording_is_fixed
 
-    kept_joins = tx.keeps_rule(
+    // ## Joined questions
+
+    only_curators_join = tx.keeps_rule(
       "only a curator joins or separates questions",
       rules.only_curators_join(before, after, is_curator),
     )
-    proved require kept_joins
+    proved require only_curators_join
 
-    are_approved = rules.joined_questions_are_approved(before, after)
-    tx.guard_rule("only approved questions are joined", are_approved)
-    is_wording_fixed = rules.joined_wording_is_fixed(before, after)
-    tx.guard_rule("a joined question keeps its wording", is_wording_fixed)
+    joined_questions_are_approved = rules.joined_questions_are_approved(before, after)
+    tx.guard_rule("only approved questions are joined", joined_questions_are_approved)
+
+    joined_wording_is_fixed = rules.joined_wording_is_fixed(before, after)
+    tx.guard_rule("a joined question keeps its wording", joined_wording_is_fixed)
     if not tx.skips_proof {
-      proved require if links.are_whole(before) { are_approved and is_wording_fixed }
+      proved require if links.are_whole(before) {
+        joined_questions_are_approved and joined_wording_is_fixed
+      }
     }
 
-    kept_visible = tx.keeps_rule(
+    // ## Blank text
+
+    text_is_visible = tx.keeps_rule(
       "no name or entry is saved that shows as nothing",
       rules.names_are_visible(before, after) and rules.words_are_visible(before, after),
     )
-    proved require kept_visible
+    proved require text_is_visible
   }
 
   // A new build also runs this as it starts, with an empty `before`. So it covers rows from a
