@@ -24,6 +24,11 @@ pub fn listed(db: State, user: User, id: Int) -> ListedEntry {
   }
 }
 
+pub fn listed_at(db: State, user: User, stop: Int, kind: Kind) -> List<ListedEntry> {
+  ids = db.entries.all_with_key(it => it.stop, stop).keys()
+  ids.filter(id => db.entries.get(id)?.kind == kind).map(id => listed(db, user, id))
+}
+
 export mutation ask(user: User, edit db: State, now: Now, stop: Int, words: Words) -> Int {
   add(edit db, user, now, stop, :question, words)
 }

@@ -10,7 +10,7 @@ import ./groups
 import ./links
 import ./paging
 import ./state { State }
-import ./stops { Stop }
+import ./tour { Stop }
 
 pub type Tray = waiting | approved | declined
 
@@ -91,7 +91,7 @@ fn submission(db: State, user: User, id: Int) -> Submission {
   Submission {
     id,
     entry: entries.listed(db, user, id).entry,
-    stop: stops.described(db, user, saved.stop),
+    stop: tour.described(db, user, saved.stop),
     question: match saved.kind {
       :question => none
       :answer(question) => entries.listed(db, user, question).entry

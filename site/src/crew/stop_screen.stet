@@ -2,8 +2,10 @@
 import icons { Icon }
 import locale
 import widgets/dialog
+import /src/cards { Offer }
 import /src/entries
-import /src/stops { Offer, Stop, StopDetail }
+import /src/stops { StopDetail }
+import /src/tour { Stop }
 import ../layout { CrewLayout }
 import ./entry_views { NewEntryForm, RecordedEntry }
 

@@ -6,7 +6,8 @@ import extra/data_table { column }
 import widgets/combobox
 import widgets/dialog
 import /src/access { Listing }
-import /src/stops { StopSummary }
+import /src/stops
+import /src/tour { StopSummary }
 import /src/villages
 import ../layout { CrewLayout }
 import ./crew_table { CrewTable }
