@@ -162,7 +162,7 @@ pub spec fn was_offered(db: State, question: Int) -> Bool {
   }
 }
 
-// ## What a stop's card warns of
+// ## What a stop's card says
 
 // At this stop, the village answered the question or another of its group.
 pub spec fn answered_at(db: State, stop: Int, village: Int, question: Int) -> Bool {
@@ -184,6 +184,28 @@ pub spec fn is_right_warning(db: State, stop: Int, question: Int, named: Int?) -
         named is some(first) and first <= earlier
       }
     }
+}
+
+// An answer that this village gave at this stop would reach a question of `other`, which isn't the
+// village that asked.
+pub spec fn would_also_reach(
+  db: State,
+  stop: Int,
+  village: Int,
+  question: Int,
+  other: Int,
+) -> Bool {
+  answer = EntryRow {
+    kind: :answer(question),
+    stop,
+    village,
+    recorded_at: Moment.epoch(),
+    status: :waiting,
+  }
+
+  other != origin_of(db, question).village and any id: Int {
+    reaches(db, answer, id) and origin_of(db, id).village == other
+  }
 }
 
 // ## What's public

@@ -6,7 +6,6 @@ import ./brief
 import ./entries { ListedEntry }
 import ./links
 import ./reach { Origin }
-import ./rows { EntryRow }
 import ./state { State }
 import ./tour { Stop }
 
@@ -61,22 +60,9 @@ fn has_answer_to_group(db: State, stop: Int, question: Int) -> Bool {
 // ## Which villages an answer would reach
 
 fn others_reached(db: State, stop: Int, village: Int, question: Int) -> List<Int> {
-  spec given = EntryRow {
-    kind: :answer(question),
-    stop,
-    village,
-    recorded_at: Moment.epoch(),
-    status: :waiting,
-  }
-
-  claim if links.are_whole(db)
-      and db.entries.row(question) is some(first)
-      and first.kind is :question {
+  claim if links.are_whole(db) and db.entries.row(question)?.kind == :question {
     every kept: Int {
-      result.has(kept)
-        == (kept != brief.kept_listing(db, first.village) and any id: Int {
-          brief.reaches(db, given, id) and brief.origin_of(db, id).village == kept
-        })
+      result.has(kept) == brief.would_also_reach(db, stop, village, question, kept)
     }
   }
 
@@ -86,30 +72,24 @@ fn others_reached(db: State, stop: Int, village: Int, question: Int) -> List<Int
 
   members = db.members_with(question)
   reached = members.map(id => db.origin_of(id)).filter(it => reach.reaches(answer, it))
-  prove every id in members { db.entries.row(id) is not none }
-  prove if links.are_whole(db) and db.entries.row(question)?.kind == :question {
-    every id in members { db.entries.row(id)?.kind == :question }
-  }
 
-  prove if links.are_whole(db) and db.entries.row(question)?.kind == :question {
-    every id: Int {
-      brief.reaches(db, given, id)
-        == (members.has(id) and reach.reaches(answer, brief.origin_of(db, id)))
-    }
-  }
-
-  prove every id in members {
-    if reach.reaches(answer, brief.origin_of(db, id)) { reached.has(brief.origin_of(db, id)) }
+  // The proof needs both steps, to find the saved question behind each village.
+  prove if links.are_whole(db) {
+    every id in members { id == question or db.entries.row(id)?.kind == :question }
   }
 
   prove every it in reached {
     reach.reaches(answer, it) and any id in members { it == brief.origin_of(db, id) }
   }
 
-  villages = Map.of(reached, it => (it.village, it)).keys()
-  prove every kept: Int {
-    villages.has(kept) == any it in reached { it.village == kept }
+  villages_of(reached).filter(it => it != asked.village)
+}
+
+// Returns each village once.
+fn villages_of(origins: [Origin]) -> List<Int> {
+  claim every kept: Int {
+    result.has(kept) == any it in origins { it.village == kept }
   }
 
-  villages.filter(it => it != asked.village)
+  Map.of(origins, it => (it.village, it)).keys()
 }

@@ -46,18 +46,10 @@ export mutation join(user: User, edit db: State, seen: Seen<Join>) {
   seen.check_unchanged(current)
 
   members = db.members_with(a) + db.members_with(b)
-  prove every id: Int {
-    members.has(id) == (brief.are_together(db, id, a) or brief.are_together(db, id, b))
-  }
-
-  prove members.has(a)
   gather(edit db.joins, members)
-  spec first = members.min() else a
-  prove members.has(first)
-  prove every id: Int {
-    brief.group_of(db, id) == if members.has(id) { first } else { brief.group_of(old db, id) }
-  }
 
+  // The proof needs this step: no third group went by the id that the new one takes.
+  spec first = members.min() else a
   prove if links.are_whole(old db) {
     every id: Int {
       if brief.group_of(old db, id) == first { members.has(id) }

@@ -11,30 +11,7 @@ pub fn whole_line(db: State) -> List<Candidate> {
 pub fn questions_for(db: State, village: Int) -> List<Int> {
   claim brief.is_right_offer(db, village, result)
 
-  allowed = allowed_questions(db, village)
-  line = candidates(db, allowed)
-  picked = picking.pick(line)
-  prove every it in picked { is_as_saved(db, it) and allowed.has(it.id) }
-  prove every i in 0..picked.size {
-    every j in 0..i {
-      brief.goes_before(db, picked[j].id, picked[i].id)
-        and not brief.are_together(db, picked[j].id, picked[i].id)
-    }
-  }
-
-  prove every other in line {
-    every it in picked {
-      if other.id != it.id and not picking.is_ahead(other, it) {
-        brief.goes_before(db, it.id, other.id)
-      }
-    }
-  }
-
-  prove every other in allowed {
-    any it in line { it.id == other }
-  }
-
-  picked.map(it => it.id)
+  picking.pick(candidates(db, allowed_questions(db, village))).map(it => it.id)
 }
 
 fn approved_questions(db: State) -> List<Int> {
