@@ -6,7 +6,7 @@ import ./access
 import ./brief
 import ./rows { EntryRow, Kind }
 import ./state { State }
-import ./visibility { is_visible }
+import ./visibility { blank_entry_message, is_visible }
 
 // An entry as someone saw it. The page passes this back, so that nobody acts on words that have
 // changed since.
@@ -73,9 +73,7 @@ fn add(edit db: State, user: User, now: Moment, stop: Int, kind: Kind, words: Wo
 }
 
 fn check_is_visible(words: Words) {
-  if not is_visible(words.text) {
-    fail calls.invalid("Type what they said, in up to 600 characters.", field: "text")
-  }
+  if not is_visible(words.text) { fail calls.invalid(blank_entry_message, field: "text") }
 }
 
 export mutation correct(user: User, edit db: State, id: Int, change: Edit<Words>) -> Words {
@@ -85,9 +83,12 @@ export mutation correct(user: User, edit db: State, id: Int, change: Edit<Words>
   _ = access.entry(db, user, id, :correct)
   saved = access.crew_words(db, user, id)
   words = change.over(saved)
-  reason = why_wording_is_fixed(db, id)
-  if reason is none { check_is_visible(words) }
-  if reason is some(why) and words.text != saved.text { fail calls.invalid(why) }
+  match why_wording_is_fixed(db, id) {
+    // An earlier release may have saved this wording blank. It can't be mended, so checking it
+    // would only stop the speaker from being corrected.
+    some(reason) => if words.text != saved.text { fail calls.invalid(reason) }
+    none => check_is_visible(words)
+  }
 
   db.words.put(id, rows.sealed(words))
   words

@@ -1,10 +1,10 @@
 // The rows that the server saves, and their indexes. The page never gets these types.
 import time
-import unicode
 import server/private_rows { Private }
 import server/store
 import ../share/entry { EntryText, Speaker, Status, Words }
 import ../share/geography { Place, PlaceName, Position }
+import ./visibility { spelling }
 
 // ## Villages
 
@@ -20,25 +20,6 @@ pub fn VillageRow.place(self) -> Place {
 
 // Two rows with the same key are taken to be the same village.
 pub fn VillageRow.name_key(self) -> (Text, Text) { (spelling(@name), spelling(@district)) }
-
-// Returns a name without its capitals, its spaces, or anything else that a reader wouldn't notice.
-fn spelling(name: Str) -> Text {
-  var visible = ""
-  for char in unicode.nfkd(name).chars {
-    if leaves_a_mark(char) { visible.push_char(char) }
-  }
-
-  unicode.name_key(visible)
-}
-
-const blank_braille = '\u{2800}'
-
-pub fn leaves_a_mark(char: Char) -> Bool {
-  unicode.is_printable(char)
-    and not unicode.is_default_ignorable(char)
-    and char != ' '
-    and char != blank_braille
-}
 
 pub data VillageIndexes { name: store.Index<(Text, Text)> }
 

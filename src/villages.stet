@@ -6,7 +6,7 @@ import ../share/geography { Place }
 import ./access { Listing }
 import ./rows { MergeIndexes, MergeRow, VillageRow }
 import ./state { State }
-import ./visibility { is_visible }
+import ./visibility { blank_name_message, is_visible }
 
 export query list(user: User, db: State) -> List<Listing> { access.listings(db, user) }
 
@@ -89,9 +89,8 @@ fn lead_to(
 }
 
 fn check_is_visible(place: Place) {
-  message = "Enter a name of up to 60 characters."
-  if not is_visible(place.name) { fail calls.invalid(message, field: "name") }
-  if not is_visible(place.district) { fail calls.invalid(message, field: "district") }
+  if not is_visible(place.name) { fail calls.invalid(blank_name_message, field: "name") }
+  if not is_visible(place.district) { fail calls.invalid(blank_name_message, field: "district") }
 }
 
 // A village that was listed twice could be offered its own questions. Its own copy is no such risk.
