@@ -1,4 +1,9 @@
-// Searching for what someone typed.
+// Searching for what someone typed. There are three ways to match, and all compare `folded` text.
+// - `Phrase` wants the words together and in order. The board's questions and Review use it.
+// - `EveryWord` takes them in any order. The search for a question to join uses it. The crew's
+//   tables match this way too, but there it's data_table that does it (crew_table.stet).
+// - `finds_place` also ignores spaces and punctuation. "Next village", "Listing to keep",
+//   "District" and the teachers' list of villages use it.
 import text_search
 import unicode
 
@@ -6,13 +11,22 @@ import unicode
 // limited.
 pub type SearchText = Text where it.char_count() <= 600, "Search for up to 600 characters."
 
-pub type Search { wanted: Text }
+pub type Phrase { wanted: Text }
 
-pub fn Search.new(typed: SearchText) -> Search { Search { wanted: folded(typed) } }
+pub fn Phrase.new(typed: SearchText) -> Phrase { Phrase { wanted: folded(typed) } }
 
-pub fn Search.is_in(self, text: Str) -> Bool {
+pub fn Phrase.is_in(self, text: Str) -> Bool {
   @wanted.is_empty() or folded(text).contains(@wanted)
 }
+
+pub type EveryWord { wanted: List<Text> }
+
+pub fn EveryWord.new(typed: Str) -> EveryWord {
+  EveryWord { wanted: folded(typed).words().list().map(word => Text(word)) }
+}
+
+// A page searches at each keystroke, so it folds its texts once and keeps them.
+pub fn EveryWord.is_in_folded(self, text: Str) -> Bool { @wanted.all(word => text.contains(word)) }
 
 // People space and punctuate a place's name in many ways, so only its letters and digits count.
 pub fn finds_place(typed: Str, name: Str) -> Bool {

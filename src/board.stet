@@ -6,7 +6,7 @@ import time
 import server/backend { User }
 import ../share/entry { Words }
 import ../share/geography { Village }
-import ../share/searching { Search, SearchText }
+import ../share/searching { Phrase, SearchText }
 import ./access { PublicEntry }
 import ./board_line
 import ./brief
@@ -103,7 +103,7 @@ export query questions(
 ) -> QuestionPage by anyone {
   claim succeeds and every it in result.journeys { it.place_in_line == place_of(db, it.id) }
 
-  wanted = Search(search)
+  wanted = Phrase(search)
   in_order = journeys.in_travel_order(access.published(db))
   answers = in_order.filter(it => it.kind is :answer(_) and wanted.is_in(it.words.text))
   found = in_order.filter(it => it.kind is :question and mentions(it, answers, wanted)).reversed()
@@ -115,7 +115,7 @@ export query questions(
   }
 }
 
-fn mentions(asked: PublicEntry, answers_found: [PublicEntry], search: Search) -> Bool {
+fn mentions(asked: PublicEntry, answers_found: [PublicEntry], search: Phrase) -> Bool {
   search.is_in("{asked.words.text} {asked.village.place.name}")
     or answers_found.any(it => it.reaches(asked))
 }

@@ -2,7 +2,7 @@
 import calls { Seen }
 import server/backend { User }
 import ../share/entry { Reason, Status }
-import ../share/searching { Search, SearchText }
+import ../share/searching { Phrase, SearchText }
 import ./access
 import ./brief
 import ./entries { Entry }
@@ -22,7 +22,7 @@ pub data TrayPage { submissions: List<Submission>, paging: paging.Paging }
 
 export query list(user: User, db: State, tray: Tray, search: SearchText, page: Int) -> TrayPage {
   access.check_is_curator(user)
-  wanted = Search(search)
+  wanted = Phrase(search)
   var ids = ids_in(db, tray).filter(id => matches(submission(db, user, id), wanted))
 
   // Work is done in the order that it came, and looked back on from the newest.
@@ -100,7 +100,7 @@ fn submission(db: State, user: User, id: Int) -> Submission {
   }
 }
 
-fn matches(submitted: Submission, search: Search) -> Bool {
+fn matches(submitted: Submission, search: Phrase) -> Bool {
   words = submitted.entry.words
   search.is_in("{words.text} {words.speaker} {submitted.stop.village.place.name}")
 }

@@ -3,8 +3,9 @@ import calls
 import widgets/combobox
 import widgets/dialog
 import widgets/toasts
-import /share/searching
+import /share/searching { EveryWord }
 import /src/groups { Join, Member, Side }
+import ./choice_form { ChoiceForm }
 
 pub view JoinDialog(question: Int, on.close) {
   live listed = Server.groups.list()
@@ -37,45 +38,34 @@ fn side_of(groups: [List<Member>], question: Int) -> Side {
   }
 }
 
-view OtherChoice(first: Side, others: List<Member>, on.choose: Int, on.close) {
-  var search = ""
-  live searchable = others.map(it => (option_for(it), searching.folded(option_for(it).label)))
-  live words = searching.folded(@search).words().list().map(it => Text(it))
-  live options = @searchable.filter(it => @words.all(word => it.1.contains(word))).map(it => it.0)
+data Searchable { option: combobox.Option, folded: Text }
 
-  fn choose(other: Int) { on.choose(other) }
-
-  <h2>"Join with another question"</h2>
-
-  // allow(unchecked-edit): It saves nothing.
-  <form on.submit={choose(form)}>
-    <Members side={first}/>
-    <div>
-      <label>
-        "Question that asks the same thing"
-        <combobox.SearchableSelect
-          name="other"
-          required
-          autofocus
-          placeholder="Search its words or village"
-          options={@options}
-          no_options="No other approved question was found."
-          on.search={@search = value}
-        />
-      </label>
-    </div>
-    <footer>
-      <button type="button" on.click={on.close()}>"Cancel"</button>
-      <button class="primary">"Continue"</button>
-    </footer>
-  </form>
+fn searchable(member: Member) -> Searchable {
+  label: Text = "{member.village}, {member.district}: {member.text}"
+  Searchable {
+    option: combobox.Option { value: "{member.id}", label },
+    folded: searching.folded(label),
+  }
 }
 
-fn option_for(member: Member) -> combobox.Option {
-  combobox.Option {
-    value: "{member.id}",
-    label: "{member.village}, {member.district}: {member.text}",
-  }
+view OtherChoice(first: Side, others: List<Member>, on.choose: Int, on.close) {
+  var search = ""
+  live candidates = others.map(searchable)
+  live wanted = EveryWord(@search)
+  live options = @candidates.filter(it => @wanted.is_in_folded(it.folded)).map(it => it.option)
+
+  <h2>"Join with another question"</h2>
+  <ChoiceForm
+    label="Question that asks the same thing"
+    placeholder="Search its words or village"
+    options={@options}
+    no_options="No other approved question was found."
+    on.search={@search = value}
+    on.choose={on.choose(value)}
+    on.close={on.close()}
+  >
+    <Members side={first}/>
+  </ChoiceForm>
 }
 
 view Confirmation(join: Join, on.close) {

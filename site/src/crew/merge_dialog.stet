@@ -1,9 +1,9 @@
 // The dialog in which a curator merges a copy into the listing to keep.
 import calls
-import widgets/combobox
 import widgets/dialog
 import /src/access { Listing }
 import /src/villages { Merge }
+import ./choice_form { ChoiceForm }
 import ./village_forms { options_for }
 
 pub view MergeDialog(merged: Listing, listed: List<Listing>, on.close) {
@@ -26,30 +26,17 @@ pub view MergeDialog(merged: Listing, listed: List<Listing>, on.close) {
 view KeptChoice(others: List<Listing>, on.choose: Int, on.close) {
   var search = ""
 
-  fn choose(kept: Int) { on.choose(kept) }
-
-  // allow(unchecked-edit): It saves nothing.
-  <form on.submit={choose(form)}>
+  <ChoiceForm
+    label="Listing to keep"
+    placeholder="Start typing its name"
+    options={options_for(others, @search)}
+    no_options="No other village was found."
+    on.search={@search = value}
+    on.choose={on.choose(value)}
+    on.close={on.close()}
+  >
     <p>"If this is a copy of another village on the list, choose that one."</p>
-    <div>
-      <label>
-        "Listing to keep"
-        <combobox.SearchableSelect
-          name="kept"
-          required
-          autofocus
-          placeholder="Start typing its name"
-          options={options_for(others, @search)}
-          no_options="No other village was found."
-          on.search={@search = value}
-        />
-      </label>
-    </div>
-    <footer>
-      <button type="button" on.click={on.close()}>"Cancel"</button>
-      <button class="primary">"Continue"</button>
-    </footer>
-  </form>
+  </ChoiceForm>
 }
 
 view Confirmation(merged: Listing, kept: Listing, on.close) {
