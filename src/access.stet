@@ -32,16 +32,20 @@ pub fn listing(db: State, _user: User, id: Int) -> Listing {
     fail calls.invalid("That listing has been merged into another.")
   }
 
-  Listing { id, place: place_of(db, id), copies: db.copies_of(id).map(it => place_of(db, it)) }
+  Listing {
+    id,
+    place: listed_place(db, id),
+    copies: db.copies_of(id).map(it => listed_place(db, it)),
+  }
 }
 
 // For a copy, this returns the village that it was merged into.
 pub fn village(db: State, _user: User, id: Int) -> Village {
   kept = db.kept_listing(id)
-  Village { id: kept, place: place_of(db, kept) }
+  Village { id: kept, place: listed_place(db, kept) }
 }
 
-fn place_of(db: State, id: Int) -> Place {
+fn listed_place(db: State, id: Int) -> Place {
   db.villages.get(id)?.place() else fail calls.not_found("There's no such village.")
 }
 

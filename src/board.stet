@@ -20,7 +20,9 @@ pub spec fn on_board(db: State) -> [PublicEntry] { journeys.in_travel_order(acce
 
 // Every query claims that it gives this place, and board_proofs.stet proves that it's the right
 // one.
-spec fn place_of(db: State, question: Int) -> Int? { board_line.places(on_board(db)).get(question) }
+spec fn place_in_line_of(db: State, question: Int) -> Int? {
+  board_line.places(on_board(db)).get(question)
+}
 
 spec fn questions_from(db: State, village: Int) -> [PublicEntry] {
   on_board(db).filter(it => it.kind is :question and it.village.id == village)
@@ -57,17 +59,18 @@ export query overview(_user: User?, db: State) -> Overview by anyone {
     and result.totals.questions == access.published(db).count(it => it.kind is :question)
     and result.totals.answers == access.published(db).count(it => it.kind is :answer(_))
     and result.totals.km == journeys.teasers(on_board(db)).sum(it => it.km)
-  claim succeeds and every it in result.unanswered { it.place_in_line == place_of(db, it.id) }
-  claim succeeds and every it in result.farthest { it.place_in_line == place_of(db, it.id) }
+  claim succeeds
+    and every it in result.unanswered { it.place_in_line == place_in_line_of(db, it.id) }
+  claim succeeds and every it in result.farthest { it.place_in_line == place_in_line_of(db, it.id) }
 
   in_order = journeys.in_travel_order(access.published(db))
   asked = journeys.teasers(in_order)
-  prove every it in asked { it.place_in_line == place_of(db, it.id) }
+  prove every it in asked { it.place_in_line == place_in_line_of(db, it.id) }
   route = Map.of(in_order, it => (it.stop, it.village)).values()
   farthest = asked.filter(it => it.latest is not none).sorted_by(it => -it.km)
   unanswered = asked.filter(it => it.latest is none).reversed()
-  prove every it in farthest { it.place_in_line == place_of(db, it.id) }
-  prove every it in unanswered { it.place_in_line == place_of(db, it.id) }
+  prove every it in farthest { it.place_in_line == place_in_line_of(db, it.id) }
+  prove every it in unanswered { it.place_in_line == place_in_line_of(db, it.id) }
   Overview {
     totals: Totals {
       questions: asked.size,
@@ -101,7 +104,7 @@ export query questions(
   search: SearchText,
   page: Int,
 ) -> QuestionPage by anyone {
-  claim succeeds and every it in result.journeys { it.place_in_line == place_of(db, it.id) }
+  claim succeeds and every it in result.journeys { it.place_in_line == place_in_line_of(db, it.id) }
 
   wanted = Phrase(search)
   in_order = journeys.in_travel_order(access.published(db))
@@ -134,7 +137,7 @@ export query question(_user: User?, db: State, id: Int) -> QuestionDetail by any
     }
   }
 
-  claim if succeeds { result.journey.place_in_line == place_of(db, id) }
+  claim if succeeds { result.journey.place_in_line == place_in_line_of(db, id) }
 
   in_order = journeys.in_travel_order(access.published(db))
   asked = in_order.first_where(it => it.id == id and it.kind is :question)
@@ -213,7 +216,7 @@ export query village(_user: User?, db: State, id: Int) -> VillagePage by anyone 
   }
 
   claim if succeeds {
-    every it in result.asked { it.place_in_line == place_of(db, it.id) }
+    every it in result.asked { it.place_in_line == place_in_line_of(db, it.id) }
   }
 
   in_order = journeys.in_travel_order(access.published(db))

@@ -51,7 +51,7 @@ fn candidates(db: State, questions: [Int]) -> List<Candidate> {
   claim result.size == questions.size
   claim every i, it in result { it.id == questions[i] and is_as_saved(db, it) }
 
-  by_group = counted_answers(db).group_by(it => it.group)
+  by_group = find_counted_origins(db).group_by(it => it.group)
   questions.map(id => candidate(db, by_group, id))
 }
 
@@ -77,7 +77,8 @@ fn candidate(db: State, by_group: Map<Int, List<Origin>>, id: Int) -> Candidate 
   Candidate { id, group: asked.group, answer_count, asked_at: entry.recorded_at }
 }
 
-fn counted_answers(db: State) -> List<Origin> {
+// Returns where each answer that counts was given, whichever questions it reaches.
+fn find_counted_origins(db: State) -> List<Origin> {
   claim result == counted_origins(db)
 
   ids = db.entries.all().keys()

@@ -134,7 +134,8 @@ pub view JourneyMap(home: Village, reached: [Village], journeys: [Journey]) {
   </figure>
 }
 
-// A village has two halts if it answered under two names.
+// Returns each village once. It can have two halts, if it answered under two names that have been
+// merged, or answered two questions that have been joined.
 pub fn reached_by(journey: Journey) -> List<Village> {
   Map.of(journey.halts, halt => (halt.village.id, halt.village)).values()
 }

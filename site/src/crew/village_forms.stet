@@ -126,6 +126,10 @@ view PlaceFields(edit place: Draft<Place>) {
   </div>
 }
 
+// On a phone, the dialog's margin, border and padding take 44 pixels on each side of the map. The
+// rest allows for a scroll bar.
+const dialog_margins = 2 * 44 + 18
+
 view PinMap(edit place: Draft<Place>) {
   live pin: List<Marker> = match @place.position.value() {
     some(position) => [Marker { name: @place.name.text(), position, is_home: true }]
@@ -136,7 +140,7 @@ view PinMap(edit place: Draft<Place>) {
     aria-label="Where the village is"
     shown={frame.whole_state}
     markers={@pin}
-    margins={106}
+    margins={dialog_margins}
     on.click={
       zoom = frame.width / event.width
       tapped = frame.whole_state.position(Point { x: event.x * zoom, y: event.y * zoom })

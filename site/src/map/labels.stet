@@ -4,19 +4,35 @@ import ./frame { Point }
 // `at` is the middle of the text, and `size` is its font's, in the drawing's units.
 pub data Label { text: Text, at: Point, is_village: Bool, size: F64 }
 
+// A name's size where the map is wide enough.
+const usual_village_size = 15.0
+const usual_district_size = 11.0
+
 // The drawing shrinks to fit a phone, so its names grow to stay readable: 12 pixels for a village,
 // and 10 for a district.
 pub fn Label.new(text: Str, at: Point, is_village: Bool, map_pixels: F64) -> Label {
-  (usual, least_pixels) = if is_village { (15.0, 12.0) } else { (11.0, 10.0) }
+  (usual, least_pixels) = if is_village {
+    (usual_village_size, 12.0)
+  } else {
+    (usual_district_size, 10.0)
+  }
+
   Label { text, at, is_village, size: max(usual, (least_pixels * frame.width / map_pixels).ceil()) }
 }
 
+// This fits a village's name of the usual size, with a unit to spare above and below. Smaller names
+// get as much room.
+const usual_line_height = usual_village_size + 2.0
+
 fn Label.line_height(self) -> F64 {
-  if @size > 15.0 { 1.25 * @size } else { 17.0 }
+  if @size > usual_village_size { 1.25 * @size } else { usual_line_height }
 }
 
-// This is an estimate, since the text hasn't been drawn yet.
-fn Label.half_width(self) -> F64 { F64(@text.char_count()) * @size * 0.307 }
+// How wide a character is, as a share of its size. It's an estimate, since the text hasn't been
+// drawn yet.
+const character_width = 0.614
+
+fn Label.half_width(self) -> F64 { F64(@text.char_count()) * @size * character_width / 2.0 }
 
 // Earlier labels choose first, and one that has no room is left out.
 pub fn arrange(wanted: [Label], markers: [Point]) -> List<Label> {
