@@ -44,20 +44,21 @@ For the crew:
 - A stop takes entries until the bus next stops at that village, so a guide can type up notes later. Several visitors may answer one question, and each answer counts.
 - Before opening a stop, the guide is told how many questions it will get, and which stop a return visit will close.
 - A stop's card names, once each, the villages besides the asker's that an answer would now reach.
+- "Show large" and the confirmations open at their top, and the rest can be scrolled to.
 - A question or an answer has up to 600 characters, and is saved as it was typed. It's shown with its line breaks, and with one space for each run of spaces.
-- Any guide may correct or delete an entry that's waiting. A curator may also approve one that was declined, and guides see the reason for declining.
+- Any guide may correct or delete an entry that's waiting. A curator may also correct any other, take down one that's approved, and approve one that was declined. Guides see the reason for declining.
 - Who asked a question can be corrected or cleared even while its wording is fixed.
 - A question that's taken down keeps its place at the stops that had it, but takes no more answers.
 - A curator still decides on an answer that's set aside. The stop's screen and Review say why it's set aside.
 - Up next numbers the groups in the order of their first questions, so a group's number can change when another is joined or separated.
-- A village has to lie in a box around Rajasthan. A guide who adds one is shown the three nearest within 30 km, and may still save it. One that's added under "Next village" fills that box.
+- A village has to lie in a box around Rajasthan. A guide who adds one is shown the three nearest within 30 km, and may still save it. One that's added under "Next village" fills that box, and is in its list.
 - "Ram Pura" and "Rampura" count as one name, so if a district has both, one needs something added, such as its tehsil. A village that's renamed frees its old name.
-- A merged copy leaves every list, and in the crew's pickers its name finds the kept village. If the copy has public entries, the kept name and position become public, as the confirmation says.
+- A merged copy leaves every list. Its name finds the kept village in the crew's pickers, and a link to its page leads to the kept village's. If the copy has public entries, the kept name and position become public, as the confirmation says.
 
 For everyone:
 - Every search ignores capitals, invisible characters, runs of blanks, and how a keyboard encodes a letter such as ड़. The board's questions and Review look for the typed words together and in order, up to 600 characters, and the board also finds a question by any answer that reaches it. The crew's tables and the search for a question to join take the words in any order. The village pickers and the teachers' list of villages do too, and also ignore spaces and punctuation.
 - A village and a stop become public with their first public entry.
-- Each leg of a journey is a straight line, rounded to a whole kilometer. A total of kilometers is the sum of the questions' journeys.
+- A journey starts at the question's own village, and each leg is a straight line, rounded to a whole kilometer. A total of kilometers is the sum of the questions' journeys, but a total of answers counts each one once.
 - An answer that was given to another question of the group says so, with a link, and a question's page lists the rest of its group, oldest first. What a village told others has each answer once, under the question that it was given to.
 - Wherever the board says that a question is waiting for its first answer, its place follows, in print too. Numbers 1 to 3 "could be asked at the next stop", and a later one is about a third as many stops away, rounded up. Up next differs, since it gives each member of a group its own turn.
 - On a phone, a map's village names are at least 12 pixels in size, and its district names at least 10. A name that has no room at that size is left out.

@@ -1,7 +1,7 @@
 """Checks that older data opens with no groups, and with the board and the line that it had.
 
 The last release without groups saved before_groups.tar.gz. It has the tour of `water_tour` in
-src/joining.tests, a merged copy of Osian, and the test's curator. The figures are what it gave.
+src/tours.tests, a merged copy of Osian, and the test's curator. The figures are what it gave.
 """
 import pathlib
 import sys
